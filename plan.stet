@@ -1,0 +1,121 @@
+// What the user declares about a space, and the check that turns it into a table.
+
+// A kind of visitor, and the times that shape its turns.
+pub data Group<Name: Key + Copy + Owned> {
+  name: Name,
+
+  // The door stays open at least this long, whoever is waiting.
+  min_turn: Duration = 0s,
+
+  // After that, it stays open until nobody of this group has gone in for this long.
+  gap: Duration = 0s,
+
+  // Once this group has waited this long, arrivals no longer extend a conflicting group's turn.
+  patience: Duration,
+}
+
+// The time from the last exit of one group until another may go in. It applies in one direction.
+pub data Clearing<Name: Key + Copy + Owned> { from: Name, to: Name, time: Duration }
+
+pub data Plan<Name: Key + Copy + Owned> {
+  groups: List<Group<Name>>,
+
+  // The pairs that may be inside together, in either order. Any other two groups conflict.
+  compatible: List<(Name, Name)> = [],
+
+  // The clearing time between conflicting groups, unless `clearings` gives them their own.
+  clearing: Duration,
+  clearings: List<Clearing<Name>> = [],
+}
+
+// The part of a plan that's at fault. A number is an index into that list.
+pub type PlanPart = groups(Int) | compatible(Int) | clearing | clearings(Int)
+pub type PlanProblem = repeated | unknown_group | negative_time | no_conflict
+pub data BadPlan { part: PlanPart, problem: PlanProblem }
+
+BadPlan is Shown {
+  fn text(self) -> Text {
+    part = match @part {
+      :groups(at) => "groups[{at}]"
+      :compatible(at) => "compatible[{at}]"
+      :clearing => "clearing"
+      :clearings(at) => "clearings[{at}]"
+    }
+
+    problem = match @problem {
+      :repeated => "repeats an earlier entry"
+      :unknown_group => "names a group that isn't declared"
+      :negative_time => "has a negative time"
+      :no_conflict => "is between groups that don't conflict"
+    }
+
+    "the plan's {part} {problem}"
+  }
+}
+
+// A plan that has been checked. It knows each group by its index in the plan.
+internal type Layout {
+  pub readonly timings: List<Timing>,
+
+  // Indexed by the group that leaves and then the one that enters. It's none if they're compatible.
+  clearings: List<List<Duration?>>,
+}
+
+internal data Timing { min_turn: Duration, gap: Duration, patience: Duration }
+
+internal fn Layout.clearing(self, from: Int, to: Int) -> Duration? { @clearings[from][to] }
+
+internal fn Layout.conflicts(self, a: Int, b: Int) -> Bool { @clearing(a, b) is not none }
+
+// Returns the groups' names, each at its group's index, and the layout.
+internal fn Plan.check(self) -> (Set<Name>, Layout) fails BadPlan {
+  var names = Set<Name>()
+  for at, group in @groups {
+    if not names.add(group.name) { fail BadPlan { part: :groups(at), problem: :repeated } }
+    if group.min_turn < 0s or group.gap < 0s or group.patience < 0s {
+      fail BadPlan { part: :groups(at), problem: :negative_time }
+    }
+  }
+
+  for at, (a, b) in @compatible {
+    if not (names.has(a) and names.has(b)) {
+      fail BadPlan { part: :compatible(at), problem: :unknown_group }
+    }
+  }
+
+  if @clearing < 0s { fail BadPlan { part: :clearing, problem: :negative_time } }
+
+  compatible = Set.of(@compatible)
+  var own_times = Map<(Name, Name), Duration>()
+  for at, clearing in @clearings {
+    pair = (clearing.from, clearing.to)
+    part = PlanPart.clearings(at)
+    if not (names.has(pair.0) and names.has(pair.1)) {
+      fail BadPlan { part, problem: :unknown_group }
+    }
+
+    if clearing.time < 0s { fail BadPlan { part, problem: :negative_time } }
+    if own_times.has(pair) { fail BadPlan { part, problem: :repeated } }
+
+    // Ignoring this would let in together two groups that the user may have meant to keep apart.
+    if may_share(compatible, pair.0, pair.1) { fail BadPlan { part, problem: :no_conflict } }
+    own_times[pair] = clearing.time
+  }
+
+  timings = @groups.map(group => Timing {
+    min_turn: group.min_turn,
+    gap: group.gap,
+    patience: group.patience,
+  })
+
+  clearings = @groups.map(from => @groups.map(to => {
+    if may_share(compatible, from.name, to.name) { return none }
+    some(own_times.get((from.name, to.name)) else @clearing)
+  }))
+
+  (names, Layout { timings, clearings })
+}
+
+fn may_share<Name: Key + Copy + Owned>(compatible: Set<(Name, Name)>, a: Name, b: Name) -> Bool {
+  a == b or compatible.has((a, b)) or compatible.has((b, a))
+}
