@@ -1,0 +1,90 @@
+type Way = east | west | walkers
+
+fn at(seconds: Int) -> MonotonicTime { MonotonicTime.distant_past() + 1h + seconds * 1s }
+
+// Walkers may share the bridge with the eastbound cars only.
+fn bridge(min_turn: Duration = 0s, gap: Duration = 0s) -> Space<Way, Text> {
+  Space.new(Plan {
+    groups: Way.all.map(name => Group<Way> { name, min_turn, gap, patience: 30s }),
+    compatible: [(:east, :walkers)],
+    clearing: 5s,
+    clearings: [Clearing { from: :walkers, to: :west, time: 20s }],
+  })
+}
+
+test "compatible visitors go in together" {
+  var space = bridge()
+  expect space.arrive("e1", :east, at(0)) == ["e1"]
+  expect space.arrive("e2", :east, at(1)) == ["e2"]
+  expect space.arrive("ann", :walkers, at(2)) == ["ann"]
+  expect space.group_status(:east) == GroupStatus { is_open: true, inside: 2, waiting: 0 }
+  expect space.next_change() is none
+}
+
+test "a conflicting visitor waits for the last exit, and then for the clearing time" {
+  var space = bridge()
+  for car in ["e1", "e2"] { _ = space.arrive(car, :east, at(0)) }
+  expect space.arrive("w1", :west, at(1)) == []
+  expect space.status("w1") == :waiting and space.status("e1") == :inside
+  expect space.leave("e2", at(10)) == [] and space.next_change() is none
+  expect space.leave("e1", at(20)) == [] and space.next_change() == at(25)
+  expect space.advance(at(25) - 1us) == []
+  expect space.advance(at(25)) == ["w1"]
+  expect space.status("w1") == :inside and space.status("e1") == :absent
+}
+
+test "the clearing time that ends last counts, even if its group left first" {
+  var space = bridge()
+  _ = space.arrive("ann", :walkers, at(0))
+  _ = space.arrive("e1", :east, at(0))
+  _ = space.leave("ann", at(1))
+  _ = space.leave("e1", at(10))
+  expect space.arrive("w1", :west, at(11)) == [] and space.next_change() == at(21)
+}
+
+test "a space that has been empty for long enough admits anyone at once" {
+  var space = bridge()
+  _ = space.arrive("e1", :east, at(0))
+  _ = space.leave("e1", at(1))
+  expect space.arrive("w1", :west, at(6)) == ["w1"]
+}
+
+test "waiters are admitted in the order that they arrived, less those who gave up" {
+  var space = bridge()
+  _ = space.arrive("e1", :east, at(0))
+  for car in ["w1", "w2", "w3", "w4"] { _ = space.arrive(car, :west, at(1)) }
+  _ = space.leave("w1", at(2))
+  _ = space.leave("e1", at(3))
+  expect space.advance(at(8)) == ["w2", "w3", "w4"]
+}
+
+test "a door reopens if those it closed for give up, and they cause no clearing time" {
+  var space = bridge()
+  _ = space.arrive("e1", :east, at(0))
+  _ = space.arrive("w1", :west, at(1))
+  expect space.arrive("e2", :east, at(2)) == []
+  expect space.leave("w1", at(3)) == ["e2"]
+}
+
+test "a time that goes backward doesn't shorten a clearing time" {
+  var space = bridge()
+  _ = space.arrive("e1", :east, at(100))
+  _ = space.leave("e1", at(0))
+  expect space.arrive("w1", :west, at(101)) == [] and space.next_change() == at(105)
+}
+
+test "a refused call changes nothing" {
+  var space = bridge()
+  _ = space.arrive("e1", :east, at(0))
+  _ = space.arrive("w1", :west, at(0))
+  before = copy space
+  expect space.arrive(each("e1", "w1"), each(Way.all), at(9)) fails :already_here
+  expect space.leave("nobody", at(9)) fails :not_here
+  expect space == before
+}
+
+test "a group has to be in the plan" {
+  var space = Space<Text, Int>.new(Plan { groups: [], clearing: 0s })
+  expect space.arrive(1, "stray", at(0)) fails :unknown_group
+  expect space.group_status("stray") is none and space.status(1) == :absent
+}
