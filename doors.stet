@@ -7,9 +7,11 @@ import ./plan { Layout }
 const unscheduled = MonotonicTime.distant_future()
 
 // Groups that wait form a line, in which a lower place is further ahead.
-type Wait { place: Int }
+type Wait { place: Int, began: MonotonicTime }
 
-type Phase = closed | waiting(Wait) | open
+type Turn { began: MonotonicTime, last_entry: MonotonicTime }
+
+type Phase = closed | waiting(Wait) | open(Turn)
 
 type Door { phase: Phase = :closed, is_occupied: Bool = false, last_exit: MonotonicTime? = none }
 
@@ -26,7 +28,7 @@ internal fn Doors.new(take layout: Layout) -> Doors {
   Doors { doors: List.filled(layout.timings.size, Door {}), layout }
 }
 
-internal fn Doors.is_open(self, group: Int) -> Bool { @doors[group].phase is :open }
+internal fn Doors.is_open(self, group: Int) -> Bool { @doors[group].phase is :open(_) }
 
 internal fn Doors.is_waiting(self, group: Int) -> Bool { @doors[group].phase is :waiting(_) }
 
@@ -36,11 +38,17 @@ internal fn Doors.set_time(edit self, now: MonotonicTime) { @now = max(@now, now
 
 // Somebody has come to the group's door. They go in if it's open, and otherwise the group waits.
 internal fn Doors.arrive(edit self, group: Int) {
+  // If the caller's timer is late, an arrival mustn't revive a turn that's over.
+  @close_if_due(group)
+
   match @doors[group].phase {
-    :open => @doors[group].is_occupied = true
+    :open(turn) => {
+      @doors[group].phase = :open(Turn { ..turn, last_entry: @now })
+      @doors[group].is_occupied = true
+    }
     :waiting(_) => {}
     :closed => {
-      @doors[group].phase = :waiting(Wait { place: @next_place })
+      @doors[group].phase = :waiting(Wait { place: @next_place, began: @now })
       @next_place += 1
     }
   }
@@ -62,6 +70,8 @@ internal fn Doors.stop_waiting(edit self, group: Int) {
 // Opens and closes every door whose time has come. A group whose door opens goes in at once.
 internal fn Doors.settle(edit self) {
   @close_due_doors()
+
+  // A turn may be over as soon as it has begun.
   if @open_due_doors() { @close_due_doors() }
 }
 
@@ -78,9 +88,11 @@ internal fn Doors.next_change(self) -> MonotonicTime? {
 fn Doors.has_come(self, time: MonotonicTime) -> Bool { time <= @now and time < unscheduled }
 
 fn Doors.close_due_doors(edit self) {
-  for group in 0..@doors.size {
-    if @has_come(@closes_at(group)) { @doors[group].phase = :closed }
-  }
+  for group in 0..@doors.size { @close_if_due(group) }
+}
+
+fn Doors.close_if_due(edit self, group: Int) {
+  if @has_come(@closes_at(group)) { @doors[group].phase = :closed }
 }
 
 // Returns true if any door opened.
@@ -88,7 +100,7 @@ fn Doors.open_due_doors(edit self) -> Bool {
   var has_opened = false
   for group in 0..@doors.size {
     if @has_come(@opens_at(group)) {
-      @doors[group].phase = :open
+      @doors[group].phase = :open(Turn { began: @now, last_entry: @now })
       @doors[group].is_occupied = true
       has_opened = true
     }
@@ -97,14 +109,20 @@ fn Doors.open_due_doors(edit self) -> Bool {
   has_opened
 }
 
-// A door closes only for a conflicting group that's waiting.
+// A door closes only for a conflicting group that's waiting, and never during its minimum turn.
+// After that it closes at the first gap in the arrivals, or when such a group has waited enough.
 fn Doors.closes_at(self, group: Int) -> MonotonicTime {
-  if not @is_open(group) { return unscheduled }
-  for rival in 0..@doors.size {
-    if @is_waiting(rival) and @layout.conflicts(group, rival) { return @now }
+  :open(turn) = @doors[group].phase else return unscheduled
+  timing = @layout.timings[group]
+  var earliest = unscheduled
+  for rival, door in @doors {
+    if door.phase is :waiting(wait) and @layout.conflicts(group, rival) {
+      out_of_patience = wait.began + @layout.timings[rival].patience
+      earliest = min(earliest, min(turn.last_entry + timing.gap, out_of_patience))
+    }
   }
 
-  unscheduled
+  max(turn.began + timing.min_turn, earliest)
 }
 
 // A waiting group's door opens once every conflicting group is out of its way, and has cleared.
@@ -113,7 +131,7 @@ fn Doors.opens_at(self, group: Int) -> MonotonicTime {
   var all_clear = MonotonicTime.distant_past()
   for rival, door in @doors {
     clearing = @layout.clearing(rival, group) else continue
-    if door.is_occupied or door.phase is :open { return unscheduled }
+    if door.is_occupied or door.phase is :open(_) { return unscheduled }
     if door.phase is :waiting(other) and other.place < wait.place { return unscheduled }
     if door.last_exit is some(exit) { all_clear = max(all_clear, exit + clearing) }
   }

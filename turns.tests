@@ -88,3 +88,71 @@ test "a group has to be in the plan" {
   expect space.arrive(1, "stray", at(0)) fails :unknown_group
   expect space.group_status("stray") is none and space.status(1) == :absent
 }
+
+fn Space.is_open(self, name: Name) -> Bool { @group_status(name)?.is_open == true }
+
+test "a turn lasts its minimum, even if the space is empty and the others have waited enough" {
+  var space = bridge(min_turn: 60s)
+  _ = space.arrive("e1", :east, at(0))
+  _ = space.leave("e1", at(1))
+  expect space.arrive("w1", :west, at(2)) == [] and space.next_change() == at(60)
+  expect space.arrive("e2", :east, at(60) - 1us) == ["e2"]
+  expect space.arrive("e3", :east, at(60)) == []
+}
+
+test "a turn is extended while arrivals keep coming, and ends at the first gap" {
+  var space = bridge(gap: 3s)
+  _ = space.arrive("e0", :east, at(0))
+  _ = space.arrive("w1", :west, at(0))
+  for second in [2, 4, 6] {
+    expect space.arrive("e{second}", :east, at(second)) == ["e{second}"]
+    expect space.next_change() == at(second + 3)
+  }
+
+  _ = space.advance(at(9))
+  expect not space.is_open(:east)
+}
+
+test "a steady stream is cut off when the others have waited enough" {
+  var space = bridge(gap: 3s)
+  for second in 0..130 {
+    expect space.arrive("e{second}", :east, at(second)) == ["e{second}"]
+    if second == 100 { _ = space.arrive("w1", :west, at(second)) }
+  }
+
+  expect space.arrive("e130", :east, at(130)) == []
+}
+
+test "a group's wait goes on for as long as it has any waiters" {
+  var space = bridge(gap: 1h)
+  _ = space.arrive("e1", :east, at(0))
+  _ = space.arrive("w1", :west, at(0))
+  _ = space.arrive("w2", :west, at(20))
+  _ = space.leave("w1", at(21))
+  expect space.next_change() == at(30)
+}
+
+test "a turn goes on if its only rival gives up in time" {
+  var space = bridge(min_turn: 10s)
+  _ = space.arrive("e1", :east, at(0))
+  _ = space.arrive("w1", :west, at(1))
+  _ = space.leave("w1", at(2))
+  _ = space.advance(at(1000))
+  expect space.is_open(:east)
+}
+
+test "a late timer doesn't let an arrival revive a turn that's over" {
+  var space = bridge(gap: 3s)
+  _ = space.arrive("e1", :east, at(0))
+  _ = space.arrive("w1", :west, at(0))
+  expect space.arrive("e2", :east, at(4)) == []
+}
+
+test "a late timer doesn't shorten the next turn" {
+  var space = bridge(min_turn: 10s)
+  _ = space.arrive("e1", :east, at(0))
+  _ = space.arrive("w1", :west, at(0))
+  _ = space.leave("e1", at(1))
+  expect space.arrive("e2", :east, at(500)) == ["w1"]
+  expect space.next_change() == at(510)
+}
