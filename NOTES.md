@@ -12,3 +12,10 @@
 4. My group's turn is never closed when nobody conflicting is waiting.
 5. My group's turn lasts at least its minimum, and then for as long as we keep coming, until someone conflicting has waited enough.
 6. I'm told exactly once that I may go in, and I keep my place until I leave.
+
+## Other rules
+- A group keeps its place in the line, and the time that it has waited, for as long as it has any waiters, even if the first of them gives up.
+- A visitor that arrives at the very moment when its door is due to close waits for the next turn.
+- A door that has closed stays closed if its rivals then give up, until its own group has somebody to let in. That begins a new turn.
+- A group may be listed as compatible with itself, or a pair listed twice. Neither changes anything.
+- `MonotonicTime.distant_future()` never comes: nothing that falls due at or after it happens.

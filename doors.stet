@@ -13,7 +13,15 @@ type Turn { began: MonotonicTime, last_entry: MonotonicTime }
 
 type Phase = closed | waiting(Wait) | open(Turn)
 
-type Door { phase: Phase = :closed, is_occupied: Bool = false, last_exit: MonotonicTime? = none }
+type Door {
+  phase: Phase = :closed,
+  is_occupied: Bool = false,
+  last_exit: MonotonicTime? = none,
+
+  // The next place in the line when this door last closed. So a group that has a lower place has
+  // already waited through one of its turns.
+  line_end_at_close: Int = 0,
+}
 
 internal type Doors {
   layout: Layout,
@@ -71,8 +79,11 @@ internal fn Doors.stop_waiting(edit self, group: Int) {
 internal fn Doors.settle(edit self) {
   @close_due_doors()
 
+  // A door that opens may let other groups join its turn.
+  while @open_due_doors() {}
+
   // A turn may be over as soon as it has begun.
-  if @open_due_doors() { @close_due_doors() }
+  @close_due_doors()
 }
 
 // When a door will next open or close, if nobody comes or goes before then.
@@ -92,7 +103,9 @@ fn Doors.close_due_doors(edit self) {
 }
 
 fn Doors.close_if_due(edit self, group: Int) {
-  if @has_come(@closes_at(group)) { @doors[group].phase = :closed }
+  if not @has_come(@closes_at(group)) { return }
+  @doors[group].phase = :closed
+  @doors[group].line_end_at_close = @next_place
 }
 
 // Returns true if any door opened.
@@ -126,15 +139,29 @@ fn Doors.closes_at(self, group: Int) -> MonotonicTime {
 }
 
 // A waiting group's door opens once every conflicting group is out of its way, and has cleared.
+// It may pass one that's ahead in the line in order to join a turn which keeps that group out
+// anyway, but not if that group has already waited through one of its turns.
 fn Doors.opens_at(self, group: Int) -> MonotonicTime {
   :waiting(wait) = @doors[group].phase else return unscheduled
   var all_clear = MonotonicTime.distant_past()
   for rival, door in @doors {
     clearing = @layout.clearing(rival, group) else continue
     if door.is_occupied or door.phase is :open(_) { return unscheduled }
-    if door.phase is :waiting(other) and other.place < wait.place { return unscheduled }
+    if door.phase is :waiting(other) and other.place < wait.place {
+      has_had_turn = other.place < @doors[group].line_end_at_close
+      if has_had_turn or not @is_kept_out(rival) { return unscheduled }
+    }
+
     if door.last_exit is some(exit) { all_clear = max(all_clear, exit + clearing) }
   }
 
   all_clear
+}
+
+fn Doors.is_kept_out(self, group: Int) -> Bool {
+  for rival in 0..@doors.size {
+    if @is_open(rival) and @layout.conflicts(rival, group) { return true }
+  }
+
+  false
 }

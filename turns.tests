@@ -156,3 +156,47 @@ test "a late timer doesn't shorten the next turn" {
   expect space.arrive("e2", :east, at(500)) == ["w1"]
   expect space.next_change() == at(510)
 }
+
+test "a whole compatible set goes in together, wherever its groups are in the line" {
+  (first, last) = each((Way.east, Way.walkers), (Way.walkers, Way.east))
+  var space = bridge()
+  _ = space.arrive("w1", :west, at(0))
+  _ = space.arrive("first", first, at(1))
+  _ = space.arrive("w2", :west, at(2))
+  _ = space.arrive("last", last, at(3))
+  _ = space.leave("w1", at(10))
+  expect space.advance(at(15)) == ["first", "last"]
+}
+
+test "a group joins a compatible turn that's under way, but only once while a rival waits" {
+  var space = bridge(gap: 10s)
+  _ = space.arrive("e1", :east, at(0))
+  _ = space.arrive("w1", :west, at(1))
+  expect space.arrive("ann", :walkers, at(2)) == ["ann"]
+  expect space.arrive("e2", :east, at(9)) == ["e2"]
+  expect space.arrive("bo", :walkers, at(13)) == [] and space.is_open(:east)
+}
+
+test "nobody joins a turn that's draining" {
+  var space = bridge()
+  _ = space.arrive("e1", :east, at(0))
+  _ = space.arrive("w1", :west, at(1))
+  expect space.arrive("ann", :walkers, at(2)) == []
+}
+
+test "groups that don't conflict take their turns independently" {
+  var space = Space<Text, Int>.new(Plan {
+    groups: ["a", "b", "c", "d"].map(name => Group<Text> { name, patience: 0s }),
+    compatible: [("a", "c"), ("a", "d"), ("b", "c"), ("b", "d")],
+    clearing: 0s,
+  })
+
+  // b is stuck behind an occupant that never leaves.
+  _ = space.arrive(-1, "a", at(0))
+  _ = space.arrive(-2, "b", at(0))
+  _ = space.arrive(0, "c", at(0))
+  for visitor in 1..10 {
+    expect space.arrive(visitor, if visitor % 2 == 0 { "c" } else { "d" }, at(visitor)) == []
+    expect space.leave(visitor - 1, at(visitor)) == [visitor]
+  }
+}
