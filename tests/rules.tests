@@ -1,0 +1,111 @@
+// Holds random traffic to the spec's promises, judging only by what a caller sees.
+import ./traffic { Run, Step, Timer, longest_clearing, longest_patience, longest_stay, random_run }
+
+test "nobody meets a conflicting visitor, or follows one too soon" (seed: u64, timer: Timer) {
+  run = random_run(seed, timer)
+  var inside = Set<Int>(), last_exit = Map<Int, MonotonicTime>()
+  for step in run.steps {
+    if step.call is :leave(visitor) and inside.swap_remove(visitor) {
+      last_exit[run.group_of[visitor]] = step.now
+    }
+
+    for visitor in step.admitted {
+      group = run.group_of[visitor]
+      expect inside.all(other => not run.conflicts(group, run.group_of[other]))
+      for rival, exit in last_exit {
+        if run.conflicts(rival, group) { expect step.now - exit >= run.clearing(rival, group) }
+      }
+
+      inside.add(visitor)
+    }
+  }
+}
+
+test "all who don't give up are admitted, once and in order" (seed: u64, timer: Timer) {
+  run = random_run(seed, timer)
+  var waiting = Set<Int>()
+  for step in run.steps {
+    match step.call {
+      :arrive(visitor) => waiting.add(visitor)
+      :leave(visitor) => waiting.swap_remove(visitor)
+      :advance => {}
+    }
+
+    expect step.admitted.is_sorted()
+    for visitor in step.admitted { expect waiting.swap_remove(visitor) }
+    expect step.groups.sum(group => group.waiting) == waiting.size
+  }
+
+  expect waiting.is_empty()
+}
+
+fn Run.admits(self, step: Step, group: Int) -> Bool {
+  step.admitted.any(visitor => @group_of[visitor] == group)
+}
+
+test "while a group waits, no rival gets two turns" (seed: u64, timer: Timer) {
+  run = random_run(seed, timer)
+  count = run.plan.groups.size
+  for group in 0..count {
+    for rival in 0..count {
+      if not run.conflicts(group, rival) { continue }
+      var turns_seen = 0, was_open = false
+      for step in run.steps {
+        is_open = step.groups[rival].is_open
+        if step.groups[group].waiting == 0 {
+          turns_seen = if is_open { 1 } else { 0 }
+        } else if not was_open and run.admits(step, rival) {
+          turns_seen += 1
+        }
+
+        expect turns_seen <= 1
+        was_open = is_open
+      }
+    }
+  }
+}
+
+test "no wait is longer than the longest patience and one rotation" (seed: u64) {
+  run = random_run(seed, :prompt)
+  rotation = run.plan.groups.sum(group => (group.min_turn + longest_stay + longest_clearing).ms())
+  for group in 0..run.plan.groups.size {
+    var began: MonotonicTime? = none
+    for step in run.steps {
+      if began is some(time) { expect step.now - time <= longest_patience + rotation * 1ms }
+      began = if step.groups[group].waiting > 0 { began else step.now } else { none }
+    }
+  }
+}
+
+test "a turn ends only for a waiting rival, after its minimum" (seed: u64, timer: Timer) {
+  run = random_run(seed, timer)
+  count = run.plan.groups.size
+  for group, settings in run.plan.groups {
+    var began: MonotonicTime? = none
+    for step in run.steps {
+      if began is none and run.admits(step, group) { began = step.now }
+      if began is some(time) and not step.groups[group].is_open {
+        expect step.now - time >= settings.min_turn
+        expect List.filled_by(count, rival => rival).any(rival => {
+          run.conflicts(group, rival)
+            and (step.groups[rival].waiting > 0 or run.admits(step, rival))
+        })
+
+        began = none
+      }
+    }
+  }
+}
+
+test "next_change is exactly when advance first does something" (seed: u64, timer: Timer) {
+  run = random_run(seed, timer)
+  for index in 1..run.steps.size {
+    before = run.steps[index - 1]
+    step = run.steps[index]
+    if step.next_change is some(time) { expect time > step.now }
+    if step.call is :advance {
+      is_due = before.next_change is some(time) and time <= step.now
+      expect is_due == (step.groups != before.groups)
+    }
+  }
+}

@@ -1,0 +1,115 @@
+// Runs random traffic through a Space with a random plan, and records what a caller would see.
+import random { Rng }
+import turns { Clearing, Group, GroupStatus, Plan, Space }
+
+pub const longest_stay = 6s
+pub const longest_clearing = 4s
+pub const longest_patience = 12s
+
+const start = MonotonicTime.distant_past() + 1h
+
+// A group's name is its index in the plan, and a visitor's is its index in `Run.group_of`.
+pub type Call = arrive(Int) | leave(Int) | advance
+
+// A call, and how things stood after it.
+pub data Step {
+  now: MonotonicTime,
+  call: Call,
+  admitted: List<Int>,
+  groups: List<GroupStatus>,
+  next_change: MonotonicTime?,
+}
+
+pub data Run { plan: Plan<Int>, group_of: List<Int> = [], steps: List<Step> = [] }
+
+// These two read the plan as its user would, with none of the package's code.
+pub fn Run.conflicts(self, a: Int, b: Int) -> Bool {
+  a != b and not @plan.compatible.has((a, b)) and not @plan.compatible.has((b, a))
+}
+
+pub fn Run.clearing(self, from: Int, to: Int) -> Duration {
+  @plan.clearings.first_where(own => own.from == from and own.to == to)?.time else @plan.clearing
+}
+
+// A prompt caller calls `advance` every second. A late one often skips it.
+pub type Timer = prompt | late
+
+type Traffic {
+  rng: Rng,
+  space: Space<Int, Int>,
+  run: Run,
+  now: MonotonicTime = start,
+
+  // When each visitor will come out, or give up. One that will wait however long isn't listed.
+  leaves_at: Map<Int, MonotonicTime> = Map(),
+}
+
+// Visitors arrive for two minutes, and the run goes on for long enough that all should be through.
+pub fn random_run(seed: u64, timer: Timer) -> Run {
+  var rng = random.new(seed)
+  plan = random_plan(edit rng)
+  rates = plan.groups.map(_ => rng.float().powi(2))
+  var traffic = Traffic { rng, space: Space.new(plan), run: Run { plan } }
+  for second in 0..240 {
+    traffic.now = start + second * 1s
+    if timer is :prompt or traffic.rng.chance(0.3) { traffic.make(:advance) }
+    for group, rate in rates {
+      if second < 120 and traffic.rng.chance(rate) { traffic.add_visitor(group) }
+    }
+
+    while traffic.next_to_leave() is some(visitor) {
+      traffic.leaves_at.swap_remove(visitor)
+      traffic.make(:leave(visitor))
+    }
+  }
+
+  traffic.run
+}
+
+// Times are a few whole seconds, and are often zero, so that there are many ties.
+fn up_to(edit rng: Rng, longest: Duration) -> Duration {
+  if rng.chance(0.2) { 0s } else { rng.below(longest.seconds() + 1) * 1s }
+}
+
+fn random_plan(edit rng: Rng) -> Plan<Int> {
+  var plan = Plan<Int> { groups: [], clearing: up_to(edit rng, longest_clearing) }
+  for name in 0..2 + rng.below(5) {
+    min_turn = up_to(edit rng, 5s)
+    gap = up_to(edit rng, 4s)
+    plan.groups.push(Group { name, min_turn, gap, patience: up_to(edit rng, longest_patience) })
+    for other in 0..name {
+      pair = if rng.chance(0.5) { (name, other) } else { (other, name) }
+      if rng.chance(0.45) {
+        plan.compatible.push(pair)
+      } else {
+        time = up_to(edit rng, longest_clearing)
+        plan.clearings.push(Clearing { from: pair.0, to: pair.1, time })
+      }
+    }
+  }
+
+  plan
+}
+
+fn Traffic.add_visitor(edit self, group: Int) {
+  visitor = @run.group_of.size
+  @run.group_of.push(group)
+  if @rng.chance(0.25) { @leaves_at[visitor] = @now + up_to(edit @rng, 10s) }
+  @make(:arrive(visitor))
+}
+
+fn Traffic.next_to_leave(self) -> Int? {
+  @leaves_at.keys().first_where(visitor => @leaves_at[visitor] <= @now)
+}
+
+fn Traffic.make(edit self, call: Call) {
+  admitted = match call {
+    :arrive(visitor) => @space.arrive(visitor, @run.group_of[visitor], @now)
+    :leave(visitor) => @space.leave(visitor, @now)
+    :advance => @space.advance(@now)
+  }
+
+  for visitor in admitted { @leaves_at[visitor] = @now + up_to(edit @rng, longest_stay) }
+  groups = @run.plan.groups.map(group => @space.group_status(group.name) else panic("declared"))
+  @run.steps.push(Step { now: @now, call, admitted, groups, next_change: @space.next_change() })
+}
