@@ -19,3 +19,5 @@
 - A door that has closed stays closed if its rivals then give up, until its own group has somebody to let in. That begins a new turn.
 - A group may be listed as compatible with itself, or a pair listed twice. Neither changes anything.
 - `MonotonicTime.distant_future()` never comes: nothing that falls due at or after it happens.
+- A task that's canceled just as it's admitted leaves without doing its work. That counts as an exit, so a clearing time follows.
+- A task whose timeout is `0s` waits for an instant, which is enough to close a conflicting turn that's past its minimum and its gap.

@@ -6,7 +6,7 @@
 pub module
 
 import ./doors { Doors }
-import ./plan
+import ./plan { Layout }
 
 pub type Plan<Name: Key + Copy + Owned> = plan.Plan<Name>
 pub type Group<Name: Key + Copy + Owned> = plan.Group<Name>
@@ -50,6 +50,12 @@ type Crowd<Visitor: Key + Copy + Owned> {
 
 pub fn Space.new(plan: Plan<Name>) -> Space<Name, Visitor> fails BadPlan {
   (names, layout) = plan.check()
+  Space.with_layout(names, layout)
+}
+
+internal fn Space.with_layout(take names: Set<Name>, take layout: Layout) -> Space<Name, Visitor> {
+  require names.size == layout.timings.size
+
   crowds = List.filled(names.size, Crowd<Visitor> {})
   Space { names, doors: Doors.new(layout), crowds }
 }

@@ -1,0 +1,133 @@
+// A space for tasks. `with_turn` waits until its group may go in, does some work, and leaves.
+//
+//     with Gates = GateTable.new() {
+//       database = Gate.new(plan)
+//       database.with_turn(:maintenance, () => rebuild_indexes())
+//     }
+
+pub module
+
+import tasks { CancelReason, Notify }
+import ./turns { BadPlan, GroupStatus, Plan, Refusal, Space }
+
+// Keeps the state of every gate that's made under it. Provide it once, around all the tasks and
+// cores that share a gate.
+pub locked port Gates = GateTable
+
+// Refers to one space, as do all its copies. It lasts as long as the `Gates` it was made under.
+pub type Gate<Name: Key + Copy + Owned> { key: Notify, names: Set<Name> }
+
+pub fn Gate.new(plan: Plan<Name>) -> Gate<Name> fails BadPlan uses Gates, tasks {
+  (names, layout) = plan.check()
+  indexes = Set.of(List.filled_by(names.size, index => index))
+  key = Notify.new()
+  Gates.add(key, Space.with_layout(indexes, layout))
+  Gate { key, names }
+}
+
+// Waits until the group may go in, calls `work` and returns its result. The task leaves however
+// `work` ends, even by a panic.
+//
+// It fails without calling `work` if the task is canceled, or with `:timed_out` if `timeout` or the
+// task's deadline passes first. `timeout` limits only the wait.
+//
+// Careful: a call inside `work` on the same gate may wait for its own caller to leave. That's so
+// even for the same group, since its door may have closed in the meantime.
+pub fn Gate.with_turn<Name: Key + Copy + Owned, R: Any, E>(
+  self,
+  name: Name,
+  timeout: Duration = forever,
+  work: fn() -> R fails E,
+) -> R fails E | Refusal | CancelReason uses Gates, Clock, tasks {
+  group = @names.position(name) else fail Refusal.unknown_group
+  if not tasks.may_wait() { fail_as_canceled() }
+  deadline = Clock.monotonic() + timeout
+
+  visit = Visit { gate: @key, visitor: Notify.new() }
+  if not Gates.arrive(visit.gate, visit.visitor, group) { panic(wrong_table) }
+  while Gates.poll(visit.gate, visit.visitor) is :wait_until(alarm) {
+    now = Clock.monotonic()
+    if now >= deadline { fail CancelReason.timed_out }
+    _ = visit.visitor.wait(min(alarm, deadline) - now)
+    if tasks.is_canceled() { fail_as_canceled() }
+  }
+
+  work()
+}
+
+// Returns none if the plan has no such group.
+pub fn Gate.group_status(self, name: Name) -> GroupStatus? uses Gates {
+  group = try @names.position(name)
+  Gates.group_status(@key, group) else panic(wrong_table)
+}
+
+const wrong_table = "a gate can only be used under the Gates that it was made under"
+
+fn fail_as_canceled() -> never fails CancelReason {
+  fail tasks.cancel_reason() else panic("the task has been canceled")
+}
+
+// A task is known by the key that wakes it.
+unique type Visit { gate: Notify, visitor: Notify } cleanup Gates.leave(gate, visitor)
+
+pub port type GateTable { rooms: Map<Notify, Room> = Map() }
+
+// The gate has no task of its own. The first of `waiters` is its timekeeper, which wakes when a
+// door is due to move. The others sleep until they're admitted, so a change wakes few tasks.
+type Room { space: Space<Int, Notify>, waiters: Set<Notify> = Set() }
+
+internal type Progress = inside | wait_until(MonotonicTime)
+
+pub fn GateTable.new() -> GateTable { GateTable {} }
+
+internal fn GateTable.add(edit self, gate: Notify, take space: Space<Int, Notify>) {
+  @rooms[gate] = Room { space }
+}
+
+// Returns false if the gate isn't in this table. It leaves the panic to the caller, because one
+// here would end the whole process.
+internal fn GateTable.arrive(edit self, gate: Notify, visitor: Notify, group: Int) -> Bool
+    uses Clock, tasks {
+  edit room = @rooms.get(gate) else return false
+  admitted = room.space.arrive(visitor, group, Clock.monotonic()) catch _ {
+    panic("the visitor is new, and its group is in the plan")
+  }
+
+  room.waiters.add(visitor)
+  room.wake(admitted)
+  true
+}
+
+internal fn GateTable.poll(edit self, gate: Notify, visitor: Notify) -> Progress uses Clock, tasks {
+  edit room = @rooms.get(gate) else panic("the visitor has arrived at this gate")
+  if room.waiters.position(visitor) == 0 {
+    admitted = room.space.advance(Clock.monotonic())
+    if not admitted.is_empty() { room.wake(admitted) }
+  }
+
+  if room.space.status(visitor) is :inside { return :inside }
+  alarm = if room.waiters.position(visitor) == 0 { room.space.next_change() } else { none }
+  :wait_until(alarm else MonotonicTime.distant_future())
+}
+
+// This is a cleanup, so it may run twice, or for a visitor that never arrived.
+internal fn GateTable.leave(edit self, gate: Notify, visitor: Notify) uses Clock, tasks {
+  edit room = @rooms.get(gate) else return
+  admitted = room.space.leave(visitor, Clock.monotonic()) catch _ { return }
+  room.waiters.swap_remove(visitor)
+  room.wake(admitted)
+}
+
+internal fn GateTable.group_status(self, gate: Notify, group: Int) -> GroupStatus? {
+  (try @rooms.get(gate)).space.group_status(group)
+}
+
+// Wakes those who were admitted, and then the timekeeper, which may be new or need a new alarm.
+fn Room.wake(edit self, admitted: [Notify]) {
+  for visitor in admitted {
+    @waiters.swap_remove(visitor)
+    visitor.wake_all()
+  }
+
+  if not @waiters.is_empty() { @waiters.key_at(0).wake_all() }
+}

@@ -1,0 +1,168 @@
+import cores
+import sim
+import ./turns { Group }
+
+type Mode = reading | writing | maintenance
+
+const plan = Plan<Mode> {
+  groups: Mode.all.map(name => Group<Mode> { name, min_turn: 2s, gap: 1s, patience: 5s }),
+  compatible: [(:reading, :writing)],
+  clearing: 3s,
+}
+
+with Gates = GateTable.new()
+
+fn new_gate() -> Gate<Mode> {
+  sim.set_max_delay(0ms)
+  Gate.new(plan)
+}
+
+// A task that arrives after a while, and stays for a while if it gets in.
+data Trip { mode: Mode, arrives: Duration, stays: Duration = 1s, timeout: Duration = forever }
+
+// Returns the second at which each trip went in, or none if it gave up.
+fn entry_times(gate: Gate<Mode>, trips: [Trip]) -> List<Int?> {
+  start = Clock.monotonic()
+  tasks.map(trips, trip => {
+    _ = tasks.sleep(trip.arrives)
+    gate.with_turn(trip.mode, trip.timeout, () => {
+      entered = Clock.monotonic()
+      _ = tasks.sleep(trip.stays)
+      some((entered - start).seconds())
+    }) catch CancelReason(_) {
+      none
+    }
+  })
+}
+
+fn is_deserted(gate: Gate<Mode>) -> Bool {
+  Mode.all.all(
+    mode => gate.group_status(mode) is some(status) and status.inside + status.waiting == 0
+  )
+}
+
+test "tasks share a turn, drain, and wait out the clearing time" {
+  gate = new_gate()
+  trips = [
+    Trip { mode: :reading, arrives: 0s, stays: 10s },
+    Trip { mode: :writing, arrives: 1s },
+    Trip { mode: :maintenance, arrives: 2s, stays: 4s },
+    Trip { mode: :reading, arrives: 4s },
+    Trip { mode: :writing, arrives: 5s },
+  ]
+
+  expect entry_times(gate, trips) == [0, 1, 13, 20, 20]
+  expect is_deserted(gate)
+}
+
+test "another waiter keeps time when the first one gives up" {
+  gate = new_gate()
+  trips = [
+    Trip { mode: :reading, arrives: 0s, stays: 5s },
+    Trip { mode: :maintenance, arrives: 1s, timeout: 6s },
+    Trip { mode: :maintenance, arrives: 2s },
+  ]
+
+  expect entry_times(gate, trips) == [0, none, 8]
+}
+
+test "a timeout limits only the wait, and one of zero admits whoever needn't wait" {
+  gate = new_gate()
+  trips = [
+    Trip { mode: :reading, arrives: 0s, stays: 1m, timeout: 0s },
+    Trip { mode: :maintenance, arrives: 1s, timeout: 0s },
+  ]
+
+  expect entry_times(gate, trips) == [0, none]
+}
+
+test "a task's deadline ends its wait, and a late task doesn't go in" {
+  gate = new_gate()
+  gate.with_turn(:reading, () => {
+    _ = tasks.within(1m, () => {
+      expect gate.with_turn(:maintenance, () => panic("it went in")) fails CancelReason.timed_out
+      expect gate.with_turn(:writing, () => panic("it went in")) fails CancelReason.timed_out
+    })
+  })
+
+  expect is_deserted(gate)
+}
+
+data Broke {}
+
+test "a task leaves if its work fails" {
+  gate = new_gate()
+  expect gate.with_turn(:reading, () => fail Broke {}) fails Broke {}
+  expect is_deserted(gate)
+}
+
+test "a task leaves if its work panics" {
+  gate = new_gate()
+  sim.allow_panics(1)
+  expect tasks.isolated(() => gate.with_turn(:reading, () => if true {
+    panic("a bug")
+  })) fails tasks.StopReport { .. }
+
+  expect entry_times(gate, [Trip { mode: :maintenance, arrives: 0s }]) == [3]
+}
+
+test "gates are independent" {
+  first = new_gate()
+  second = new_gate()
+  expect first.with_turn(:reading, () => second.with_turn(:maintenance, 0s, () => 7)) == 7
+}
+
+test "a group has to be in the plan" {
+  gate = Gate.new(Plan { ..plan, groups: plan.groups[..2] })
+  expect gate.with_turn(:maintenance, () => 7) fails Refusal.unknown_group
+  expect gate.group_status(:maintenance) is none
+}
+
+test "a gate doesn't admit anyone under another table" {
+  gate = new_gate()
+  sim.allow_panics(1)
+  with Gates = GateTable.new() {
+    expect tasks.isolated(() => gate.with_turn(:reading, () => 7)) fails tasks.StopReport { .. }
+  }
+}
+
+data Stay { mode: Mode, entered: MonotonicTime, left: MonotonicTime }
+data Caller { mode: Mode, arrives: u8, stays: u8, gives_up_after: u8? }
+type Callers = List<Caller> where it.size <= 6
+
+fn call(gate: Gate<Mode>, caller: Caller) -> Stay? {
+  _ = tasks.sleep(Int(caller.arrives % 8) * 1s)
+  timeout = caller.gives_up_after.map(seconds => Int(seconds % 8) * 1s) else 1h
+  gate.with_turn(caller.mode, timeout, () => {
+    entered = Clock.monotonic()
+    _ = tasks.sleep(Int(caller.stays % 4) * 1s)
+    some(Stay { mode: caller.mode, entered, left: Clock.monotonic() })
+  }) catch CancelReason(_) {
+    none
+  }
+}
+
+test "racing callers never conflict, and the patient ones all get in" (callers: Callers) {
+  gate = Gate.new(plan)
+  is_on_cores = each(false, true)
+  start = Clock.monotonic()
+  stays = simulate(only: [], () => {
+    if is_on_cores { return cores.map(callers, caller => call(gate, caller)) }
+    tasks.map(callers, caller => call(gate, caller))
+  })
+
+  // A lost wake would leave a caller asleep until its timeout.
+  expect Clock.monotonic() - start < 5m
+  for index, stay in stays {
+    expect stay is not none or callers[index].gives_up_after is not none
+  }
+
+  made = stays.filter_map(stay => stay)
+  for a in made.filter(stay => stay.mode is :maintenance) {
+    for b in made.filter(stay => stay.mode is not :maintenance) {
+      expect a.entered - b.left >= 3s or b.entered - a.left >= 3s
+    }
+  }
+
+  expect is_deserted(gate)
+}
