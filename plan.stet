@@ -60,6 +60,13 @@ internal type Layout {
   // Indexed by the group that leaves and then the one that enters. It's none if they're compatible.
   clearings: List<List<Duration?>>,
 }
+  claim @clearings.size == @timings.size
+  claim every row in @clearings { row.size == @timings.size }
+
+  // Conflict is mutual, and no group conflicts with itself.
+  claim every a, row in @clearings {
+    row[a] is none and every b, clearing in row { (clearing is none) == (@clearings[b][a] is none) }
+  }
 
 internal data Timing { min_turn: Duration, gap: Duration, patience: Duration }
 
@@ -69,8 +76,13 @@ internal fn Layout.conflicts(self, a: Int, b: Int) -> Bool { @clearing(a, b) is 
 
 // Returns the groups' names, each at its group's index, and the layout.
 internal fn Plan.check(self) -> (Set<Name>, Layout) fails BadPlan {
+  claim if succeeds { @is_laid_out_as(result.0, result.1) }
+
   var names = Set<Name>()
   for at, group in @groups {
+    invariant names.size == at
+    invariant every index in 0..at { names.position(@groups[index].name) == index }
+
     if not names.add(group.name) { fail BadPlan { part: :groups(at), problem: :repeated } }
     if group.min_turn < 0s or group.gap < 0s or group.patience < 0s {
       fail BadPlan { part: :groups(at), problem: :negative_time }
@@ -88,6 +100,11 @@ internal fn Plan.check(self) -> (Set<Name>, Layout) fails BadPlan {
   compatible = Set.of(@compatible)
   var own_times = Map<(Name, Name), Duration>()
   for at, clearing in @clearings {
+    invariant every own in @clearings[..at] { own_times.get((own.from, own.to)) == own.time }
+    invariant every key, _ in own_times {
+      any own in @clearings[..at] { (own.from, own.to) == key }
+    }
+
     pair = (clearing.from, clearing.to)
     part = PlanPart.clearings(at)
     if not (names.has(pair.0) and names.has(pair.1)) {
@@ -118,4 +135,36 @@ internal fn Plan.check(self) -> (Set<Name>, Layout) fails BadPlan {
 
 fn may_share<Name: Key + Copy + Owned>(compatible: Set<(Name, Name)>, a: Name, b: Name) -> Bool {
   a == b or compatible.has((a, b)) or compatible.has((b, a))
+}
+
+// The claims above are written in terms of these definitions, which are never compiled.
+
+internal spec fn Plan.conflicts(self, a: Name, b: Name) -> Bool {
+  a != b and not @compatible.has((a, b)) and not @compatible.has((b, a))
+}
+
+// Whether the plan gives this as the clearing time from one group to another.
+internal spec fn Plan.gives_clearing(self, from: Name, to: Name, time: Duration) -> Bool {
+  (every own in @clearings {
+    if own.from == from and own.to == to { time == own.time }
+  }) and (time == @clearing or any own in @clearings { own.from == from and own.to == to })
+}
+
+// The layout has just the plan's groups, with the times and the conflicts that were declared.
+internal spec fn Plan.is_laid_out_as(self, names: Set<Name>, layout: Layout) -> Bool {
+  names.size == @groups.size
+    and layout.timings.size == @groups.size
+    and (every index, group in @groups {
+      timing = layout.timings[index]
+      names.position(group.name) == index
+        and timing.min_turn == group.min_turn
+        and timing.gap == group.gap
+        and timing.patience == group.patience
+    })
+    and every a, from in @groups {
+      every b, to in @groups {
+        layout.conflicts(a, b) == @conflicts(from.name, to.name)
+          and if layout.clearing(a, b) is some(time) { @gives_clearing(from.name, to.name, time) }
+      }
+    }
 }
