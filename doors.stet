@@ -24,13 +24,36 @@ type Door {
 }
 
 internal type Doors {
-  layout: Layout,
+  pub readonly layout: Layout,
   doors: List<Door>,
   next_place: Int = 0,
 
   // The latest time that any call was given.
   pub readonly now: MonotonicTime = MonotonicTime.distant_past(),
 }
+  claim @doors.size == @layout.timings.size
+
+  // While a group has the space, no conflicting group has it, and they've all had time to clear.
+  claim every group in 0..@doors.size {
+    every rival, door in @doors {
+      if @has_space(group) and @layout.clearing(rival, group) is some(clearing) {
+        not @has_space(rival) and if door.last_exit is some(exit) { @now - exit >= clearing }
+      }
+    }
+  }
+
+  // A group joins the line at its end.
+  claim every door in @doors {
+    door.line_end_at_close <= @next_place
+      and if door.phase is :waiting(wait) { door.line_end_at_close <= wait.place < @next_place }
+  }
+
+  // A door stays closed while a conflicting group that has waited through its turn is waiting.
+  claim every group in 0..@doors.size {
+    every rival in 0..@doors.size {
+      if @has_had_turn(group, rival) { not @is_open(group) }
+    }
+  }
 
 internal fn Doors.new(take layout: Layout) -> Doors {
   Doors { doors: List.filled(layout.timings.size, Door {}), layout }
@@ -64,6 +87,8 @@ internal fn Doors.arrive(edit self, group: Int) {
 
 // The last of the group's occupants has left.
 internal fn Doors.vacate(edit self, group: Int) {
+  require @doors[group].is_occupied
+
   @doors[group].is_occupied = false
   @doors[group].last_exit = @now
 }
@@ -125,10 +150,14 @@ fn Doors.open_due_doors(edit self) -> Bool {
 // A door closes only for a conflicting group that's waiting, and never during its minimum turn.
 // After that it closes at the first gap in the arrivals, or when such a group has waited enough.
 fn Doors.closes_at(self, group: Int) -> MonotonicTime {
+  claim @has_come(result) == @must_close(group)
+
   :open(turn) = @doors[group].phase else return unscheduled
   timing = @layout.timings[group]
   var earliest = unscheduled
   for rival, door in @doors {
+    invariant @has_come(earliest) == any other in 0..rival { @ends_turn(other, group, turn) }
+
     if door.phase is :waiting(wait) and @layout.conflicts(group, rival) {
       out_of_patience = wait.began + @layout.timings[rival].patience
       earliest = min(earliest, min(turn.last_entry + timing.gap, out_of_patience))
@@ -142,9 +171,13 @@ fn Doors.closes_at(self, group: Int) -> MonotonicTime {
 // It may pass one that's ahead in the line in order to join a turn which keeps that group out
 // anyway, but not if that group has already waited through one of its turns.
 fn Doors.opens_at(self, group: Int) -> MonotonicTime {
+  claim @has_come(result) == @may_open(group)
+
   :waiting(wait) = @doors[group].phase else return unscheduled
   var all_clear = MonotonicTime.distant_past()
   for rival, door in @doors {
+    invariant @has_come(all_clear) == every other in 0..rival { not @holds_up(other, group, wait) }
+
     clearing = @layout.clearing(rival, group) else continue
     if door.is_occupied or door.phase is :open(_) { return unscheduled }
     if door.phase is :waiting(other) and other.place < wait.place {
@@ -159,9 +192,53 @@ fn Doors.opens_at(self, group: Int) -> MonotonicTime {
 }
 
 fn Doors.is_kept_out(self, group: Int) -> Bool {
+  claim result == @has_open_rival(group)
+
   for rival in 0..@doors.size {
     if @is_open(rival) and @layout.conflicts(rival, group) { return true }
   }
 
   false
+}
+
+// The claims above are written in terms of these definitions, which are never compiled.
+
+spec fn Doors.has_space(self, group: Int) -> Bool { @is_open(group) or @doors[group].is_occupied }
+
+// Whether a turn of the group's has ended since a conflicting rival began the wait that it's in.
+spec fn Doors.has_had_turn(self, group: Int, rival: Int) -> Bool {
+  @layout.conflicts(group, rival)
+    and @doors[rival].phase is :waiting(wait)
+    and wait.place < @doors[group].line_end_at_close
+}
+
+spec fn Doors.has_open_rival(self, group: Int) -> Bool {
+  any rival in 0..@doors.size { @is_open(rival) and @layout.conflicts(rival, group) }
+}
+
+spec fn Doors.ends_turn(self, rival: Int, group: Int, turn: Turn) -> Bool {
+  @layout.conflicts(group, rival)
+    and @doors[rival].phase is :waiting(wait)
+    and (@has_come(turn.last_entry + @layout.timings[group].gap)
+      or @has_come(wait.began + @layout.timings[rival].patience))
+}
+
+spec fn Doors.must_close(self, group: Int) -> Bool {
+  @doors[group].phase is :open(turn)
+    and @has_come(turn.began + @layout.timings[group].min_turn)
+    and any rival in 0..@doors.size { @ends_turn(rival, group, turn) }
+}
+
+spec fn Doors.holds_up(self, rival: Int, group: Int, wait: Wait) -> Bool {
+  clearing = @layout.clearing(rival, group) else return false
+  door = @doors[rival]
+  @has_space(rival)
+    or (door.last_exit is some(exit) and not @has_come(exit + clearing))
+    or @has_had_turn(group, rival)
+    or (door.phase is :waiting(other) and other.place < wait.place and not @has_open_rival(rival))
+}
+
+spec fn Doors.may_open(self, group: Int) -> Bool {
+  @doors[group].phase is :waiting(wait)
+    and every rival in 0..@doors.size { not @holds_up(rival, group, wait) }
 }
