@@ -7,6 +7,7 @@ pub module
 
 import ./doors { Doors }
 import ./plan { Layout }
+import ./visitors { Visitors }
 
 pub type Plan<Name: Key + Copy + Owned> = plan.Plan<Name>
 pub type Group<Name: Key + Copy + Owned> = plan.Group<Name>
@@ -14,6 +15,7 @@ pub type Clearing<Name: Key + Copy + Owned> = plan.Clearing<Name>
 pub type BadPlan = plan.BadPlan
 pub type PlanPart = plan.PlanPart
 pub type PlanProblem = plan.PlanProblem
+pub type Status = visitors.Status
 
 pub type Refusal = unknown_group | already_here | not_here
 
@@ -27,8 +29,6 @@ Refusal is Shown {
   }
 }
 
-pub type Status = absent | waiting | inside
-
 // Whether a group's door is open, and how many of its visitors are inside and waiting.
 pub data GroupStatus { is_open: Bool, inside: Size, waiting: Size }
 
@@ -36,16 +36,7 @@ pub data GroupStatus { is_open: Bool, inside: Size, waiting: Size }
 pub type Space<Name: Key + Copy + Owned, Visitor: Key + Copy + Owned> {
   names: Set<Name>,
   doors: Doors,
-  crowds: List<Crowd<Visitor>>,
-  group_of: Map<Visitor, Int> = Map(),
-  arrivals: Int = 0,
-}
-
-// One group's visitors. Each waiter has the number of its arrival, since a Map loses its order when
-// one of them gives up.
-type Crowd<Visitor: Key + Copy + Owned> {
-  inside: Set<Visitor> = Set(),
-  waiting: Map<Visitor, Int> = Map(),
+  visitors: Visitors<Visitor>,
 }
 
 pub fn Space.new(plan: Plan<Name>) -> Space<Name, Visitor> fails BadPlan {
@@ -56,8 +47,7 @@ pub fn Space.new(plan: Plan<Name>) -> Space<Name, Visitor> fails BadPlan {
 internal fn Space.with_layout(take names: Set<Name>, take layout: Layout) -> Space<Name, Visitor> {
   require names.size == layout.timings.size
 
-  crowds = List.filled(names.size, Crowd<Visitor> {})
-  Space { names, doors: Doors.new(layout), crowds }
+  Space { visitors: Visitors.new(names.size), names, doors: Doors.new(layout) }
 }
 
 // Adds a visitor, and returns all who may now go in, in the order that they arrived. If this
@@ -65,72 +55,47 @@ internal fn Space.with_layout(take names: Set<Name>, take layout: Layout) -> Spa
 pub fn Space.arrive(edit self, visitor: Visitor, name: Name, now: MonotonicTime) -> List<Visitor>
     fails Refusal {
   group = @names.position(name) else fail :unknown_group
-  if @group_of.has(visitor) { fail :already_here }
+  if @status(visitor) is not :absent { fail :already_here }
 
-  @group_of[visitor] = group
-  @crowds[group].waiting[visitor] = @arrivals
-  @arrivals += 1
+  @visitors.add_waiter(visitor, group)
   @doors.set_time(now)
   @doors.arrive(group)
-  @admit()
+  @doors.settle()
+  @visitors.admit(@doors)
 }
 
 // Removes a visitor that has come out, or that has given up waiting. Returns all who may now go in.
 pub fn Space.leave(edit self, visitor: Visitor, now: MonotonicTime) -> List<Visitor> fails Refusal {
-  group = @group_of.swap_remove(visitor) else fail :not_here
+  group = @visitors.group_of(visitor) else fail :not_here
+  was_inside = @status(visitor) is :inside
 
+  @visitors.remove(visitor)
   @doors.set_time(now)
-  edit crowd = @crowds[group]
-  if crowd.inside.swap_remove(visitor) {
-    if crowd.inside.is_empty() { @doors.vacate(group) }
-  } else {
-    crowd.waiting.swap_remove(visitor)
-    if crowd.waiting.is_empty() { @doors.stop_waiting(group) }
-  }
-
-  @admit()
+  if was_inside and @visitors.inside_count(group) == 0 { @doors.vacate(group) }
+  if not was_inside and @visitors.waiting_count(group) == 0 { @doors.stop_waiting(group) }
+  @doors.settle()
+  @visitors.admit(@doors)
 }
 
 // Lets time pass, and returns all who may now go in.
 pub fn Space.advance(edit self, now: MonotonicTime) -> List<Visitor> {
   @doors.set_time(now)
-  @admit()
+  @doors.settle()
+  @visitors.admit(@doors)
 }
 
 // When to call `advance`, or none if nothing will happen until somebody arrives or leaves. Ask
 // again after each call that changes the space.
 pub fn Space.next_change(self) -> MonotonicTime? { @doors.next_change() }
 
-pub fn Space.status(self, visitor: Visitor) -> Status {
-  group = @group_of.get(visitor) else return :absent
-  if @crowds[group].inside.has(visitor) { :inside } else { :waiting }
-}
+pub fn Space.status(self, visitor: Visitor) -> Status { @visitors.status(visitor) }
 
 // Returns none if the plan has no such group.
 pub fn Space.group_status(self, name: Name) -> GroupStatus? {
   group = try @names.position(name)
-  crowd = @crowds[group]
   GroupStatus {
     is_open: @doors.is_open(group),
-    inside: crowd.inside.size,
-    waiting: crowd.waiting.size,
+    inside: @visitors.inside_count(group),
+    waiting: @visitors.waiting_count(group),
   }
-}
-
-// Moves the doors, and lets in the waiters of every group that no longer has to wait.
-fn Space.admit(edit self) -> List<Visitor> {
-  @doors.settle()
-  var admitted = List<(Visitor, Int)>()
-  for group, edit crowd in @crowds {
-    if @doors.is_waiting(group) { continue }
-    for visitor, arrival in crowd.waiting {
-      crowd.inside.add(visitor)
-      admitted.push((visitor, arrival))
-    }
-
-    crowd.waiting.clear()
-  }
-
-  admitted.sort_by_int(((_, arrival)) => arrival)
-  admitted.map(((visitor, _)) => visitor)
 }
