@@ -69,6 +69,12 @@ internal fn Doors.set_time(edit self, now: MonotonicTime) { @now = max(@now, now
 
 // Somebody has come to the group's door. They go in if it's open, and otherwise the group waits.
 internal fn Doors.arrive(edit self, group: Int) {
+  claim @layout == old @layout and @now == old @now
+  claim @doors == (old @doors).with_item_at(group, @doors[group])
+  claim @last_exit(group) == (old self).last_exit(group)
+  claim @is_open(group) or @is_waiting(group)
+  claim @is_occupied(group) == (@is_open(group) or (old self).is_occupied(group))
+
   // If the caller's timer is late, an arrival mustn't revive a turn that's over.
   @close_if_due(group)
 
@@ -102,10 +108,14 @@ internal fn Doors.stop_waiting(edit self, group: Int) {
 
 // Opens and closes every door whose time has come. A group whose door opens goes in at once.
 internal fn Doors.settle(edit self) {
+  claim @has_only_admitted_since(old self)
+
   @close_due_doors()
 
   // A door that opens may let other groups join its turn.
-  while @open_due_doors() {}
+  while @open_due_doors() {
+    invariant @has_only_admitted_since(old self)
+  }
 
   // A turn may be over as soon as it has begun.
   @close_due_doors()
@@ -124,7 +134,13 @@ internal fn Doors.next_change(self) -> MonotonicTime? {
 fn Doors.has_come(self, time: MonotonicTime) -> Bool { time <= @now and time < unscheduled }
 
 fn Doors.close_due_doors(edit self) {
-  for group in 0..@doors.size { @close_if_due(group) }
+  claim @has_only_admitted_since(old self)
+
+  for group in 0..@doors.size {
+    invariant @has_only_admitted_since(old self)
+
+    @close_if_due(group)
+  }
 }
 
 fn Doors.close_if_due(edit self, group: Int) {
@@ -135,8 +151,12 @@ fn Doors.close_if_due(edit self, group: Int) {
 
 // Returns true if any door opened.
 fn Doors.open_due_doors(edit self) -> Bool {
+  claim @has_only_admitted_since(old self)
+
   var has_opened = false
   for group in 0..@doors.size {
+    invariant @has_only_admitted_since(old self)
+
     if @has_come(@opens_at(group)) {
       @doors[group].phase = :open(Turn { began: @now, last_entry: @now })
       @doors[group].is_occupied = true
@@ -203,7 +223,26 @@ fn Doors.is_kept_out(self, group: Int) -> Bool {
 
 // The claims above are written in terms of these definitions, which are never compiled.
 
-spec fn Doors.has_space(self, group: Int) -> Bool { @is_open(group) or @doors[group].is_occupied }
+internal spec fn Doors.is_occupied(self, group: Int) -> Bool { @doors[group].is_occupied }
+
+internal spec fn Doors.last_exit(self, group: Int) -> MonotonicTime? { @doors[group].last_exit }
+
+spec fn Doors.has_space(self, group: Int) -> Bool { @is_open(group) or @is_occupied(group) }
+
+// Some waiting groups may have gone in. Apart from that, nobody has come or gone, and every wait
+// is as it was.
+spec fn Doors.has_only_admitted_since(self, before: Doors) -> Bool {
+  @layout == before.layout
+    and @now == before.now
+    and @next_place == before.next_place
+    and every group, door in @doors {
+      was = before.doors[group]
+      has_gone_in = before.is_waiting(group) and not @is_waiting(group)
+      door.last_exit == was.last_exit
+        and door.is_occupied == (was.is_occupied or has_gone_in)
+        and if @is_waiting(group) { door.phase == was.phase }
+    }
+}
 
 // Whether a turn of the group's has ended since a conflicting rival began the wait that it's in.
 spec fn Doors.has_had_turn(self, group: Int, rival: Int) -> Bool {

@@ -38,6 +38,13 @@ pub type Space<Name: Key + Copy + Owned, Visitor: Key + Copy + Owned> {
   doors: Doors,
   visitors: Visitors<Visitor>,
 }
+  claim @visitors.group_count() == @names.size and @doors.layout.timings.size == @names.size
+
+  // The doors know which groups have visitors inside, and which have waiters.
+  claim every group in 0..@names.size {
+    @doors.is_occupied(group) == (@visitors.inside_count(group) > 0)
+      and @doors.is_waiting(group) == (@visitors.waiting_count(group) > 0)
+  }
 
 pub fn Space.new(plan: Plan<Name>) -> Space<Name, Visitor> fails BadPlan {
   (names, layout) = plan.check()
@@ -54,6 +61,15 @@ internal fn Space.with_layout(take names: Set<Name>, take layout: Layout) -> Spa
 // visitor isn't among them, it waits until a later call returns it.
 pub fn Space.arrive(edit self, visitor: Visitor, name: Name, now: MonotonicTime) -> List<Visitor>
     fails Refusal {
+  claim fails == (not @names.has(name) or (old self).status(visitor) is not :absent)
+  claim if fails { identical(self, old self) }
+  claim if succeeds { @group_of(visitor) == @names.position(name) }
+  claim if succeeds {
+    result.count_of(visitor) == if @status(visitor) is :inside { 1 } else { 0 }
+  }
+
+  claim if succeeds { @reports(result, old self, visitor) }
+
   group = @names.position(name) else fail :unknown_group
   if @status(visitor) is not :absent { fail :already_here }
 
@@ -66,6 +82,11 @@ pub fn Space.arrive(edit self, visitor: Visitor, name: Name, now: MonotonicTime)
 
 // Removes a visitor that has come out, or that has given up waiting. Returns all who may now go in.
 pub fn Space.leave(edit self, visitor: Visitor, now: MonotonicTime) -> List<Visitor> fails Refusal {
+  claim fails == ((old self).status(visitor) is :absent)
+  claim if fails { identical(self, old self) }
+  claim if succeeds { @status(visitor) is :absent and not result.has(visitor) }
+  claim if succeeds { @reports(result, old self, visitor) }
+
   group = @visitors.group_of(visitor) else fail :not_here
   was_inside = @status(visitor) is :inside
 
@@ -79,6 +100,8 @@ pub fn Space.leave(edit self, visitor: Visitor, now: MonotonicTime) -> List<Visi
 
 // Lets time pass, and returns all who may now go in.
 pub fn Space.advance(edit self, now: MonotonicTime) -> List<Visitor> {
+  claim @reports(result, old self, none)
+
   @doors.set_time(now)
   @doors.settle()
   @visitors.admit(@doors)
@@ -97,5 +120,28 @@ pub fn Space.group_status(self, name: Name) -> GroupStatus? {
     is_open: @doors.is_open(group),
     inside: @visitors.inside_count(group),
     waiting: @visitors.waiting_count(group),
+  }
+}
+
+// The claims above are written in terms of these definitions, which are never compiled.
+
+internal spec fn Space.group_of(self, visitor: Visitor) -> Int? { @visitors.group_of(visitor) }
+
+// Apart from the visitor that the call was about, everyone is where they were, except for the
+// waiters in `admitted`. Each of those is listed once, and is now inside.
+spec fn Space.reports(
+  self,
+  admitted: [Visitor],
+  before: Space<Name, Visitor>,
+  caller: Visitor?,
+) -> Bool {
+  every visitor: Visitor {
+    if some(visitor) != caller {
+      @group_of(visitor) == before.group_of(visitor) and match admitted.count_of(visitor) {
+        0 => @status(visitor) == before.status(visitor)
+        1 => before.status(visitor) is :waiting and @status(visitor) is :inside
+        else => false
+      }
+    }
   }
 }

@@ -9,6 +9,16 @@ internal type Visitors<Visitor: Key + Copy + Owned> {
   groups: Map<Visitor, Int> = Map(),
   arrivals: Int = 0,
 }
+  // Each visitor is either inside or waiting, in its own group's crowd and no other.
+  claim every visitor, group in @groups {
+    0 <= group < @crowds.size
+      and @crowds[group].inside.has(visitor) != @crowds[group].waiting.has(visitor)
+  }
+
+  claim every group, crowd in @crowds {
+    (every visitor in crowd.inside { @groups.get(visitor) == group })
+      and every visitor, _ in crowd.waiting { @groups.get(visitor) == group }
+  }
 
 // One group's visitors. Each waiter has the number of its arrival, since a Map loses its order when
 // one of them gives up.
@@ -35,12 +45,25 @@ internal fn Visitors.waiting_count(self, group: Int) -> Size { @crowds[group].wa
 internal fn Visitors.add_waiter(edit self, visitor: Visitor, group: Int) {
   require not @groups.has(visitor)
 
+  claim @group_of(visitor) == group and @status(visitor) is :waiting
+  claim @inside_count(group) == (old self).inside_count(group) and @waiting_count(group) > 0
+  claim @has_only_changed(visitor, group, old self)
+
   @groups[visitor] = group
   @crowds[group].waiting[visitor] = @arrivals
   @arrivals += 1
 }
 
 internal fn Visitors.remove(edit self, visitor: Visitor) {
+  claim @status(visitor) is :absent
+  claim if (old self).group_of(visitor) is some(group) {
+    was_inside = (old self).status(visitor) is :inside
+    @inside_count(group) == (old self).inside_count(group) - (if was_inside { 1 } else { 0 })
+      and @waiting_count(group)
+        == (old self).waiting_count(group) - (if was_inside { 0 } else { 1 })
+      and @has_only_changed(visitor, group, old self)
+  }
+
   group = @groups.swap_remove(visitor) else panic("the visitor is here")
   @crowds[group].inside.swap_remove(visitor)
   @crowds[group].waiting.swap_remove(visitor)
@@ -49,8 +72,48 @@ internal fn Visitors.remove(edit self, visitor: Visitor) {
 // Lets in the waiters of every group that no longer has to wait, and returns them in the order that
 // they arrived.
 internal fn Visitors.admit(edit self, doors: Doors) -> List<Visitor> {
+  claim @group_count() == (old self).group_count()
+  claim every group in 0..@group_count() {
+    was_inside = (old self).inside_count(group)
+    was_waiting = (old self).waiting_count(group)
+    if doors.is_waiting(group) {
+      @inside_count(group) == was_inside and @waiting_count(group) == was_waiting
+    } else {
+      (@inside_count(group) > 0) == (was_inside + was_waiting > 0) and @waiting_count(group) == 0
+    }
+  }
+
+  claim every visitor: Visitor {
+    goes_in = @group_of(visitor) is some(group) and not doors.is_waiting(group)
+    @group_of(visitor) == (old self).group_of(visitor)
+      and @status(visitor) == if goes_in { :inside } else { (old self).status(visitor) }
+  }
+
+  // The result has just those who went in, once each.
+  claim every visitor: Visitor {
+    result.count_of(visitor) == if @has_admitted(visitor, old self) { 1 } else { 0 }
+  }
+
   var admitted = List<(Visitor, Int)>()
   for group in 0..@crowds.size {
+    invariant @crowds.size == old @crowds.size
+    invariant every index, crowd in @crowds {
+      if index >= group or doors.is_waiting(index) {
+        identical(crowd, old @crowds[index])
+      } else {
+        crowd.has_let_in(old @crowds[index])
+      }
+    }
+
+    invariant every visitor: Visitor {
+      has_gone_in = @groups.get(visitor) is some(own)
+        and own < group
+        and not doors.is_waiting(own)
+        and (old @crowds)[own].waiting.has(visitor)
+
+      admitted.count(entry => entry.0 == visitor) == if has_gone_in { 1 } else { 0 }
+    }
+
     if not doors.is_waiting(group) { @crowds[group].let_in(edit admitted) }
   }
 
@@ -59,10 +122,62 @@ internal fn Visitors.admit(edit self, doors: Doors) -> List<Visitor> {
 }
 
 fn Crowd.let_in(edit self, edit admitted: List<(Visitor, Int)>) {
+  claim @has_let_in(old self)
+  claim every visitor: Visitor {
+    added = if (old @waiting).has(visitor) { 1 } else { 0 }
+    admitted.count(entry => entry.0 == visitor)
+      == (old admitted).count(entry => entry.0 == visitor) + added
+  }
+
   for visitor, arrival in @waiting {
+    invariant every other: Visitor {
+      is_done = @waiting.has(other) and not _rest.has(other)
+      added = if is_done { 1 } else { 0 }
+      @inside.has(other) == ((old @inside).has(other) or is_done)
+        and admitted.count(entry => entry.0 == other)
+          == (old admitted).count(entry => entry.0 == other) + added
+    }
+
     @inside.add(visitor)
     admitted.push((visitor, arrival))
   }
 
   @waiting.clear()
+}
+
+// The claims above are written in terms of these definitions, which are never compiled.
+
+internal spec fn Visitors.group_count(self) -> Int { @crowds.size }
+
+// Every other visitor and every other group is as it was.
+spec fn Visitors.has_only_changed(
+  self,
+  visitor: Visitor,
+  group: Int,
+  before: Visitors<Visitor>,
+) -> Bool {
+  @group_count() == before.group_count()
+    and (every other: Visitor {
+      if other != visitor {
+        @group_of(other) == before.group_of(other) and @status(other) == before.status(other)
+      }
+    })
+    and every other in 0..@group_count() {
+      if other != group {
+        @inside_count(other) == before.inside_count(other)
+          and @waiting_count(other) == before.waiting_count(other)
+      }
+    }
+}
+
+spec fn Visitors.has_admitted(self, visitor: Visitor, before: Visitors<Visitor>) -> Bool {
+  @status(visitor) is :inside and before.status(visitor) is :waiting
+}
+
+spec fn Crowd.has_let_in(self, before: Crowd<Visitor>) -> Bool {
+  @waiting.is_empty()
+    and @inside.is_empty() == (before.inside.is_empty() and before.waiting.is_empty())
+    and every visitor: Visitor {
+      @inside.has(visitor) == (before.inside.has(visitor) or before.waiting.has(visitor))
+    }
 }
