@@ -229,6 +229,18 @@ internal spec fn Doors.last_exit(self, group: Int) -> MonotonicTime? { @doors[gr
 
 spec fn Doors.has_space(self, group: Int) -> Bool { @is_open(group) or @is_occupied(group) }
 
+// Each group that has emptied has the present time as its last exit, and no other exit is
+// forgotten.
+internal spec fn Doors.has_noted_exits_since(self, before: Doors) -> Bool {
+  every group in 0..@doors.size {
+    if before.is_occupied(group) and not @is_occupied(group) {
+      @last_exit(group) == @now
+    } else {
+      @last_exit(group) == before.last_exit(group) or @last_exit(group) == @now
+    }
+  }
+}
+
 // Some waiting groups may have gone in. Apart from that, nobody has come or gone, and every wait
 // is as it was.
 spec fn Doors.has_only_admitted_since(self, before: Doors) -> Bool {

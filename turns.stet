@@ -46,7 +46,15 @@ pub type Space<Name: Key + Copy + Owned, Visitor: Key + Copy + Owned> {
       and @doors.is_waiting(group) == (@visitors.waiting_count(group) > 0)
   }
 
+  claim every method {
+    identical(@names, old @names)
+      and @doors.layout == old @doors.layout
+      and @doors.has_noted_exits_since(old @doors)
+  }
+
 pub fn Space.new(plan: Plan<Name>) -> Space<Name, Visitor> fails BadPlan {
+  claim if succeeds { result.follows(plan) }
+
   (names, layout) = plan.check()
   Space.with_layout(names, layout)
 }
@@ -63,7 +71,10 @@ pub fn Space.arrive(edit self, visitor: Visitor, name: Name, now: MonotonicTime)
     fails Refusal {
   claim fails == (not @names.has(name) or (old self).status(visitor) is not :absent)
   claim if fails { identical(self, old self) }
-  claim if succeeds { @group_of(visitor) == @names.position(name) }
+  claim if succeeds {
+    @now() == max((old self).now(), now) and @is_in_group(visitor, name)
+  }
+
   claim if succeeds {
     result.count_of(visitor) == if @status(visitor) is :inside { 1 } else { 0 }
   }
@@ -84,6 +95,7 @@ pub fn Space.arrive(edit self, visitor: Visitor, name: Name, now: MonotonicTime)
 pub fn Space.leave(edit self, visitor: Visitor, now: MonotonicTime) -> List<Visitor> fails Refusal {
   claim fails == ((old self).status(visitor) is :absent)
   claim if fails { identical(self, old self) }
+  claim if succeeds { @now() == max((old self).now(), now) }
   claim if succeeds { @status(visitor) is :absent and not result.has(visitor) }
   claim if succeeds { @reports(result, old self, visitor) }
 
@@ -100,6 +112,7 @@ pub fn Space.leave(edit self, visitor: Visitor, now: MonotonicTime) -> List<Visi
 
 // Lets time pass, and returns all who may now go in.
 pub fn Space.advance(edit self, now: MonotonicTime) -> List<Visitor> {
+  claim @now() == max((old self).now(), now)
   claim @reports(result, old self, none)
 
   @doors.set_time(now)
@@ -125,7 +138,24 @@ pub fn Space.group_status(self, name: Name) -> GroupStatus? {
 
 // The claims above are written in terms of these definitions, which are never compiled.
 
-internal spec fn Space.group_of(self, visitor: Visitor) -> Int? { @visitors.group_of(visitor) }
+internal spec fn Space.follows(self, plan: Plan<Name>) -> Bool {
+  plan.is_laid_out_as(@names, @doors.layout)
+}
+
+// The latest time that any call was given.
+internal spec fn Space.now(self) -> MonotonicTime { @doors.now }
+
+spec fn Space.group_of(self, visitor: Visitor) -> Int? { @visitors.group_of(visitor) }
+
+internal spec fn Space.is_in_group(self, visitor: Visitor, name: Name) -> Bool {
+  @names.has(name) and @group_of(visitor) == @names.position(name)
+}
+
+// Whether the group is still inside, or its last exit was at this time or later.
+internal spec fn Space.was_inside_until(self, name: Name, time: MonotonicTime) -> Bool {
+  @names.position(name) is some(group)
+    and (@doors.is_occupied(group) or (@doors.last_exit(group) is some(exit) and exit >= time))
+}
 
 // Apart from the visitor that the call was about, everyone is where they were, except for the
 // waiters in `admitted`. Each of those is listed once, and is now inside.
