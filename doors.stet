@@ -73,6 +73,16 @@ internal fn Doors.arrive(edit self, group: Int) {
   claim @doors == (old @doors).with_item_at(group, @doors[group])
   claim @last_exit(group) == (old self).last_exit(group)
   claim @is_open(group) or @is_waiting(group)
+  claim if (old self).is_waiting(group) { @doors[group] == old @doors[group] }
+  claim if (old self).turn_began(group) is some(began) {
+    @keeps_turn(group, began)
+      and if not @is_open(group) {
+        any rival in 0..@doors.size { @has_had_turn(group, rival) }
+      }
+  } else {
+    not @is_open(group) and @doors[group].line_end_at_close == old @doors[group].line_end_at_close
+  }
+
   claim @is_occupied(group) == (@is_open(group) or (old self).is_occupied(group))
 
   // If the caller's timer is late, an arrival mustn't revive a turn that's over.
@@ -108,13 +118,13 @@ internal fn Doors.stop_waiting(edit self, group: Int) {
 
 // Opens and closes every door whose time has come. A group whose door opens goes in at once.
 internal fn Doors.settle(edit self) {
-  claim @has_only_admitted_since(old self)
+  claim @has_only_admitted_since(old self) and @has_kept_turns_since(old self)
 
   @close_due_doors()
 
   // A door that opens may let other groups join its turn.
   while @open_due_doors() {
-    invariant @has_only_admitted_since(old self)
+    invariant @has_only_admitted_since(old self) and @has_kept_turns_since(old self)
   }
 
   // A turn may be over as soon as it has begun.
@@ -134,10 +144,10 @@ internal fn Doors.next_change(self) -> MonotonicTime? {
 fn Doors.has_come(self, time: MonotonicTime) -> Bool { time <= @now and time < unscheduled }
 
 fn Doors.close_due_doors(edit self) {
-  claim @has_only_admitted_since(old self)
+  claim @has_only_admitted_since(old self) and @has_kept_turns_since(old self)
 
   for group in 0..@doors.size {
-    invariant @has_only_admitted_since(old self)
+    invariant @has_only_admitted_since(old self) and @has_kept_turns_since(old self)
 
     @close_if_due(group)
   }
@@ -151,11 +161,11 @@ fn Doors.close_if_due(edit self, group: Int) {
 
 // Returns true if any door opened.
 fn Doors.open_due_doors(edit self) -> Bool {
-  claim @has_only_admitted_since(old self)
+  claim @has_only_admitted_since(old self) and @has_kept_turns_since(old self)
 
   var has_opened = false
   for group in 0..@doors.size {
-    invariant @has_only_admitted_since(old self)
+    invariant @has_only_admitted_since(old self) and @has_kept_turns_since(old self)
 
     if @has_come(@opens_at(group)) {
       @doors[group].phase = :open(Turn { began: @now, last_entry: @now })
@@ -257,10 +267,41 @@ spec fn Doors.has_only_admitted_since(self, before: Doors) -> Bool {
 }
 
 // Whether a turn of the group's has ended since a conflicting rival began the wait that it's in.
-spec fn Doors.has_had_turn(self, group: Int, rival: Int) -> Bool {
+internal spec fn Doors.has_had_turn(self, group: Int, rival: Int) -> Bool {
   @layout.conflicts(group, rival)
     and @doors[rival].phase is :waiting(wait)
     and wait.place < @doors[group].line_end_at_close
+}
+
+internal spec fn Doors.turn_began(self, group: Int) -> MonotonicTime? {
+  if @doors[group].phase is :open(turn) { turn.began } else { none }
+}
+
+// The group's turn that began at this time is still going on, or else it has lasted its minimum and
+// has ended for a conflicting group, which is waiting or has just gone in.
+internal spec fn Doors.keeps_turn(self, group: Int, began: MonotonicTime) -> Bool {
+  if @is_open(group) { return @turn_began(group) == began }
+  @now - began >= @layout.timings[group].min_turn
+    and (any rival in 0..@doors.size {
+      @layout.conflicts(group, rival) and (@is_waiting(rival) or @is_occupied(rival))
+    })
+    and every rival in 0..@doors.size {
+      if @layout.conflicts(group, rival) and @is_waiting(rival) { @has_had_turn(group, rival) }
+    }
+}
+
+// Every turn has been kept, and none has begun for a group that had already had one.
+spec fn Doors.has_kept_turns_since(self, before: Doors) -> Bool {
+  every group, door in @doors {
+    if before.turn_began(group) is some(began) {
+      @keeps_turn(group, began)
+    } else if before.is_waiting(group) and not @is_waiting(group) {
+      @keeps_turn(group, @now)
+        and every rival in 0..@doors.size { not before.has_had_turn(group, rival) }
+    } else {
+      door == before.doors[group]
+    }
+  }
 }
 
 spec fn Doors.has_open_rival(self, group: Int) -> Bool {

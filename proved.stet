@@ -11,11 +11,20 @@ pub type Call =
 
 // Returns those who were admitted, which is nobody if the call was refused.
 fn make(edit space: Space<Text, Int>, call: Call) -> List<Int> {
+  claim is_step(old space, space, result)
+
   match call {
     :arrive(visitor, name, now) => space.arrive(visitor, name, now) catch _ { [] }
     :leave(visitor, now) => space.leave(visitor, now) catch _ { [] }
     :advance(now) => space.advance(now)
   }
+}
+
+spec fn is_step(before: Space<Text, Int>, after: Space<Text, Int>, admitted: [Int]) -> Bool {
+  (identical(after, before) and admitted.is_empty())
+    or (after.has_same_plan(before)
+      and after.keeps_turns(admitted, before)
+      and after.repeats_no_turn(admitted, before))
 }
 
 spec fn is_inside(space: Space<Text, Int>, visitor: Int, name: Text) -> Bool {
@@ -76,4 +85,86 @@ pub fn clears_after_exit(
 
     _ = make(edit space, call)
   }
+}
+
+fn is_open(space: Space<Text, Int>, name: Text) -> Bool {
+  space.group_status(name) is some(status) and status.is_open
+}
+
+fn has_waiters(space: Space<Text, Int>, name: Text) -> Bool {
+  space.group_status(name) is some(status) and status.waiting > 0
+}
+
+// While a group has waiters, a conflicting one has at most one turn, counting one under way.
+pub fn one_turn_per_wait(
+  plan: Plan<Text>,
+  edit space: Space<Text, Int>,
+  group: Text,
+  rival: Text,
+  calls: [Call],
+) -> ProofOnly<Bool> {
+  proved require space.follows(plan) and plan.conflicts(group, rival) and has_waiters(space, group)
+
+  claim result
+
+  spec var turns = if is_open(space, rival) { 1 } else { 0 }
+  for call in calls {
+    invariant space.follows(plan) and has_waiters(space, group)
+    invariant if turns == 0 {
+      not is_open(space, rival)
+    } else {
+      turns == 1 and (is_open(space, rival) or space.has_had_turn(rival, group))
+    }
+
+    spec before = space
+    admitted = make(edit space, call)
+    if not has_waiters(space, group) { break }
+    proof rival_after_step(plan, before, space, admitted, group, rival)
+    spec turns += if not is_open(before, rival) and space.has_any_of(admitted, rival) {
+      1
+    } else {
+      0
+    }
+  }
+
+  proof_only(turns <= 1)
+}
+
+proof fn rival_after_step(
+  plan: Plan<Text>,
+  before: Space<Text, Int>,
+  after: Space<Text, Int>,
+  admitted: [Int],
+  group: Text,
+  rival: Text,
+) {
+  require before.follows(plan) and plan.conflicts(group, rival)
+  require is_step(before, after, admitted) and has_waiters(after, group)
+
+  claim if before.has_had_turn(rival, group) {
+    after.has_had_turn(rival, group) and not after.has_any_of(admitted, rival)
+  }
+
+  claim if is_open(before, rival) or after.has_any_of(admitted, rival) {
+    is_open(after, rival) or after.has_had_turn(rival, group)
+  } else {
+    not is_open(after, rival)
+  }
+}
+
+// A turn is never closed when nobody conflicting is waiting.
+pub fn stays_open(
+  plan: Plan<Text>,
+  edit space: Space<Text, Int>,
+  group: Text,
+  call: Call,
+) -> List<Int> {
+  proved require space.follows(plan) and is_open(space, group)
+
+  claim is_open(space, group) or any rival in plan.groups {
+    plan.conflicts(group, rival.name)
+      and (has_waiters(space, rival.name) or space.has_any_of(result, rival.name))
+  }
+
+  make(edit space, call)
 }

@@ -47,9 +47,7 @@ pub type Space<Name: Key + Copy + Owned, Visitor: Key + Copy + Owned> {
   }
 
   claim every method {
-    identical(@names, old @names)
-      and @doors.layout == old @doors.layout
-      and @doors.has_noted_exits_since(old @doors)
+    @has_same_plan(old self) and @doors.has_noted_exits_since(old @doors)
   }
 
 pub fn Space.new(plan: Plan<Name>) -> Space<Name, Visitor> fails BadPlan {
@@ -80,6 +78,9 @@ pub fn Space.arrive(edit self, visitor: Visitor, name: Name, now: MonotonicTime)
   }
 
   claim if succeeds { @reports(result, old self, visitor) }
+  claim if succeeds {
+    @keeps_turns(result, old self) and @repeats_no_turn(result, old self)
+  }
 
   group = @names.position(name) else fail :unknown_group
   if @status(visitor) is not :absent { fail :already_here }
@@ -98,6 +99,9 @@ pub fn Space.leave(edit self, visitor: Visitor, now: MonotonicTime) -> List<Visi
   claim if succeeds { @now() == max((old self).now(), now) }
   claim if succeeds { @status(visitor) is :absent and not result.has(visitor) }
   claim if succeeds { @reports(result, old self, visitor) }
+  claim if succeeds {
+    @keeps_turns(result, old self) and @repeats_no_turn(result, old self)
+  }
 
   group = @visitors.group_of(visitor) else fail :not_here
   was_inside = @status(visitor) is :inside
@@ -114,6 +118,7 @@ pub fn Space.leave(edit self, visitor: Visitor, now: MonotonicTime) -> List<Visi
 pub fn Space.advance(edit self, now: MonotonicTime) -> List<Visitor> {
   claim @now() == max((old self).now(), now)
   claim @reports(result, old self, none)
+  claim @keeps_turns(result, old self) and @repeats_no_turn(result, old self)
 
   @doors.set_time(now)
   @doors.settle()
@@ -174,4 +179,51 @@ spec fn Space.reports(
       }
     }
   }
+}
+
+internal spec fn Space.has_any_of(self, visitors: [Visitor], name: Name) -> Bool {
+  @names.position(name) is some(group) and @visitors.has_any_of(visitors, group)
+}
+
+internal spec fn Space.has_same_plan(self, other: Space<Name, Visitor>) -> Bool {
+  identical(@names, other.names) and @doors.layout == other.doors.layout
+}
+
+// A turn begins only by admitting somebody. Every turn, even one that began in this call, is still
+// going on, unless it has lasted its minimum and a conflicting group was waiting.
+internal spec fn Space.keeps_turns(
+  self,
+  admitted: [Visitor],
+  before: Space<Name, Visitor>,
+) -> Bool {
+  every group in 0..@names.size {
+    if before.doors.turn_began(group) is some(began) {
+      @doors.keeps_turn(group, began)
+    } else if @visitors.has_any_of(admitted, group) {
+      @doors.keeps_turn(group, @now())
+    } else {
+      not @doors.is_open(group) and if @doors.is_occupied(group) { before.doors.is_occupied(group) }
+    }
+  }
+}
+
+// Once a group has waited through a rival's turn, that rival stays out for as long as it waits.
+internal spec fn Space.repeats_no_turn(
+  self,
+  admitted: [Visitor],
+  before: Space<Name, Visitor>,
+) -> Bool {
+  every group in 0..@names.size {
+    every rival in 0..@names.size {
+      if before.doors.has_had_turn(rival, group) and @doors.is_waiting(group) {
+        @doors.has_had_turn(rival, group) and not @visitors.has_any_of(admitted, rival)
+      }
+    }
+  }
+}
+
+internal spec fn Space.has_had_turn(self, name: Name, waiting: Name) -> Bool {
+  @names.position(name) is some(group)
+    and @names.position(waiting) is some(rival)
+    and @doors.has_had_turn(group, rival)
 }

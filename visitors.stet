@@ -94,6 +94,11 @@ internal fn Visitors.admit(edit self, doors: Doors) -> List<Visitor> {
     result.count_of(visitor) == if @has_admitted(visitor, old self) { 1 } else { 0 }
   }
 
+  claim every group in 0..@group_count() {
+    @has_any_of(result, group)
+      == (not doors.is_waiting(group) and (old self).waiting_count(group) > 0)
+  }
+
   var admitted = List<(Visitor, Int)>()
   for group in 0..@crowds.size {
     invariant @crowds.size == old @crowds.size
@@ -118,7 +123,29 @@ internal fn Visitors.admit(edit self, doors: Doors) -> List<Visitor> {
   }
 
   admitted.sort_by_int(((_, arrival)) => arrival)
-  admitted.map(((visitor, _)) => visitor)
+  in_order = admitted.map(((visitor, _)) => visitor)
+  prove every visitor: Visitor {
+    in_order.count_of(visitor) == if @has_admitted(visitor, old self) { 1 } else { 0 }
+  }
+
+  prove every visitor in in_order { in_order.count_of(visitor) > 0 }
+  prove every visitor in in_order {
+    @groups.get(visitor) is some(group)
+      and not doors.is_waiting(group)
+      and (old self).waiting_count(group) > 0
+  }
+
+  // Any one of a group's waiters shows that the result has some of that group.
+  prove every group, crowd in old @crowds {
+    if not doors.is_waiting(group) and crowd.waiting.size > 0 { @has_any_of(in_order, group) }
+  } by {
+    spec first = crowd.waiting.key_at(0)
+    prove @group_of(first) == group and @has_admitted(first, old self)
+    prove in_order.count_of(first) == 1
+    prove in_order.has(first)
+  }
+
+  in_order
 }
 
 fn Crowd.let_in(edit self, edit admitted: List<(Visitor, Int)>) {
@@ -148,6 +175,12 @@ fn Crowd.let_in(edit self, edit admitted: List<(Visitor, Int)>) {
 // The claims above are written in terms of these definitions, which are never compiled.
 
 internal spec fn Visitors.group_count(self) -> Int { @crowds.size }
+
+internal spec fn Visitors.has_any_of(self, visitors: [Visitor], group: Int) -> Bool {
+  opaque
+
+  any visitor in visitors { @group_of(visitor) == group }
+}
 
 // Every other visitor and every other group is as it was.
 spec fn Visitors.has_only_changed(
