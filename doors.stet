@@ -118,12 +118,14 @@ internal fn Doors.stop_waiting(edit self, group: Int) {
 
 // Opens and closes every door whose time has come. A group whose door opens goes in at once.
 internal fn Doors.settle(edit self) {
+  claim @is_settled()
   claim @has_only_admitted_since(old self) and @has_kept_turns_since(old self)
 
   @close_due_doors()
 
   // A door that opens may let other groups join its turn.
   while @open_due_doors() {
+    invariant @is_draining_if_due()
     invariant @has_only_admitted_since(old self) and @has_kept_turns_since(old self)
   }
 
@@ -133,8 +135,12 @@ internal fn Doors.settle(edit self) {
 
 // When a door will next open or close, if nobody comes or goes before then.
 internal fn Doors.next_change(self) -> MonotonicTime? {
+  claim if @is_settled() and result is some(time) { time > @now }
+
   var earliest = unscheduled
   for group in 0..@doors.size {
+    invariant if @is_settled() { not @has_come(earliest) }
+
     earliest = min(earliest, min(@opens_at(group), @closes_at(group)))
   }
 
@@ -144,10 +150,12 @@ internal fn Doors.next_change(self) -> MonotonicTime? {
 fn Doors.has_come(self, time: MonotonicTime) -> Bool { time <= @now and time < unscheduled }
 
 fn Doors.close_due_doors(edit self) {
+  claim @has_closed_due_doors(old self, @doors.size)
   claim @has_only_admitted_since(old self) and @has_kept_turns_since(old self)
 
   for group in 0..@doors.size {
     invariant @has_only_admitted_since(old self) and @has_kept_turns_since(old self)
+    invariant @has_closed_due_doors(old self, group)
 
     @close_if_due(group)
   }
@@ -161,11 +169,20 @@ fn Doors.close_if_due(edit self, group: Int) {
 
 // Returns true if any door opened.
 fn Doors.open_due_doors(edit self) -> Bool {
+  claim if not result {
+    every group in 0..@doors.size { not @may_open(group) }
+  }
+
+  claim if (old self).is_draining_if_due() { @is_draining_if_due() }
   claim @has_only_admitted_since(old self) and @has_kept_turns_since(old self)
 
   var has_opened = false
   for group in 0..@doors.size {
     invariant @has_only_admitted_since(old self) and @has_kept_turns_since(old self)
+    invariant if (old self).is_draining_if_due() { @is_draining_if_due() }
+    invariant if not has_opened {
+      self == old self and every done in 0..group { not @may_open(done) }
+    }
 
     if @has_come(@opens_at(group)) {
       @doors[group].phase = :open(Turn { began: @now, last_entry: @now })
@@ -333,4 +350,55 @@ spec fn Doors.holds_up(self, rival: Int, group: Int, wait: Wait) -> Bool {
 spec fn Doors.may_open(self, group: Int) -> Bool {
   @doors[group].phase is :waiting(wait)
     and every rival in 0..@doors.size { not @holds_up(rival, group, wait) }
+}
+
+// No door is overdue to open or close.
+internal spec fn Doors.is_settled(self) -> Bool {
+  every group in 0..@doors.size { not @may_open(group) and not @must_close(group) }
+}
+
+// Any door that has to close has occupants, so closing it won't let another one open.
+spec fn Doors.is_draining_if_due(self) -> Bool {
+  every group in 0..@doors.size {
+    if @must_close(group) { @is_occupied(group) }
+  }
+}
+
+// Of the first `count` doors, just those that were due have closed. The rest are as they were.
+spec fn Doors.has_closed_due_doors(self, before: Doors, count: Int) -> Bool {
+  every group, door in @doors {
+    if group < count and before.must_close(group) {
+      door.phase is :closed
+    } else {
+      door == before.doors[group]
+    }
+  }
+}
+
+// What a settled space means for a waiter: some conflicting group is inside, has its door open, is
+// still clearing, or is ahead in the line. So the front of the line never waits for another waiter.
+internal proof fn waits_only_for_a_reason(doors: Doors, group: Int) {
+  require doors.is_settled() and 0 <= group < doors.doors.size and doors.now < unscheduled
+
+  claim if doors.doors[group].phase is :waiting(wait) {
+    any rival, door in doors.doors {
+      doors.layout.clearing(rival, group) is some(clearing)
+        and (door.is_occupied
+          or door.phase is :open(_)
+          or (door.last_exit is some(exit) and doors.now < exit + clearing)
+          or (door.phase is :waiting(other) and other.place < wait.place))
+    }
+  }
+}
+
+// However steadily a group keeps coming, only its minimum turn outlasts a rival's patience.
+internal proof fn patience_ends_a_turn(doors: Doors, group: Int, rival: Int) {
+  require doors.is_settled() and doors.now < unscheduled
+  require 0 <= group < doors.doors.size and 0 <= rival < doors.doors.size
+  require doors.layout.conflicts(group, rival)
+
+  claim if doors.doors[group].phase is :open(turn) and doors.doors[rival].phase is :waiting(wait) {
+    doors.now < turn.began + doors.layout.timings[group].min_turn
+      or doors.now < wait.began + doors.layout.timings[rival].patience
+  }
 }

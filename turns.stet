@@ -46,6 +46,8 @@ pub type Space<Name: Key + Copy + Owned, Visitor: Key + Copy + Owned> {
       and @doors.is_waiting(group) == (@visitors.waiting_count(group) > 0)
   }
 
+  claim @doors.is_settled()
+
   claim every method {
     @has_same_plan(old self) and @doors.has_noted_exits_since(old @doors)
   }
@@ -127,7 +129,11 @@ pub fn Space.advance(edit self, now: MonotonicTime) -> List<Visitor> {
 
 // When to call `advance`, or none if nothing will happen until somebody arrives or leaves. Ask
 // again after each call that changes the space.
-pub fn Space.next_change(self) -> MonotonicTime? { @doors.next_change() }
+pub fn Space.next_change(self) -> MonotonicTime? {
+  claim if result is some(time) { time > @now() }
+
+  @doors.next_change()
+}
 
 pub fn Space.status(self, visitor: Visitor) -> Status { @visitors.status(visitor) }
 
