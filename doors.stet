@@ -59,9 +59,17 @@ internal fn Doors.new(take layout: Layout) -> Doors {
   Doors { doors: List.filled(layout.timings.size, Door {}), layout }
 }
 
-internal fn Doors.is_open(self, group: Int) -> Bool { @doors[group].phase is :open(_) }
+internal fn Doors.is_open(self, group: Int) -> Bool {
+  require 0 <= group < @doors.size
 
-internal fn Doors.is_waiting(self, group: Int) -> Bool { @doors[group].phase is :waiting(_) }
+  @doors[group].phase is :open(_)
+}
+
+internal fn Doors.is_waiting(self, group: Int) -> Bool {
+  require 0 <= group < @doors.size
+
+  @doors[group].phase is :waiting(_)
+}
 
 // An earlier time than the last one counts as the last one, so an exit is never dated before its
 // entry, and a clearing time can only be made longer.
@@ -69,6 +77,8 @@ internal fn Doors.set_time(edit self, now: MonotonicTime) { @now = max(@now, now
 
 // Somebody has come to the group's door. They go in if it's open, and otherwise the group waits.
 internal fn Doors.arrive(edit self, group: Int) {
+  require 0 <= group < @doors.size
+
   claim @layout == old @layout and @now == old @now
   claim @doors == (old @doors).with_item_at(group, @doors[group])
   claim @last_exit(group) == (old self).last_exit(group)
@@ -103,6 +113,7 @@ internal fn Doors.arrive(edit self, group: Int) {
 
 // The last of the group's occupants has left.
 internal fn Doors.vacate(edit self, group: Int) {
+  require 0 <= group < @doors.size
   require @doors[group].is_occupied
 
   @doors[group].is_occupied = false
@@ -111,6 +122,7 @@ internal fn Doors.vacate(edit self, group: Int) {
 
 // The last of the group's waiters has given up.
 internal fn Doors.stop_waiting(edit self, group: Int) {
+  require 0 <= group < @doors.size
   require @is_waiting(group)
 
   @doors[group].phase = :closed
@@ -118,6 +130,7 @@ internal fn Doors.stop_waiting(edit self, group: Int) {
 
 // Opens and closes every door whose time has come. A group whose door opens goes in at once.
 internal fn Doors.settle(edit self) {
+  claim terminates
   claim @is_settled()
   claim @has_only_admitted_since(old self) and @has_kept_turns_since(old self)
 
@@ -125,6 +138,7 @@ internal fn Doors.settle(edit self) {
 
   // A door that opens may let other groups join its turn.
   while @open_due_doors() {
+    decreases @line_size()
     invariant @is_draining_if_due()
     invariant @has_only_admitted_since(old self) and @has_kept_turns_since(old self)
   }
@@ -162,6 +176,8 @@ fn Doors.close_due_doors(edit self) {
 }
 
 fn Doors.close_if_due(edit self, group: Int) {
+  require 0 <= group < @doors.size
+
   if not @has_come(@closes_at(group)) { return }
   @doors[group].phase = :closed
   @doors[group].line_end_at_close = @next_place
@@ -169,6 +185,7 @@ fn Doors.close_if_due(edit self, group: Int) {
 
 // Returns true if any door opened.
 fn Doors.open_due_doors(edit self) -> Bool {
+  claim if result { @line_size() < (old self).line_size() }
   claim if not result {
     every group in 0..@doors.size { not @may_open(group) }
   }
@@ -180,6 +197,7 @@ fn Doors.open_due_doors(edit self) -> Bool {
   for group in 0..@doors.size {
     invariant @has_only_admitted_since(old self) and @has_kept_turns_since(old self)
     invariant if (old self).is_draining_if_due() { @is_draining_if_due() }
+    invariant if has_opened { @line_size() < (old self).line_size() }
     invariant if not has_opened {
       self == old self and every done in 0..group { not @may_open(done) }
     }
@@ -197,6 +215,8 @@ fn Doors.open_due_doors(edit self) -> Bool {
 // A door closes only for a conflicting group that's waiting, and never during its minimum turn.
 // After that it closes at the first gap in the arrivals, or when such a group has waited enough.
 fn Doors.closes_at(self, group: Int) -> MonotonicTime {
+  require 0 <= group < @doors.size
+
   claim @has_come(result) == @must_close(group)
 
   :open(turn) = @doors[group].phase else return unscheduled
@@ -218,6 +238,8 @@ fn Doors.closes_at(self, group: Int) -> MonotonicTime {
 // It may pass one that's ahead in the line in order to join a turn which keeps that group out
 // anyway, but not if that group has already waited through one of its turns.
 fn Doors.opens_at(self, group: Int) -> MonotonicTime {
+  require 0 <= group < @doors.size
+
   claim @has_come(result) == @may_open(group)
 
   :waiting(wait) = @doors[group].phase else return unscheduled
@@ -239,6 +261,8 @@ fn Doors.opens_at(self, group: Int) -> MonotonicTime {
 }
 
 fn Doors.is_kept_out(self, group: Int) -> Bool {
+  require 0 <= group < @doors.size
+
   claim result == @has_open_rival(group)
 
   for rival in 0..@doors.size {
@@ -253,6 +277,8 @@ fn Doors.is_kept_out(self, group: Int) -> Bool {
 internal spec fn Doors.is_occupied(self, group: Int) -> Bool { @doors[group].is_occupied }
 
 internal spec fn Doors.last_exit(self, group: Int) -> MonotonicTime? { @doors[group].last_exit }
+
+spec fn Doors.line_size(self) -> Int { @doors.count(door => door.phase is :waiting(_)) }
 
 spec fn Doors.has_space(self, group: Int) -> Bool { @is_open(group) or @is_occupied(group) }
 

@@ -7,6 +7,9 @@
 
 pub module
 
+// A panic in a method of the table would end the whole process.
+must only panic explicitly
+
 import tasks { CancelReason, Notify }
 import ./turns { BadPlan, GroupStatus, Plan, Refusal, Space }
 

@@ -70,9 +70,17 @@ internal type Layout {
 
 internal data Timing { min_turn: Duration, gap: Duration, patience: Duration }
 
-internal fn Layout.clearing(self, from: Int, to: Int) -> Duration? { @clearings[from][to] }
+internal fn Layout.clearing(self, from: Int, to: Int) -> Duration? {
+  require 0 <= from < @timings.size and 0 <= to < @timings.size
 
-internal fn Layout.conflicts(self, a: Int, b: Int) -> Bool { @clearing(a, b) is not none }
+  @clearings[from][to]
+}
+
+internal fn Layout.conflicts(self, a: Int, b: Int) -> Bool {
+  require 0 <= a < @timings.size and 0 <= b < @timings.size
+
+  @clearing(a, b) is not none
+}
 
 // Returns the groups' names, each at its group's index, and the layout.
 internal fn Plan.check(self) -> (Set<Name>, Layout) fails BadPlan {

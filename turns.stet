@@ -5,6 +5,8 @@
 
 pub module
 
+must only panic explicitly
+
 import ./doors { Doors }
 import ./plan { Layout }
 import ./visitors { Visitors }

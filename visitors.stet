@@ -38,11 +38,20 @@ internal fn Visitors.status(self, visitor: Visitor) -> Status {
   if @crowds[group].inside.has(visitor) { :inside } else { :waiting }
 }
 
-internal fn Visitors.inside_count(self, group: Int) -> Size { @crowds[group].inside.size }
+internal fn Visitors.inside_count(self, group: Int) -> Size {
+  require 0 <= group < @crowds.size
 
-internal fn Visitors.waiting_count(self, group: Int) -> Size { @crowds[group].waiting.size }
+  @crowds[group].inside.size
+}
+
+internal fn Visitors.waiting_count(self, group: Int) -> Size {
+  require 0 <= group < @crowds.size
+
+  @crowds[group].waiting.size
+}
 
 internal fn Visitors.add_waiter(edit self, visitor: Visitor, group: Int) {
+  require 0 <= group < @crowds.size
   require not @groups.has(visitor)
 
   claim @group_of(visitor) == group and @status(visitor) is :waiting
@@ -72,6 +81,8 @@ internal fn Visitors.remove(edit self, visitor: Visitor) {
 // Lets in the waiters of every group that no longer has to wait, and returns them in the order that
 // they arrived.
 internal fn Visitors.admit(edit self, doors: Doors) -> List<Visitor> {
+  require doors.layout.timings.size == @crowds.size
+
   claim @group_count() == (old self).group_count()
   claim every group in 0..@group_count() {
     was_inside = (old self).inside_count(group)
