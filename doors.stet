@@ -153,8 +153,6 @@ internal fn Doors.next_change(self) -> MonotonicTime? {
 
   var earliest = unscheduled
   for group in 0..@doors.size {
-    invariant if @is_settled() { not @has_come(earliest) }
-
     earliest = min(earliest, min(@opens_at(group), @closes_at(group)))
   }
 
@@ -223,8 +221,6 @@ fn Doors.closes_at(self, group: Int) -> MonotonicTime {
   timing = @layout.timings[group]
   var earliest = unscheduled
   for rival, door in @doors {
-    invariant @has_come(earliest) == any other in 0..rival { @ends_turn(other, group, turn) }
-
     if door.phase is :waiting(wait) and @layout.conflicts(group, rival) {
       out_of_patience = wait.began + @layout.timings[rival].patience
       earliest = min(earliest, min(turn.last_entry + timing.gap, out_of_patience))
@@ -245,8 +241,6 @@ fn Doors.opens_at(self, group: Int) -> MonotonicTime {
   :waiting(wait) = @doors[group].phase else return unscheduled
   var all_clear = MonotonicTime.distant_past()
   for rival, door in @doors {
-    invariant @has_come(all_clear) == every other in 0..rival { not @holds_up(other, group, wait) }
-
     clearing = @layout.clearing(rival, group) else continue
     if door.is_occupied or door.phase is :open(_) { return unscheduled }
     if door.phase is :waiting(other) and other.place < wait.place {

@@ -109,7 +109,6 @@ pub fn one_turn_per_wait(
 
   spec var turns = if is_open(space, rival) { 1 } else { 0 }
   for call in calls {
-    invariant space.follows(plan) and has_waiters(space, group)
     invariant if turns == 0 {
       not is_open(space, rival)
     } else {

@@ -112,7 +112,6 @@ internal fn Visitors.admit(edit self, doors: Doors) -> List<Visitor> {
 
   var admitted = List<(Visitor, Int)>()
   for group in 0..@crowds.size {
-    invariant @crowds.size == old @crowds.size
     invariant every index, crowd in @crowds {
       if index >= group or doors.is_waiting(index) {
         identical(crowd, old @crowds[index])
@@ -139,7 +138,6 @@ internal fn Visitors.admit(edit self, doors: Doors) -> List<Visitor> {
     in_order.count_of(visitor) == if @has_admitted(visitor, old self) { 1 } else { 0 }
   }
 
-  prove every visitor in in_order { in_order.count_of(visitor) > 0 }
   prove every visitor in in_order {
     @groups.get(visitor) is some(group)
       and not doors.is_waiting(group)
@@ -153,7 +151,6 @@ internal fn Visitors.admit(edit self, doors: Doors) -> List<Visitor> {
     spec first = crowd.waiting.key_at(0)
     prove @group_of(first) == group and @has_admitted(first, old self)
     prove in_order.count_of(first) == 1
-    prove in_order.has(first)
   }
 
   in_order
@@ -168,14 +165,6 @@ fn Crowd.let_in(edit self, edit admitted: List<(Visitor, Int)>) {
   }
 
   for visitor, arrival in @waiting {
-    invariant every other: Visitor {
-      is_done = @waiting.has(other) and not _rest.has(other)
-      added = if is_done { 1 } else { 0 }
-      @inside.has(other) == ((old @inside).has(other) or is_done)
-        and admitted.count(entry => entry.0 == other)
-          == (old admitted).count(entry => entry.0 == other) + added
-    }
-
     @inside.add(visitor)
     admitted.push((visitor, arrival))
   }
