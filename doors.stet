@@ -83,7 +83,12 @@ internal fn Doors.arrive(edit self, group: Int) {
   claim @doors == (old @doors).with_item_at(group, @doors[group])
   claim @last_exit(group) == (old self).last_exit(group)
   claim @is_open(group) or @is_waiting(group)
-  claim if (old self).is_waiting(group) { @doors[group] == old @doors[group] }
+  claim if (old self).is_waiting(group) {
+    @doors[group] == old @doors[group]
+  } else if @doors[group].phase is :waiting(wait) {
+    wait.began == @now and wait.place == old @next_place
+  }
+
   claim if (old self).turn_began(group) is some(began) {
     @keeps_turn(group, began)
       and if not @is_open(group) {
