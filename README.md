@@ -1,2 +1,92 @@
 # turns
-A Stet package that admits visitors to a shared space, such as a one-lane bridge, that only compatible groups may occupy together.
+A Stet package that admits visitors to a shared space which only compatible groups may occupy together, such as a one-lane bridge, a test rig or a database with a maintenance mode. It extends a group's turn while its visitors keep coming, closes the door when others have waited enough, lets the occupants drain, waits out a clearing time, and opens for the next compatible set.
+
+Add it to your project with `stet add PATH_TO_THIS_FOLDER local/turns`. There are two ways to use it, and examples/ has a demo of each.
+
+## For tasks: Gate
+```stet
+import local/turns { Group, Plan }
+import local/turns/gate { Gate, GateTable, Gates }
+
+type Use = reads | writes | maintenance
+
+const plan = Plan<Use> {
+  groups: [
+    Group { name: :reads, min_turn: 2s, gap: 500ms, patience: 1s },
+    Group { name: :writes, min_turn: 2s, gap: 500ms, patience: 1s },
+    Group { name: :maintenance, patience: 30s },
+  ],
+  compatible: [(:reads, :writes)],
+  clearing: 100ms,
+}
+
+fn main() {
+  with Gates = GateTable.new() {
+    database = Gate.new(plan)
+    database.with_turn(:reads, () => Console.print("reading"))
+    database.with_turn(:maintenance, timeout: 1m, () => Console.print("alone, 2 s later"))
+  }
+}
+```
+`with_turn` waits for the group's turn, does the work, and leaves however the work ends, even by a panic. It fails with a `tasks.CancelReason` if the wait times out or is canceled. Don't call it from inside a turn at the same gate, where it may wait for itself.
+
+Put the one `with Gates` around all the tasks and cores that share a gate. In package.stet, write `may use Clock, tasks` below the package's entry.
+
+## For your own event loop or a simulation: Space
+A Space reads no clock, never waits and needs no grants. You name each visitor with a value of your own, and pass the time. With the plan above:
+```stet
+import local/turns { Space }
+
+test "maintenance follows the last exit" {
+  var space = Space<Use, Text>.new(plan)
+  start = Clock.monotonic()
+  expect space.arrive("report", :reads, start) == ["report"]
+  expect space.arrive("vacuum", :maintenance, start + 1s) == []
+  expect space.leave("report", start + 5s) == []
+  expect space.next_change() == start + 5100ms
+  expect space.advance(start + 5100ms) == ["vacuum"]
+}
+```
+
+| Call | What it does |
+|-|-|
+| `arrive(visitor, group, now)` | Adds a visitor. It fails if the group is unknown or the visitor is already here. |
+| `leave(visitor, now)` | Removes a visitor that has come out, or has given up waiting. It fails if the visitor isn't here. |
+| `advance(now)` | Lets time pass. |
+| `next_change()` | Says when to call `advance`, if at all. Ask again after each of the calls above. |
+| `status(visitor)` | Returns `:absent`, `:waiting` or `:inside`. |
+| `group_status(group)` | Says whether the door is open, and how many are inside and waiting. A Gate has this too. |
+
+The first three return **everyone who may now go in**, in the order that they arrived, and that may include other groups' waiters. If you call `advance` late, the next turn starts late and is still whole. A time that's earlier than the last one counts as the last one.
+
+## The plan
+| Field | Meaning |
+|-|-|
+| A group's `min_turn` | Its door stays open at least this long. The default is 0s. |
+| A group's `gap` | After that, its door stays open until nobody has gone in for this long. The default is 0s. |
+| A group's `patience` | Once it has waited this long, arrivals no longer extend a conflicting turn. It may still wait for minimum turns, draining, clearing and the groups ahead of it. |
+| `compatible` | The pairs that may be inside together. Any other two groups conflict. |
+| `clearing` | The time from a group's last exit until a conflicting one may go in. |
+| `clearings` | Exceptions to that, each for one direction, as in `Clearing { from: :maintenance, to: :writes, time: 5s }`. |
+
+`new` fails with a `BadPlan` that points to a negative time, an unknown or repeated group, or a clearing that's repeated or is between groups that don't conflict.
+
+Groups go in the order that they began to wait, and all of a group's waiters go in together. A group may pass a conflicting one in order to join a turn that's keeping that one out anyway, but only once during that one's wait. So if `advance` is called on time, a wait lasts at most the largest patience plus one rotation: each group's minimum turn, longest stay and longest clearing time.
+
+A call's cost depends on the groups and on how many it admits, but not on how many are waiting. With every group in conflict and waiting, we measured about 0.1 µs for 2 groups, 1 µs for 16, and 1 ms for 1,000.
+
+## What's proved
+These hold for a Space with any plan that it accepts, and any calls at any times. The first four are stated in proved.stet, with Texts for groups and Ints for visitors.
+- Visitors of conflicting groups are never inside together.
+- After any exit, nobody conflicting is inside until the full clearing time has passed.
+- While a group has waiters, each conflicting group gets at most one turn, counting one that's under way.
+- A turn is never closed when nobody conflicting is waiting.
+- A turn lasts at least its minimum. After that, no call leaves it open if a conflicting group has waited out its patience.
+- A call leaves a group waiting only if a conflicting one is inside, has its door open, is still clearing, or is ahead of it in the line.
+- Each call returns exactly the visitors that it admitted, once each, and moves nobody else. A call that's refused changes nothing.
+
+## What's only tested
+- That a turn is extended until the first gap, that a group joins a compatible turn, the order of the visitors returned, and that `next_change` is the exact time of the next change. Random traffic is compared with a plain model, and checked against the rules from a caller's side.
+- That every waiter gets in, within the time given above. This depends on the occupants leaving.
+- Which plans are accepted and which are refused.
+- Gate's own part: waking tasks, timeouts, and leaving after a failure or a panic. Its tests include callers that race on several tasks and cores. Using a gate under another `with Gates` is caught at run time, by a panic.
