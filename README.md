@@ -76,7 +76,7 @@ Groups go in the order that they began to wait, and all of a group's waiters go 
 A call's cost depends on the groups and on how many it admits, but not on how many are waiting. With every group in conflict and waiting, we measured about 0.1 µs for 2 groups, 1 µs for 16, and 1 ms for 1,000.
 
 ## What's proved
-These hold for a Space with any plan that it accepts, and any calls at any times. The first four are stated in proved.stet, with Texts for groups and Ints for visitors.
+These hold for a Space with any plan that it accepts, and any calls at any times before `MonotonicTime.distant_future()`. The first four are stated in proved.stet, with Texts for groups and Ints for visitors.
 - Visitors of conflicting groups are never inside together.
 - After any exit, nobody conflicting is inside until the full clearing time has passed.
 - While a group has waiters, each conflicting group gets at most one turn, counting one that's under way.
