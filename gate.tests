@@ -55,6 +55,19 @@ test "tasks share a turn, drain, and wait out the clearing time" {
   expect is_deserted(gate)
 }
 
+test "a task that begins to wait during a draining turn goes before that group's next" {
+  sim.set_max_delay(0ms)
+  groups = Mode.all.map(name => Group<Mode> { name, patience: 0s })
+  trips = [
+    Trip { mode: :reading, arrives: 0s, stays: 60s },
+    Trip { mode: :writing, arrives: 1s, stays: 10s },
+    Trip { mode: :reading, arrives: 2s, stays: 60s },
+    Trip { mode: :maintenance, arrives: 3s },
+  ]
+
+  expect entry_times(Gate.new(Plan { groups, clearing: 1s }), trips) == [0, 61, 74, 72]
+}
+
 test "another waiter keeps time when the first one gives up" {
   gate = new_gate()
   trips = [
