@@ -95,7 +95,13 @@ fn has_waiters(space: Space<Text, Int>, name: Text) -> Bool {
   space.group_status(name) is some(status) and status.waiting > 0
 }
 
-// While a group has waiters, a conflicting one has at most one turn, counting one under way.
+// A turn is under way until its door has closed and its last visitor has left.
+fn has_space(space: Space<Text, Int>, name: Text) -> Bool {
+  space.group_status(name) is some(status) and (status.is_open or status.inside > 0)
+}
+
+// While a group has waiters, a conflicting one has at most one turn, counting one that was open or
+// still draining when the wait began. The first call may be the one that begins it.
 pub fn one_turn_per_wait(
   plan: Plan<Text>,
   edit space: Space<Text, Int>,
@@ -103,16 +109,16 @@ pub fn one_turn_per_wait(
   rival: Text,
   calls: [Call],
 ) -> ProofOnly<Bool> {
-  proved require space.follows(plan) and plan.conflicts(group, rival) and has_waiters(space, group)
+  proved require space.follows(plan) and plan.conflicts(group, rival)
 
   claim result
 
-  spec var turns = if is_open(space, rival) { 1 } else { 0 }
+  spec var turns = if has_space(space, rival) { 1 } else { 0 }
   for call in calls {
     invariant if turns == 0 {
-      not is_open(space, rival)
+      not has_space(space, rival)
     } else {
-      turns == 1 and (is_open(space, rival) or space.has_had_turn(rival, group))
+      turns == 1 and (has_space(space, rival) or space.has_had_turn(rival, group))
     }
 
     spec before = space
@@ -140,14 +146,13 @@ proof fn rival_after_step(
   require before.follows(plan) and plan.conflicts(group, rival)
   require is_step(before, after, admitted) and has_waiters(after, group)
 
-  claim if before.has_had_turn(rival, group) {
-    after.has_had_turn(rival, group) and not after.has_any_of(admitted, rival)
-  }
+  spec has_had_space = has_space(before, rival) or before.has_had_turn(rival, group)
 
-  claim if is_open(before, rival) or after.has_any_of(admitted, rival) {
-    is_open(after, rival) or after.has_had_turn(rival, group)
+  claim if has_had_space and not is_open(before, rival) { not after.has_any_of(admitted, rival) }
+  claim if has_had_space or after.has_any_of(admitted, rival) {
+    has_space(after, rival) or after.has_had_turn(rival, group)
   } else {
-    not is_open(after, rival)
+    not has_space(after, rival)
   }
 }
 

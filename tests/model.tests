@@ -3,7 +3,9 @@
 import ./traffic { Call, Run, Timer, random_run }
 
 data Turn { group: Int, began: MonotonicTime, last_entry: MonotonicTime }
-data Wait { group: Int, began: MonotonicTime, turns_seen: List<Int> = [] }
+
+// `turns_seen` has the groups that had anybody inside when the wait began, or have closed since.
+data Wait { group: Int, began: MonotonicTime, turns_seen: List<Int> }
 
 type Model {
   run: Run,
@@ -28,13 +30,16 @@ fn Model.has_open_rival(self, group: Int) -> Bool {
 }
 
 fn Model.may_begin(self, position: Int) -> Bool {
-  group = @line[position].group
-  ahead = @line[..position].filter(wait => @run.conflicts(wait.group, group))
+  own = @line[position]
+  group = own.group
+  rivals = @line.filter(wait => @run.conflicts(wait.group, group))
+  ahead = @line[..position].filter(wait => rivals.has(wait) and not own.turns_seen.has(wait.group))
   exits = @exits.filter(((rival, _)) => @run.conflicts(rival, group))
   not @has_open_rival(group)
     and not @inside.any(visitor => @run.conflicts(@run.group_of[visitor], group))
     and exits.all(((rival, time)) => @now - time >= @run.clearing(rival, group))
-    and ahead.all(wait => @has_open_rival(wait.group) and not wait.turns_seen.has(group))
+    and not rivals.any(wait => wait.turns_seen.has(group))
+    and ahead.all(wait => @has_open_rival(wait.group))
 }
 
 fn Model.end_turn_if_over(edit self, group: Int) {
@@ -60,7 +65,7 @@ fn Model.arrive(edit self, visitor: Int) {
     @turns[position].last_entry = @now
     @let_in(group)
   } else if not @line.any(wait => wait.group == group) {
-    @line.push(Wait { group, began: @now })
+    @line.push(Wait { group, began: @now, turns_seen: @inside.map(other => @run.group_of[other]) })
   }
 }
 
@@ -87,6 +92,7 @@ fn Model.make(edit self, call: Call) -> List<Int> {
       group = @line.remove(position).group
       @turns.push(Turn { group, began: @now, last_entry: @now })
       @let_in(group)
+      position = 0
     } else {
       position += 1
     }

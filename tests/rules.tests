@@ -43,6 +43,7 @@ fn Run.admits(self, step: Step, group: Int) -> Bool {
   step.admitted.any(visitor => @group_of[visitor] == group)
 }
 
+// A turn counts if its door is open or anybody is inside, just before the wait or during it.
 test "while a group waits, no rival gets two turns" (seed: u64, timer: Timer) {
   run = random_run(seed, timer)
   count = run.plan.groups.size
@@ -53,7 +54,7 @@ test "while a group waits, no rival gets two turns" (seed: u64, timer: Timer) {
       for step in run.steps {
         is_open = step.groups[rival].is_open
         if step.groups[group].waiting == 0 {
-          turns_seen = if is_open { 1 } else { 0 }
+          turns_seen = if is_open or step.groups[rival].inside > 0 { 1 } else { 0 }
         } else if not was_open and run.admits(step, rival) {
           turns_seen += 1
         }
