@@ -59,6 +59,8 @@ test "maintenance follows the last exit" {
 
 The first three return **everyone who may now go in**, in the order that they arrived, and that may include other groups' waiters. If you call `advance` late, the next turn starts late and is still whole. A time that's earlier than the last one counts as the last one.
 
+A call's cost depends on the groups and on how many it admits, but not on how many are waiting. With every group in conflict and waiting, we measured about 0.1 µs for 2 groups, 1 µs for 16, and 1 ms for 1,000.
+
 ## The plan
 | Field | Meaning |
 |-|-|
@@ -71,22 +73,25 @@ The first three return **everyone who may now go in**, in the order that they ar
 
 `new` fails with a `BadPlan` that points to a negative time, an unknown or repeated group, or a clearing that's repeated or is between groups that don't conflict.
 
-Groups go in the order that they began to wait, and all of a group's waiters go in together. A group may pass a conflicting one in order to join a turn that's keeping that one out anyway, but only once during that one's wait. So if `advance` is called on time, a wait lasts at most the largest patience plus one rotation: each group's minimum turn, longest stay and longest clearing time.
+## Who goes next
+A turn is under way until its door has closed and its last visitor has left. So a group that begins to wait while a conflicting group has anybody inside goes before that group's next turn, even if that group's new waiters came first. Their patience still counts from when they began to wait.
 
-A call's cost depends on the groups and on how many it admits, but not on how many are waiting. With every group in conflict and waiting, we measured about 0.1 µs for 2 groups, 1 µs for 16, and 1 ms for 1,000.
+Otherwise groups go in the order that they began to wait, and at equal times the order of the calls decides. All of a group's waiters go in together. A group may pass a conflicting one in order to join a turn that's keeping that one out anyway, but not if it has already had the space during that one's wait.
+
+So if `advance` is called on time, a wait lasts at most the largest patience plus one rotation: each group's minimum turn, longest stay and longest clearing time.
 
 ## What's proved
 These hold for a Space with any plan that it accepts, and any calls at any times before `MonotonicTime.distant_future()`. The first four are stated in proved.stet, with Texts for groups and Ints for visitors.
 - Visitors of conflicting groups are never inside together.
 - After any exit, nobody conflicting is inside until the full clearing time has passed.
-- While a group has waiters, each conflicting group gets at most one turn, counting one that's under way.
+- While a group has waiters, each conflicting group gets at most one turn, counting one that was open or still draining when the wait began.
 - A turn is never closed when nobody conflicting is waiting.
 - A turn lasts at least its minimum. After that, no call leaves it open if a conflicting group has waited out its patience.
-- A call leaves a group waiting only if a conflicting one is inside, has its door open, is still clearing, or is ahead of it in the line.
+- A call leaves a group waiting only if a conflicting one is inside, has its door open, is still clearing, is ahead of it in the line, or is waiting for it to drain.
 - Each call returns exactly the visitors that it admitted, once each, and moves nobody else. A call that's refused changes nothing.
 
 ## What's only tested
-- That a turn is extended until the first gap, that a group joins a compatible turn, the order of the visitors returned, and that `next_change` is the exact time of the next change. Random traffic is compared with a plain model, and checked against the rules from a caller's side.
+- That a turn is extended until the first gap, that a group joins a compatible turn, the order in which groups go and visitors are returned, and that `next_change` is the exact time of the next change. Random traffic is compared with a plain model, and checked against the rules from a caller's side.
 - That every waiter gets in, within the time given above. This depends on the occupants leaving.
 - Which plans are accepted and which are refused.
 - Gate's own part: waking tasks, timeouts, and leaving after a failure or a panic. Its tests include callers that race on several tasks and cores. Using a gate under another `with Gates` is caught at run time, by a panic.

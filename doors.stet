@@ -18,9 +18,9 @@ type Door {
   is_occupied: Bool = false,
   last_exit: MonotonicTime? = none,
 
-  // The next place in the line when this door last closed. So a group that has a lower place has
-  // already waited through one of its turns.
-  line_end_at_close: Int = 0,
+  // The next place in the line when this door last closed, or when the group then finished
+  // draining. So a group that has a lower place has already waited through one of its turns.
+  line_end_after_turn: Int = 0,
 }
 
 internal type Doors {
@@ -44,14 +44,15 @@ internal type Doors {
 
   // A group joins the line at its end.
   claim every door in @doors {
-    door.line_end_at_close <= @next_place
-      and if door.phase is :waiting(wait) { door.line_end_at_close <= wait.place < @next_place }
+    door.line_end_after_turn <= @next_place
+      and if door.phase is :waiting(wait) { door.line_end_after_turn <= wait.place < @next_place }
   }
 
-  // A door stays closed while a conflicting group that has waited through its turn is waiting.
+  // A door stays closed while a conflicting group that has waited through its turn is waiting. That
+  // group isn't draining, so it won't lose its place.
   claim every group in 0..@doors.size {
     every rival in 0..@doors.size {
-      if @has_had_turn(group, rival) { not @is_open(group) }
+      if @has_had_turn(group, rival) { not @is_open(group) and not @is_occupied(rival) }
     }
   }
 
@@ -95,7 +96,8 @@ internal fn Doors.arrive(edit self, group: Int) {
         any rival in 0..@doors.size { @has_had_turn(group, rival) }
       }
   } else {
-    not @is_open(group) and @doors[group].line_end_at_close == old @doors[group].line_end_at_close
+    not @is_open(group)
+      and @doors[group].line_end_after_turn == old @doors[group].line_end_after_turn
   }
 
   claim @is_occupied(group) == (@is_open(group) or (old self).is_occupied(group))
@@ -116,13 +118,30 @@ internal fn Doors.arrive(edit self, group: Int) {
   }
 }
 
-// The last of the group's occupants has left.
+// The last of the group's occupants has left. If its door has closed, that ends its turn, and its
+// waiters go behind every group that's waiting. They keep the time that they've waited.
 internal fn Doors.vacate(edit self, group: Int) {
   require 0 <= group < @doors.size
   require @doors[group].is_occupied
 
+  claim @layout == old @layout and @now == old @now
+  claim @doors == (old @doors).with_item_at(group, @doors[group])
+  claim not @is_occupied(group) and @last_exit(group) == @now
+  claim @turn_began(group) == (old self).turn_began(group)
+  claim @wait_began(group) == (old self).wait_began(group)
+  claim every a in 0..@doors.size {
+    every b in 0..@doors.size { @has_had_turn(a, b) == (old self).has_had_turn(a, b) }
+  }
+
   @doors[group].is_occupied = false
   @doors[group].last_exit = @now
+  if @is_open(group) { return }
+
+  @doors[group].line_end_after_turn = @next_place
+  if @doors[group].phase is :waiting(wait) {
+    @doors[group].phase = :waiting(Wait { ..wait, place: @next_place })
+    @next_place += 1
+  }
 }
 
 // The last of the group's waiters has given up.
@@ -183,7 +202,7 @@ fn Doors.close_if_due(edit self, group: Int) {
 
   if not @has_come(@closes_at(group)) { return }
   @doors[group].phase = :closed
-  @doors[group].line_end_at_close = @next_place
+  @doors[group].line_end_after_turn = @next_place
 }
 
 // Returns true if any door opened.
@@ -237,20 +256,24 @@ fn Doors.closes_at(self, group: Int) -> MonotonicTime {
 
 // A waiting group's door opens once every conflicting group is out of its way, and has cleared.
 // It may pass one that's ahead in the line in order to join a turn which keeps that group out
-// anyway, but not if that group has already waited through one of its turns.
+// anyway, but not if that group has already waited through one of its turns. While it's draining,
+// every conflicting waiter is waiting through its turn, and so goes first.
 fn Doors.opens_at(self, group: Int) -> MonotonicTime {
   require 0 <= group < @doors.size
 
   claim @has_come(result) == @may_open(group)
 
-  :waiting(wait) = @doors[group].phase else return unscheduled
+  own = @doors[group]
+  :waiting(wait) = own.phase else return unscheduled
   var all_clear = MonotonicTime.distant_past()
   for rival, door in @doors {
     clearing = @layout.clearing(rival, group) else continue
     if door.is_occupied or door.phase is :open(_) { return unscheduled }
-    if door.phase is :waiting(other) and other.place < wait.place {
-      has_had_turn = other.place < @doors[group].line_end_at_close
-      if has_had_turn or not @is_kept_out(rival) { return unscheduled }
+    if door.phase is :waiting(other) {
+      has_had_turn = own.is_occupied or other.place < own.line_end_after_turn
+      if has_had_turn or (other.place < wait.place and not @is_kept_out(rival)) {
+        return unscheduled
+      }
     }
 
     if door.last_exit is some(exit) { all_clear = max(all_clear, exit + clearing) }
@@ -281,6 +304,10 @@ spec fn Doors.line_size(self) -> Int { @doors.count(door => door.phase is :waiti
 
 spec fn Doors.has_space(self, group: Int) -> Bool { @is_open(group) or @is_occupied(group) }
 
+internal spec fn Doors.is_draining(self, group: Int) -> Bool {
+  @is_occupied(group) and not @is_open(group)
+}
+
 // Each group that has emptied has the present time as its last exit, and no other exit is
 // forgotten.
 internal spec fn Doors.has_noted_exits_since(self, before: Doors) -> Bool {
@@ -308,11 +335,15 @@ spec fn Doors.has_only_admitted_since(self, before: Doors) -> Bool {
     }
 }
 
-// Whether a turn of the group's has ended since a conflicting rival began the wait that it's in.
+// Whether a turn of the group's has closed or been draining during a conflicting rival's wait.
 internal spec fn Doors.has_had_turn(self, group: Int, rival: Int) -> Bool {
   @layout.conflicts(group, rival)
     and @doors[rival].phase is :waiting(wait)
-    and wait.place < @doors[group].line_end_at_close
+    and (@is_draining(group) or wait.place < @doors[group].line_end_after_turn)
+}
+
+spec fn Doors.wait_began(self, group: Int) -> MonotonicTime? {
+  if @doors[group].phase is :waiting(wait) { wait.began } else { none }
 }
 
 internal spec fn Doors.turn_began(self, group: Int) -> MonotonicTime? {
@@ -401,7 +432,8 @@ spec fn Doors.has_closed_due_doors(self, before: Doors, count: Int) -> Bool {
 }
 
 // What a settled space means for a waiter: some conflicting group is inside, has its door open, is
-// still clearing, or is ahead in the line. So the front of the line never waits for another waiter.
+// still clearing, or is waiting and goes first. One that's behind in the line goes first only while
+// the waiter's group is draining. So waiters never just wait for each other.
 internal proof fn waits_only_for_a_reason(doors: Doors, group: Int) {
   require doors.is_settled() and 0 <= group < doors.doors.size and doors.now < unscheduled
 
@@ -411,7 +443,8 @@ internal proof fn waits_only_for_a_reason(doors: Doors, group: Int) {
         and (door.is_occupied
           or door.phase is :open(_)
           or (door.last_exit is some(exit) and doors.now < exit + clearing)
-          or (door.phase is :waiting(other) and other.place < wait.place))
+          or (door.phase is :waiting(other)
+            and (other.place < wait.place or doors.is_draining(group))))
     }
   }
 }

@@ -215,7 +215,8 @@ internal spec fn Space.keeps_turns(
   }
 }
 
-// Once a group has waited through a rival's turn, that rival stays out for as long as it waits.
+// Once a group has waited through a rival's turn, or begins to wait while it's draining, that rival
+// stays out for as long as it waits.
 internal spec fn Space.repeats_no_turn(
   self,
   admitted: [Visitor],
@@ -223,7 +224,8 @@ internal spec fn Space.repeats_no_turn(
 ) -> Bool {
   every group in 0..@names.size {
     every rival in 0..@names.size {
-      if before.doors.has_had_turn(rival, group) and @doors.is_waiting(group) {
+      was_draining = before.doors.is_draining(rival) and @doors.layout.conflicts(rival, group)
+      if (was_draining or before.doors.has_had_turn(rival, group)) and @doors.is_waiting(group) {
         @doors.has_had_turn(rival, group) and not @visitors.has_any_of(admitted, rival)
       }
     }
