@@ -1,5 +1,6 @@
 // Who goes in when, at a database whose visitors stay long after their door has closed.
-import turns { Group, Plan, Space }
+import turns { Clearing, Group, Plan, Space }
+import ./plans { wait_limit }
 
 table Job  | stay: Duration {
   reports  | 60s
@@ -94,4 +95,17 @@ test "a group doesn't join a compatible turn while a rival that saw it drain is 
   browser = Trip { name: "browser", job: :browsing, arrives: 0 }
   trips = [browser, r1, Trip { ..b1, gives_up: 10 }, s1, Trip { ..r2, arrives: 70 }]
   expect entries(plan, trips) == [("browser", 0), ("r1", 0), ("s1", 100), ("r2", 102)]
+}
+
+test "a wait that begins during a clearing time is within the limit" {
+  plan = Plan {
+    ..usual_plan,
+    clearing: 0s,
+    clearings: [Job.backup, :schema].map(to => Clearing<Job> { from: :reports, to, time: 30s }),
+  }
+
+  expect entries(plan, [r1, b1, r2, Trip { ..s1, arrives: 61 }])
+    == [("r1", 0), ("b1", 90), ("r2", 100), ("s1", 190)]
+  expect at(190) - at(61) <= wait_limit(plan, job => job.stay)
+  expect wait_limit(plan, job => job.stay) == 131s
 }

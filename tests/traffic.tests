@@ -1,6 +1,7 @@
 // Runs random traffic through a Space with a random plan, and records what a caller would see.
 import random { Rng }
 import turns { Clearing, Group, GroupStatus, Plan, Space }
+import ./plans
 
 pub const longest_stay = 6s
 pub const longest_clearing = 4s
@@ -22,14 +23,9 @@ pub data Step {
 
 pub data Run { plan: Plan<Int>, group_of: List<Int> = [], steps: List<Step> = [] }
 
-// These two read the plan as its user would, with none of the package's code.
-pub fn Run.conflicts(self, a: Int, b: Int) -> Bool {
-  a != b and not @plan.compatible.has((a, b)) and not @plan.compatible.has((b, a))
-}
+pub fn Run.conflicts(self, a: Int, b: Int) -> Bool { plans.conflicts(@plan, a, b) }
 
-pub fn Run.clearing(self, from: Int, to: Int) -> Duration {
-  @plan.clearings.first_where(own => own.from == from and own.to == to)?.time else @plan.clearing
-}
+pub fn Run.clearing(self, from: Int, to: Int) -> Duration { plans.clearing(@plan, from, to) }
 
 // A prompt caller calls `advance` every second. A late one often skips it.
 pub type Timer = prompt | late

@@ -1,0 +1,26 @@
+// Reads a plan as its user would, from README.md and with none of the package's code.
+import turns { Plan }
+
+pub fn conflicts<Name: Key + Copy + Owned>(plan: Plan<Name>, a: Name, b: Name) -> Bool {
+  a != b and not plan.compatible.has((a, b)) and not plan.compatible.has((b, a))
+}
+
+pub fn clearing<Name: Key + Copy + Owned>(plan: Plan<Name>, from: Name, to: Name) -> Duration {
+  plan.clearings.first_where(own => own.from == from and own.to == to)?.time else plan.clearing
+}
+
+// The longest that a wait may last, if the timer is on time.
+pub fn wait_limit<Name: Key + Copy + Owned>(
+  plan: Plan<Name>,
+  longest_stay: fn(Name) -> Duration,
+) -> Duration {
+  var rotation = 0s, head_start = 0s
+  for group in plan.groups {
+    rivals = plan.groups.filter(rival => conflicts(plan, group.name, rival.name))
+    longest_clearing = rivals.map(rival => clearing(plan, group.name, rival.name)).max() else 0s
+    rotation += group.min_turn + longest_stay(group.name) + longest_clearing
+    head_start = max(head_start, group.patience)
+  }
+
+  head_start + rotation
+}
