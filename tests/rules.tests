@@ -1,5 +1,6 @@
 // Holds random traffic to the spec's promises, judging only by what a caller sees.
-import ./traffic { Run, Step, Timer, longest_clearing, longest_patience, longest_stay, random_run }
+import ./plans { wait_limit }
+import ./traffic { Run, Step, Timer, Times, random_run }
 
 test "nobody meets a conflicting visitor, or follows one too soon" (seed: u64, timer: Timer) {
   run = random_run(seed, timer)
@@ -66,14 +67,42 @@ test "while a group waits, no rival gets two turns" (seed: u64, timer: Timer) {
   }
 }
 
-test "no wait is longer than the longest patience and one rotation" (seed: u64) {
-  run = random_run(seed, :prompt)
-  rotation = run.plan.groups.sum(group => (group.min_turn + longest_stay + longest_clearing).ms())
-  for group in 0..run.plan.groups.size {
+// The longest that any visitor of each group was inside.
+fn Run.longest_stays(self) -> List<Duration> {
+  var longest = List.filled(@plan.groups.size, 0s), entered = Map<Int, MonotonicTime>()
+  for step in @steps {
+    if step.call is :leave(visitor) and entered.get(visitor) is some(time) {
+      group = @group_of[visitor]
+      longest[group] = max(longest[group], step.now - time)
+    }
+
+    for visitor in step.admitted { entered[visitor] = step.now }
+  }
+
+  longest
+}
+
+// The longest that any group had waiters without a break.
+fn Run.longest_wait(self) -> Duration {
+  var longest = 0s
+  for group in 0..@plan.groups.size {
     var began: MonotonicTime? = none
-    for step in run.steps {
-      if began is some(time) { expect step.now - time <= longest_patience + rotation * 1ms }
+    for step in @steps {
+      if began is some(time) { longest = max(longest, step.now - time) }
       began = if step.groups[group].waiting > 0 { began else step.now } else { none }
+    }
+  }
+
+  longest
+}
+
+test "no wait is longer than the limit for its plan's own times" (seed: u64) {
+  // Few runs come near the limit, so each seed stands for several.
+  for offset in 0..10 {
+    for times in Times.all {
+      run = random_run(seed +% u64(offset), :prompt, times)
+      stays = run.longest_stays()
+      expect run.longest_wait() <= wait_limit(run.plan, group => stays[group])
     }
   }
 }

@@ -3,9 +3,7 @@ import random { Rng }
 import turns { Clearing, Group, GroupStatus, Plan, Space }
 import ./plans
 
-pub const longest_stay = 6s
-pub const longest_clearing = 4s
-pub const longest_patience = 12s
+const longest_stay = 6s
 
 const start = MonotonicTime.distant_past() + 1h
 
@@ -30,22 +28,38 @@ pub fn Run.clearing(self, from: Int, to: Int) -> Duration { plans.clearing(@plan
 // A prompt caller calls `advance` every second. A late one often skips it.
 pub type Timer = prompt | late
 
+// In a lopsided run, most times are zero, clearing outlasts patience, and a group's visitors all
+// stay equally long. So a limit that's worked out from its times has little to spare.
+pub table Times | zero_chance: F64 | longest_patience: Duration | longest_clearing: Duration {
+  mixed         | 0.2              | 12s                        | 4s
+  lopsided      | 0.75             | 1s                         | 7s
+}
+
 type Traffic {
   rng: Rng,
   space: Space<Int, Int>,
   run: Run,
   now: MonotonicTime = start,
 
+  // How long each group's visitors stay, unless that's drawn for each visitor.
+  stays: List<Duration>?,
+
   // When each visitor will come out, or give up. One that will wait however long isn't listed.
   leaves_at: Map<Int, MonotonicTime> = Map(),
 }
 
 // Visitors arrive for two minutes, and the run goes on for long enough that all should be through.
-pub fn random_run(seed: u64, timer: Timer) -> Run {
+pub fn random_run(seed: u64, timer: Timer, times: Times = :mixed) -> Run {
   var rng = random.new(seed)
-  plan = random_plan(edit rng)
+  plan = random_plan(edit rng, times)
   rates = plan.groups.map(_ => rng.float().powi(2))
-  var traffic = Traffic { rng, space: Space.new(plan), run: Run { plan } }
+  stays = if times is :lopsided {
+    plan.groups.map(_ => up_to(edit rng, longest_stay, times))
+  } else {
+    none
+  }
+
+  var traffic = Traffic { rng, space: Space.new(plan), run: Run { plan }, stays }
   for second in 0..240 {
     traffic.now = start + second * 1s
     if timer is :prompt or traffic.rng.chance(0.3) { traffic.make(:advance) }
@@ -63,22 +77,23 @@ pub fn random_run(seed: u64, timer: Timer) -> Run {
 }
 
 // Times are a few whole seconds, and are often zero, so that there are many ties.
-fn up_to(edit rng: Rng, longest: Duration) -> Duration {
-  if rng.chance(0.2) { 0s } else { rng.below(longest.seconds() + 1) * 1s }
+fn up_to(edit rng: Rng, longest: Duration, times: Times = :mixed) -> Duration {
+  if rng.chance(times.zero_chance) { 0s } else { rng.below(longest.seconds() + 1) * 1s }
 }
 
-fn random_plan(edit rng: Rng) -> Plan<Int> {
-  var plan = Plan<Int> { groups: [], clearing: up_to(edit rng, longest_clearing) }
+fn random_plan(edit rng: Rng, times: Times) -> Plan<Int> {
+  var plan = Plan<Int> { groups: [], clearing: up_to(edit rng, times.longest_clearing, times) }
   for name in 0..2 + rng.below(5) {
-    min_turn = up_to(edit rng, 5s)
-    gap = up_to(edit rng, 4s)
-    plan.groups.push(Group { name, min_turn, gap, patience: up_to(edit rng, longest_patience) })
+    min_turn = up_to(edit rng, 5s, times)
+    gap = up_to(edit rng, 4s, times)
+    patience = up_to(edit rng, times.longest_patience, times)
+    plan.groups.push(Group { name, min_turn, gap, patience })
     for other in 0..name {
       pair = if rng.chance(0.5) { (name, other) } else { (other, name) }
       if rng.chance(0.45) {
         plan.compatible.push(pair)
       } else {
-        time = up_to(edit rng, longest_clearing)
+        time = up_to(edit rng, times.longest_clearing, times)
         plan.clearings.push(Clearing { from: pair.0, to: pair.1, time })
       }
     }
@@ -105,7 +120,11 @@ fn Traffic.make(edit self, call: Call) {
     :advance => @space.advance(@now)
   }
 
-  for visitor in admitted { @leaves_at[visitor] = @now + up_to(edit @rng, longest_stay) }
+  for visitor in admitted {
+    stay = @stays.map(stays => stays[@run.group_of[visitor]]) else up_to(edit @rng, longest_stay)
+    @leaves_at[visitor] = @now + stay
+  }
+
   groups = @run.plan.groups.map(group => @space.group_status(group.name) else panic("declared"))
   @run.steps.push(Step { now: @now, call, admitted, groups, next_change: @space.next_change() })
 }
