@@ -7,10 +7,11 @@
 ## Rules that must always hold
 1. Nobody is inside together with someone from a conflicting group.
 2. Nobody goes in until the full clearing time has passed since the last exit of every conflicting group.
-3. While my group waits, no conflicting group has the space for more than one turn, counting one that was open or still draining when we began to wait. If the occupants leave, we get in.
-4. My group's turn is never closed when nobody conflicting is waiting.
-5. My group's turn lasts at least its minimum, and then for as long as we keep coming, until someone conflicting has waited enough.
-6. I'm told exactly once that I may go in, and I keep my place until I leave.
+3. While my group waits, no conflicting group has the space for more than one turn, counting one that was open or still draining when we began to wait.
+4. If the occupants leave and the timer is on time, no wait is longer than README.md's limit, worked out from that plan's own times. With a late timer, we still get in.
+5. My group's turn is never closed when nobody conflicting is waiting.
+6. My group's turn lasts at least its minimum, and then for as long as we keep coming, until someone conflicting has waited enough.
+7. I'm told exactly once that I may go in, and I keep my place until I leave.
 
 ## Other rules
 - A group keeps its place in the line, and the time that it has waited, for as long as it has any waiters, even if the first of them gives up.

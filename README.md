@@ -78,7 +78,7 @@ A turn is under way until its door has closed and its last visitor has left. So 
 
 Otherwise groups go in the order that they began to wait, and at equal times the order of the calls decides. All of a group's waiters go in together. A group may pass a conflicting one in order to join a turn that's keeping that one out anyway, but not if it has already had the space during that one's wait.
 
-So if `advance` is called on time, a wait lasts at most the largest patience plus one rotation: each group's minimum turn, longest stay and longest clearing time.
+**The limit on a wait.** If the occupants leave and `advance` is called on time, a wait lasts at most one rotation, plus the larger of the plan's largest patience and its longest clearing time. A rotation is the sum, over the groups, of each one's own minimum turn, longest stay and longest clearing time after it.
 
 ## What's proved
 These hold for a Space with any plan that it accepts, and any calls at any times before `MonotonicTime.distant_future()`. The first four are stated in proved.stet, with Texts for groups and Ints for visitors.
@@ -92,6 +92,6 @@ These hold for a Space with any plan that it accepts, and any calls at any times
 
 ## What's only tested
 - That a turn is extended until the first gap, that a group joins a compatible turn, the order in which groups go and visitors are returned, and that `next_change` is the exact time of the next change. Random traffic is compared with a plain model, and checked against the rules from a caller's side.
-- That every waiter gets in, within the time given above. This depends on the occupants leaving.
+- That every waiter gets in, within the limit given above. Random traffic is held to the limit for its own plan and stays.
 - Which plans are accepted and which are refused.
 - Gate's own part: waking tasks, timeouts, and leaving after a failure or a panic. Its tests include callers that race on several tasks and cores. Using a gate under another `with Gates` is caught at run time, by a panic.

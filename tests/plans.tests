@@ -19,7 +19,7 @@ pub fn wait_limit<Name: Key + Copy + Owned>(
     rivals = plan.groups.filter(rival => conflicts(plan, group.name, rival.name))
     longest_clearing = rivals.map(rival => clearing(plan, group.name, rival.name)).max() else 0s
     rotation += group.min_turn + longest_stay(group.name) + longest_clearing
-    head_start = max(head_start, group.patience)
+    head_start = max(head_start, max(group.patience, longest_clearing))
   }
 
   head_start + rotation
