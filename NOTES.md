@@ -14,7 +14,7 @@
 7. I'm told exactly once that I may go in, and I keep my place until I leave.
 
 ## Other rules
-- A group keeps its place in the line, and the time that it has waited, for as long as it has any waiters, even if the first of them gives up.
+- A group keeps its place in the line, and the time that it has waited, for as long as it has any waiters, even if the first of them gives up. While it's still draining, though, every conflicting group that begins to wait goes ahead of it.
 - A visitor that arrives at the very moment when its door is due to close waits for the next turn.
 - A door that has closed stays closed if its rivals then give up, until its own group has somebody to let in. That begins a new turn. Anybody who's still inside counts as part of it, so a later rival waits through one turn and not two.
 - A group may be listed as compatible with itself, or a pair listed twice. Neither changes anything.
