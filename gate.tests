@@ -1,6 +1,6 @@
 import cores
 import sim
-import ./turns { Group }
+import ./turns { Clearing, Group }
 
 type Mode = reading | writing | maintenance
 
@@ -99,6 +99,82 @@ test "a task's deadline ends its wait, and a late task doesn't go in" {
   })
 
   expect is_deserted(gate)
+}
+
+// Runs `work`, and cancels it from another task after a while.
+fn canceled_after<R: Any, E>(delay: Duration, work: fn() -> R fails E) -> R fails E {
+  tasks.cancel_when(work, () => { _ = tasks.sleep(delay) })
+}
+
+test "a waiting task that's canceled is told why, at once, and leaves" {
+  gate = new_gate()
+  start = Clock.monotonic()
+  gate.with_turn(:reading, () => {
+    expect canceled_after(1s, () => {
+      gate.with_turn(:maintenance, each(1m, forever), () => panic("it went in"))
+    }) fails CancelReason.by_sibling
+  })
+
+  expect Clock.monotonic() - start == 1s
+  expect is_deserted(gate)
+}
+
+test "a task that's already canceled is told why, and causes no clearing time" {
+  gate = new_gate()
+  expect canceled_after(1s, () => {
+    _ = tasks.sleep(forever)
+    gate.with_turn(:reading, () => panic("it went in"))
+  }) fails CancelReason.by_sibling
+
+  expect entry_times(gate, [Trip { mode: :maintenance, arrives: 0s }]) == [0]
+}
+
+test "a task that's canceled just as it's admitted does no work, and a clearing time follows" {
+  sim.set_max_delay(0ms)
+  gate = Gate.new(Plan {
+    groups: Mode.all.map(name => Group<Mode> { name, patience: 0s }),
+    clearing: 0s,
+    clearings: [Clearing { from: :maintenance, to: :writing, time: 7s }],
+  })
+
+  // The reader's exit admits the waiter, and its end then cancels the waiter before that has run.
+  expect tasks.cancel_when(
+    () => gate.with_turn(:maintenance, () => panic("it went in")),
+    () => gate.with_turn(:reading, () => { _ = tasks.sleep(1s) }) catch _ { panic("it's first") },
+  ) fails CancelReason.by_sibling
+
+  expect is_deserted(gate)
+  expect entry_times(gate, [Trip { mode: :writing, arrives: 0s }]) == [7]
+}
+
+test "another waiter keeps time when the first one is canceled" {
+  gate = new_gate()
+  trips = [
+    Trip { mode: :reading, arrives: 0s, stays: 5s },
+    Trip { mode: :maintenance, arrives: 2s },
+  ]
+  (entries, _) = tasks.all(
+    () => entry_times(gate, trips),
+    () => {
+      _ = tasks.sleep(1s)
+      expect canceled_after(6s, () => {
+        gate.with_turn(:maintenance, () => panic("it went in"))
+      }) fails CancelReason.by_sibling
+    },
+  )
+
+  expect entries == [0, 8]
+}
+
+test "a task that's canceled during its work is inside until the work ends" {
+  gate = new_gate()
+  inside = canceled_after(1s, () => gate.with_turn(:reading, () => {
+    expect tasks.sleep(forever) is :canceled
+    gate.group_status(:reading)?.inside
+  }))
+
+  expect inside == 1
+  expect entry_times(gate, [Trip { mode: :maintenance, arrives: 0s }]) == [3]
 }
 
 data Broke {}
