@@ -68,6 +68,27 @@ test "a task that begins to wait during a draining turn goes before that group's
   expect entry_times(Gate.new(Plan { groups, clearing: 1s }), trips) == [0, 61, 74, 72]
 }
 
+test "a gate gives each group's own status" {
+  gate = new_gate()
+  trips = [
+    Trip { mode: :reading, arrives: 0s, stays: 10s },
+    Trip { mode: :writing, arrives: 3s, stays: 10s },
+    Trip { mode: :writing, arrives: 4s, stays: 10s },
+    Trip { mode: :maintenance, arrives: 4s },
+  ]
+
+  _ = tasks.all(
+    () => entry_times(gate, trips),
+    () => {
+      _ = tasks.sleep(4500ms)
+      expect gate.group_status(:reading) == GroupStatus { is_open: false, inside: 1, waiting: 0 }
+      expect gate.group_status(:writing) == GroupStatus { is_open: true, inside: 2, waiting: 0 }
+      expect gate.group_status(:maintenance)
+        == GroupStatus { is_open: false, inside: 0, waiting: 1 }
+    },
+  )
+}
+
 test "another waiter keeps time when the first one gives up" {
   gate = new_gate()
   trips = [
@@ -207,10 +228,11 @@ test "a group has to be in the plan" {
   expect gate.group_status(:maintenance) is none
 }
 
-test "a gate doesn't admit anyone under another table" {
+test "a gate neither admits anyone nor gives a status under another table" {
   gate = new_gate()
-  sim.allow_panics(1)
+  sim.allow_panics(2)
   with Gates = GateTable.new() {
+    expect tasks.isolated(() => gate.group_status(:reading)) fails tasks.StopReport { .. }
     expect tasks.isolated(() => gate.with_turn(:reading, () => 7)) fails tasks.StopReport { .. }
   }
 }
