@@ -68,6 +68,30 @@ test "a task that begins to wait during a draining turn goes before that group's
   expect entry_times(Gate.new(Plan { groups, clearing: 1s }), trips) == [0, 61, 74, 72]
 }
 
+test "a gate keeps each group's own times, and each pair's own clearing time" {
+  sim.set_max_delay(0ms)
+  gate = Gate.new(Plan<Mode> {
+    groups: [
+      Group { name: :maintenance, min_turn: 20s, patience: 7s },
+      Group { name: :writing, gap: 4s, patience: 1m },
+      Group { name: :reading, gap: 1m, patience: 1m },
+    ],
+    clearing: 1s,
+    clearings: [Clearing { from: :maintenance, to: :writing, time: 30s }],
+  })
+
+  trips = [
+    Trip { mode: :reading, arrives: 0s },
+    Trip { mode: :maintenance, arrives: 1s },  // It goes in when its patience runs out.
+    Trip { mode: :reading, arrives: 9s },      // It waits for that group's minimum turn.
+    Trip { mode: :maintenance, arrives: 29s },
+    Trip { mode: :writing, arrives: 40s },  // It waits for the pair's own clearing time.
+    Trip { mode: :reading, arrives: 41s },  // It waits for a gap in the writing.
+  ]
+
+  expect entry_times(gate, trips) == [0, 8, 28, 36, 67, 71]
+}
+
 test "a gate gives each group's own status" {
   gate = new_gate()
   trips = [

@@ -81,7 +81,7 @@ fn up_to(edit rng: Rng, longest: Duration, times: Times = :mixed) -> Duration {
   if rng.chance(times.zero_chance) { 0s } else { rng.below(longest.seconds() + 1) * 1s }
 }
 
-fn random_plan(edit rng: Rng, times: Times) -> Plan<Int> {
+pub fn random_plan(edit rng: Rng, times: Times) -> Plan<Int> {
   var plan = Plan<Int> { groups: [], clearing: up_to(edit rng, times.longest_clearing, times) }
   for name in 0..2 + rng.below(5) {
     min_turn = up_to(edit rng, 5s, times)
