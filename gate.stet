@@ -43,7 +43,9 @@ pub fn Gate.with_turn<Name: Key + Copy + Owned, R: Any, E>(
   work: fn() -> R fails E,
 ) -> R fails E | Refusal | CancelReason uses Gates, Clock, tasks {
   group = @names.position(name) else fail Refusal.unknown_group
-  if not tasks.may_wait() { fail_as_canceled() }
+
+  // `may_wait` may let other tasks run, and still returns true if one of them cancels this one.
+  if not tasks.may_wait() or tasks.is_canceled() { fail_as_canceled() }
   deadline = Clock.monotonic() + timeout
 
   visit = Visit { gate: @key, visitor: Notify.new() }

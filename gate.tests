@@ -174,6 +174,17 @@ test "a task that's already canceled is told why, and causes no clearing time" {
   expect entry_times(gate, [Trip { mode: :maintenance, arrives: 0s }]) == [0]
 }
 
+test "a task that's canceled as it comes to an open door does no work" {
+  gate = Gate.new(plan)
+  simulate(only: [], () => tasks.each_index(2, _ => {
+    canceled_after(0s, () => gate.with_turn(:reading, () => {
+      expect not tasks.is_canceled()
+    })) catch CancelReason(reason) {
+      expect reason is :by_sibling
+    }
+  }))
+}
+
 test "a task that's canceled just as it's admitted does no work, and a clearing time follows" {
   sim.set_max_delay(0ms)
   gate = Gate.new(Plan {
@@ -262,16 +273,23 @@ test "a gate neither admits anyone nor gives a status under another table" {
 }
 
 data Stay { mode: Mode, entered: MonotonicTime, left: MonotonicTime }
-data Caller { mode: Mode, arrives: u8, stays: u8, gives_up_after: u8? }
+data Caller { mode: Mode, arrives: u8, stays: u8, gives_up_after: u8?, canceled_after: u8? }
 type Callers = List<Caller> where it.size <= 6
+
+fn Caller.is_patient(self) -> Bool { @gives_up_after is none and @canceled_after is none }
+
+// Times are a few whole seconds, so a cancel or a timeout often comes just as a door opens.
+fn time_limit(drawn: u8?) -> Duration { drawn.map(seconds => Int(seconds % 8) * 1s) else 1h }
 
 fn call(gate: Gate<Mode>, caller: Caller) -> Stay? {
   _ = tasks.sleep(Int(caller.arrives % 8) * 1s)
-  timeout = caller.gives_up_after.map(seconds => Int(seconds % 8) * 1s) else 1h
-  gate.with_turn(caller.mode, timeout, () => {
-    entered = Clock.monotonic()
-    _ = tasks.sleep(Int(caller.stays % 4) * 1s)
-    some(Stay { mode: caller.mode, entered, left: Clock.monotonic() })
+  canceled_after(time_limit(caller.canceled_after), () => {
+    gate.with_turn(caller.mode, time_limit(caller.gives_up_after), () => {
+      expect not tasks.is_canceled()
+      entered = Clock.monotonic()
+      _ = tasks.sleep(Int(caller.stays % 4) * 1s)
+      some(Stay { mode: caller.mode, entered, left: Clock.monotonic() })
+    })
   }) catch CancelReason(_) {
     none
   }
@@ -288,9 +306,7 @@ test "racing callers never conflict, and the patient ones all get in" (callers: 
 
   // A lost wake would leave a caller asleep until its timeout.
   expect Clock.monotonic() - start < 5m
-  for index, stay in stays {
-    expect stay is not none or callers[index].gives_up_after is not none
-  }
+  for index, stay in stays { expect stay is not none or not callers[index].is_patient() }
 
   made = stays.filter_map(stay => stay)
   for a in made.filter(stay => stay.mode is :maintenance) {
