@@ -9,7 +9,7 @@ const unscheduled = MonotonicTime.distant_future()
 // Groups that wait form a line, in which a lower place is further ahead.
 type Wait { place: Int, began: MonotonicTime }
 
-type Turn { began: MonotonicTime, last_entry: MonotonicTime }
+internal data Turn { began: MonotonicTime, last_entry: MonotonicTime }
 
 type Phase = closed | waiting(Wait) | open(Turn)
 
@@ -40,6 +40,12 @@ internal type Doors {
         not @has_space(rival) and if door.last_exit is some(exit) { @now - exit >= clearing }
       }
     }
+  }
+
+  // Nothing is dated in the future.
+  claim every door in @doors {
+    (if door.phase is :open(turn) { turn.began <= turn.last_entry <= @now })
+      and if door.last_exit is some(exit) { exit <= @now }
   }
 
   // A group joins the line at its end.
@@ -100,6 +106,10 @@ internal fn Doors.arrive(edit self, group: Int) {
       and @doors[group].line_end_after_turn == old @doors[group].line_end_after_turn
   }
 
+  claim if (old self).turn(group) is some(turn) {
+    @turn(group) == if @is_over(group, turn) { none } else { Turn { ..turn, last_entry: @now } }
+  }
+
   claim @is_occupied(group) == (@is_open(group) or (old self).is_occupied(group))
 
   // If the caller's timer is late, an arrival mustn't revive a turn that's over.
@@ -127,7 +137,7 @@ internal fn Doors.vacate(edit self, group: Int) {
   claim @layout == old @layout and @now == old @now
   claim @doors == (old @doors).with_item_at(group, @doors[group])
   claim not @is_occupied(group) and @last_exit(group) == @now
-  claim @turn_began(group) == (old self).turn_began(group)
+  claim @turn(group) == (old self).turn(group)
   claim @wait_began(group) == (old self).wait_began(group)
   claim every a in 0..@doors.size {
     every b in 0..@doors.size { @has_had_turn(a, b) == (old self).has_had_turn(a, b) }
@@ -157,14 +167,27 @@ internal fn Doors.settle(edit self) {
   claim terminates
   claim @is_settled()
   claim @has_only_admitted_since(old self) and @has_kept_turns_since(old self)
+  claim every group in 0..@doors.size {
+    turn = (old self).turn(group) else @new_turn()
+    if (old self).is_open(group) or ((old self).is_waiting(group) and not @is_waiting(group)) {
+      @turn(group) == if @had_to_end(group, turn, old self) { none } else { turn }
+    }
+  }
 
   @close_due_doors()
+  spec drained = self
 
   // A door that opens may let other groups join its turn.
   while @open_due_doors() {
     decreases @line_size()
-    invariant @is_draining_if_due()
+    invariant @is_draining_if_due() and @has_only_opened_since(drained)
     invariant @has_only_admitted_since(old self) and @has_kept_turns_since(old self)
+  }
+
+  prove every group in 0..@doors.size {
+    if (old self).turn(group) is some(turn) {
+      (old self).is_over(group, turn) == @had_to_end(group, turn, old self)
+    }
   }
 
   // A turn may be over as soon as it has begun.
@@ -213,12 +236,14 @@ fn Doors.open_due_doors(edit self) -> Bool {
   }
 
   claim if (old self).is_draining_if_due() { @is_draining_if_due() }
+  claim @has_only_opened_since(old self)
   claim @has_only_admitted_since(old self) and @has_kept_turns_since(old self)
 
   var has_opened = false
   for group in 0..@doors.size {
     invariant @has_only_admitted_since(old self) and @has_kept_turns_since(old self)
     invariant if (old self).is_draining_if_due() { @is_draining_if_due() }
+    invariant @has_only_opened_since(old self)
     invariant if has_opened { @line_size() < (old self).line_size() }
     invariant if not has_opened {
       self == old self and every done in 0..group { not @may_open(done) }
@@ -342,8 +367,44 @@ internal spec fn Doors.has_had_turn(self, group: Int, rival: Int) -> Bool {
     and (@is_draining(group) or wait.place < @doors[group].line_end_after_turn)
 }
 
-spec fn Doors.wait_began(self, group: Int) -> MonotonicTime? {
+// A group that was draining, or had already had its turn, stays out while that rival is waiting.
+internal spec fn Doors.remembers_turns_since(self, before: Doors) -> Bool {
+  every group in 0..@doors.size {
+    every rival in 0..@doors.size {
+      was_draining = before.is_draining(group) and @layout.conflicts(group, rival)
+      if (was_draining or before.has_had_turn(group, rival)) and @is_waiting(rival) {
+        @has_had_turn(group, rival) and if before.is_waiting(group) { @is_waiting(group) }
+      }
+    }
+  }
+}
+
+internal spec fn Doors.wait_began(self, group: Int) -> MonotonicTime? {
   if @doors[group].phase is :waiting(wait) { wait.began } else { none }
+}
+
+internal spec fn Doors.turn(self, group: Int) -> Turn? {
+  if @doors[group].phase is :open(turn) { turn } else { none }
+}
+
+internal spec fn Doors.new_turn(self) -> Turn { Turn { began: @now, last_entry: @now } }
+
+// Each door is as it was, unless its group was waiting and has just begun a turn.
+spec fn Doors.has_only_opened_since(self, before: Doors) -> Bool {
+  every group, door in @doors {
+    door == before.doors[group] or (before.is_waiting(group) and @turn(group) == @new_turn())
+  }
+}
+
+// Whether a call that found the doors as `before` had to end this turn. A conflicting group that's
+// inside can only have gone in during that call, and so it counts as having waited.
+internal spec fn Doors.had_to_end(self, group: Int, turn: Turn, before: Doors) -> Bool {
+  @has_come(turn.began + @layout.timings[group].min_turn) and any rival in 0..@doors.size {
+    @layout.conflicts(group, rival)
+      and (@is_waiting(rival) or @is_occupied(rival))
+      and (@has_come(turn.last_entry + @layout.timings[group].gap)
+        or @has_come((before.wait_began(rival) else @now) + @layout.timings[rival].patience))
+  }
 }
 
 internal spec fn Doors.turn_began(self, group: Int) -> MonotonicTime? {
@@ -388,10 +449,13 @@ spec fn Doors.ends_turn(self, rival: Int, group: Int, turn: Turn) -> Bool {
       or @has_come(wait.began + @layout.timings[rival].patience))
 }
 
-spec fn Doors.must_close(self, group: Int) -> Bool {
-  @doors[group].phase is :open(turn)
-    and @has_come(turn.began + @layout.timings[group].min_turn)
+spec fn Doors.is_over(self, group: Int, turn: Turn) -> Bool {
+  @has_come(turn.began + @layout.timings[group].min_turn)
     and any rival in 0..@doors.size { @ends_turn(rival, group, turn) }
+}
+
+spec fn Doors.must_close(self, group: Int) -> Bool {
+  @doors[group].phase is :open(turn) and @is_over(group, turn)
 }
 
 spec fn Doors.holds_up(self, rival: Int, group: Int, wait: Wait) -> Bool {

@@ -1,7 +1,8 @@
 // This file is only here for its proofs. It states the package's promises in terms of the plan that
 // the user wrote, and of any calls at any times.
 
-import ./turns { Plan, Space }
+import ./doors { Turn }
+import ./turns { Group, Plan, Space }
 
 // Groups are named by Texts here, and visitors by Ints.
 pub type Call =
@@ -12,6 +13,7 @@ pub type Call =
 // Returns those who were admitted, which is nobody if the call was refused.
 fn make(edit space: Space<Text, Int>, call: Call) -> List<Int> {
   claim is_step(old space, space, result)
+  claim space.times_turns(result, old space) and space.times_waits(old space)
 
   match call {
     :arrive(visitor, name, now) => space.arrive(visitor, name, now) catch _ { [] }
@@ -95,6 +97,10 @@ fn has_waiters(space: Space<Text, Int>, name: Text) -> Bool {
   space.group_status(name) is some(status) and status.waiting > 0
 }
 
+fn has_occupants(space: Space<Text, Int>, name: Text) -> Bool {
+  space.group_status(name) is some(status) and status.inside > 0
+}
+
 // A turn is under way until its door has closed and its last visitor has left.
 fn has_space(space: Space<Text, Int>, name: Text) -> Bool {
   space.group_status(name) is some(status) and (status.is_open or status.inside > 0)
@@ -171,4 +177,113 @@ pub fn stays_open(
   }
 
   make(edit space, call)
+}
+
+// The times that a space goes by are the ones that its caller saw. A turn begins with the call that
+// first admits somebody, and each call that admits somebody is its last entry. A wait begins with
+// the call that leaves a group with waiters when it had none.
+pub fn keeps_true_times(edit space: Space<Text, Int>, name: Text, call: Call) -> List<Int> {
+  claim space.turn(name)
+    == if not is_open(space, name) {
+      none
+    } else if space.has_any_of(result, name) {
+      Turn { began: (old space).turn(name)?.began else space.now(), last_entry: space.now() }
+    } else {
+      (old space).turn(name)
+    }
+
+  claim space.wait_began(name)
+    == if not has_waiters(space, name) {
+      none
+    } else if has_waiters(old space, name) {
+      (old space).wait_began(name)
+    } else {
+      space.now()
+    }
+
+  make(edit space, call)
+}
+
+// A turn lasts its minimum, and then for as long as its group keeps coming. It ends as soon as a
+// conflicting group is waiting through a gap in the entries, or has waited out its patience.
+pub fn ends_on_time(
+  plan: Plan<Text>,
+  edit space: Space<Text, Int>,
+  group: Group<Text>,
+  call: Call,
+) -> List<Int> {
+  proved require space.follows(plan) and plan.groups.has(group)
+
+  claim if is_open(old space, group.name) or space.has_any_of(result, group.name) {
+    if space.now() < MonotonicTime.distant_future() {
+      is_open(space, group.name) != is_over(plan, old space, space, result, group)
+    }
+  }
+
+  spec before = space
+  admitted = make(edit space, call)
+  proof over_as_planned(plan, before, space, admitted, group)
+  admitted
+}
+
+// The turn that the group had before a call, or else one that begins with that call.
+spec fn turn_in(before: Space<Text, Int>, after: Space<Text, Int>, name: Text) -> Turn {
+  before.turn(name) else Turn { began: after.now(), last_entry: after.now() }
+}
+
+spec fn is_over(
+  plan: Plan<Text>,
+  before: Space<Text, Int>,
+  after: Space<Text, Int>,
+  admitted: [Int],
+  group: Group<Text>,
+) -> Bool {
+  now = after.now()
+  turn = turn_in(before, after, group.name)
+  now - turn.began >= group.min_turn and any rival in plan.groups {
+    waited = now - (before.wait_began(rival.name) else now)
+    plan.conflicts(group.name, rival.name)
+      and (has_waiters(after, rival.name) or after.has_any_of(admitted, rival.name))
+      and (now - turn.last_entry >= group.gap or waited >= rival.patience)
+  }
+}
+
+proof fn over_as_planned(
+  plan: Plan<Text>,
+  before: Space<Text, Int>,
+  after: Space<Text, Int>,
+  admitted: [Int],
+  group: Group<Text>,
+) {
+  require before.follows(plan) and plan.groups.has(group) and is_step(before, after, admitted)
+  require after.times_turns(admitted, before)
+
+  claim if is_open(before, group.name) or after.has_any_of(admitted, group.name) {
+    if after.now() < MonotonicTime.distant_future() {
+      after.had_to_end(group.name, turn_in(before, after, group.name), before)
+        == is_over(plan, before, after, admitted, group)
+    }
+  }
+
+  if is_open(before, group.name) or after.has_any_of(admitted, group.name) {
+    prove every rival in plan.groups {
+      if plan.conflicts(group.name, rival.name) {
+        after.has_any_of(admitted, rival.name) == has_occupants(after, rival.name)
+      }
+    }
+  }
+}
+
+// A visitor that comes during its group's turn goes straight in, unless that turn is over.
+pub fn open_door_admits(
+  edit space: Space<Text, Int>,
+  visitor: Int,
+  name: Text,
+  now: MonotonicTime,
+) -> List<Int> {
+  proved require is_open(space, name) and space.status(visitor) is :absent
+
+  claim succeeds and result.has(visitor) == is_open(space, name)
+
+  space.arrive(visitor, name, now)
 }

@@ -7,7 +7,7 @@ pub module
 
 must only panic explicitly
 
-import ./doors { Doors }
+import ./doors { Doors, Turn }
 import ./plan { Layout }
 import ./visitors { Visitors }
 
@@ -86,14 +86,37 @@ pub fn Space.arrive(edit self, visitor: Visitor, name: Name, now: MonotonicTime)
     @keeps_turns(result, old self) and @repeats_no_turn(result, old self)
   }
 
+  claim if succeeds { @times_turns(result, old self) and @times_waits(old self) }
+
   group = @names.position(name) else fail :unknown_group
   if @status(visitor) is not :absent { fail :already_here }
 
   @visitors.add_waiter(visitor, group)
   @doors.set_time(now)
   @doors.arrive(group)
+  spec arrived = @doors
   @doors.settle()
-  @visitors.admit(@doors)
+  admitted = @visitors.admit(@doors)
+
+  // Without these steps, the searches are long and unsteady.
+  prove @times_turns(admitted, old self) by {
+    prove every other in 0..@names.size {
+      turn = (old @doors).turn(other) else @doors.new_turn()
+      @doors.had_to_end(other, turn, arrived) == @doors.had_to_end(other, turn, old @doors)
+    }
+
+    prove if (old @doors).turn(group) is some(turn) {
+      arrived.is_open(group) == @doors.is_open(group)
+        and @doors.is_open(group) != @doors.had_to_end(group, turn, arrived)
+    }
+  }
+
+  prove @repeats_no_turn(admitted, old self) by {
+    prove arrived.remembers_turns_since(old @doors)
+    prove @doors.remembers_turns_since(arrived)
+  }
+
+  admitted
 }
 
 // Removes a visitor that has come out, or that has given up waiting. Returns all who may now go in.
@@ -106,6 +129,8 @@ pub fn Space.leave(edit self, visitor: Visitor, now: MonotonicTime) -> List<Visi
   claim if succeeds {
     @keeps_turns(result, old self) and @repeats_no_turn(result, old self)
   }
+
+  claim if succeeds { @times_turns(result, old self) and @times_waits(old self) }
 
   group = @visitors.group_of(visitor) else fail :not_here
   was_inside = @status(visitor) is :inside
@@ -123,6 +148,7 @@ pub fn Space.advance(edit self, now: MonotonicTime) -> List<Visitor> {
   claim @now() == max((old self).now(), now)
   claim @reports(result, old self, none)
   claim @keeps_turns(result, old self) and @repeats_no_turn(result, old self)
+  claim @times_turns(result, old self) and @times_waits(old self)
 
   @doors.set_time(now)
   @doors.settle()
@@ -208,9 +234,40 @@ internal spec fn Space.keeps_turns(
     if before.doors.turn_began(group) is some(began) {
       @doors.keeps_turn(group, began)
     } else if @visitors.has_any_of(admitted, group) {
-      @doors.keeps_turn(group, @now())
+      @doors.keeps_turn(group, @now()) and @doors.is_occupied(group)
     } else {
       not @doors.is_open(group) and if @doors.is_occupied(group) { before.doors.is_occupied(group) }
+    }
+  }
+}
+
+// Every turn, even one that began in this call, goes on unless it had to end. Each entry moves its
+// last entry, and nothing else does. Nobody gets in on a turn that was already over.
+internal spec fn Space.times_turns(
+  self,
+  admitted: [Visitor],
+  before: Space<Name, Visitor>,
+) -> Bool {
+  opaque
+
+  every group in 0..@names.size {
+    has_entry = @visitors.has_any_of(admitted, group)
+    turn = before.doors.turn(group) else @doors.new_turn()
+    if before.doors.is_open(group) or has_entry {
+      if @doors.had_to_end(group, turn, before.doors) {
+        not @doors.is_open(group) and not (before.doors.is_open(group) and has_entry)
+      } else {
+        @doors.turn(group) == if has_entry { Turn { ..turn, last_entry: @now() } } else { turn }
+      }
+    }
+  }
+}
+
+// A wait counts from the call that began it, for as long as the group has any waiters.
+internal spec fn Space.times_waits(self, before: Space<Name, Visitor>) -> Bool {
+  every group in 0..@names.size {
+    if @doors.wait_began(group) is some(began) {
+      began == (before.doors.wait_began(group) else @now())
     }
   }
 }
@@ -230,6 +287,21 @@ internal spec fn Space.repeats_no_turn(
       }
     }
   }
+}
+
+internal spec fn Space.turn(self, name: Name) -> Turn? { @doors.turn(try @names.position(name)) }
+
+internal spec fn Space.wait_began(self, name: Name) -> MonotonicTime? {
+  @doors.wait_began(try @names.position(name))
+}
+
+internal spec fn Space.had_to_end(
+  self,
+  name: Name,
+  turn: Turn,
+  before: Space<Name, Visitor>,
+) -> Bool {
+  @names.position(name) is some(group) and @doors.had_to_end(group, turn, before.doors)
 }
 
 internal spec fn Space.has_had_turn(self, name: Name, waiting: Name) -> Bool {
