@@ -107,9 +107,11 @@ internal fn Doors.arrive(edit self, group: Int) {
   }
 
   claim if (old self).turn(group) is some(turn) {
-    @turn(group) == if @is_over(group, turn) { none } else { Turn { ..turn, last_entry: @now } }
+    @turn(group)
+      == if @is_over(group, turn, @now) { none } else { Turn { ..turn, last_entry: @now } }
   }
 
+  claim not @must_close(group, @now)
   claim @is_occupied(group) == (@is_open(group) or (old self).is_occupied(group))
 
   // If the caller's timer is late, an arrival mustn't revive a turn that's over.
@@ -166,13 +168,14 @@ internal fn Doors.stop_waiting(edit self, group: Int) {
 internal fn Doors.settle(edit self) {
   claim terminates
   claim @is_settled()
-  claim @has_only_admitted_since(old self) and @has_kept_turns_since(old self)
-  claim every group in 0..@doors.size {
-    turn = (old self).turn(group) else @new_turn()
-    if (old self).is_open(group) or ((old self).is_waiting(group) and not @is_waiting(group)) {
-      @turn(group) == if @had_to_end(group, turn, old self) { none } else { turn }
-    }
+  claim if (old self).is_settled() {
+    self == old self
+  } else {
+    any group in 0..@doors.size { @has_moved(group, old self) }
   }
+
+  claim @has_only_admitted_since(old self) and @has_kept_turns_since(old self)
+  claim @has_timed_turns_since(old self)
 
   @close_due_doors()
   spec drained = self
@@ -182,24 +185,32 @@ internal fn Doors.settle(edit self) {
     decreases @line_size()
     invariant @is_draining_if_due() and @has_only_opened_since(drained)
     invariant @has_only_admitted_since(old self) and @has_kept_turns_since(old self)
-  }
-
-  prove every group in 0..@doors.size {
-    if (old self).turn(group) is some(turn) {
-      (old self).is_over(group, turn) == @had_to_end(group, turn, old self)
-    }
+    invariant if (old self).is_settled() { self == old self }
   }
 
   // A turn may be over as soon as it has begun.
+  spec opened = self
   @close_due_doors()
+  proof closing_opens_nothing(opened, self)
+  proof keeps_turns_through(old self, opened, self)
+  proof times_turns_through(old self, drained, opened, self)
 }
 
 // When a door will next open or close, if nobody comes or goes before then.
 internal fn Doors.next_change(self) -> MonotonicTime? {
-  claim if @is_settled() and result is some(time) { time > @now }
+  claim every time: MonotonicTime {
+    (result is some(change) and change <= time) != @is_settled_at(time)
+  }
+
+  claim if result is some(change) { change < unscheduled }
 
   var earliest = unscheduled
   for group in 0..@doors.size {
+    invariant every time: MonotonicTime {
+      is_due(earliest, time)
+        == any done in 0..group { @may_open(done, time) or @must_close(done, time) }
+    }
+
     earliest = min(earliest, min(@opens_at(group), @closes_at(group)))
   }
 
@@ -232,10 +243,11 @@ fn Doors.close_if_due(edit self, group: Int) {
 fn Doors.open_due_doors(edit self) -> Bool {
   claim if result { @line_size() < (old self).line_size() }
   claim if not result {
-    every group in 0..@doors.size { not @may_open(group) }
+    every group in 0..@doors.size { not @may_open(group, @now) }
   }
 
   claim if (old self).is_draining_if_due() { @is_draining_if_due() }
+  claim if (old self).is_settled() { not result and self == old self }
   claim @has_only_opened_since(old self)
   claim @has_only_admitted_since(old self) and @has_kept_turns_since(old self)
 
@@ -244,9 +256,12 @@ fn Doors.open_due_doors(edit self) -> Bool {
     invariant @has_only_admitted_since(old self) and @has_kept_turns_since(old self)
     invariant if (old self).is_draining_if_due() { @is_draining_if_due() }
     invariant @has_only_opened_since(old self)
-    invariant if has_opened { @line_size() < (old self).line_size() }
+    invariant if has_opened {
+      @line_size() < (old self).line_size() and not (old self).is_settled()
+    }
+
     invariant if not has_opened {
-      self == old self and every done in 0..group { not @may_open(done) }
+      self == old self and every done in 0..group { not @may_open(done, @now) }
     }
 
     if @has_come(@opens_at(group)) {
@@ -264,7 +279,7 @@ fn Doors.open_due_doors(edit self) -> Bool {
 fn Doors.closes_at(self, group: Int) -> MonotonicTime {
   require 0 <= group < @doors.size
 
-  claim @has_come(result) == @must_close(group)
+  claim every time: MonotonicTime { is_due(result, time) == @must_close(group, time) }
 
   :open(turn) = @doors[group].phase else return unscheduled
   timing = @layout.timings[group]
@@ -286,7 +301,7 @@ fn Doors.closes_at(self, group: Int) -> MonotonicTime {
 fn Doors.opens_at(self, group: Int) -> MonotonicTime {
   require 0 <= group < @doors.size
 
-  claim @has_come(result) == @may_open(group)
+  claim every time: MonotonicTime { is_due(result, time) == @may_open(group, time) }
 
   own = @doors[group]
   :waiting(wait) = own.phase else return unscheduled
@@ -321,9 +336,21 @@ fn Doors.is_kept_out(self, group: Int) -> Bool {
 
 // The claims above are written in terms of these definitions, which are never compiled.
 
+spec fn is_due(deadline: MonotonicTime, time: MonotonicTime) -> Bool {
+  deadline != MonotonicTime.distant_future() and time >= deadline
+}
+
 internal spec fn Doors.is_occupied(self, group: Int) -> Bool { @doors[group].is_occupied }
 
 internal spec fn Doors.last_exit(self, group: Int) -> MonotonicTime? { @doors[group].last_exit }
+
+// Whether the group's door has closed, or its waiters have gone in.
+spec fn Doors.has_moved(self, group: Int, before: Doors) -> Bool {
+  (before.is_open(group) and not @is_open(group))
+    or (before.is_waiting(group) and not @is_waiting(group))
+}
+
+internal spec fn Doors.has_same_doors(self, other: Doors) -> Bool { @doors == other.doors }
 
 spec fn Doors.line_size(self) -> Int { @doors.count(door => door.phase is :waiting(_)) }
 
@@ -399,11 +426,21 @@ spec fn Doors.has_only_opened_since(self, before: Doors) -> Bool {
 // Whether a call that found the doors as `before` had to end this turn. A conflicting group that's
 // inside can only have gone in during that call, and so it counts as having waited.
 internal spec fn Doors.had_to_end(self, group: Int, turn: Turn, before: Doors) -> Bool {
-  @has_come(turn.began + @layout.timings[group].min_turn) and any rival in 0..@doors.size {
+  is_due(turn.began + @layout.timings[group].min_turn, @now) and any rival in 0..@doors.size {
     @layout.conflicts(group, rival)
       and (@is_waiting(rival) or @is_occupied(rival))
-      and (@has_come(turn.last_entry + @layout.timings[group].gap)
-        or @has_come((before.wait_began(rival) else @now) + @layout.timings[rival].patience))
+      and (is_due(turn.last_entry + @layout.timings[group].gap, @now)
+        or is_due((before.wait_began(rival) else @now) + @layout.timings[rival].patience, @now))
+  }
+}
+
+// Each turn that was going on, or has begun since, is as it was unless it had to end.
+spec fn Doors.has_timed_turns_since(self, before: Doors) -> Bool {
+  every group in 0..@doors.size {
+    turn = before.turn(group) else @new_turn()
+    if before.is_open(group) or (before.is_waiting(group) and not @is_waiting(group)) {
+      @turn(group) == if @had_to_end(group, turn, before) { none } else { turn }
+    }
   }
 }
 
@@ -442,55 +479,142 @@ spec fn Doors.has_open_rival(self, group: Int) -> Bool {
   any rival in 0..@doors.size { @is_open(rival) and @layout.conflicts(rival, group) }
 }
 
-spec fn Doors.ends_turn(self, rival: Int, group: Int, turn: Turn) -> Bool {
+spec fn Doors.ends_turn(self, rival: Int, group: Int, turn: Turn, time: MonotonicTime) -> Bool {
   @layout.conflicts(group, rival)
     and @doors[rival].phase is :waiting(wait)
-    and (@has_come(turn.last_entry + @layout.timings[group].gap)
-      or @has_come(wait.began + @layout.timings[rival].patience))
+    and (is_due(turn.last_entry + @layout.timings[group].gap, time)
+      or is_due(wait.began + @layout.timings[rival].patience, time))
 }
 
-spec fn Doors.is_over(self, group: Int, turn: Turn) -> Bool {
-  @has_come(turn.began + @layout.timings[group].min_turn)
-    and any rival in 0..@doors.size { @ends_turn(rival, group, turn) }
+spec fn Doors.is_over(self, group: Int, turn: Turn, time: MonotonicTime) -> Bool {
+  is_due(turn.began + @layout.timings[group].min_turn, time)
+    and any rival in 0..@doors.size { @ends_turn(rival, group, turn, time) }
 }
 
-spec fn Doors.must_close(self, group: Int) -> Bool {
-  @doors[group].phase is :open(turn) and @is_over(group, turn)
+spec fn Doors.must_close(self, group: Int, time: MonotonicTime) -> Bool {
+  @doors[group].phase is :open(turn) and @is_over(group, turn, time)
 }
 
-spec fn Doors.holds_up(self, rival: Int, group: Int, wait: Wait) -> Bool {
+spec fn Doors.holds_up(self, rival: Int, group: Int, wait: Wait, time: MonotonicTime) -> Bool {
   clearing = @layout.clearing(rival, group) else return false
   door = @doors[rival]
   @has_space(rival)
-    or (door.last_exit is some(exit) and not @has_come(exit + clearing))
+    or (door.last_exit is some(exit) and not is_due(exit + clearing, time))
     or @has_had_turn(group, rival)
     or (door.phase is :waiting(other) and other.place < wait.place and not @has_open_rival(rival))
 }
 
-spec fn Doors.may_open(self, group: Int) -> Bool {
+spec fn Doors.may_open(self, group: Int, time: MonotonicTime) -> Bool {
   @doors[group].phase is :waiting(wait)
-    and every rival in 0..@doors.size { not @holds_up(rival, group, wait) }
+    and every rival in 0..@doors.size { not @holds_up(rival, group, wait, time) }
 }
 
-// No door is overdue to open or close.
-internal spec fn Doors.is_settled(self) -> Bool {
-  every group in 0..@doors.size { not @may_open(group) and not @must_close(group) }
+// No door would be overdue to open or close at that time, if nobody came or went until then.
+internal spec fn Doors.is_settled_at(self, time: MonotonicTime) -> Bool {
+  every group in 0..@doors.size { not @may_open(group, time) and not @must_close(group, time) }
 }
+
+internal spec fn Doors.is_settled(self) -> Bool { @is_settled_at(@now) }
 
 // Any door that has to close has occupants, so closing it won't let another one open.
 spec fn Doors.is_draining_if_due(self) -> Bool {
   every group in 0..@doors.size {
-    if @must_close(group) { @is_occupied(group) }
+    if @must_close(group, @now) { @is_occupied(group) }
   }
 }
 
 // Of the first `count` doors, just those that were due have closed. The rest are as they were.
 spec fn Doors.has_closed_due_doors(self, before: Doors, count: Int) -> Bool {
   every group, door in @doors {
-    if group < count and before.must_close(group) {
+    if group < count and before.must_close(group, @now) {
       door.phase is :closed
     } else {
       door == before.doors[group]
+    }
+  }
+}
+
+// It doesn't matter whether a turn is judged from before a call, or from just before it settles.
+internal proof fn ends_alike(before: Doors, unsettled: Doors, after: Doors) {
+  require before.layout == after.layout and after.has_only_admitted_since(unsettled)
+  require after.has_kept_turns_since(unsettled)
+  require every group in 0..after.doors.size {
+    if unsettled.wait_began(group) is some(began) {
+      began == (before.wait_began(group) else after.now)
+    }
+  }
+
+  claim every group in 0..after.doors.size {
+    turn = before.turn(group) else after.new_turn()
+    if unsettled.has_space(group) or after.has_space(group) {
+      after.had_to_end(group, turn, unsettled) == after.had_to_end(group, turn, before)
+    }
+  }
+}
+
+// Settling doesn't undo what an arrival decided about its own group's turn.
+internal proof fn arrival_decides(arrived: Doors, after: Doors, group: Int, turn: Turn) {
+  require after.has_only_admitted_since(arrived) and after.has_kept_turns_since(arrived)
+  require after.has_timed_turns_since(arrived) and 0 <= group < after.doors.size
+  require not arrived.must_close(group, arrived.now)
+  require arrived.is_open(group) != arrived.is_over(group, turn, arrived.now)
+  require arrived.is_open(group)
+    or any rival in 0..after.doors.size { arrived.has_had_turn(group, rival) }
+
+  claim after.turn(group) == arrived.turn(group)
+  claim after.is_open(group) != after.had_to_end(group, turn, arrived)
+}
+
+proof fn closing_opens_nothing(before: Doors, after: Doors) {
+  require before.is_draining_if_due()
+  require every group in 0..before.doors.size { not before.may_open(group, before.now) }
+  require after.has_only_admitted_since(before)
+  require after.has_closed_due_doors(before, before.doors.size)
+
+  claim after.is_settled()
+
+  prove every group in 0..before.doors.size {
+    after.has_space(group) == before.has_space(group)
+      and if after.has_open_rival(group) { before.has_open_rival(group) }
+  }
+
+  prove every group in 0..before.doors.size {
+    every rival in 0..before.doors.size {
+      if before.has_had_turn(group, rival) { after.has_had_turn(group, rival) }
+    }
+  }
+}
+
+proof fn keeps_turns_through(first: Doors, middle: Doors, last: Doors) {
+  require middle.has_only_admitted_since(first) and middle.has_kept_turns_since(first)
+  require last.has_only_admitted_since(middle) and last.has_kept_turns_since(middle)
+
+  claim last.has_kept_turns_since(first)
+}
+
+proof fn times_turns_through(first: Doors, drained: Doors, opened: Doors, last: Doors) {
+  require drained.has_only_admitted_since(first) and opened.has_only_admitted_since(first)
+  require last.has_only_admitted_since(opened)
+  require drained.has_closed_due_doors(first, first.doors.size)
+  require opened.has_only_opened_since(drained)
+  require last.has_closed_due_doors(opened, first.doors.size)
+
+  claim last.has_timed_turns_since(first)
+  claim last == first or any group in 0..first.doors.size { last.has_moved(group, first) } by {
+    prove if every group in 0..first.doors.size { not last.has_moved(group, first) } {
+      every group, door in last.doors { door == first.doors[group] }
+    }
+  }
+
+  prove every group in 0..first.doors.size {
+    if first.turn(group) is some(turn) {
+      first.is_over(group, turn, first.now) == last.had_to_end(group, turn, first)
+    }
+  }
+
+  prove every group in 0..first.doors.size {
+    if opened.turn(group) is some(turn) {
+      opened.is_over(group, turn, first.now) == last.had_to_end(group, turn, first)
     }
   }
 }

@@ -287,3 +287,31 @@ pub fn open_door_admits(
 
   space.arrive(visitor, name, now)
 }
+
+// `next_change` is never early, late or missing. From that time on, `advance` admits somebody or
+// closes a door. Before it, `advance` does neither, and `next_change` stays as it was.
+pub fn next_change_is_exact(
+  plan: Plan<Text>,
+  edit space: Space<Text, Int>,
+  now: MonotonicTime,
+) -> ProofOnly<Bool> {
+  proved require space.follows(plan)
+
+  claim result
+
+  spec before = space
+  alarm = space.next_change()
+  admitted = space.advance(now)
+  next_alarm = space.next_change()
+  spec has_closed = any group in plan.groups {
+    is_open(before, group.name) and not is_open(space, group.name)
+  }
+
+  proof_only(
+    if alarm is some(time) and time <= now {
+      has_closed or not admitted.is_empty()
+    } else {
+      not has_closed and admitted.is_empty() and next_alarm == alarm
+    }
+  )
+}

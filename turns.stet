@@ -7,7 +7,7 @@ pub module
 
 must only panic explicitly
 
-import ./doors { Doors, Turn }
+import ./doors { Doors, Turn, arrival_decides, ends_alike }
 import ./plan { Layout }
 import ./visitors { Visitors }
 
@@ -101,14 +101,16 @@ pub fn Space.arrive(edit self, visitor: Visitor, name: Name, now: MonotonicTime)
   // Without these steps, the searches are long and unsteady.
   prove @times_turns(admitted, old self) by {
     prove every other in 0..@names.size {
-      turn = (old @doors).turn(other) else @doors.new_turn()
-      @doors.had_to_end(other, turn, arrived) == @doors.had_to_end(other, turn, old @doors)
+      @visitors.has_any_of(admitted, other)
+        == if other == group {
+          not @doors.is_waiting(other)
+        } else {
+          arrived.is_waiting(other) and not @doors.is_waiting(other)
+        }
     }
 
-    prove if (old @doors).turn(group) is some(turn) {
-      arrived.is_open(group) == @doors.is_open(group)
-        and @doors.is_open(group) != @doors.had_to_end(group, turn, arrived)
-    }
+    proof ends_alike(old @doors, arrived, @doors)
+    if (old @doors).turn(group) is some(turn) { arrival_decides(arrived, @doors, group, turn) }
   }
 
   prove @repeats_no_turn(admitted, old self) by {
@@ -139,18 +141,44 @@ pub fn Space.leave(edit self, visitor: Visitor, now: MonotonicTime) -> List<Visi
   @doors.set_time(now)
   if was_inside and @visitors.inside_count(group) == 0 { @doors.vacate(group) }
   if not was_inside and @visitors.waiting_count(group) == 0 { @doors.stop_waiting(group) }
+  spec left = @doors
   @doors.settle()
-  @visitors.admit(@doors)
+  admitted = @visitors.admit(@doors)
+
+  // Without these steps, the search is long and unsteady.
+  prove @times_turns(admitted, old self) by {
+    prove every other in 0..@names.size {
+      left.turn(other) == (old @doors).turn(other)
+        and @visitors.has_any_of(admitted, other)
+          == (left.is_waiting(other) and not @doors.is_waiting(other))
+    }
+
+    prove every other in 0..@names.size {
+      if left.is_waiting(other) { left.wait_began(other) == (old @doors).wait_began(other) }
+    }
+
+    proof ends_alike(old @doors, left, @doors)
+  }
+
+  admitted
 }
 
 // Lets time pass, and returns all who may now go in.
 pub fn Space.advance(edit self, now: MonotonicTime) -> List<Visitor> {
   claim @now() == max((old self).now(), now)
   claim @reports(result, old self, none)
+  claim if (old self).is_due_to_change(now) {
+    not result.is_empty()
+      or any group in 0..@names.size { (old @doors).is_open(group) and not @doors.is_open(group) }
+  } else {
+    result.is_empty() and @doors.has_same_doors(old @doors)
+  }
+
   claim @keeps_turns(result, old self) and @repeats_no_turn(result, old self)
   claim @times_turns(result, old self) and @times_waits(old self)
 
   @doors.set_time(now)
+  prove @doors.is_settled() != (old self).is_due_to_change(now)
   @doors.settle()
   @visitors.admit(@doors)
 }
@@ -158,7 +186,10 @@ pub fn Space.advance(edit self, now: MonotonicTime) -> List<Visitor> {
 // When to call `advance`, or none if nothing will happen until somebody arrives or leaves. Ask
 // again after each call that changes the space.
 pub fn Space.next_change(self) -> MonotonicTime? {
-  claim if result is some(time) { time > @now() }
+  claim if result is some(time) { @now() < time < MonotonicTime.distant_future() }
+  claim every time: MonotonicTime {
+    (result is some(change) and change <= time) == @is_due_to_change(time)
+  }
 
   @doors.next_change()
 }
@@ -183,6 +214,11 @@ internal spec fn Space.follows(self, plan: Plan<Name>) -> Bool {
 
 // The latest time that any call was given.
 internal spec fn Space.now(self) -> MonotonicTime { @doors.now }
+
+// Whether a door would have to open or close at that time, if nobody came or went until then.
+internal spec fn Space.is_due_to_change(self, time: MonotonicTime) -> Bool {
+  not @doors.is_settled_at(time)
+}
 
 spec fn Space.group_of(self, visitor: Visitor) -> Int? { @visitors.group_of(visitor) }
 
