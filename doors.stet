@@ -49,8 +49,8 @@ internal type Doors {
   }
 
   // A group joins the line at its end.
-  claim every door in @doors {
-    door.line_end_after_turn <= @next_place
+  claim @next_place >= 0 and every door in @doors {
+    0 <= door.line_end_after_turn <= @next_place
       and if door.phase is :waiting(wait) { door.line_end_after_turn <= wait.place < @next_place }
   }
 
@@ -406,6 +406,10 @@ internal spec fn Doors.remembers_turns_since(self, before: Doors) -> Bool {
   }
 }
 
+spec fn Doors.place(self, group: Int) -> Int {
+  if @doors[group].phase is :waiting(wait) { wait.place } else { @next_place }
+}
+
 internal spec fn Doors.wait_began(self, group: Int) -> MonotonicTime? {
   if @doors[group].phase is :waiting(wait) { wait.began } else { none }
 }
@@ -646,5 +650,31 @@ internal proof fn patience_ends_a_turn(doors: Doors, group: Int, rival: Int) {
   claim if doors.doors[group].phase is :open(turn) and doors.doors[rival].phase is :waiting(wait) {
     doors.now < turn.began + doors.layout.timings[group].min_turn
       or doors.now < wait.began + doors.layout.timings[rival].patience
+  }
+}
+
+// If nobody is inside, some door is due to move before long. The group that's first in the line can
+// only be held up by a turn that has to end, or by a clearing time.
+internal proof fn moves_when_empty(doors: Doors, group: Int, longest: Duration) {
+  require 0 <= group < doors.doors.size and doors.is_waiting(group)
+  require every other in 0..doors.doors.size { not doors.is_occupied(other) }
+  require doors.layout.has_no_time_over(longest)
+  require longest >= 0s and doors.now + longest < unscheduled
+
+  decreases doors.place(group)
+  claim not doors.is_settled_at(doors.now + longest)
+
+  ahead = range_list(0, doors.doors.size)
+    .first_where(other => doors.is_waiting(other) and doors.place(other) < doors.place(group))
+  if ahead is some(other) {
+    moves_when_empty(doors, other, longest)
+  } else if doors.has_open_rival(group) {
+    prove every rival in 0..doors.doors.size {
+      if doors.is_open(rival) and doors.layout.conflicts(rival, group) {
+        doors.must_close(rival, doors.now + longest)
+      }
+    }
+  } else {
+    prove doors.may_open(group, doors.now + longest)
   }
 }

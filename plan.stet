@@ -176,3 +176,18 @@ internal spec fn Plan.is_laid_out_as(self, names: Set<Name>, layout: Layout) -> 
       }
     }
 }
+
+// Whether no minimum turn, gap or clearing time is longer than this.
+internal spec fn Plan.has_no_time_over(self, longest: Duration) -> Bool {
+  @clearing <= longest
+    and (every own in @clearings { own.time <= longest })
+    and every group in @groups { group.min_turn <= longest and group.gap <= longest }
+}
+
+internal spec fn Layout.has_no_time_over(self, longest: Duration) -> Bool {
+  every from, timing in @timings {
+    timing.min_turn <= longest and timing.gap <= longest and every to in 0..@timings.size {
+      if @clearing(from, to) is some(time) { time <= longest }
+    }
+  }
+}

@@ -2,7 +2,7 @@
 // the user wrote, and of any calls at any times.
 
 import ./doors { Turn }
-import ./turns { Group, Plan, Space }
+import ./turns { Group, Plan, Space, changes_when_empty }
 
 // Groups are named by Texts here, and visitors by Ints.
 pub type Call =
@@ -314,4 +314,22 @@ pub fn next_change_is_exact(
       not has_closed and admitted.is_empty() and next_alarm == alarm
     }
   )
+}
+
+// Waiters are never left stuck at an empty space. `next_change` then gives a time, which is no
+// further off than the plan's longest minimum turn, gap or clearing time.
+pub proof fn never_stalls(
+  plan: Plan<Text>,
+  space: Space<Text, Int>,
+  name: Text,
+  longest: Duration,
+) {
+  require space.follows(plan) and plan.has_no_time_over(longest)
+  require longest >= 0s and space.now() + longest < MonotonicTime.distant_future()
+  require has_waiters(space, name)
+  require every group in plan.groups { not has_occupants(space, group.name) }
+
+  claim space.next_change() is some(time) and time <= space.now() + longest
+
+  changes_when_empty(plan, space, name, longest)
 }

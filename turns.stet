@@ -7,7 +7,7 @@ pub module
 
 must only panic explicitly
 
-import ./doors { Doors, Turn, arrival_decides, ends_alike }
+import ./doors { Doors, Turn, arrival_decides, ends_alike, moves_when_empty }
 import ./plan { Layout }
 import ./visitors { Visitors }
 
@@ -344,4 +344,22 @@ internal spec fn Space.has_had_turn(self, name: Name, waiting: Name) -> Bool {
   @names.position(name) is some(group)
     and @names.position(waiting) is some(rival)
     and @doors.has_had_turn(group, rival)
+}
+
+internal proof fn changes_when_empty(
+  plan: Plan<Text>,
+  space: Space<Text, Int>,
+  name: Text,
+  longest: Duration,
+) {
+  require space.follows(plan) and plan.has_no_time_over(longest)
+  require longest >= 0s and space.now() + longest < MonotonicTime.distant_future()
+  require space.wait_began(name) is not none
+  require every group in plan.groups { space.group_status(group.name)?.inside == 0 }
+
+  claim space.is_due_to_change(space.now() + longest)
+
+  prove every index, _ in plan.groups { not space.doors.is_occupied(index) }
+
+  if space.names.position(name) is some(group) { moves_when_empty(space.doors, group, longest) }
 }
