@@ -140,7 +140,7 @@ internal fn Doors.vacate(edit self, group: Int) {
   claim @doors == (old @doors).with_item_at(group, @doors[group])
   claim not @is_occupied(group) and @last_exit(group) == @now
   claim @turn(group) == (old self).turn(group)
-  claim @wait_began(group) == (old self).wait_began(group)
+  claim @wait_began(group) == (old self).wait_began(group) and @has_kept_line_since(old self)
   claim every a in 0..@doors.size {
     every b in 0..@doors.size { @has_had_turn(a, b) == (old self).has_had_turn(a, b) }
   }
@@ -360,14 +360,29 @@ internal spec fn Doors.is_draining(self, group: Int) -> Bool {
   @is_occupied(group) and not @is_open(group)
 }
 
-// Each group that has emptied has the present time as its last exit, and no other exit is
-// forgotten.
+// Each group that has emptied has the present time as its last exit. No other exit is forgotten,
+// and none is made up for a group that had nobody inside.
 internal spec fn Doors.has_noted_exits_since(self, before: Doors) -> Bool {
   every group in 0..@doors.size {
     if before.is_occupied(group) and not @is_occupied(group) {
       @last_exit(group) == @now
     } else {
-      @last_exit(group) == before.last_exit(group) or @last_exit(group) == @now
+      @last_exit(group) == before.last_exit(group)
+        or (before.is_occupied(group) and @last_exit(group) == @now)
+    }
+  }
+}
+
+// A group that has begun to wait, or has finished draining, is behind all that were waiting. Every
+// other group that's still waiting has kept its place.
+internal spec fn Doors.has_kept_line_since(self, before: Doors) -> Bool {
+  every group in 0..@doors.size {
+    if @is_waiting(group) {
+      if before.is_waiting(group) and before.is_occupied(group) == @is_occupied(group) {
+        @place(group) == before.place(group)
+      } else {
+        @place(group) >= before.next_place
+      }
     }
   }
 }

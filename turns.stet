@@ -54,6 +54,8 @@ pub type Space<Name: Key + Copy + Owned, Visitor: Key + Copy + Owned> {
     @has_same_plan(old self) and @doors.has_noted_exits_since(old @doors)
   }
 
+  claim every method { @doors.has_kept_line_since(old @doors) }
+
 pub fn Space.new(plan: Plan<Name>) -> Space<Name, Visitor> fails BadPlan {
   claim if succeeds { result.follows(plan) }
 
