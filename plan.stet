@@ -84,17 +84,23 @@ internal fn Layout.conflicts(self, a: Int, b: Int) -> Bool {
 
 // Returns the groups' names, each at its group's index, and the layout.
 internal fn Plan.check(self) -> (Set<Name>, Layout) fails BadPlan {
+  claim succeeds == @is_valid()
   claim if succeeds { @is_laid_out_as(result.0, result.1) }
 
   var names = Set<Name>()
   for at, group in @groups {
     invariant names.size == at
     invariant every index in 0..at { names.position(@groups[index].name) == index }
+    invariant every index in 0..at { @is_valid_group(index) }
 
     if not names.add(group.name) { fail BadPlan { part: :groups(at), problem: :repeated } }
     if group.min_turn < 0s or group.gap < 0s or group.patience < 0s {
       fail BadPlan { part: :groups(at), problem: :negative_time }
     }
+  }
+
+  prove every name: Name { names.has(name) == @declares(name) } by {
+    if names.position(name) is some(index) { prove @groups[index].name == name }
   }
 
   for at, (a, b) in @compatible {
@@ -108,6 +114,7 @@ internal fn Plan.check(self) -> (Set<Name>, Layout) fails BadPlan {
   compatible = Set.of(@compatible)
   var own_times = Map<(Name, Name), Duration>()
   for at, clearing in @clearings {
+    invariant every index in 0..at { @is_valid_clearing(index) }
     invariant every own in @clearings[..at] { own_times.get((own.from, own.to)) == own.time }
     invariant every key, _ in own_times {
       any own in @clearings[..at] { (own.from, own.to) == key }
@@ -149,6 +156,36 @@ fn may_share<Name: Key + Copy + Owned>(compatible: Set<(Name, Name)>, a: Name, b
 
 internal spec fn Plan.conflicts(self, a: Name, b: Name) -> Bool {
   a != b and not @compatible.has((a, b)) and not @compatible.has((b, a))
+}
+
+spec fn Plan.declares(self, name: Name) -> Bool {
+  any group in @groups { group.name == name }
+}
+
+spec fn Plan.is_valid_group(self, at: Int) -> Bool {
+  group = @groups[at]
+  group.min_turn >= 0s
+    and group.gap >= 0s
+    and group.patience >= 0s
+    and every earlier in 0..at { @groups[earlier].name != group.name }
+}
+
+spec fn Plan.is_valid_clearing(self, at: Int) -> Bool {
+  own = @clearings[at]
+  own.time >= 0s
+    and @declares(own.from)
+    and @declares(own.to)
+    and @conflicts(own.from, own.to)
+    and every earlier in @clearings[..at] { (earlier.from, earlier.to) != (own.from, own.to) }
+}
+
+internal spec fn Plan.is_valid(self) -> Bool {
+  opaque
+
+  @clearing >= 0s
+    and (every at in 0..@groups.size { @is_valid_group(at) })
+    and (every pair in @compatible { @declares(pair.0) and @declares(pair.1) })
+    and every at in 0..@clearings.size { @is_valid_clearing(at) }
 }
 
 // Whether the plan gives this as the clearing time from one group to another.

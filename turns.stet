@@ -57,6 +57,7 @@ pub type Space<Name: Key + Copy + Owned, Visitor: Key + Copy + Owned> {
   claim every method { @doors.has_kept_line_since(old @doors) }
 
 pub fn Space.new(plan: Plan<Name>) -> Space<Name, Visitor> fails BadPlan {
+  claim succeeds == plan.is_valid()
   claim if succeeds { result.follows(plan) }
 
   (names, layout) = plan.check()
