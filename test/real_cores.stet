@@ -1,0 +1,101 @@
+// Runs gates on real cores and the real clock. Unlike in a simulation, time passes between
+// any two lines here, so an alarm can be overdue before its task has begun to wait.
+import cores
+import tasks { CancelReason }
+import turns { Group, Plan }
+import turns/gate { Gate, GateTable, Gates }
+
+type Side = left | right | alone
+
+const plan = Plan<Side> {
+  groups: Side.all.map(name => Group<Side> { name, min_turn: 3us, gap: 2us, patience: 200us }),
+  compatible: [(:left, :right)],
+  clearing: 5us,
+}
+
+const core_count = 4
+const tasks_per_core = 25
+const rounds = 100
+
+// The tasks' own record of who is inside, which knows nothing of the gate.
+locked port Witness = Register { enter, exit, summary }
+
+type Register {
+  inside: List<Side> = [],
+  last_exits: Map<Side, MonotonicTime> = Map(),
+  entries: Int = 0,
+  violations: Int = 0,
+}
+
+fn conflict(a: Side, b: Side) -> Bool { (a is :alone) != (b is :alone) }
+
+fn Register.enter(edit self, side: Side, now: MonotonicTime) {
+  @violations += @inside.count(other => conflict(side, other))
+  @violations += @last_exits.count(
+    (other, exit) => conflict(side, other) and now - exit < plan.clearing
+  )
+  @inside.push(side)
+  @entries += 1
+}
+
+fn Register.exit(edit self, side: Side, now: MonotonicTime) {
+  _ = @inside.swap_remove(@inside.find(side) else panic("it went in"))
+  @last_exits[side] = now
+}
+
+fn Register.summary(self) -> (Int, Int) { (@entries, @violations) }
+
+fn visit_patiently(gate: Gate<Side>, side: Side, work: fn()) {
+  start = Clock.monotonic()
+  gate.with_turn(side, 30s, work)
+
+  // A task that nobody woke would still get in, once its timeout came.
+  if Clock.monotonic() - start >= 30s { panic("a wake was lost") }
+}
+
+// With no other task to wake it, this one depends on alarms that are due almost as they're set.
+fn change_sides_alone() {
+  gate = Gate.new(Plan {
+    groups: Side.all.map(name => Group<Side> { name, patience: 0s }),
+    clearing: 1us,
+  })
+
+  for round in 0..2000 {
+    visit_patiently(gate, Side.all[round % Side.all.size], () => {})
+  }
+}
+
+// Each round has a patient visit, and then one that's quick to give up.
+fn keep_visiting(gate: Gate<Side>, side: Side) {
+  for _ in 0..rounds {
+    visit_patiently(gate, side, () => {
+      Witness.enter(side, Clock.monotonic())
+      _ = tasks.sleep(0s)
+      Witness.exit(side, Clock.monotonic())
+    })
+
+    gate.with_turn(side, 10us, () => {}) catch CancelReason(_) {}
+  }
+}
+
+fn main() -> u8 {
+  with Gates = GateTable.new(), Witness = Register {} {
+    change_sides_alone()
+
+    gate = Gate.new(plan)
+    cores.each(core_count, _ => {
+      tasks.each_index(tasks_per_core, task => keep_visiting(gate, Side.all[task % Side.all.size]))
+    })
+
+    (entries, violations) = Witness.summary()
+    remaining = Side.all
+      .filter_map(side => gate.group_status(side))
+      .sum(status => status.inside + status.waiting)
+    Console.print("{entries} entries, {violations} violations, {remaining} never left")
+    if entries == core_count * tasks_per_core * rounds and violations == 0 and remaining == 0 {
+      0
+    } else {
+      1
+    }
+  }
+}
