@@ -257,6 +257,13 @@ test "gates are independent" {
   expect first.with_turn(:reading, () => second.with_turn(:maintenance, 0s, () => 7)) == 7
 }
 
+test "a gate refuses a bad plan" {
+  expect Gate.new(Plan { ..plan, clearing: -1s }) fails BadPlan {
+    part: :clearing,
+    problem: :negative_time,
+  }
+}
+
 test "a group has to be in the plan" {
   gate = Gate.new(Plan { ..plan, groups: plan.groups[..2] })
   expect gate.with_turn(:maintenance, () => 7) fails Refusal.unknown_group

@@ -66,3 +66,11 @@ test "a refusal says where the fault is" {
   refusal = BadPlan { part: :clearings(1), problem: :no_conflict }
   expect "{refusal}" == "the plan's clearings[1] is between groups that don't conflict"
 }
+
+fn refusal_text(part: PlanPart, problem: PlanProblem) -> Text { "{BadPlan { part, problem }}" }
+
+test refusal_text {
+  :groups(2), :repeated          => "the plan's groups[2] repeats an earlier entry"
+  :compatible(0), :unknown_group => "the plan's compatible[0] names a group that isn't declared"
+  :clearing, :negative_time      => "the plan's clearing has a negative time"
+}

@@ -89,6 +89,12 @@ test "a group has to be in the plan" {
   expect space.group_status("stray") is none and space.status(1) == :absent
 }
 
+test "a refused call says why" {
+  expect "{Refusal.unknown_group}" == "the plan has no such group"
+  expect "{Refusal.already_here}" == "that visitor is already waiting or inside"
+  expect "{Refusal.not_here}" == "that visitor is neither waiting nor inside"
+}
+
 fn Space.is_open(self, name: Name) -> Bool { @group_status(name)?.is_open == true }
 
 test "a turn lasts its minimum, even if the space is empty and the others have waited enough" {
