@@ -591,17 +591,6 @@ proof fn closing_opens_nothing(before: Doors, after: Doors) {
   require after.has_closed_due_doors(before, before.doors.size)
 
   claim after.is_settled()
-
-  prove every group in 0..before.doors.size {
-    after.has_space(group) == before.has_space(group)
-      and if after.has_open_rival(group) { before.has_open_rival(group) }
-  }
-
-  prove every group in 0..before.doors.size {
-    every rival in 0..before.doors.size {
-      if before.has_had_turn(group, rival) { after.has_had_turn(group, rival) }
-    }
-  }
 }
 
 proof fn keeps_turns_through(first: Doors, middle: Doors, last: Doors) {
@@ -681,15 +670,5 @@ internal proof fn moves_when_empty(doors: Doors, group: Int, longest: Duration) 
 
   ahead = range_list(0, doors.doors.size)
     .first_where(other => doors.is_waiting(other) and doors.place(other) < doors.place(group))
-  if ahead is some(other) {
-    moves_when_empty(doors, other, longest)
-  } else if doors.has_open_rival(group) {
-    prove every rival in 0..doors.doors.size {
-      if doors.is_open(rival) and doors.layout.conflicts(rival, group) {
-        doors.must_close(rival, doors.now + longest)
-      }
-    }
-  } else {
-    prove doors.may_open(group, doors.now + longest)
-  }
+  if ahead is some(other) { moves_when_empty(doors, other, longest) }
 }

@@ -362,7 +362,5 @@ internal proof fn changes_when_empty(
 
   claim space.is_due_to_change(space.now() + longest)
 
-  prove every index, _ in plan.groups { not space.doors.is_occupied(index) }
-
   if space.names.position(name) is some(group) { moves_when_empty(space.doors, group, longest) }
 }

@@ -110,10 +110,7 @@ internal fn Visitors.admit(edit self, doors: Doors) -> List<Visitor> {
       == (not doors.is_waiting(group) and (old self).waiting_count(group) > 0)
   }
 
-  claim result.is_empty()
-      == every group in 0..@group_count() { not @has_any_of(result, group) } by {
-    prove if not result.is_empty() { result.count_of(result[0]) > 0 }
-  }
+  claim result.is_empty() == every group in 0..@group_count() { not @has_any_of(result, group) }
 
   var admitted = List<(Visitor, Int)>()
   for group in 0..@crowds.size {
