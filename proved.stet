@@ -87,6 +87,26 @@ pub fn clears_after_exit(
 
     _ = make(edit space, call)
   }
+
+  // Without this step, the search is long and unsteady.
+  proof has_cleared(plan, space, from, left_at)
+}
+
+proof fn has_cleared(
+  plan: Plan<Text>,
+  space: Space<Text, Int>,
+  from: Text,
+  left_at: MonotonicTime,
+) {
+  require space.follows(plan) and space.was_inside_until(from, left_at)
+
+  claim every to in plan.groups {
+    if has_occupants(space, to.name) and plan.conflicts(from, to.name) {
+      every time: Duration {
+        if plan.gives_clearing(from, to.name, time) { space.now() - left_at >= time }
+      }
+    }
+  }
 }
 
 fn is_open(space: Space<Text, Int>, name: Text) -> Bool {
