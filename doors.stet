@@ -1,6 +1,8 @@
 // Decides when each group's door opens and closes. It knows a group by its index in the layout,
 // and knows whether anybody of that group is waiting or inside, but not who.
 
+part proofs/doors
+
 import ./plan { Layout }
 
 // When something happens if nothing has been scheduled. This time never counts as having come.
@@ -553,80 +555,6 @@ spec fn Doors.has_closed_due_doors(self, before: Doors, count: Int) -> Bool {
   }
 }
 
-// It doesn't matter whether a turn is judged from before a call, or from just before it settles.
-internal proof fn ends_alike(before: Doors, unsettled: Doors, after: Doors) {
-  require before.layout == after.layout and after.has_only_admitted_since(unsettled)
-  require after.has_kept_turns_since(unsettled)
-  require every group in 0..after.doors.size {
-    if unsettled.wait_began(group) is some(began) {
-      began == (before.wait_began(group) else after.now)
-    }
-  }
-
-  claim every group in 0..after.doors.size {
-    turn = before.turn(group) else after.new_turn()
-    if unsettled.has_space(group) or after.has_space(group) {
-      after.had_to_end(group, turn, unsettled) == after.had_to_end(group, turn, before)
-    }
-  }
-}
-
-// Settling doesn't undo what an arrival decided about its own group's turn.
-internal proof fn arrival_decides(arrived: Doors, after: Doors, group: Int, turn: Turn) {
-  require after.has_only_admitted_since(arrived) and after.has_kept_turns_since(arrived)
-  require after.has_timed_turns_since(arrived) and 0 <= group < after.doors.size
-  require not arrived.must_close(group, arrived.now)
-  require arrived.is_open(group) != arrived.is_over(group, turn, arrived.now)
-  require arrived.is_open(group)
-    or any rival in 0..after.doors.size { arrived.has_had_turn(group, rival) }
-
-  claim after.turn(group) == arrived.turn(group)
-  claim after.is_open(group) != after.had_to_end(group, turn, arrived)
-}
-
-proof fn closing_opens_nothing(before: Doors, after: Doors) {
-  require before.is_draining_if_due()
-  require every group in 0..before.doors.size { not before.may_open(group, before.now) }
-  require after.has_only_admitted_since(before)
-  require after.has_closed_due_doors(before, before.doors.size)
-
-  claim after.is_settled()
-}
-
-proof fn keeps_turns_through(first: Doors, middle: Doors, last: Doors) {
-  require middle.has_only_admitted_since(first) and middle.has_kept_turns_since(first)
-  require last.has_only_admitted_since(middle) and last.has_kept_turns_since(middle)
-
-  claim last.has_kept_turns_since(first)
-}
-
-proof fn times_turns_through(first: Doors, drained: Doors, opened: Doors, last: Doors) {
-  require drained.has_only_admitted_since(first) and opened.has_only_admitted_since(first)
-  require last.has_only_admitted_since(opened)
-  require drained.has_closed_due_doors(first, first.doors.size)
-  require opened.has_only_opened_since(drained)
-  require last.has_closed_due_doors(opened, first.doors.size)
-
-  claim last.has_timed_turns_since(first)
-  claim last == first or any group in 0..first.doors.size { last.has_moved(group, first) } by {
-    prove if every group in 0..first.doors.size { not last.has_moved(group, first) } {
-      every group, door in last.doors { door == first.doors[group] }
-    }
-  }
-
-  prove every group in 0..first.doors.size {
-    if first.turn(group) is some(turn) {
-      first.is_over(group, turn, first.now) == last.had_to_end(group, turn, first)
-    }
-  }
-
-  prove every group in 0..first.doors.size {
-    if opened.turn(group) is some(turn) {
-      opened.is_over(group, turn, first.now) == last.had_to_end(group, turn, first)
-    }
-  }
-}
-
 // What a settled space means for a waiter: some conflicting group is inside, has its door open, is
 // still clearing, or is waiting and goes first. One that's behind in the line goes first only while
 // the waiter's group is draining. So waiters never just wait for each other.
@@ -655,20 +583,4 @@ internal proof fn patience_ends_a_turn(doors: Doors, group: Int, rival: Int) {
     doors.now < turn.began + doors.layout.timings[group].min_turn
       or doors.now < wait.began + doors.layout.timings[rival].patience
   }
-}
-
-// If nobody is inside, some door is due to move before long. The group that's first in the line can
-// only be held up by a turn that has to end, or by a clearing time.
-internal proof fn moves_when_empty(doors: Doors, group: Int, longest: Duration) {
-  require 0 <= group < doors.doors.size and doors.is_waiting(group)
-  require every other in 0..doors.doors.size { not doors.is_occupied(other) }
-  require doors.layout.has_no_time_over(longest)
-  require longest >= 0s and doors.now + longest < unscheduled
-
-  decreases doors.place(group)
-  claim not doors.is_settled_at(doors.now + longest)
-
-  ahead = range_list(0, doors.doors.size)
-    .first_where(other => doors.is_waiting(other) and doors.place(other) < doors.place(group))
-  if ahead is some(other) { moves_when_empty(doors, other, longest) }
 }
