@@ -81,17 +81,28 @@ Otherwise groups go in the order that they began to wait, and at equal times the
 **The limit on a wait.** If the occupants leave and `advance` is called on time, a wait lasts at most one rotation, plus the larger of the plan's largest patience and its longest clearing time. A rotation is the sum, over the groups, of each one's own minimum turn, longest stay and longest clearing time after it.
 
 ## What's proved
-These hold for a Space with any plan that it accepts, and any calls at any times before `MonotonicTime.distant_future()`. The first four are stated in proved.stet, with Texts for groups and Ints for visitors.
+`Space.new` accepts just the plans that have none of the faults listed above. The rest hold for a Space with any such plan, and any calls at any times before `MonotonicTime.distant_future()`.
+
+These are stated in proved.stet, with Texts for groups and Ints for visitors:
 - Visitors of conflicting groups are never inside together.
 - After any exit, nobody conflicting is inside until the full clearing time has passed.
 - While a group has waiters, each conflicting group gets at most one turn, counting one that was open or still draining when the wait began.
 - A turn is never closed when nobody conflicting is waiting.
-- A turn lasts at least its minimum. After that, no call leaves it open if a conflicting group has waited out its patience.
+- A turn lasts at least its minimum. After that, a call ends it if, and only if, a conflicting group is waiting and either the turn's gap has passed since its last entry or that group has waited out its patience. Until then, each of its arrivals goes straight in and becomes its last entry.
+- `next_change` is never early, late or missing. From that time on, `advance` admits somebody or closes a door, and before it, `advance` does neither.
+- If somebody is waiting and nobody is inside, `next_change` gives a time that's no further off than the plan's longest minimum turn, gap or clearing time, provided that this much is left on the clock.
+
+These are claims in turns.stet and doors.stet:
 - A call leaves a group waiting only if a conflicting one is inside, has its door open, is still clearing, is ahead of it in the line, or is waiting for it to drain.
+- A group joins the line at its end, and keeps its place for as long as it has waiters, except that it goes to the end again when it finishes draining.
 - Each call returns exactly the visitors that it admitted, once each, and moves nobody else. A call that's refused changes nothing.
 
+The proofs stop at the Space, so they say nothing about when its caller calls `advance`, or about a Gate's tasks. They show that the doors keep moving and that no rival goes twice, but don't add that up to a limit on a wait.
+
 ## What's only tested
-- That a turn is extended until the first gap, that a group joins a compatible turn, the order in which groups go and visitors are returned, and that `next_change` is the exact time of the next change. Random traffic is compared with a plain model, and checked against the rules from a caller's side.
 - That every waiter gets in, within the limit given above. Random traffic is held to the limit for its own plan and stays.
-- Which plans are accepted and which are refused.
-- Gate's own part: waking tasks, timeouts, and leaving after a failure or a panic. Its tests include callers that race on several tasks and cores. Using a gate under another `with Gates` is caught at run time, by a panic.
+- That a group joins a compatible turn, and the order in which groups go and visitors are returned. Random traffic is compared with a plain model, and checked against the rules from a caller's side.
+- Which fault a `BadPlan` or a refused call names, and the exact counts in `group_status`.
+- Gate's own part: giving its plan to a Space, waking tasks, timeouts, cancels, `group_status`, and leaving after a failure or a panic. On random plans, tasks have to go in and give up at just the times that a Space gives. Other tests have callers race on several tasks and cores, and test/real_cores.stet does so on the real clock.
+
+Using a gate under another `with Gates` is caught at run time, by a panic.
