@@ -65,6 +65,35 @@ fn change_sides_alone() {
   }
 }
 
+// The first waiter's core computes, with no wait, until a task on another core has gone in.
+fn visit_beside_busy_core() {
+  gate = Gate.new(Plan { ..plan, clearing: 200ms })
+  gate.with_turn(:alone, () => {})
+  cores.each(2, core => {
+    if core == 0 {
+      _ = tasks.all(
+        () => gate.with_turn(:left, () => {}),
+        () => {
+          wait_for_arrival(gate, :left)
+          start = Clock.monotonic()
+          while gate.group_status(:right)?.is_open == false {
+            if Clock.monotonic() - start > 10s { panic("a busy core held up another's waiter") }
+          }
+        },
+      )
+    } else {
+      wait_for_arrival(gate, :left)
+      gate.with_turn(:right, () => {})
+    }
+  })
+}
+
+fn wait_for_arrival(gate: Gate<Side>, side: Side) {
+  while gate.group_status(side) is some(status) and status.waiting == 0 and not status.is_open {
+    _ = tasks.sleep(1ms)
+  }
+}
+
 // Each round has a patient visit, and then one that's quick to give up.
 fn keep_visiting(gate: Gate<Side>, side: Side) {
   for _ in 0..rounds {
@@ -81,6 +110,7 @@ fn keep_visiting(gate: Gate<Side>, side: Side) {
 fn main() -> u8 {
   with Gates = GateTable.new(), Witness = Register {} {
     change_sides_alone()
+    visit_beside_busy_core()
 
     gate = Gate.new(plan)
     cores.each(core_count, _ => {
