@@ -1,8 +1,10 @@
 // A waiter whose core is busy doesn't run. These tests see what that does to the other waiters.
+import random
 import sim { Sim }
 import tasks
-import turns { Group, Plan }
+import turns { Group, Plan, Space }
 import turns/gate { Gate, GateTable, Gates }
+import ./traffic { Times, random_plan }
 
 with Gates = GateTable.new()
 
@@ -46,4 +48,68 @@ test "waiters whose timeouts end as their door opens all go in, whichever runs f
   simulate(only: [], () => tasks.each_index(3, _ => {
     expect gate.with_turn(1, 3s, () => {}) succeeds
   }))
+}
+
+const stuck_group = -1
+const stuck_groups_rival = -2
+
+// Adds two groups that conflict only with each other, and so shouldn't matter to the rest.
+fn with_bystanders(take plan: Plan<Int>) -> Plan<Int> {
+  for name in [stuck_group, stuck_groups_rival] {
+    for other in plan.groups {
+      if other.name >= 0 { plan.compatible.push((name, other.name)) }
+    }
+
+    plan.groups.push(Group { name, min_turn: 1s, patience: 0s })
+  }
+
+  plan
+}
+
+// When the space would admit the next visitor, if its timer were on time.
+fn entry_time(take space: Space<Int, Int>, group: Int, arrived: MonotonicTime) -> MonotonicTime {
+  var now = arrived
+  _ = space.arrive(0, group, now)
+  while space.status(0) is :waiting {
+    now = space.next_change() else panic("nobody is inside")
+    _ = space.advance(now)
+  }
+
+  now
+}
+
+// Makes the same visit at both, with a timeout that allows `spare` more than the wait should take.
+fn visit_both(gate: Gate<Int>, edit space: Space<Int, Int>, group: Int, spare: Duration) {
+  arrived = Clock.monotonic()
+  due = entry_time(space, group, arrived)
+  wait = due - arrived
+  entered = gate.with_turn(group, wait + spare, () => Clock.monotonic())
+  expect due <= entered <= due + max(wait / 4, 10ms)
+
+  _ = space.arrive(0, group, arrived)
+  _ = space.advance(entered)
+  _ = space.leave(0, entered)
+}
+
+test "however many others don't run, a waiter goes in soon after it's due" (
+  seed: u64,
+  times: Times,
+) {
+  sim.set_max_delay(0ms)
+  var rng = random.new(seed)
+  plan = random_plan(edit rng, times)
+  stuck_count = rng.below(20)
+  var space = Space<Int, Int>.new(plan)
+  gate = Gate.new(with_bystanders(plan))
+  gate.with_turn(stuck_groups_rival, () => {})
+  _ = tasks.all(
+    () => {
+      for _ in 0..10 {
+        _ = tasks.sleep(rng.below(2000) * 1ms)
+        spare = if rng.chance(0.5) { 0s } else { forever }
+        visit_both(gate, edit space, rng.below(plan.groups.size), spare)
+      }
+    },
+    () => tasks.each_index(stuck_count, _ => wait_on_busy_core(gate, stuck_group)),
+  )
 }
