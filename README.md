@@ -32,6 +32,8 @@ fn main() {
 
 Put the one `with Gates` around all the tasks and cores that share a gate. In package.stet, write `may use Clock, tasks` below the package's entry.
 
+A gate has no task of its own, so one of its waiters keeps time for the rest. If that one's core is busy, a task on another core opens its own door, late by at most a quarter of its wait or 10 ms. It doesn't run out its `timeout` at a door that's due.
+
 ## For your own event loop or a simulation: Space
 A Space reads no clock, never waits and needs no grants. You name each visitor with a value of your own, and pass the time. With the plan above:
 ```stet
@@ -103,6 +105,6 @@ The proofs stop at the Space, so they say nothing about when its caller calls `a
 - That every waiter gets in, within the limit given above. Random traffic is held to the limit for its own plan and stays.
 - That a group joins a compatible turn, and the order in which groups go and visitors are returned. Random traffic is compared with a plain model, and checked against the rules from a caller's side.
 - Which fault a `BadPlan` or a refused call names, and the exact counts in `group_status`.
-- Gate's own part: giving its plan to a Space, waking tasks, timeouts, cancels, `group_status`, and leaving after a failure or a panic. On random plans, tasks have to go in and give up at just the times that a Space gives. Other tests have callers race on several tasks and cores, and test/real_cores.stet does so on the real clock.
+- Gate's own part: giving its plan to a Space, waking tasks, timeouts, cancels, `group_status`, and leaving after a failure or a panic. On random plans, tasks have to go in and give up at just the times that a Space gives. Other tests have callers race on several tasks and cores, or wait beside a busy core, and test/real_cores.stet does both on the real clock.
 
 Using a gate under another `with Gates` is caught at run time, by a panic.

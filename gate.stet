@@ -46,15 +46,20 @@ pub fn Gate.with_turn<Name: Key + Copy + Owned, R: Any, E>(
 
   // `may_wait` may let other tasks run, and still returns true if one of them cancels this one.
   if not tasks.may_wait() or tasks.is_canceled() { fail_as_canceled() }
-  deadline = Clock.monotonic() + timeout
+  start = Clock.monotonic()
+  deadline = start + timeout
 
   visit = Visit { gate: @key, visitor: Notify.new() }
   if not Gates.arrive(visit.gate, visit.visitor, group) { panic(wrong_table) }
+
+  // This is read before each poll, so a task only times out if its door wasn't due by the deadline.
+  var now = start
   while Gates.poll(visit.gate, visit.visitor) is :wait_until(alarm) {
-    now = Clock.monotonic()
     if now >= deadline { fail CancelReason.timed_out }
-    _ = visit.visitor.wait(min(alarm, deadline) - now)
+    next_poll = min(alarm, now + longest_sleep(now - start))
+    _ = visit.visitor.wait(min(next_poll, deadline) - Clock.monotonic())
     if tasks.is_canceled() { fail_as_canceled() }
+    now = Clock.monotonic()
   }
 
   work()
@@ -72,14 +77,27 @@ fn fail_as_canceled() -> never fails CancelReason {
   fail tasks.cancel_reason() else panic("the task has been canceled")
 }
 
+// The timekeeper's core may be busy, so every waiter polls now and then. The sleeps grow with the
+// wait, so one of an hour has about 55 polls.
+fn longest_sleep(waited: Duration) -> Duration { max(waited / 4, 10ms) }
+
 // A task is known by the key that wakes it.
 unique type Visit { gate: Notify, visitor: Notify } cleanup Gates.leave(gate, visitor)
 
 pub port type GateTable { rooms: Map<Notify, Room> = Map() }
 
 // The gate has no task of its own. The first of `waiters` is its timekeeper, which wakes when a
-// door is due to move. The others sleep until they're admitted, so a change wakes few tasks.
-type Room { space: Space<Int, Notify>, waiters: Set<Notify> = Set() }
+// door is due to move. A change wakes only that task and those that it admits.
+type Room {
+  space: Space<Int, Notify>,
+  waiters: Set<Notify> = Set(),
+
+  // When a door is next due to move, or none if no poll has worked that out since the last change.
+  alarm: MonotonicTime? = none,
+}
+  claim if @alarm is some(time) {
+    time == (@space.next_change() else MonotonicTime.distant_future())
+  }
 
 internal type Progress = inside | wait_until(MonotonicTime)
 
@@ -94,6 +112,7 @@ internal fn GateTable.add(edit self, gate: Notify, take space: Space<Int, Notify
 internal fn GateTable.arrive(edit self, gate: Notify, visitor: Notify, group: Int) -> Bool
     uses Clock, tasks {
   edit room = @rooms.get(gate) else return false
+  room.alarm = none
   admitted = room.space.arrive(visitor, group, Clock.monotonic()) catch _ {
     panic("the visitor is new, and its group is in the plan")
   }
@@ -105,19 +124,16 @@ internal fn GateTable.arrive(edit self, gate: Notify, visitor: Notify, group: In
 
 internal fn GateTable.poll(edit self, gate: Notify, visitor: Notify) -> Progress uses Clock, tasks {
   edit room = @rooms.get(gate) else panic("the visitor has arrived at this gate")
-  if room.waiters.position(visitor) == 0 {
-    admitted = room.space.advance(Clock.monotonic())
-    if not admitted.is_empty() { room.wake(admitted) }
-  }
-
+  alarm = room.keep_time(Clock.monotonic())
   if room.space.status(visitor) is :inside { return :inside }
-  alarm = if room.waiters.position(visitor) == 0 { room.space.next_change() } else { none }
-  :wait_until(alarm else MonotonicTime.distant_future())
+  is_timekeeper = room.waiters.position(visitor) == 0
+  :wait_until(if is_timekeeper { alarm } else { MonotonicTime.distant_future() })
 }
 
 // This is a cleanup, so it may run twice, or for a visitor that never arrived.
 internal fn GateTable.leave(edit self, gate: Notify, visitor: Notify) uses Clock, tasks {
   edit room = @rooms.get(gate) else return
+  room.alarm = none
   admitted = room.space.leave(visitor, Clock.monotonic()) catch _ { return }
   room.waiters.swap_remove(visitor)
   room.wake(admitted)
@@ -125,6 +141,17 @@ internal fn GateTable.leave(edit self, gate: Notify, visitor: Notify) uses Clock
 
 internal fn GateTable.group_status(self, gate: Notify, group: Int) -> GroupStatus? {
   (try @rooms.get(gate)).space.group_status(group)
+}
+
+// Moves the doors that are due, and returns when the next one will be.
+fn Room.keep_time(edit self, now: MonotonicTime) -> MonotonicTime {
+  if @alarm is some(known) and now < known { return known }
+
+  admitted = @space.advance(now)
+  alarm = @space.next_change() else MonotonicTime.distant_future()
+  @alarm = alarm
+  if not admitted.is_empty() { @wake(admitted) }
+  alarm
 }
 
 // Wakes those who were admitted, and then the timekeeper, which may be new or need a new alarm.

@@ -124,6 +124,41 @@ test "another waiter keeps time when the first one gives up" {
   expect entry_times(gate, trips) == [0, none, 8]
 }
 
+// After an hour's wait a task seldom polls, so a change that didn't wake it would show as a delay.
+test "a timekeeper that has waited long is woken by an arrival, an exit and an admission" {
+  sim.set_max_delay(0ms)
+  gate = Gate.new(Plan {
+    groups: List.filled_by(4, name => Group<Int> { name, patience: 0s }),
+    compatible: [(0, 2), (0, 3), (1, 2), (1, 3)],
+    clearing: 3s,
+  })
+
+  start = Clock.monotonic()
+  trips = [(0, 0s, 2h), (1, 1s, 1h), (2, 1h, 0s), (3, 1h + 1s, 1h - 2s), (2, 1h + 5s, 0s)]
+  entries = tasks.map(trips, ((group, arrives, stays)) => {
+    _ = tasks.sleep(arrives)
+    gate.with_turn(group, () => {
+      entered = Clock.monotonic() - start
+      _ = tasks.sleep(stays)
+      entered
+    })
+  })
+
+  expect entries == [0s, 2h + 3s, 1h, 1h + 3s, 2h + 4s]
+}
+
+test "only the timekeeper wakes for each gap that a steady stream might leave" {
+  sim.set_max_delay(0ms)
+  groups = Mode.all.map(name => Group<Mode> { name, gap: 15s, patience: 1h })
+  readers = List.filled_by(360, index => Trip { mode: :reading, arrives: index * 10s })
+  waiters = List.filled(20, Trip { mode: :maintenance, arrives: 1s })
+  entries = entry_times(Gate.new(Plan { groups, clearing: 0s }), readers + waiters)
+  expect entries[readers.size..].all(entry => entry == 3601)
+
+  // A reader polls once, and wakes the timekeeper as it comes and as it goes.
+  expect Gates.poll.calls.size <= 3 * readers.size + 60 * waiters.size
+}
+
 test "a timeout limits only the wait, and one of zero admits whoever needn't wait" {
   gate = new_gate()
   trips = [
@@ -311,7 +346,7 @@ test "racing callers never conflict, and the patient ones all get in" (callers: 
     tasks.map(callers, caller => call(gate, caller))
   })
 
-  // A lost wake would leave a caller asleep until its timeout.
+  // A caller that was forgotten would sleep until its timeout.
   expect Clock.monotonic() - start < 5m
   for index, stay in stays { expect stay is not none or not callers[index].is_patient() }
 

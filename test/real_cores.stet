@@ -49,8 +49,8 @@ fn visit_patiently(gate: Gate<Side>, side: Side, work: fn()) {
   start = Clock.monotonic()
   gate.with_turn(side, 30s, work)
 
-  // A task that nobody woke would still get in, once its timeout came.
-  if Clock.monotonic() - start >= 30s { panic("a wake was lost") }
+  // A task that overslept would still get in, once its timeout came.
+  if Clock.monotonic() - start >= 30s { panic("a task slept until its timeout") }
 }
 
 // With no other task to wake it, this one depends on alarms that are due almost as they're set.
@@ -90,7 +90,7 @@ fn visit_beside_busy_core() {
 
 fn wait_for_arrival(gate: Gate<Side>, side: Side) {
   while gate.group_status(side) is some(status) and status.waiting == 0 and not status.is_open {
-    _ = tasks.sleep(1ms)
+    if tasks.sleep(1ms) is not :woke { return }
   }
 }
 
