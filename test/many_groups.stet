@@ -1,5 +1,6 @@
-// Times a call with 1,000 groups, wherever the one that has the space comes in the plan. Checking
-// a plan looks at each pair of groups once, so on any machine it's a measure for a call.
+// Times calls on plans with 1,000 groups. Checking a plan looks at each pair of groups once, so on
+// any machine it's a measure for a call.
+import random { Rng }
 import turns { Group, Plan, Space }
 
 const group_count = 1000
@@ -16,27 +17,54 @@ fn time_of(work: fn()) -> Duration {
   shortest
 }
 
-fn new_space() -> Space<Int, Int> {
+fn new_space(take compatible: List<(Int, Int)> = []) -> Space<Int, Int> {
   groups = List.filled_by(group_count, name => Group<Int> { name, min_turn: 1h, patience: 0s })
-  Space.new(Plan { groups, clearing: 1s }) catch _ { panic("the plan is valid") }
+  Space.new(Plan { groups, compatible, clearing: 1s }) catch _ { panic("the plan is valid") }
 }
 
-// One group's door is open, and all the others are waiting.
-fn is_quick_behind(holder: Int) -> Bool {
-  var space = new_space()
-  checking = time_of(() => { space = new_space() })
+// A visitor of each group arrives, in this order.
+data Rush { title: Text, compatible: List<(Int, Int)> = [], order: List<Int> }
 
-  now = Clock.monotonic()
-  _ = space.arrive(holder, holder, now)
-  for group in 0..group_count {
-    if group != holder { _ = space.arrive(group, group, now) }
+// One group's door is open, and all the others are waiting.
+fn behind(holder: Int) -> Rush {
+  others = List.filled_by(group_count, group => group).filter(group => group != holder)
+  Rush { title: "behind group {holder}", order: [holder] + others }
+}
+
+// The groups that come first, up to half of them, all share the space. Some other pairs may too.
+fn drawn_rush(edit rng: Rng) -> Rush {
+  sharing = 1 + rng.below(group_count / 2)
+  first = rng.below(group_count)
+  var order = List.filled_by(group_count, index => (first + index) % group_count)
+  rng.shuffle(edit order[sharing..])
+
+  var compatible = List<(Int, Int)>()
+  for index, group in order[..sharing] {
+    for other in order[..index] { compatible.push((group, other)) }
   }
 
-  call = time_of(() => { _ = space.advance(now) })
-  Console.print("behind group {holder}, a call takes {call}, and checking the plan {checking}")
+  for _ in 0..rng.below(50 * group_count) {
+    compatible.push((rng.below(group_count), rng.below(group_count)))
+  }
+
+  Rush { title: "behind {sharing} groups from {first} on", compatible, order }
+}
+
+fn is_quick(rush: Rush) -> Bool {
+  checking = time_of(() => { _ = new_space() })
+
+  var space = new_space(rush.compatible)
+  now = Clock.monotonic()
+  for group in rush.order { _ = space.arrive(group, group, now) }
+
+  call = max(time_of(() => { _ = space.advance(now) }), time_of(() => { _ = space.next_change() }))
+  Console.print("{rush.title}, a call takes {call}, and checking a plan {checking}")
   call <= 10 * checking
 }
 
 fn main() -> u8 {
-  if [0, group_count / 2, group_count - 1].all(holder => is_quick_behind(holder)) { 0 } else { 1 }
+  var rng = random.new(1)
+  rushes = List.filled_by(8, _ => drawn_rush(edit rng))
+    + [0, group_count / 2, group_count - 1].map(holder => behind(holder))
+  if rushes.all(rush => is_quick(rush)) { 0 } else { 1 }
 }
