@@ -61,7 +61,7 @@ test "maintenance follows the last exit" {
 
 The first three return **everyone who may now go in**, in the order that they arrived, and that may include other groups' waiters. If you call `advance` late, the next turn starts late and is still whole. A time that's earlier than the last one counts as the last one.
 
-A call's cost depends on the groups and on how many it admits, but not on how many are waiting. With every group in conflict and waiting, we measured about 0.1 µs for 2 groups, 1 µs for 16, and 1 ms for 1,000.
+A call's cost grows with the square of the number of groups, and with how many it admits, but not with how many visitors are waiting. With every group in conflict and waiting, we measured about 0.1 µs for 2 groups, 1 µs for 16, and up to 4 ms for 1,000.
 
 ## The plan
 | Field | Meaning |
@@ -105,6 +105,7 @@ The proofs stop at the Space, so they say nothing about when its caller calls `a
 - That every waiter gets in, within the limit given above. Random traffic is held to the limit for its own plan and stays.
 - That a group joins a compatible turn, and the order in which groups go and visitors are returned. Random traffic is compared with a plain model, and checked against the rules from a caller's side.
 - Which fault a `BadPlan` or a refused call names, and the exact counts in `group_status`.
+- How a call's cost grows with the groups, which test/many_groups.stet times on plans with 1,000.
 - Gate's own part: giving its plan to a Space, waking tasks, timeouts, cancels, `group_status`, and leaving after a failure or a panic. On random plans, tasks have to go in and give up at just the times that a Space gives. Other tests have callers race on several tasks and cores, or wait beside a busy core, and test/real_cores.stet does both on the real clock.
 
 Using a gate under another `with Gates` is caught at run time, by a panic.

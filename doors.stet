@@ -206,6 +206,7 @@ internal fn Doors.next_change(self) -> MonotonicTime? {
 
   claim if result is some(change) { change < unscheduled }
 
+  kept_out = @kept_out()
   var earliest = unscheduled
   for group in 0..@doors.size {
     invariant every time: MonotonicTime {
@@ -213,7 +214,7 @@ internal fn Doors.next_change(self) -> MonotonicTime? {
         == any done in 0..group { @may_open(done, time) or @must_close(done, time) }
     }
 
-    earliest = min(earliest, min(@opens_at(group), @closes_at(group)))
+    earliest = min(earliest, min(@opens_at(group, kept_out), @closes_at(group)))
   }
 
   if earliest < unscheduled { earliest } else { none }
@@ -253,8 +254,9 @@ fn Doors.open_due_doors(edit self) -> Bool {
   claim @has_only_opened_since(old self)
   claim @has_only_admitted_since(old self) and @has_kept_turns_since(old self)
 
-  var has_opened = false
+  var has_opened = false, kept_out = @kept_out()
   for group in 0..@doors.size {
+    invariant @keeps_out(kept_out)
     invariant @has_only_admitted_since(old self) and @has_kept_turns_since(old self)
     invariant if (old self).is_draining_if_due() { @is_draining_if_due() }
     invariant @has_only_opened_since(old self)
@@ -266,9 +268,10 @@ fn Doors.open_due_doors(edit self) -> Bool {
       self == old self and every done in 0..group { not @may_open(done, @now) }
     }
 
-    if @has_come(@opens_at(group)) {
+    if @has_come(@opens_at(group, kept_out)) {
       @doors[group].phase = :open(Turn { began: @now, last_entry: @now })
       @doors[group].is_occupied = true
+      @mark_rivals(group, edit kept_out)
       has_opened = true
     }
   }
@@ -300,8 +303,9 @@ fn Doors.closes_at(self, group: Int) -> MonotonicTime {
 // It may pass one that's ahead in the line in order to join a turn which keeps that group out
 // anyway, but not if that group has already waited through one of its turns. While it's draining,
 // every conflicting waiter is waiting through its turn, and so goes first.
-fn Doors.opens_at(self, group: Int) -> MonotonicTime {
+fn Doors.opens_at(self, group: Int, kept_out: [Bool]) -> MonotonicTime {
   require 0 <= group < @doors.size
+  proved require @keeps_out(kept_out)
 
   claim every time: MonotonicTime { is_due(result, time) == @may_open(group, time) }
 
@@ -313,9 +317,7 @@ fn Doors.opens_at(self, group: Int) -> MonotonicTime {
     if door.is_occupied or door.phase is :open(_) { return unscheduled }
     if door.phase is :waiting(other) {
       has_had_turn = own.is_occupied or other.place < own.line_end_after_turn
-      if has_had_turn or (other.place < wait.place and not @is_kept_out(rival)) {
-        return unscheduled
-      }
+      if has_had_turn or (other.place < wait.place and not kept_out[rival]) { return unscheduled }
     }
 
     if door.last_exit is some(exit) { all_clear = max(all_clear, exit + clearing) }
@@ -324,16 +326,28 @@ fn Doors.opens_at(self, group: Int) -> MonotonicTime {
   all_clear
 }
 
-fn Doors.is_kept_out(self, group: Int) -> Bool {
-  require 0 <= group < @doors.size
+// For each group, whether a conflicting one has its door open.
+fn Doors.kept_out(self) -> List<Bool> {
+  claim @keeps_out(result)
 
-  claim result == @has_open_rival(group)
-
-  for rival in 0..@doors.size {
-    if @is_open(rival) and @layout.conflicts(rival, group) { return true }
+  var kept_out = List.filled(@doors.size, false)
+  for group in 0..@doors.size {
+    if @is_open(group) { @mark_rivals(group, edit kept_out) }
   }
 
-  false
+  kept_out
+}
+
+fn Doors.mark_rivals(self, group: Int, edit marks: [Bool]) {
+  require 0 <= group < @doors.size and marks.size == @doors.size
+
+  claim every rival, is_marked in marks {
+    is_marked == ((old marks)[rival] or @layout.conflicts(group, rival))
+  }
+
+  for rival in 0..marks.size {
+    if @layout.conflicts(group, rival) { marks[rival] = true }
+  }
 }
 
 // The claims above are written in terms of these definitions, which are never compiled.
@@ -498,6 +512,11 @@ spec fn Doors.has_kept_turns_since(self, before: Doors) -> Bool {
 
 spec fn Doors.has_open_rival(self, group: Int) -> Bool {
   any rival in 0..@doors.size { @is_open(rival) and @layout.conflicts(rival, group) }
+}
+
+spec fn Doors.keeps_out(self, marks: [Bool]) -> Bool {
+  marks.size == @doors.size
+    and every group, is_marked in marks { is_marked == @has_open_rival(group) }
 }
 
 spec fn Doors.ends_turn(self, rival: Int, group: Int, turn: Turn, time: MonotonicTime) -> Bool {
