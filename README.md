@@ -83,7 +83,7 @@ Otherwise groups go in the order that they began to wait, and at equal times the
 **The limit on a wait.** If the occupants leave and `advance` is called on time, a wait lasts at most one rotation, plus the larger of the plan's largest patience and its longest clearing time. A rotation is the sum, over the groups, of each one's own minimum turn, longest stay and longest clearing time after it.
 
 ## What's proved
-`Space.new` accepts just the plans that have none of the faults listed above. The rest hold for a Space with any such plan, and any calls at any times before `MonotonicTime.distant_future()`.
+`Space.new` accepts just the plans that have none of the faults listed above, and gives a space with no visitors, open doors or past exits, and its clock at the earliest time. The rest hold for a Space with any such plan, and any calls at any times before `MonotonicTime.distant_future()`.
 
 These are stated in proved.stet, with Texts for groups and Ints for visitors:
 - Visitors of conflicting groups are never inside together.

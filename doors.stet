@@ -360,6 +360,12 @@ internal spec fn Doors.is_occupied(self, group: Int) -> Bool { @doors[group].is_
 
 internal spec fn Doors.last_exit(self, group: Int) -> MonotonicTime? { @doors[group].last_exit }
 
+internal spec fn Doors.is_unused(self) -> Bool {
+  @now == MonotonicTime.distant_past() and every door in @doors {
+    door.phase is :closed and not door.is_occupied and door.last_exit is none
+  }
+}
+
 // Whether the group's door has closed, or its waiters have gone in.
 spec fn Doors.has_moved(self, group: Int, before: Doors) -> Bool {
   (before.is_open(group) and not @is_open(group))

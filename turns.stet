@@ -58,7 +58,7 @@ pub type Space<Name: Key + Copy + Owned, Visitor: Key + Copy + Owned> {
 
 pub fn Space.new(plan: Plan<Name>) -> Space<Name, Visitor> fails BadPlan {
   claim succeeds == plan.is_valid()
-  claim if succeeds { result.follows(plan) }
+  claim if succeeds { result.follows(plan) and result.is_unused() }
 
   (names, layout) = plan.check()
   Space.with_layout(names, layout)
@@ -213,6 +213,10 @@ pub fn Space.group_status(self, name: Name) -> GroupStatus? {
 
 internal spec fn Space.follows(self, plan: Plan<Name>) -> Bool {
   plan.is_laid_out_as(@names, @doors.layout)
+}
+
+internal spec fn Space.is_unused(self) -> Bool {
+  @doors.is_unused() and every visitor: Visitor { @status(visitor) is :absent }
 }
 
 // The latest time that any call was given.
