@@ -30,7 +30,7 @@ fn main() {
 ```
 `with_turn` waits for the group's turn, does the work, and leaves however the work ends, even by a panic. It fails with a `tasks.CancelReason` if the wait times out or is canceled. Don't call it from inside a turn at the same gate, where it may wait for itself.
 
-Put the one `with Gates` around all the tasks and cores that share a gate. In package.stet, write `may use Clock, tasks` below the package's entry.
+Put the one `with Gates` around all the tasks and cores that share a gate. A gate's memory is only freed when that block ends. In package.stet, write `may use Clock, tasks` below the package's entry.
 
 A gate has no task of its own, so one of its waiters keeps time for the rest. If that one's core is busy, a task on another core opens its own door, late by at most a quarter of its wait or 10 ms. It doesn't run out its `timeout` at a door that's due.
 

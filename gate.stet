@@ -31,8 +31,9 @@ pub fn Gate.new(plan: Plan<Name>) -> Gate<Name> fails BadPlan uses Gates, tasks 
 // Waits until the group may go in, calls `work` and returns its result. The task leaves however
 // `work` ends, even by a panic.
 //
-// It fails without calling `work` if the task is canceled, or with `:timed_out` if `timeout` or the
-// task's deadline passes first. `timeout` limits only the wait.
+// It fails without calling `work` if the task is canceled, or with `:timed_out` if the task's
+// deadline passes first, or if it finds that it's still waiting after `timeout`. `timeout` limits
+// only the wait.
 //
 // Careful: a call inside `work` on the same gate may wait for its own caller to leave. That's so
 // even for the same group, since its door may have closed in the meantime.

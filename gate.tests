@@ -169,6 +169,42 @@ test "a timeout limits only the wait, and one of zero admits whoever needn't wai
   expect entry_times(gate, trips) == [0, none]
 }
 
+test "a timeout of zero is enough to close a conflicting turn that's over" {
+  gate = new_gate()
+  gate.with_turn(:reading, () => {
+    _ = tasks.sleep(2s)
+    expect gate.with_turn(:maintenance, 0s, () => {}) fails CancelReason.timed_out
+    expect gate.group_status(:reading) == GroupStatus { is_open: false, inside: 1, waiting: 0 }
+  })
+}
+
+test "a task that was admitted before it could run goes in, even after its timeout" {
+  sim.set_max_delay(0ms)
+  gate = Gate.new(Plan { ..plan, clearing: 0s })
+  (_, entries) = tasks.all(
+    () => gate.with_turn(:reading, () => {
+      _ = tasks.sleep(2s)
+      sim.block_core(8s)
+    }),
+    () => entry_times(gate, [Trip { mode: :maintenance, arrives: 1s, timeout: 2s }]),
+  )
+
+  expect entries == [10]
+}
+
+test "a call inside a turn waits for its own caller once a rival has closed the door" {
+  gate = new_gate()
+  (_, entries) = tasks.all(
+    () => gate.with_turn(:reading, () => {
+      _ = tasks.sleep(5s)
+      expect gate.with_turn(:reading, 1m, () => {}) fails CancelReason.timed_out
+    }),
+    () => entry_times(gate, [Trip { mode: :maintenance, arrives: 1s }]),
+  )
+
+  expect entries == [68]
+}
+
 test "a task's deadline ends its wait, and a late task doesn't go in" {
   gate = new_gate()
   gate.with_turn(:reading, () => {
