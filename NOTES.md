@@ -1,12 +1,7 @@
 # Notes
 
 ## Open questions about the spec
-- **Which wins, a minimum turn or someone who has waited enough?** The minimum turn does, even if the space is empty for most of it.
-- **What if an occupant never leaves?** Nobody is thrown out, so the groups that conflict with it wait for as long as it stays. So do those that line up behind them, even the occupant's own group. The alternative is a limit on a stay, after which a conflicting group could go in beside it.
 - **Should a task be able to call `with_turn` inside its own turn?** Today it waits for itself once a rival has closed the door, and with no timeout that stops the gate for good. The alternative is to give `work` a pass that lets such a call straight in.
-- **Should a gate ever be freed?** Today it lasts as long as its `with Gates`, at about 0.8 KB for two groups, so a program that makes one for each request keeps growing. The alternative is a `close`, or a Gate that can't be copied and is freed when it's dropped.
-- **Should a timeout of `0s` leave the space as it was?** Today the task waits for an instant, which is enough to close a conflicting turn that's past its minimum and its gap. That group's next arrival then begins a new minimum turn. The alternative is to refuse the task without counting it as a waiter.
-- **Should a task go in after its timeout?** Today it does if it was admitted before it next ran, as on a busy core. A task's deadline is strict. The alternative is to leave without working, which wastes a turn and a clearing time.
 
 ## Rules that must always hold
 1. Nobody is inside together with someone from a conflicting group.
@@ -16,12 +11,17 @@
 5. My group's turn is never closed when nobody conflicting is waiting.
 6. My group's turn lasts at least its minimum, and then for as long as we keep coming, until someone conflicting has waited enough.
 7. I'm told exactly once that I may go in, and I keep my place until I leave.
-8. At a gate, a door that's due for me opens even if no other waiter runs, and I don't run out my timeout in front of it.
+8. At a gate, a door that's due for me opens even if no other waiter runs, late by at most a quarter of my wait or 10 ms, and I don't run out my timeout in front of it.
 
 ## Other rules
+- A minimum turn beats patience, even if the space is empty for most of it.
+- Nobody is thrown out, so the groups that conflict with an occupant wait for as long as it stays. So do those that line up behind them, even the occupant's own group.
 - A group keeps its place in the line, and the time that it has waited, for as long as it has any waiters, even if the first of them gives up. While it's still draining, though, every conflicting group that begins to wait goes ahead of it.
 - A visitor that arrives at the very moment when its door is due to close waits for the next turn.
 - A door that has closed stays closed if its rivals then give up, until its own group has somebody to let in. That begins a new turn. Anybody who's still inside counts as part of it, so a later rival waits through one turn and not two.
 - A group may be listed as compatible with itself, or a pair listed twice. Neither changes anything.
 - `MonotonicTime.distant_future()` never comes: nothing that falls due at or after it happens.
 - A task that's canceled just as it's admitted leaves without doing its work. That counts as an exit, so a clearing time follows.
+- A gate lasts as long as its `with Gates`, at about 0.8 KB for two groups, so a program that makes one for each request keeps growing.
+- A task with a timeout of `0s` counts as waiting for an instant, which is enough to close a conflicting turn that's past its minimum and its gap. That group's next arrival then begins a new minimum turn.
+- A task that was admitted before it next ran, as on a busy core, goes in even after its timeout. A task's deadline is strict.
