@@ -17,7 +17,20 @@ table Limit | reason: CancelReason | ends_stay: Bool {
   cancel    | :by_sibling          | true
 }
 
-data Caller { group: Int, arrives: Duration, stays: Duration, limit: Limit, allows: Duration }
+data Caller {
+  group: Int,
+  arrives: Duration,
+  stays: Duration,
+  limit: Limit,
+  allows: Duration,
+  helpers: List<Helper> = [],
+}
+
+// A task that calls the gate during its caller's stay, `depth` calls deep. It begins that long
+// after the caller's entry, and is done by the end of the stay.
+data Helper { begins: Duration, works: Duration, depth: Int, timeout: Duration, breaks: Bool }
+
+data Broke {}
 
 // Times are from the start. `groups` is how things stood just before the caller left.
 type Outcome = stayed(Stay) | gave_up(Duration, CancelReason)
@@ -54,6 +67,17 @@ fn random_callers(edit rng: Rng, group_count: Int) -> List<Caller> {
       allows: (if rng.chance(0.5) { 1000 } else { rng.below(8) }) * tick + departure_mark,
     }
   })
+}
+
+fn random_helper(edit rng: Rng, stay: Duration) -> Helper {
+  begins = rng.below(stay.ms() + 1) * 1ms
+  Helper {
+    begins,
+    works: rng.below((stay - begins).ms() + 1) * 1ms,
+    depth: 1 + rng.below(3),
+    timeout: [0s, tick, forever][rng.below(3)],
+    breaks: rng.chance(0.25),
+  }
 }
 
 fn Caller.departure(self, entered: Duration?) -> Duration {
@@ -123,7 +147,11 @@ fn visit(
 ) -> Outcome {
   gate.with_turn(caller.group, timeout, () => {
     entered = Clock.monotonic() - start
-    _ = tasks.sleep(caller.stays)
+    _ = tasks.all(
+      () => tasks.sleep(caller.stays),
+      () => tasks.map(caller.helpers, helper => help(gate, caller.group, helper)),
+    )
+
     groups = plan.groups.filter_map(group => gate.group_status(group.name))
     Outcome.stayed(Stay { entered, left: Clock.monotonic() - start, groups })
   }) catch CancelReason(reason) {
@@ -131,11 +159,33 @@ fn visit(
   }
 }
 
-test "tasks go in and give up at a gate just when they would at a Space" (seed: u64, times: Times) {
+// A helper goes in at once unless it has been canceled, and its caller learns how its work ended.
+fn help(gate: Gate<Int>, group: Int, helper: Helper) {
+  _ = tasks.sleep(helper.begins)
+  called = Clock.monotonic()
+  if tasks.cancel_reason() is some(reason) {
+    expect nested_entry(gate, group, helper, helper.depth) fails CancelReason(why) and why == reason
+  } else if helper.breaks {
+    expect nested_entry(gate, group, helper, helper.depth) fails Broke {}
+  } else {
+    expect nested_entry(gate, group, helper, helper.depth) == called
+  }
+}
+
+// Returns when the innermost call went in.
+fn nested_entry(gate: Gate<Int>, group: Int, helper: Helper, depth: Int) -> MonotonicTime {
+  gate.with_turn(group, helper.timeout, () => {
+    expect not tasks.is_canceled()
+    if depth > 1 { return nested_entry(gate, group, helper, depth - 1) }
+    entered = Clock.monotonic()
+    _ = tasks.sleep(helper.works)
+    if helper.breaks { fail Broke {} }
+    entered
+  })
+}
+
+fn expect_same_outcomes(plan: Plan<Int>, callers: [Caller]) {
   sim.set_max_delay(0ms)
-  var rng = random.new(seed)
-  plan = plan_in_ticks(edit rng, times)
-  callers = random_callers(edit rng, plan.groups.size)
   expected = outcomes_at_space(plan, callers)
 
   gate = Gate.new(plan)
@@ -154,4 +204,25 @@ test "tasks go in and give up at a gate just when they would at a Space" (seed: 
   for group in plan.groups {
     expect gate.group_status(group.name) is some(status) and status.inside + status.waiting == 0
   }
+}
+
+test "tasks go in and give up at a gate just when they would at a Space" (seed: u64, times: Times) {
+  var rng = random.new(seed)
+  plan = plan_in_ticks(edit rng, times)
+  expect_same_outcomes(plan, random_callers(edit rng, plan.groups.size))
+}
+
+// The Space is never told of the helpers.
+test "calls from inside a turn never wait, and change nobody's times or counts" (
+  seed: u64,
+  times: Times,
+) {
+  var rng = random.new(seed)
+  plan = plan_in_ticks(edit rng, times)
+  var callers = random_callers(edit rng, plan.groups.size)
+  for edit caller in callers {
+    caller.helpers = List.filled_by(rng.below(4), _ => random_helper(edit rng, caller.stays))
+  }
+
+  expect_same_outcomes(plan, callers)
 }
