@@ -1,7 +1,7 @@
 # Notes
 
 ## Open questions about the spec
-- **Should a task be able to call `with_turn` inside its own turn?** Today it waits for itself once a rival has closed the door, and with no timeout that stops the gate for good. The alternative is to give `work` a pass that lets such a call straight in.
+None.
 
 ## Rules that must always hold
 1. Nobody is inside together with someone from a conflicting group.
@@ -12,6 +12,8 @@
 6. My group's turn lasts at least its minimum, and then for as long as we keep coming, until someone conflicting has waited enough.
 7. I'm told exactly once that I may go in, and I keep my place until I leave.
 8. At a gate, a door that's due for me opens even if no other waiter runs, late by at most a quarter of my wait or 10 ms, and I don't run out my timeout in front of it.
+9. A call with my pass never waits, and the call itself changes nobody else's turn.
+10. Work that's done with a pass is never inside with a conflicting group, and the full clearing time follows it.
 
 ## Other rules
 - A minimum turn beats patience, even if the space is empty for most of it.
@@ -25,3 +27,4 @@
 - A gate lasts as long as its `with Gates`, at about 0.8 KB for two groups, so a program that makes one for each request keeps growing.
 - A task with a timeout of `0s` counts as waiting for an instant, which is enough to close a conflicting turn that's past its minimum and its gap. That group's next arrival then begins a new minimum turn.
 - A task that was admitted before it next ran, as on a busy core, goes in even after its timeout. A task's deadline is strict.
+- If a call with a pass has several faults, it names the first of these: a group that isn't in the plan (`Refusal.unknown_group`), another gate, another group, and a cancel.

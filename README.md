@@ -28,11 +28,33 @@ fn main() {
   }
 }
 ```
-`with_turn` waits for the group's turn, does the work, and leaves however the work ends, even by a panic. It fails with a `tasks.CancelReason` if the wait times out or is canceled. Don't call it from inside a turn at the same gate, where it may wait for itself.
+`with_turn` waits for the group's turn, does the work, and leaves however the work ends, even by a panic. It fails with a `tasks.CancelReason` if the wait times out or is canceled.
 
 Put the one `with Gates` around all the tasks and cores that share a gate. A gate's memory is only freed when that block ends. In package.stet, write `may use Clock, tasks` below the package's entry.
 
 A gate has no task of its own, so one of its waiters keeps time for the rest. If that one's core is busy, a task on another core opens its own door, late by at most a quarter of its wait or 10 ms. It doesn't run out its `timeout` at a door that's due.
+
+### Calling from inside a turn
+A gate can't tell who is calling. So **a call without a pass is a new visitor, and may wait for itself** if it's made inside a turn at the same gate. With no timeout, that stops the gate for good. `with_pass` is like `with_turn`, but it lends its work a pass, and can be given one. So one helper serves callers inside a turn and outside one:
+```stet
+import local/turns/gate { Pass }
+
+fn count_orders(database: Gate<Use>, pass: read Pass? = none) -> Int {
+  database.with_pass(:reads, pass, _ => 42)
+}
+
+fn report(database: Gate<Use>) {
+  before = count_orders(database)  // This waits for a turn of its own.
+  database.with_pass(:reads, pass => {
+    after = count_orders(database, pass)  // This goes straight in.
+    Console.print("{after - before} new orders")
+  })
+}
+```
+- A call with the pass does its work at once, even if the door has closed, and whatever its `timeout`. That holds at any depth, and in tasks that the work starts. A task that's canceled or past its deadline still fails without working.
+- It's part of the outer visit. It doesn't extend or reopen a turn, isn't counted by `group_status`, and has no exit of its own.
+- At another gate, or for any other group of the plan, even a compatible one, it fails at once with a `WrongPass` that says which, and changes nothing.
+- Code that would keep a pass after its visit doesn't compile. That's why the work's result has to own its data, as a Text does and a Str doesn't.
 
 ## For your own event loop or a simulation: Space
 A Space reads no clock, never waits and needs no grants. You name each visitor with a value of your own, and pass the time. With the plan above:
@@ -99,7 +121,9 @@ These are claims in turns.stet and doors.stet:
 - A group joins the line at its end, and keeps its place for as long as it has waiters, except that it goes to the end again when it finishes draining.
 - Each call returns exactly the visitors that it admitted, once each, and moves nobody else. A call that's refused changes nothing.
 
-The proofs stop at the Space, so they say nothing about when its caller calls `advance`, or about a Gate's tasks. They show that the doors keep moving and that no rival goes twice, but don't add that up to a limit on a wait.
+In gate.stet, it's claimed that a call with a pass neither waits nor touches any gate's state, apart from what its work does.
+
+Otherwise the proofs stop at the Space, so they say nothing about when its caller calls `advance`, or about a Gate's tasks. They show that the doors keep moving and that no rival goes twice, but don't add that up to a limit on a wait.
 
 ## What's only tested
 - That every waiter gets in, within the limit given above. Random traffic is held to the limit for its own plan and stays.
@@ -107,5 +131,6 @@ The proofs stop at the Space, so they say nothing about when its caller calls `a
 - Which fault a `BadPlan` or a refused call names, and the exact counts in `group_status`.
 - How a call's cost grows with the groups, which test/many_groups.stet times on plans with 1,000.
 - Gate's own part: giving its plan to a Space, waking tasks, timeouts, cancels, `group_status`, and leaving after a failure or a panic. On random plans, tasks have to go in and give up at just the times that a Space gives. Other tests have callers race on several tasks and cores, or wait beside a busy core, and test/real_cores.stet does both on the real clock.
+- Which calls with a pass do their work, and which are refused. Random callers' helpers have to go in at once, and change nobody's times.
 
-Using a gate under another `with Gates` is caught at run time, by a panic.
+Using a gate under another `with Gates` is caught at run time, by a panic. A call with a pass doesn't need the `Gates`, so it isn't checked.

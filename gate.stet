@@ -36,7 +36,7 @@ pub fn Gate.new(plan: Plan<Name>) -> Gate<Name> fails BadPlan uses Gates, tasks 
 // only the wait.
 //
 // Careful: a call inside `work` on the same gate may wait for its own caller to leave. That's so
-// even for the same group, since its door may have closed in the meantime.
+// even for the same group, since its door may have closed in the meantime. Use `with_pass` there.
 pub fn Gate.with_turn<Name: Key + Copy + Owned, R: Any, E>(
   self,
   name: Name,
@@ -64,6 +64,51 @@ pub fn Gate.with_turn<Name: Key + Copy + Owned, R: Any, E>(
   }
 
   work()
+}
+
+// Shows that its holder is part of a visit that's under way. It's only ever lent to a turn's work,
+// and can't be copied, so no call that's made with it can outlast that visit.
+pub unique type Pass { gate: Notify, group: Int }
+
+// These aren't cases of Refusal, because its callers' matches would then stop compiling.
+pub type WrongPass = other_gate | other_group
+
+WrongPass is Shown {
+  fn text(self) -> Text {
+    match self {
+      :other_gate => "that pass is for a turn at another gate"
+      :other_group => "that pass is for another group's turn"
+    }
+  }
+}
+
+// Without a `pass`, this is `with_turn`, except that `work` is lent a pass for the visit.
+//
+// With one, the call is part of that visit. It calls `work` at once, even if the door has closed
+// and whatever `timeout` is, and lends it the same pass. It fails without calling `work` if the
+// pass is for another gate or group, or if the task is canceled or past its deadline.
+//
+// The result has to own its data, or it could carry the pass out of the visit.
+pub fn Gate.with_pass<Name: Key + Copy + Owned, R: Any + Owned, E>(
+  self,
+  name: Name,
+  pass: read Pass? = none,
+  timeout: Duration = forever,
+  work: fn(Pass) -> R fails E,
+) -> R fails E | Refusal | WrongPass | CancelReason uses Gates, Clock, tasks {
+  // A call with a pass neither waits nor touches any gate's state, apart from what `work` does.
+  claim if pass is not none { Gate.with_turn never called } except [work]
+  claim never uses Gates except [work, Gate.with_turn]
+  claim never uses tasks except [work, Gate.with_turn, tasks.is_canceled, tasks.cancel_reason]
+
+  group = @names.position(name) else fail Refusal.unknown_group
+  held = pass else return @with_turn(name, timeout, () => work(Pass { gate: @key, group }))
+  if held.gate != @key { fail WrongPass.other_gate }
+  if held.group != group { fail WrongPass.other_group }
+
+  // This doesn't call `may_wait`, which could let other tasks run first.
+  if tasks.is_canceled() { fail_as_canceled() }
+  work(held)
 }
 
 // Returns none if the plan has no such group.

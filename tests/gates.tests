@@ -5,7 +5,7 @@ import random { Rng }
 import sim
 import tasks { CancelReason }
 import turns { GroupStatus, Plan, Space }
-import turns/gate { Gate, GateTable, Gates }
+import turns/gate { Gate, GateTable, Gates, Pass }
 import ./traffic { Times, random_plan }
 
 with Gates = GateTable.new()
@@ -145,38 +145,56 @@ fn visit(
   start: MonotonicTime,
   timeout: Duration = forever,
 ) -> Outcome {
-  gate.with_turn(caller.group, timeout, () => {
-    entered = Clock.monotonic() - start
-    _ = tasks.all(
-      () => tasks.sleep(caller.stays),
-      () => tasks.map(caller.helpers, helper => help(gate, caller.group, helper)),
-    )
+  {
+    if caller.helpers.is_empty() {
+      return gate.with_turn(caller.group, timeout, () => stay(gate, plan, caller, start))
+    }
 
-    groups = plan.groups.filter_map(group => gate.group_status(group.name))
-    Outcome.stayed(Stay { entered, left: Clock.monotonic() - start, groups })
-  }) catch CancelReason(reason) {
+    gate.with_pass(caller.group, timeout: timeout, pass => {
+      (outcome, _) = tasks.all(
+        () => stay(gate, plan, caller, start),
+        () => tasks.map(caller.helpers, helper => help(gate, caller.group, pass, helper)),
+      )
+
+      outcome
+    })
+  } catch CancelReason(reason) {
     :gave_up(Clock.monotonic() - start, reason)
   }
 }
 
+fn stay(gate: Gate<Int>, plan: Plan<Int>, caller: Caller, start: MonotonicTime) -> Outcome {
+  entered = Clock.monotonic() - start
+  _ = tasks.sleep(caller.stays)
+  groups = plan.groups.filter_map(group => gate.group_status(group.name))
+  :stayed(Stay { entered, left: Clock.monotonic() - start, groups })
+}
+
 // A helper goes in at once unless it has been canceled, and its caller learns how its work ended.
-fn help(gate: Gate<Int>, group: Int, helper: Helper) {
+fn help(gate: Gate<Int>, group: Int, pass: Pass, helper: Helper) {
   _ = tasks.sleep(helper.begins)
   called = Clock.monotonic()
   if tasks.cancel_reason() is some(reason) {
-    expect nested_entry(gate, group, helper, helper.depth) fails CancelReason(why) and why == reason
+    expect nested_entry(gate, group, pass, helper, helper.depth) fails CancelReason(why)
+      and why == reason
   } else if helper.breaks {
-    expect nested_entry(gate, group, helper, helper.depth) fails Broke {}
+    expect nested_entry(gate, group, pass, helper, helper.depth) fails Broke {}
   } else {
-    expect nested_entry(gate, group, helper, helper.depth) == called
+    expect nested_entry(gate, group, pass, helper, helper.depth) == called
   }
 }
 
 // Returns when the innermost call went in.
-fn nested_entry(gate: Gate<Int>, group: Int, helper: Helper, depth: Int) -> MonotonicTime {
-  gate.with_turn(group, helper.timeout, () => {
+fn nested_entry(
+  gate: Gate<Int>,
+  group: Int,
+  pass: Pass,
+  helper: Helper,
+  depth: Int,
+) -> MonotonicTime {
+  gate.with_pass(group, pass, helper.timeout, inner => {
     expect not tasks.is_canceled()
-    if depth > 1 { return nested_entry(gate, group, helper, depth - 1) }
+    if depth > 1 { return nested_entry(gate, group, inner, helper, depth - 1) }
     entered = Clock.monotonic()
     _ = tasks.sleep(helper.works)
     if helper.breaks { fail Broke {} }

@@ -2,7 +2,7 @@
 import sim
 import tasks
 import turns { Group, Plan }
-import turns/gate { Gate, GateTable, Gates }
+import turns/gate { Gate, GateTable, Gates, Pass }
 
 with Gates = GateTable.new()
 
@@ -43,13 +43,15 @@ fn Scene.visit(self, use: Use, arrives: Duration) -> Duration {
   @gate.with_turn(use, () => @work())
 }
 
-fn Scene.helper(self) -> Duration { @gate.with_turn(:reads, () => @work()) }
+fn Scene.helper(self, pass: read Pass? = none) -> Duration {
+  @gate.with_pass(:reads, pass, _ => @work())
+}
 
 // Goes in for reads at once, does `work` at 3 s, and leaves at 5 s.
-fn Scene.report<E>(self, work: fn() fails E) {
-  @gate.with_turn(:reads, () => {
+fn Scene.report<E>(self, work: fn(Pass) fails E) {
+  @gate.with_pass(:reads, pass => {
     @sleep_until(3s)
-    work()
+    work(pass)
     @sleep_until(5s)
   })
 }
@@ -57,7 +59,7 @@ fn Scene.report<E>(self, work: fn() fails E) {
 test "a helper goes straight in behind a closed door, and everyone else keeps their turn" {
   scene = new_scene()
   _ = tasks.all(
-    () => scene.report(() => { expect scene.helper() == 3s }),
+    () => scene.report(pass => { expect scene.helper(pass) == 3s }),
     () => { expect scene.visit(:maintenance, arrives: 1s) == 5100ms },
     () => { expect scene.visit(:reads, arrives: 4s) == 6200ms },
   )
