@@ -1,8 +1,8 @@
 // Calls from inside a turn, on README.md's plan.
 import sim
-import tasks
-import turns { Group, Plan }
-import turns/gate { Gate, GateTable, Gates, Pass }
+import tasks { CancelReason }
+import turns { Group, GroupStatus, Plan, Refusal }
+import turns/gate { Gate, GateTable, Gates, Pass, WrongPass }
 
 with Gates = GateTable.new()
 
@@ -63,4 +63,146 @@ test "a helper goes straight in behind a closed door, and everyone else keeps th
     () => { expect scene.visit(:maintenance, arrives: 1s) == 5100ms },
     () => { expect scene.visit(:reads, arrives: 4s) == 6200ms },
   )
+}
+
+// Maintenance arrives at 1 s, so the door for reads closes at 2 s. It goes in once the report's
+// exit at 5 s has cleared, whatever else happens.
+fn Scene.beside_maintenance<E>(self, others: fn() fails E) {
+  _ = tasks.all(others, () => { expect @visit(:maintenance, arrives: 1s) == 5100ms })
+}
+
+test "a pass works at any depth, in the work's own tasks, and isn't counted" {
+  scene = new_scene()
+  scene.beside_maintenance(() => scene.report(pass => {
+    _ = tasks.all(
+      () => tasks.each_index(2, _ => scene.gate.with_pass(:reads, pass, 0s, inner => {
+        expect scene.now() == 3s
+        expect scene.gate.with_pass(:reads, inner, 0s, _ => scene.work()) == 3s
+      })),
+      () => {
+        scene.sleep_until(3500ms)
+        expect scene.gate.group_status(:reads)
+          == GroupStatus { is_open: false, inside: 1, waiting: 0 }
+      },
+    )
+  }))
+}
+
+test "calls with a pass neither extend a turn nor reopen it" {
+  scene = new_scene()
+  scene.beside_maintenance(() => {
+    _ = tasks.all(
+      () => scene.gate.with_pass(:reads, pass => {
+        for call in 1..=12 {
+          time = call * 400ms
+          scene.sleep_until(time)
+          expect scene.gate.with_pass(:reads, pass, _ => scene.now()) == time
+          if time != 2s {
+            expect scene.gate.group_status(:reads)?.is_open == (time < 2s)
+          }
+        }
+
+        scene.sleep_until(5s)
+      }),
+      () => { expect scene.visit(:reads, arrives: 2200ms) == 6200ms },
+    )
+  })
+}
+
+fn Scene.statuses(self) -> List<GroupStatus?> { Use.all.map(use => @gate.group_status(use)) }
+
+fn Scene.expect_others_refused(self, pass: Pass) {
+  before = @statuses()
+  for use in [Use.writes, :maintenance] {
+    expect @gate.with_pass(use, pass, _ => panic("it went in")) fails WrongPass.other_group
+  }
+
+  expect @now() == 3s and @statuses() == before
+}
+
+test "a pass is refused at once for any other group, even a compatible one" {
+  scene = new_scene()
+  scene.beside_maintenance(() => scene.report(pass => scene.expect_others_refused(pass)))
+}
+
+test "a pass is refused for other groups on a quiet gate too, and the door stays open" {
+  scene = new_scene()
+  scene.report(pass => {
+    scene.expect_others_refused(pass)
+    scene.sleep_until(4s)
+    expect scene.gate.group_status(:reads)?.is_open == true
+  })
+}
+
+test "a pass is refused at another gate with the same plan" {
+  scene = new_scene()
+  other = Gate.new(plan)
+  scene.beside_maintenance(() => other.with_turn(:maintenance, () => scene.report(pass => {
+    expect other.with_pass(each(Use.all), pass, _ => panic("it went in")) fails WrongPass.other_gate
+    expect scene.now() == 3s
+  })))
+}
+
+test "a refusal says why" {
+  expect "{WrongPass.other_gate}" == "that pass is for a turn at another gate"
+  expect "{WrongPass.other_group}" == "that pass is for another group's turn"
+}
+
+test "a group has to be in the plan, with a pass or without" {
+  gate = Gate.new(Plan { ..plan, groups: plan.groups[..2] })
+  expect gate.with_pass(:maintenance, _ => 7) fails Refusal.unknown_group
+  expect gate.with_pass(
+    :reads,
+    pass => gate.with_pass(:maintenance, pass, _ => 7),
+  ) fails Refusal.unknown_group
+}
+
+data Broke {}
+
+test "a helper's failure reaches its caller, and isn't an exit" {
+  scene = new_scene()
+  scene.beside_maintenance(() => scene.report(pass => {
+    expect scene.gate.with_pass(:reads, pass, _ => fail Broke {}) fails Broke {}
+    expect scene.helper(pass) == 3s
+  }))
+}
+
+test "a helper's panic isn't an exit" {
+  scene = new_scene()
+  sim.allow_panics(1)
+  scene.beside_maintenance(() => scene.report(pass => {
+    expect tasks.isolated(() => scene.gate.with_pass(:reads, pass, _ => if true {
+      panic("a bug")
+    })) fails tasks.StopReport { .. }
+  }))
+}
+
+test "a task that's canceled or past its deadline does no work with a pass" {
+  scene = new_scene()
+  scene.beside_maintenance(() => scene.report(pass => {
+    expect tasks.limit_waits(0s, () => scene.helper(pass)) fails CancelReason.timed_out
+    expect tasks.cancel_when(
+      () => {
+        _ = tasks.sleep(forever)
+        scene.helper(pass)
+      },
+      () => {},
+    ) fails CancelReason.by_sibling
+  }))
+}
+
+test "a call without the pass is a new visitor, inside a turn or outside one" {
+  scene = new_scene()
+  scene.beside_maintenance(() => {
+    _ = tasks.all(
+      () => scene.report(_ => {
+        expect scene.gate.with_turn(:reads, 1s, () => {}) fails CancelReason.timed_out
+        expect scene.now() == 4s
+      }),
+      () => {
+        scene.sleep_until(3s)
+        expect scene.helper() == 6200ms
+      },
+    )
+  })
 }
