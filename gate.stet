@@ -99,7 +99,15 @@ pub fn Gate.with_pass<Name: Key + Copy + Owned, R: Any + Owned, E>(
   // A call with a pass neither waits nor touches any gate's state, apart from what `work` does.
   claim if pass is not none { Gate.with_turn never called } except [work]
   claim never uses Gates except [work, Gate.with_turn]
-  claim never uses tasks except [work, Gate.with_turn, tasks.is_canceled, tasks.cancel_reason]
+
+  // Gates.leave is the cleanup of with_turn's visit.
+  claim never uses tasks except [
+    work,
+    Gate.with_turn,
+    Gates.leave,
+    tasks.is_canceled,
+    tasks.cancel_reason,
+  ]
 
   group = @names.position(name) else fail Refusal.unknown_group
   held = pass else return @with_turn(name, timeout, () => work(Pass { gate: @key, group }))

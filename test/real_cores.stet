@@ -94,15 +94,36 @@ fn wait_for_arrival(gate: Gate<Side>, side: Side) {
   }
 }
 
+// Helpers on every core go in with one visit's pass, behind a door that a rival has closed.
+fn share_pass_between_cores() {
+  gate = Gate.new(plan)
+  _ = tasks.all(
+    () => gate.with_pass(:left, pass => {
+      while gate.group_status(:left)?.is_open == true {
+        if tasks.sleep(1ms) is not :woke { return }
+      }
+
+      cores.each(core_count, _ => tasks.each_index(tasks_per_core, _ => {
+        for _ in 0..rounds { gate.with_pass(:left, pass, 0s, _ => stay(:left)) }
+      }))
+    }),
+    () => {
+      wait_for_arrival(gate, :left)
+      visit_patiently(gate, :alone, () => stay(:alone))
+    },
+  )
+}
+
+fn stay(side: Side) {
+  Witness.enter(side, Clock.monotonic())
+  _ = tasks.sleep(0s)
+  Witness.exit(side, Clock.monotonic())
+}
+
 // Each round has a patient visit, and then one that's quick to give up.
 fn keep_visiting(gate: Gate<Side>, side: Side) {
   for _ in 0..rounds {
-    visit_patiently(gate, side, () => {
-      Witness.enter(side, Clock.monotonic())
-      _ = tasks.sleep(0s)
-      Witness.exit(side, Clock.monotonic())
-    })
-
+    visit_patiently(gate, side, () => stay(side))
     gate.with_turn(side, 10us, () => {}) catch CancelReason(_) {}
   }
 }
@@ -111,6 +132,12 @@ fn main() -> u8 {
   with Gates = GateTable.new(), Witness = Register {} {
     change_sides_alone()
     visit_beside_busy_core()
+    with Witness = Register {} {
+      share_pass_between_cores()
+      if Witness.summary() != (core_count * tasks_per_core * rounds + 1, 0) {
+        panic("a helper was lost, or was inside with a rival")
+      }
+    }
 
     gate = Gate.new(plan)
     cores.each(core_count, _ => {

@@ -97,13 +97,16 @@ test "calls with a pass neither extend a turn nor reopen it" {
           time = call * 400ms
           scene.sleep_until(time)
           expect scene.gate.with_pass(:reads, pass, _ => scene.now()) == time
-          if time != 2s {
-            expect scene.gate.group_status(:reads)?.is_open == (time < 2s)
-          }
         }
 
         scene.sleep_until(5s)
       }),
+      () => {
+        for time in [1999ms, 2001ms, 4900ms] {
+          scene.sleep_until(time)
+          expect scene.gate.group_status(:reads)?.is_open == (time < 2s)
+        }
+      },
       () => { expect scene.visit(:reads, arrives: 2200ms) == 6200ms },
     )
   })
