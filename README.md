@@ -130,7 +130,7 @@ Otherwise the proofs stop at the Space, so they say nothing about when its calle
 - That a group joins a compatible turn, and the order in which groups go and visitors are returned. Random traffic is compared with a plain model, and checked against the rules from a caller's side.
 - Which fault a `BadPlan` or a refused call names, and the exact counts in `group_status`.
 - How a call's cost grows with the groups, which test/many_groups.stet times on plans with 1,000.
-- Gate's own part: giving its plan to a Space, waking tasks, timeouts, cancels, `group_status`, and leaving after a failure or a panic. On random plans, tasks have to go in and give up at just the times that a Space gives. Other tests have callers race on several tasks and cores, or wait beside a busy core, and test/real_cores.stet does both on the real clock.
+- Gate's own part: giving its plan to a Space, waking tasks, timeouts, cancels, `group_status`, and leaving after a failure or a panic. On random plans, tasks have to go in and give up at just the times that a Space gives. Other tests have callers race on several tasks and cores, or wait beside a busy core, and test/real_cores.stet does both on the real clock. One holds a waiter up past its timeout at each of its steps.
 - Which calls with a pass do their work, and which are refused. Random callers' helpers have to go in at once, and change nobody's times. test/real_cores.stet shares one pass between cores.
 - That a pass can't be kept. test/kept_passes.sh has the compiler refuse each way that we know of.
 

@@ -1,4 +1,4 @@
-// A waiter whose core is busy doesn't run. These tests see what that does to the other waiters.
+// A waiter whose core is busy doesn't run. These tests see what that does to it and to others.
 import random
 import sim { Sim }
 import tasks
@@ -48,6 +48,50 @@ test "waiters whose timeouts end as their door opens all go in, whichever runs f
   simulate(only: [], () => tasks.each_index(3, _ => {
     expect gate.with_turn(1, 3s, () => {}) succeeds
   }))
+}
+
+// Holds its task up once, just before or just after one reading of the clock. Only a reading shows
+// a task that time has passed, so that stands for a hold-up between any two of its steps.
+shared type HoldingClock { side: Side, readings_left: Int = 0, until: MonotonicTime }
+
+type Side = before_reading | after_reading
+
+HoldingClock is Clock {
+  forward now, monotonic_micros
+
+  fn monotonic(edit self) -> MonotonicTime {
+    now = Clock.monotonic()
+    @readings_left -= 1
+    if @readings_left != 0 { return now }
+    sim.block_core(@until - now)
+    if @side is :after_reading { now } else { Clock.monotonic() }
+  }
+}
+
+// One of these hold-ups comes right after the last poll that finds that the door isn't due yet.
+test "wherever a task is held up, it doesn't time out at a door that was due in time" {
+  sim.set_max_delay(0ms)
+  more_than_enough = 100
+  reading = each(1..=more_than_enough)
+  start = Clock.monotonic()
+  with Clock = HoldingClock { side: each(Side.all), until: start + 3500ms },
+      Gates = GateTable.new() {
+    gate = Gate.new(two_groups)
+    gate.with_turn(0, () => {})
+    Clock.readings_left = reading
+    gate.with_turn(1, 3s, () => {
+      was_held_up = Clock.readings_left <= 0
+      expect not (was_held_up and reading == more_than_enough)
+      Clock.readings_left = 0
+      waited = Clock.monotonic() - start
+      if was_held_up and Clock.side is :after_reading {
+        // It may already have worked out how long to sleep.
+        expect 3500ms <= waited <= 3500ms + 3s / 4
+      } else {
+        expect waited == if was_held_up { 3500ms } else { 3s }
+      }
+    })
+  }
 }
 
 const stuck_group = -1
