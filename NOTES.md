@@ -1,7 +1,7 @@
 # Notes
 
 ## Open questions about the spec
-None.
+- **Does rule 8 cover a door that was due, but no longer is when the gate next looks?** Today it doesn't. I may pass a rival in the line only while the turn that I'd join is open. If no waiter runs from when I'm due until that turn is over, I go after the rival, and may time out. The alternatives are to date my turn back, so that I get less than its minimum (rule 6), or to have a late `Space.advance` put me ahead of a rival that nothing keeps out any more.
 
 ## Rules that must always hold
 1. Nobody is inside together with someone from a conflicting group.

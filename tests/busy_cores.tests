@@ -94,6 +94,39 @@ test "wherever a task is held up, it doesn't time out at a door that was due in 
   }
 }
 
+// Group 1 has cleared at 3 s, and may then pass group 3 to join group 2's turn, which ends at 3.2
+// s.
+test "a chance to join a turn is lost if no waiter runs until that turn is over" {
+  sim.set_max_delay(0ms)
+  gate = Gate.new(Plan {
+    groups: [0, 1, 2, 3].map(name => Group<Int> {
+      name,
+      min_turn: if name == 2 { 3200ms } else { 0s },
+      patience: 0s,
+    }),
+    compatible: [(0, 2), (1, 2)],
+    clearing: 3s,
+  })
+
+  for group in [0, 2] {
+    gate.with_turn(group, () => {})
+  }
+
+  held_until = each(3100ms, 3500ms)
+  _ = tasks.all(
+    () => gate.with_turn(3, () => {}),
+    () => {
+      _ = tasks.sleep(1s)
+      has_entered = gate.with_turn(1, 2s, () => true) catch tasks.CancelReason.timed_out { false }
+      expect has_entered == (held_until < 3200ms)
+    },
+    () => {
+      _ = tasks.sleep(2900ms)
+      sim.block_core(held_until - 2900ms)
+    },
+  )
+}
+
 const stuck_group = -1
 const stuck_groups_rival = -2
 
