@@ -1,30 +1,37 @@
 # Notes
 
 ## Open questions about the spec
-- **Does rule 8 cover a door that was due, but no longer is when the gate next looks?** Today it doesn't. I may pass a rival in the line only while the turn that I'd join is open. If no waiter runs from when I'm due until that turn is over, I go after the rival, and may time out. The alternatives are to date my turn back, so that I get less than its minimum (rule 6), or to have a late `Space.advance` put me ahead of a rival that nothing keeps out any more.
+None.
 
 ## Rules that must always hold
 1. Nobody is inside together with someone from a conflicting group.
 2. Nobody goes in until the full clearing time has passed since the last exit of every conflicting group.
-3. While my group waits, no conflicting group has the space for more than one turn, counting one that was open or still draining when we began to wait.
-4. If the occupants leave and the timer is on time, no wait is longer than README.md's limit, worked out from that plan's own times. With a late timer, we still get in.
+3. While my group has waiters and none of us goes in, no conflicting group has the space for more than one turn, counting one that was open or still draining when we began to wait.
+4. If the occupants leave and the timer is on time, my group never has waiters with none going in for longer than README.md's limit, worked out from that plan's own times. With a late timer, we still get in.
 5. My group's turn is never closed when nobody conflicting is waiting.
-6. My group's turn lasts at least its minimum, and then for as long as we keep coming, until someone conflicting has waited enough.
+6. My group's turn lasts at least its minimum, and then for as long as we keep coming or any of us waits for a place, until someone conflicting has waited enough.
 7. I'm told exactly once that I may go in, and I keep my place until I leave.
 8. At a gate, a door that's due for me opens even if no other waiter runs, late by at most a quarter of my wait or 10 ms, and I don't run out my timeout in front of it.
 9. A call with my pass never waits, and the call itself changes nobody else's turn.
 10. Work that's done with a pass is never inside with a conflicting group, and the full clearing time follows it.
+11. There are never more inside than my group's capacity, or the plan's.
+12. I never wait at an open door while there's a place that I could use, and nobody of my group who came after me goes in before me.
+13. While my group lacks only a place in the whole space, no other group gets two before we get one.
 
 ## Other rules
 - A minimum turn beats patience, even if the space is empty for most of it.
 - Nobody is thrown out, so the groups that conflict with an occupant wait for as long as it stays. So do those that line up behind them, even the occupant's own group.
-- A group keeps its place in the line, and the time that it has waited, for as long as it has any waiters, even if the first of them gives up. While it's still draining, though, every conflicting group that begins to wait goes ahead of it.
-- A visitor that arrives at the very moment when its door is due to close waits for the next turn.
-- A door that has closed stays closed if its rivals then give up, until its own group has somebody to let in. That begins a new turn. Anybody who's still inside counts as part of it, so a later rival waits through one turn and not two.
+- A group keeps its position in the line, and the time that it has waited, until its door opens or it has no waiters, even if the first of them gives up. While it's still draining, though, every conflicting group that begins to wait goes ahead of it.
+- A chance to pass a rival by joining another group's turn is lost if no waiter runs until that turn is over. Rule 8 doesn't cover it, so the waiter then goes after the rival, and may time out.
+- That chance is also lost if no place comes free until that turn is over.
+- When groups take turns at places, a group's wait counts from its last entry, or from when it last came to have waiters if that's later. It doesn't start again when the first of them gives up, or when their door closes.
+- No place is kept for a group whose door can't open yet, as during a clearing time. So a compatible group may take the last one just before.
+- A visitor that arrives at the very moment when its door is due to close waits for the next turn. It doesn't count as waiting for a place in that one.
+- A door that has closed stays closed if its rivals then give up, until its own group has somebody to let in, and a place for them. That begins a new turn. Anybody who's still inside counts as part of it, so a later rival waits through one turn and not two.
 - A group may be listed as compatible with itself, or a pair listed twice. Neither changes anything.
 - `MonotonicTime.distant_future()` never comes: nothing that falls due at or after it happens.
 - A task that's canceled just as it's admitted leaves without doing its work. That counts as an exit, so a clearing time follows.
 - A gate lasts as long as its `with Gates`, at about 0.8 KB for two groups, so a program that makes one for each request keeps growing.
 - A task with a timeout of `0s` counts as waiting for an instant, which is enough to close a conflicting turn that's past its minimum and its gap. That group's next arrival then begins a new minimum turn.
-- A task that was admitted before it next ran, as on a busy core, goes in even after its timeout. A task's deadline is strict.
+- A task that was admitted before it next ran, as on a busy core, goes in even after its timeout, and its place is taken in the meantime. A task's deadline is strict.
 - If a call with a pass has several faults, it names the first of these: a group that isn't in the plan (`Refusal.unknown_group`), another gate, another group, and a cancel.
