@@ -118,7 +118,7 @@ These are stated in proved.stet, with Texts for groups and Ints for visitors:
 
 These are claims in turns.stet and doors.stet:
 - A call leaves a group waiting only if a conflicting one is inside, has its door open, is still clearing, is ahead of it in the line, or is waiting for it to drain.
-- A group joins the line at its end, and keeps its place for as long as it has waiters, except that it goes to the end again when it finishes draining.
+- A group joins the line at its end, and keeps its position for as long as it has waiters, except that it goes to the end again when it finishes draining.
 - Each call returns exactly the visitors that it admitted, once each, and moves nobody else. A call that's refused changes nothing.
 
 In gate.stet, it's claimed that a call with a pass neither waits nor touches any gate's state, apart from what its work does.

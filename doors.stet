@@ -8,8 +8,8 @@ import ./plan { Layout }
 // When something happens if nothing has been scheduled. This time never counts as having come.
 const unscheduled = MonotonicTime.distant_future()
 
-// Groups that wait form a line, in which a lower place is further ahead.
-type Wait { place: Int, began: MonotonicTime }
+// Groups that wait form a line, in which a lower position is further ahead.
+type Wait { position: Int, began: MonotonicTime }
 
 internal data Turn { began: MonotonicTime, last_entry: MonotonicTime }
 
@@ -20,15 +20,15 @@ type Door {
   is_occupied: Bool = false,
   last_exit: MonotonicTime? = none,
 
-  // The next place in the line when this door last closed, or when the group then finished
-  // draining. So a group that has a lower place has already waited through one of its turns.
+  // The next position in the line when this door last closed, or when the group then finished
+  // draining. So a group that has a lower position has already waited through one of its turns.
   line_end_after_turn: Int = 0,
 }
 
 internal type Doors {
   pub readonly layout: Layout,
   doors: List<Door>,
-  next_place: Int = 0,
+  next_position: Int = 0,
 
   // The latest time that any call was given.
   pub readonly now: MonotonicTime = MonotonicTime.distant_past(),
@@ -51,13 +51,15 @@ internal type Doors {
   }
 
   // A group joins the line at its end.
-  claim @next_place >= 0 and every door in @doors {
-    0 <= door.line_end_after_turn <= @next_place
-      and if door.phase is :waiting(wait) { door.line_end_after_turn <= wait.place < @next_place }
+  claim @next_position >= 0 and every door in @doors {
+    0 <= door.line_end_after_turn <= @next_position
+      and if door.phase is :waiting(wait) {
+        door.line_end_after_turn <= wait.position < @next_position
+      }
   }
 
   // A door stays closed while a conflicting group that has waited through its turn is waiting. That
-  // group isn't draining, so it won't lose its place.
+  // group isn't draining, so it won't lose its position.
   claim every group in 0..@doors.size {
     every rival in 0..@doors.size {
       if @has_had_turn(group, rival) { not @is_open(group) and not @is_occupied(rival) }
@@ -95,7 +97,7 @@ internal fn Doors.arrive(edit self, group: Int) {
   claim if (old self).is_waiting(group) {
     @doors[group] == old @doors[group]
   } else if @doors[group].phase is :waiting(wait) {
-    wait.began == @now and wait.place == old @next_place
+    wait.began == @now and wait.position == old @next_position
   }
 
   claim if (old self).turn_began(group) is some(began) {
@@ -126,8 +128,8 @@ internal fn Doors.arrive(edit self, group: Int) {
     }
     :waiting(_) => {}
     :closed => {
-      @doors[group].phase = :waiting(Wait { place: @next_place, began: @now })
-      @next_place += 1
+      @doors[group].phase = :waiting(Wait { position: @next_position, began: @now })
+      @next_position += 1
     }
   }
 }
@@ -151,10 +153,10 @@ internal fn Doors.vacate(edit self, group: Int) {
   @doors[group].last_exit = @now
   if @is_open(group) { return }
 
-  @doors[group].line_end_after_turn = @next_place
+  @doors[group].line_end_after_turn = @next_position
   if @doors[group].phase is :waiting(wait) {
-    @doors[group].phase = :waiting(Wait { ..wait, place: @next_place })
-    @next_place += 1
+    @doors[group].phase = :waiting(Wait { ..wait, position: @next_position })
+    @next_position += 1
   }
 }
 
@@ -239,7 +241,7 @@ fn Doors.close_if_due(edit self, group: Int) {
 
   if not @has_come(@closes_at(group)) { return }
   @doors[group].phase = :closed
-  @doors[group].line_end_after_turn = @next_place
+  @doors[group].line_end_after_turn = @next_position
 }
 
 // Returns true if any door opened.
@@ -316,8 +318,10 @@ fn Doors.opens_at(self, group: Int, kept_out: [Bool]) -> MonotonicTime {
     clearing = @layout.clearing(rival, group) else continue
     if door.is_occupied or door.phase is :open(_) { return unscheduled }
     if door.phase is :waiting(other) {
-      has_had_turn = own.is_occupied or other.place < own.line_end_after_turn
-      if has_had_turn or (other.place < wait.place and not kept_out[rival]) { return unscheduled }
+      has_had_turn = own.is_occupied or other.position < own.line_end_after_turn
+      if has_had_turn or (other.position < wait.position and not kept_out[rival]) {
+        return unscheduled
+      }
     }
 
     if door.last_exit is some(exit) { all_clear = max(all_clear, exit + clearing) }
@@ -396,14 +400,14 @@ internal spec fn Doors.has_noted_exits_since(self, before: Doors) -> Bool {
 }
 
 // A group that has begun to wait, or has finished draining, is behind all that were waiting. Every
-// other group that's still waiting has kept its place.
+// other group that's still waiting has kept its position.
 internal spec fn Doors.has_kept_line_since(self, before: Doors) -> Bool {
   every group in 0..@doors.size {
     if @is_waiting(group) {
       if before.is_waiting(group) and before.is_occupied(group) == @is_occupied(group) {
-        @place(group) == before.place(group)
+        @position(group) == before.position(group)
       } else {
-        @place(group) >= before.next_place
+        @position(group) >= before.next_position
       }
     }
   }
@@ -414,7 +418,7 @@ internal spec fn Doors.has_kept_line_since(self, before: Doors) -> Bool {
 spec fn Doors.has_only_admitted_since(self, before: Doors) -> Bool {
   @layout == before.layout
     and @now == before.now
-    and @next_place == before.next_place
+    and @next_position == before.next_position
     and every group, door in @doors {
       was = before.doors[group]
       has_gone_in = before.is_waiting(group) and not @is_waiting(group)
@@ -428,7 +432,7 @@ spec fn Doors.has_only_admitted_since(self, before: Doors) -> Bool {
 internal spec fn Doors.has_had_turn(self, group: Int, rival: Int) -> Bool {
   @layout.conflicts(group, rival)
     and @doors[rival].phase is :waiting(wait)
-    and (@is_draining(group) or wait.place < @doors[group].line_end_after_turn)
+    and (@is_draining(group) or wait.position < @doors[group].line_end_after_turn)
 }
 
 // A group that was draining, or had already had its turn, stays out while that rival is waiting.
@@ -443,8 +447,8 @@ internal spec fn Doors.remembers_turns_since(self, before: Doors) -> Bool {
   }
 }
 
-spec fn Doors.place(self, group: Int) -> Int {
-  if @doors[group].phase is :waiting(wait) { wait.place } else { @next_place }
+spec fn Doors.position(self, group: Int) -> Int {
+  if @doors[group].phase is :waiting(wait) { wait.position } else { @next_position }
 }
 
 internal spec fn Doors.wait_began(self, group: Int) -> MonotonicTime? {
@@ -547,7 +551,9 @@ spec fn Doors.holds_up(self, rival: Int, group: Int, wait: Wait, time: Monotonic
   @has_space(rival)
     or (door.last_exit is some(exit) and not is_due(exit + clearing, time))
     or @has_had_turn(group, rival)
-    or (door.phase is :waiting(other) and other.place < wait.place and not @has_open_rival(rival))
+    or (door.phase is :waiting(other)
+      and other.position < wait.position
+      and not @has_open_rival(rival))
 }
 
 spec fn Doors.may_open(self, group: Int, time: MonotonicTime) -> Bool {
@@ -593,7 +599,7 @@ internal proof fn waits_only_for_a_reason(doors: Doors, group: Int) {
           or door.phase is :open(_)
           or (door.last_exit is some(exit) and doors.now < exit + clearing)
           or (door.phase is :waiting(other)
-            and (other.place < wait.place or doors.is_draining(group))))
+            and (other.position < wait.position or doors.is_draining(group))))
     }
   }
 }

@@ -86,10 +86,10 @@ internal proof fn moves_when_empty(doors: Doors, group: Int, longest: Duration) 
   require doors.layout.has_no_time_over(longest)
   require longest >= 0s and doors.now + longest < unscheduled
 
-  decreases doors.place(group)
+  decreases doors.position(group)
   claim not doors.is_settled_at(doors.now + longest)
 
   ahead = range_list(0, doors.doors.size)
-    .first_where(other => doors.is_waiting(other) and doors.place(other) < doors.place(group))
+    .first_where(other => doors.is_waiting(other) and doors.position(other) < doors.position(group))
   if ahead is some(other) { moves_when_empty(doors, other, longest) }
 }
