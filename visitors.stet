@@ -1,40 +1,49 @@
 // Who is waiting and who is inside. It knows a group by its index in the layout.
 
+import sorted { SortedMap }
 import ./doors { Doors }
 
 pub type Status = absent | waiting | inside
 
 internal type Visitors<Visitor: Key + Copy + Owned> {
   crowds: List<Crowd<Visitor>>,
-  groups: Map<Visitor, Int> = Map(),
-  arrivals: Int = 0,
+  arrivals: Map<Visitor, Arrival> = Map(),
+  next_number: Int = 0,
 }
   // Each visitor is either inside or waiting, in its own group's crowd and no other.
-  claim every visitor, group in @groups {
-    0 <= group < @crowds.size
-      and @crowds[group].inside.has(visitor) != @crowds[group].waiting.has(visitor)
+  claim every visitor, arrival in @arrivals {
+    0 <= arrival.group < @crowds.size
+      and arrival.number < @next_number
+      and @crowds[arrival.group].inside.has(visitor)
+        != (@crowds[arrival.group].waiting.get(arrival.number) == visitor)
   }
 
   claim every group, crowd in @crowds {
-    (every visitor in crowd.inside { @groups.get(visitor) == group })
-      and every visitor, _ in crowd.waiting { @groups.get(visitor) == group }
+    (every visitor in crowd.inside { @arrivals.get(visitor)?.group == group })
+      and every entry in crowd.waiting.entries() {
+        @arrivals.get(entry.value) == Arrival { group, number: entry.key }
+      }
   }
 
-// One group's visitors. Each waiter has the number of its arrival, since a Map loses its order when
-// one of them gives up.
+// Visitors are numbered in the order that they arrive.
+data Arrival { group: Int, number: Int }
+
+// One group's visitors. The waiters are kept by their numbers, so that both the first and one that
+// gives up are quick to remove.
 type Crowd<Visitor: Key + Copy + Owned> {
   inside: Set<Visitor> = Set(),
-  waiting: Map<Visitor, Int> = Map(),
+  waiting: SortedMap<Int, Visitor> = SortedMap.new(),
 }
+  claim @waiting.is_valid()
 
 internal fn Visitors.new(group_count: Size) -> Visitors<Visitor> {
   Visitors { crowds: List.filled(group_count, Crowd<Visitor> {}) }
 }
 
-internal fn Visitors.group_of(self, visitor: Visitor) -> Int? { @groups.get(visitor) }
+internal fn Visitors.group_of(self, visitor: Visitor) -> Int? { @arrivals.get(visitor)?.group }
 
 internal fn Visitors.status(self, visitor: Visitor) -> Status {
-  group = @groups.get(visitor) else return :absent
+  group = @group_of(visitor) else return :absent
   if @crowds[group].inside.has(visitor) { :inside } else { :waiting }
 }
 
@@ -52,15 +61,15 @@ internal fn Visitors.waiting_count(self, group: Int) -> Size {
 
 internal fn Visitors.add_waiter(edit self, visitor: Visitor, group: Int) {
   require 0 <= group < @crowds.size
-  require not @groups.has(visitor)
+  require not @arrivals.has(visitor)
 
   claim @group_of(visitor) == group and @status(visitor) is :waiting
   claim @inside_count(group) == (old self).inside_count(group) and @waiting_count(group) > 0
   claim @has_only_changed(visitor, group, old self)
 
-  @groups[visitor] = group
-  @crowds[group].waiting[visitor] = @arrivals
-  @arrivals += 1
+  @arrivals[visitor] = Arrival { group, number: @next_number }
+  _ = @crowds[group].waiting.put(@next_number, visitor)
+  @next_number += 1
 }
 
 internal fn Visitors.remove(edit self, visitor: Visitor) {
@@ -73,9 +82,9 @@ internal fn Visitors.remove(edit self, visitor: Visitor) {
       and @has_only_changed(visitor, group, old self)
   }
 
-  group = @groups.swap_remove(visitor) else panic("the visitor is here")
-  @crowds[group].inside.swap_remove(visitor)
-  @crowds[group].waiting.swap_remove(visitor)
+  arrival = @arrivals.swap_remove(visitor) else panic("the visitor is here")
+  edit crowd = @crowds[arrival.group]
+  if not crowd.inside.swap_remove(visitor) { _ = crowd.waiting.remove(arrival.number) }
 }
 
 // Lets in the waiters of every group that no longer has to wait, and returns them in the order that
@@ -123,10 +132,10 @@ internal fn Visitors.admit(edit self, doors: Doors) -> List<Visitor> {
     }
 
     invariant every visitor: Visitor {
-      has_gone_in = @groups.get(visitor) is some(own)
+      has_gone_in = (old self).group_of(visitor) is some(own)
         and own < group
         and not doors.is_waiting(own)
-        and (old @crowds)[own].waiting.has(visitor)
+        and (old self).status(visitor) is :waiting
 
       admitted.count(entry => entry.0 == visitor) == if has_gone_in { 1 } else { 0 }
     }
@@ -141,7 +150,7 @@ internal fn Visitors.admit(edit self, doors: Doors) -> List<Visitor> {
   }
 
   prove every visitor in in_order {
-    @groups.get(visitor) is some(group)
+    @group_of(visitor) is some(group)
       and not doors.is_waiting(group)
       and (old self).waiting_count(group) > 0
   }
@@ -150,7 +159,7 @@ internal fn Visitors.admit(edit self, doors: Doors) -> List<Visitor> {
   prove every group, crowd in old @crowds {
     if not doors.is_waiting(group) and crowd.waiting.size > 0 { @has_any_of(in_order, group) }
   } by {
-    spec first = crowd.waiting.key_at(0)
+    spec first = crowd.waiting.entries()[0].value
     prove @group_of(first) == group and @has_admitted(first, old self)
     prove in_order.count_of(first) == 1
   }
@@ -161,17 +170,15 @@ internal fn Visitors.admit(edit self, doors: Doors) -> List<Visitor> {
 fn Crowd.let_in(edit self, edit admitted: List<(Visitor, Int)>) {
   claim @has_let_in(old self)
   claim every visitor: Visitor {
-    added = if (old @waiting).has(visitor) { 1 } else { 0 }
+    added = if (old self).has_waiter(visitor) { 1 } else { 0 }
     admitted.count(entry => entry.0 == visitor)
       == (old admitted).count(entry => entry.0 == visitor) + added
   }
 
-  for visitor, arrival in @waiting {
-    @inside.add(visitor)
-    admitted.push((visitor, arrival))
+  while @waiting.pop_first() is some(first) {
+    @inside.add(first.value)
+    admitted.push((first.value, first.key))
   }
-
-  @waiting.clear()
 }
 
 // The claims above are written in terms of these definitions, which are never compiled.
@@ -213,6 +220,10 @@ spec fn Crowd.has_let_in(self, before: Crowd<Visitor>) -> Bool {
   @waiting.is_empty()
     and @inside.is_empty() == (before.inside.is_empty() and before.waiting.is_empty())
     and every visitor: Visitor {
-      @inside.has(visitor) == (before.inside.has(visitor) or before.waiting.has(visitor))
+      @inside.has(visitor) == (before.inside.has(visitor) or before.has_waiter(visitor))
     }
+}
+
+spec fn Crowd.has_waiter(self, visitor: Visitor) -> Bool {
+  any entry in @waiting.entries() { entry.value == visitor }
 }
