@@ -1,5 +1,5 @@
 // Decides when each group's door opens and closes. It knows a group by its index in the layout,
-// and knows whether anybody of that group is waiting or inside, but not who.
+// and knows how many of that group are waiting and inside, but not who.
 
 part proofs/doors
 
@@ -17,7 +17,8 @@ type Phase = closed | waiting(Wait) | open(Turn)
 
 type Door {
   phase: Phase = :closed,
-  is_occupied: Bool = false,
+  inside: Int = 0,
+  waiting: Int = 0,
   last_exit: MonotonicTime? = none,
 
   // The next position in the line when this door last closed, or when the group then finished
@@ -76,25 +77,25 @@ internal fn Doors.is_open(self, group: Int) -> Bool {
   @doors[group].phase is :open(_)
 }
 
-internal fn Doors.is_waiting(self, group: Int) -> Bool {
+internal fn Doors.waiting_count(self, group: Int) -> Int {
   require 0 <= group < @doors.size
 
-  @doors[group].phase is :waiting(_)
+  @doors[group].waiting
 }
 
 // An earlier time than the last one counts as the last one, so an exit is never dated before its
 // entry, and a clearing time can only be made longer.
 internal fn Doors.set_time(edit self, now: MonotonicTime) { @now = max(@now, now) }
 
-// Somebody has come to the group's door. They go in if it's open, and otherwise the group waits.
+// Somebody has come to the group's door. They wait there until `settle` lets them in.
 internal fn Doors.arrive(edit self, group: Int) {
   require 0 <= group < @doors.size
 
   claim @layout == old @layout and @now == old @now
   claim @doors == (old @doors).with_item_at(group, @doors[group])
   claim @last_exit(group) == (old self).last_exit(group)
-  claim @is_open(group) or @is_waiting(group)
-  claim if (old self).is_waiting(group) {
+  claim @is_open(group) or @is_in_line(group)
+  claim if (old self).is_in_line(group) {
     @doors[group] == old @doors[group]
   } else if @doors[group].phase is :waiting(wait) {
     wait.began == @now and wait.position == old @next_position
@@ -111,45 +112,42 @@ internal fn Doors.arrive(edit self, group: Int) {
   }
 
   claim if (old self).turn(group) is some(turn) {
-    @turn(group)
-      == if @is_over(group, turn, @now) { none } else { Turn { ..turn, last_entry: @now } }
+    @turn(group) == if @is_over(group, turn, @now) { none } else { turn }
   }
 
   claim not @must_close(group, @now)
-  claim @is_occupied(group) == (@is_open(group) or (old self).is_occupied(group))
+  claim @inside_count(group) == (old self).inside_count(group)
+  claim @waiting_count(group) == (old self).waiting_count(group) + 1
 
   // If the caller's timer is late, an arrival mustn't revive a turn that's over.
   @close_if_due(group)
 
-  match @doors[group].phase {
-    :open(turn) => {
-      @doors[group].phase = :open(Turn { ..turn, last_entry: @now })
-      @doors[group].is_occupied = true
-    }
-    :waiting(_) => {}
-    :closed => {
-      @doors[group].phase = :waiting(Wait { position: @next_position, began: @now })
-      @next_position += 1
-    }
+  @doors[group].waiting += 1
+  if @doors[group].phase is :closed {
+    @doors[group].phase = :waiting(Wait { position: @next_position, began: @now })
+    @next_position += 1
   }
 }
 
-// The last of the group's occupants has left. If its door has closed, that ends its turn, and its
-// waiters go behind every group that's waiting. They keep the time that they've waited.
-internal fn Doors.vacate(edit self, group: Int) {
+// One of the group's occupants has left. The last exit after its door has closed ends its turn, and
+// its waiters go behind every group that's waiting. They keep the time that they've waited.
+internal fn Doors.come_out(edit self, group: Int) {
   require 0 <= group < @doors.size
-  require @doors[group].is_occupied
+  require @doors[group].inside > 0
 
   claim @layout == old @layout and @now == old @now
   claim @doors == (old @doors).with_item_at(group, @doors[group])
-  claim not @is_occupied(group) and @last_exit(group) == @now
+  claim @inside_count(group) == (old self).inside_count(group) - 1
+  claim @last_exit(group) == if @is_occupied(group) { (old self).last_exit(group) } else { @now }
   claim @turn(group) == (old self).turn(group)
   claim @wait_began(group) == (old self).wait_began(group) and @has_kept_line_since(old self)
   claim every a in 0..@doors.size {
     every b in 0..@doors.size { @has_had_turn(a, b) == (old self).has_had_turn(a, b) }
   }
 
-  @doors[group].is_occupied = false
+  @doors[group].inside -= 1
+  if @doors[group].inside > 0 { return }
+
   @doors[group].last_exit = @now
   if @is_open(group) { return }
 
@@ -160,12 +158,14 @@ internal fn Doors.vacate(edit self, group: Int) {
   }
 }
 
-// The last of the group's waiters has given up.
-internal fn Doors.stop_waiting(edit self, group: Int) {
+// One of the group's waiters has given up.
+internal fn Doors.give_up(edit self, group: Int) {
   require 0 <= group < @doors.size
-  require @is_waiting(group)
+  require @doors[group].waiting > 0
 
-  @doors[group].phase = :closed
+  edit door = @doors[group]
+  door.waiting -= 1
+  if door.waiting == 0 and door.phase is :waiting(_) { door.phase = :closed }
 }
 
 // Opens and closes every door whose time has come. A group whose door opens goes in at once.
@@ -271,14 +271,26 @@ fn Doors.open_due_doors(edit self) -> Bool {
     }
 
     if @has_come(@opens_at(group, kept_out)) {
-      @doors[group].phase = :open(Turn { began: @now, last_entry: @now })
-      @doors[group].is_occupied = true
+      @let_in(group)
       @mark_rivals(group, edit kept_out)
       has_opened = true
     }
+
+    while @is_open(group) and @doors[group].waiting > 0 { @let_in(group) }
   }
 
   has_opened
+}
+
+// Admits the group's first waiter, which begins a turn unless the door is open already.
+fn Doors.let_in(edit self, group: Int) {
+  require 0 <= group < @doors.size
+
+  edit door = @doors[group]
+  began = if door.phase is :open(turn) { turn.began } else { @now }
+  door.phase = :open(Turn { began, last_entry: @now })
+  door.waiting -= 1
+  door.inside += 1
 }
 
 // A door closes only for a conflicting group that's waiting, and never during its minimum turn.
@@ -316,9 +328,9 @@ fn Doors.opens_at(self, group: Int, kept_out: [Bool]) -> MonotonicTime {
   var all_clear = MonotonicTime.distant_past()
   for rival, door in @doors {
     clearing = @layout.clearing(rival, group) else continue
-    if door.is_occupied or door.phase is :open(_) { return unscheduled }
+    if door.inside > 0 or door.phase is :open(_) { return unscheduled }
     if door.phase is :waiting(other) {
-      has_had_turn = own.is_occupied or other.position < own.line_end_after_turn
+      has_had_turn = own.inside > 0 or other.position < own.line_end_after_turn
       if has_had_turn or (other.position < wait.position and not kept_out[rival]) {
         return unscheduled
       }
@@ -360,20 +372,24 @@ spec fn is_due(deadline: MonotonicTime, time: MonotonicTime) -> Bool {
   deadline != MonotonicTime.distant_future() and time >= deadline
 }
 
-internal spec fn Doors.is_occupied(self, group: Int) -> Bool { @doors[group].is_occupied }
+internal spec fn Doors.is_in_line(self, group: Int) -> Bool { @doors[group].phase is :waiting(_) }
+
+internal spec fn Doors.inside_count(self, group: Int) -> Int { @doors[group].inside }
+
+internal spec fn Doors.is_occupied(self, group: Int) -> Bool { @inside_count(group) > 0 }
 
 internal spec fn Doors.last_exit(self, group: Int) -> MonotonicTime? { @doors[group].last_exit }
 
 internal spec fn Doors.is_unused(self) -> Bool {
   @now == MonotonicTime.distant_past() and every door in @doors {
-    door.phase is :closed and not door.is_occupied and door.last_exit is none
+    door.phase is :closed and door.inside == 0 and door.last_exit is none
   }
 }
 
 // Whether the group's door has closed, or its waiters have gone in.
 spec fn Doors.has_moved(self, group: Int, before: Doors) -> Bool {
   (before.is_open(group) and not @is_open(group))
-    or (before.is_waiting(group) and not @is_waiting(group))
+    or (before.is_in_line(group) and not @is_in_line(group))
 }
 
 internal spec fn Doors.has_same_doors(self, other: Doors) -> Bool { @doors == other.doors }
@@ -403,8 +419,8 @@ internal spec fn Doors.has_noted_exits_since(self, before: Doors) -> Bool {
 // other group that's still waiting has kept its position.
 internal spec fn Doors.has_kept_line_since(self, before: Doors) -> Bool {
   every group in 0..@doors.size {
-    if @is_waiting(group) {
-      if before.is_waiting(group) and before.is_occupied(group) == @is_occupied(group) {
+    if @is_in_line(group) {
+      if before.is_in_line(group) and before.is_occupied(group) == @is_occupied(group) {
         @position(group) == before.position(group)
       } else {
         @position(group) >= before.next_position
@@ -421,10 +437,10 @@ spec fn Doors.has_only_admitted_since(self, before: Doors) -> Bool {
     and @next_position == before.next_position
     and every group, door in @doors {
       was = before.doors[group]
-      has_gone_in = before.is_waiting(group) and not @is_waiting(group)
+      has_gone_in = before.is_in_line(group) and not @is_in_line(group)
       door.last_exit == was.last_exit
-        and door.is_occupied == (was.is_occupied or has_gone_in)
-        and if @is_waiting(group) { door.phase == was.phase }
+        and (door.inside > 0) == (was.inside > 0 or has_gone_in)
+        and if @is_in_line(group) { door.phase == was.phase }
     }
 }
 
@@ -440,8 +456,8 @@ internal spec fn Doors.remembers_turns_since(self, before: Doors) -> Bool {
   every group in 0..@doors.size {
     every rival in 0..@doors.size {
       was_draining = before.is_draining(group) and @layout.conflicts(group, rival)
-      if (was_draining or before.has_had_turn(group, rival)) and @is_waiting(rival) {
-        @has_had_turn(group, rival) and if before.is_waiting(group) { @is_waiting(group) }
+      if (was_draining or before.has_had_turn(group, rival)) and @is_in_line(rival) {
+        @has_had_turn(group, rival) and if before.is_in_line(group) { @is_in_line(group) }
       }
     }
   }
@@ -464,7 +480,7 @@ internal spec fn Doors.new_turn(self) -> Turn { Turn { began: @now, last_entry: 
 // Each door is as it was, unless its group was waiting and has just begun a turn.
 spec fn Doors.has_only_opened_since(self, before: Doors) -> Bool {
   every group, door in @doors {
-    door == before.doors[group] or (before.is_waiting(group) and @turn(group) == @new_turn())
+    door == before.doors[group] or (before.is_in_line(group) and @turn(group) == @new_turn())
   }
 }
 
@@ -473,7 +489,7 @@ spec fn Doors.has_only_opened_since(self, before: Doors) -> Bool {
 internal spec fn Doors.had_to_end(self, group: Int, turn: Turn, before: Doors) -> Bool {
   is_due(turn.began + @layout.timings[group].min_turn, @now) and any rival in 0..@doors.size {
     @layout.conflicts(group, rival)
-      and (@is_waiting(rival) or @is_occupied(rival))
+      and (@is_in_line(rival) or @is_occupied(rival))
       and (is_due(turn.last_entry + @layout.timings[group].gap, @now)
         or is_due((before.wait_began(rival) else @now) + @layout.timings[rival].patience, @now))
   }
@@ -483,7 +499,7 @@ internal spec fn Doors.had_to_end(self, group: Int, turn: Turn, before: Doors) -
 spec fn Doors.has_timed_turns_since(self, before: Doors) -> Bool {
   every group in 0..@doors.size {
     turn = before.turn(group) else @new_turn()
-    if before.is_open(group) or (before.is_waiting(group) and not @is_waiting(group)) {
+    if before.is_open(group) or (before.is_in_line(group) and not @is_in_line(group)) {
       @turn(group) == if @had_to_end(group, turn, before) { none } else { turn }
     }
   }
@@ -499,10 +515,10 @@ internal spec fn Doors.keeps_turn(self, group: Int, began: MonotonicTime) -> Boo
   if @is_open(group) { return @turn_began(group) == began }
   @now - began >= @layout.timings[group].min_turn
     and (any rival in 0..@doors.size {
-      @layout.conflicts(group, rival) and (@is_waiting(rival) or @is_occupied(rival))
+      @layout.conflicts(group, rival) and (@is_in_line(rival) or @is_occupied(rival))
     })
     and every rival in 0..@doors.size {
-      if @layout.conflicts(group, rival) and @is_waiting(rival) { @has_had_turn(group, rival) }
+      if @layout.conflicts(group, rival) and @is_in_line(rival) { @has_had_turn(group, rival) }
     }
 }
 
@@ -511,7 +527,7 @@ spec fn Doors.has_kept_turns_since(self, before: Doors) -> Bool {
   every group, door in @doors {
     if before.turn_began(group) is some(began) {
       @keeps_turn(group, began)
-    } else if before.is_waiting(group) and not @is_waiting(group) {
+    } else if before.is_in_line(group) and not @is_in_line(group) {
       @keeps_turn(group, @now)
         and every rival in 0..@doors.size { not before.has_had_turn(group, rival) }
     } else {
@@ -595,7 +611,7 @@ internal proof fn waits_only_for_a_reason(doors: Doors, group: Int) {
   claim if doors.doors[group].phase is :waiting(wait) {
     any rival, door in doors.doors {
       doors.layout.clearing(rival, group) is some(clearing)
-        and (door.is_occupied
+        and (door.inside > 0
           or door.phase is :open(_)
           or (door.last_exit is some(exit) and doors.now < exit + clearing)
           or (door.phase is :waiting(other)

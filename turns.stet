@@ -42,10 +42,10 @@ pub type Space<Name: Key + Copy + Owned, Visitor: Key + Copy + Owned> {
 }
   claim @visitors.group_count() == @names.size and @doors.layout.timings.size == @names.size
 
-  // The doors know which groups have visitors inside, and which have waiters.
+  // The doors know how many of each group are inside and waiting.
   claim every group in 0..@names.size {
-    @doors.is_occupied(group) == (@visitors.inside_count(group) > 0)
-      and @doors.is_waiting(group) == (@visitors.waiting_count(group) > 0)
+    @doors.inside_count(group) == @visitors.inside_count(group)
+      and @doors.waiting_count(group) == @visitors.waiting_count(group)
   }
 
   claim @doors.is_settled()
@@ -106,9 +106,9 @@ pub fn Space.arrive(edit self, visitor: Visitor, name: Name, now: MonotonicTime)
     prove every other in 0..@names.size {
       @visitors.has_any_of(admitted, other)
         == if other == group {
-          not @doors.is_waiting(other)
+          not @doors.is_in_line(other)
         } else {
-          arrived.is_waiting(other) and not @doors.is_waiting(other)
+          arrived.is_in_line(other) and not @doors.is_in_line(other)
         }
     }
 
@@ -142,8 +142,7 @@ pub fn Space.leave(edit self, visitor: Visitor, now: MonotonicTime) -> List<Visi
 
   @visitors.remove(visitor)
   @doors.set_time(now)
-  if was_inside and @visitors.inside_count(group) == 0 { @doors.vacate(group) }
-  if not was_inside and @visitors.waiting_count(group) == 0 { @doors.stop_waiting(group) }
+  if was_inside { @doors.come_out(group) } else { @doors.give_up(group) }
   spec left = @doors
   @doors.settle()
   admitted = @visitors.admit(@doors)
@@ -153,11 +152,11 @@ pub fn Space.leave(edit self, visitor: Visitor, now: MonotonicTime) -> List<Visi
     prove every other in 0..@names.size {
       left.turn(other) == (old @doors).turn(other)
         and @visitors.has_any_of(admitted, other)
-          == (left.is_waiting(other) and not @doors.is_waiting(other))
+          == (left.is_in_line(other) and not @doors.is_in_line(other))
     }
 
     prove every other in 0..@names.size {
-      if left.is_waiting(other) { left.wait_began(other) == (old @doors).wait_began(other) }
+      if left.is_in_line(other) { left.wait_began(other) == (old @doors).wait_began(other) }
     }
 
     proof ends_alike(old @doors, left, @doors)
@@ -325,7 +324,7 @@ internal spec fn Space.repeats_no_turn(
   every group in 0..@names.size {
     every rival in 0..@names.size {
       was_draining = before.doors.is_draining(rival) and @doors.layout.conflicts(rival, group)
-      if (was_draining or before.doors.has_had_turn(rival, group)) and @doors.is_waiting(group) {
+      if (was_draining or before.doors.has_had_turn(rival, group)) and @doors.is_in_line(group) {
         @doors.has_had_turn(rival, group) and not @visitors.has_any_of(admitted, rival)
       }
     }

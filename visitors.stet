@@ -87,8 +87,8 @@ internal fn Visitors.remove(edit self, visitor: Visitor) {
   if not crowd.inside.swap_remove(visitor) { _ = crowd.waiting.remove(arrival.number) }
 }
 
-// Lets in the waiters of every group that no longer has to wait, and returns them in the order that
-// they arrived.
+// Lets in as many of each group's first waiters as the doors have, and returns them in the order
+// that they arrived.
 internal fn Visitors.admit(edit self, doors: Doors) -> List<Visitor> {
   require doors.layout.timings.size == @crowds.size
 
@@ -96,7 +96,7 @@ internal fn Visitors.admit(edit self, doors: Doors) -> List<Visitor> {
   claim every group in 0..@group_count() {
     was_inside = (old self).inside_count(group)
     was_waiting = (old self).waiting_count(group)
-    if doors.is_waiting(group) {
+    if doors.is_in_line(group) {
       @inside_count(group) == was_inside and @waiting_count(group) == was_waiting
     } else {
       (@inside_count(group) > 0) == (was_inside + was_waiting > 0) and @waiting_count(group) == 0
@@ -104,7 +104,7 @@ internal fn Visitors.admit(edit self, doors: Doors) -> List<Visitor> {
   }
 
   claim every visitor: Visitor {
-    goes_in = @group_of(visitor) is some(group) and not doors.is_waiting(group)
+    goes_in = @group_of(visitor) is some(group) and not doors.is_in_line(group)
     @group_of(visitor) == (old self).group_of(visitor)
       and @status(visitor) == if goes_in { :inside } else { (old self).status(visitor) }
   }
@@ -116,7 +116,7 @@ internal fn Visitors.admit(edit self, doors: Doors) -> List<Visitor> {
 
   claim every group in 0..@group_count() {
     @has_any_of(result, group)
-      == (not doors.is_waiting(group) and (old self).waiting_count(group) > 0)
+      == (not doors.is_in_line(group) and (old self).waiting_count(group) > 0)
   }
 
   claim result.is_empty() == every group in 0..@group_count() { not @has_any_of(result, group) }
@@ -124,7 +124,7 @@ internal fn Visitors.admit(edit self, doors: Doors) -> List<Visitor> {
   var admitted = List<(Visitor, Int)>()
   for group in 0..@crowds.size {
     invariant every index, crowd in @crowds {
-      if index >= group or doors.is_waiting(index) {
+      if index >= group or doors.is_in_line(index) {
         identical(crowd, old @crowds[index])
       } else {
         crowd.has_let_in(old @crowds[index])
@@ -134,13 +134,13 @@ internal fn Visitors.admit(edit self, doors: Doors) -> List<Visitor> {
     invariant every visitor: Visitor {
       has_gone_in = (old self).group_of(visitor) is some(own)
         and own < group
-        and not doors.is_waiting(own)
+        and not doors.is_in_line(own)
         and (old self).status(visitor) is :waiting
 
       admitted.count(entry => entry.0 == visitor) == if has_gone_in { 1 } else { 0 }
     }
 
-    if not doors.is_waiting(group) { @crowds[group].let_in(edit admitted) }
+    @crowds[group].let_in(doors.waiting_count(group), edit admitted)
   }
 
   admitted.sort_by_int(((_, arrival)) => arrival)
@@ -151,13 +151,13 @@ internal fn Visitors.admit(edit self, doors: Doors) -> List<Visitor> {
 
   prove every visitor in in_order {
     @group_of(visitor) is some(group)
-      and not doors.is_waiting(group)
+      and not doors.is_in_line(group)
       and (old self).waiting_count(group) > 0
   }
 
   // Any one of a group's waiters shows that the result has some of that group.
   prove every group, crowd in old @crowds {
-    if not doors.is_waiting(group) and crowd.waiting.size > 0 { @has_any_of(in_order, group) }
+    if not doors.is_in_line(group) and crowd.waiting.size > 0 { @has_any_of(in_order, group) }
   } by {
     spec first = crowd.waiting.entries()[0].value
     prove @group_of(first) == group and @has_admitted(first, old self)
@@ -167,7 +167,7 @@ internal fn Visitors.admit(edit self, doors: Doors) -> List<Visitor> {
   in_order
 }
 
-fn Crowd.let_in(edit self, edit admitted: List<(Visitor, Int)>) {
+fn Crowd.let_in(edit self, left_outside: Int, edit admitted: List<(Visitor, Int)>) {
   claim @has_let_in(old self)
   claim every visitor: Visitor {
     added = if (old self).has_waiter(visitor) { 1 } else { 0 }
@@ -175,7 +175,7 @@ fn Crowd.let_in(edit self, edit admitted: List<(Visitor, Int)>) {
       == (old admitted).count(entry => entry.0 == visitor) + added
   }
 
-  while @waiting.pop_first() is some(first) {
+  while @waiting.size > left_outside and @waiting.pop_first() is some(first) {
     @inside.add(first.value)
     admitted.push((first.value, first.key))
   }

@@ -81,7 +81,7 @@ proof fn times_turns_through(first: Doors, drained: Doors, opened: Doors, last: 
 // If nobody is inside, some door is due to move before long. The group that's first in the line can
 // only be held up by a turn that has to end, or by a clearing time.
 internal proof fn moves_when_empty(doors: Doors, group: Int, longest: Duration) {
-  require 0 <= group < doors.doors.size and doors.is_waiting(group)
+  require 0 <= group < doors.doors.size and doors.is_in_line(group)
   require every other in 0..doors.doors.size { not doors.is_occupied(other) }
   require doors.layout.has_no_time_over(longest)
   require longest >= 0s and doors.now + longest < unscheduled
@@ -90,6 +90,6 @@ internal proof fn moves_when_empty(doors: Doors, group: Int, longest: Duration) 
   claim not doors.is_settled_at(doors.now + longest)
 
   ahead = range_list(0, doors.doors.size)
-    .first_where(other => doors.is_waiting(other) and doors.position(other) < doors.position(group))
+    .first_where(other => doors.is_in_line(other) and doors.position(other) < doors.position(group))
   if ahead is some(other) { moves_when_empty(doors, other, longest) }
 }
