@@ -3,7 +3,7 @@
 
 part proofs/doors
 
-import ./plan { Layout }
+import ./plan { Layout, has_room }
 
 // When something happens if nothing has been scheduled. This time never counts as having come.
 const unscheduled = MonotonicTime.distant_future()
@@ -13,6 +13,7 @@ type Wait { position: Int, began: MonotonicTime }
 
 internal data Turn { began: MonotonicTime, last_entry: MonotonicTime }
 
+// A group is in the line while it has waiters at a closed door. Any at an open door lack a place.
 type Phase = closed | waiting(Wait) | open(Turn)
 
 type Door {
@@ -236,12 +237,17 @@ fn Doors.close_due_doors(edit self) {
   }
 }
 
+// If anybody is left outside, the group begins to wait for its next turn.
 fn Doors.close_if_due(edit self, group: Int) {
   require 0 <= group < @doors.size
 
   if not @has_come(@closes_at(group)) { return }
   @doors[group].phase = :closed
   @doors[group].line_end_after_turn = @next_position
+  if @doors[group].waiting > 0 {
+    @doors[group].phase = :waiting(Wait { position: @next_position, began: @now })
+    @next_position += 1
+  }
 }
 
 // Returns true if any door opened.
@@ -276,10 +282,17 @@ fn Doors.open_due_doors(edit self) -> Bool {
       has_opened = true
     }
 
-    while @is_open(group) and @doors[group].waiting > 0 { @let_in(group) }
+    while @is_open(group) and @has_place_for_waiter(group) { @let_in(group) }
   }
 
   has_opened
+}
+
+fn Doors.has_place_for_waiter(self, group: Int) -> Bool {
+  require 0 <= group < @doors.size
+
+  door = @doors[group]
+  door.waiting > 0 and has_room(@layout.group_capacities[group], door.inside)
 }
 
 // Admits the group's first waiter, which begins a turn unless the door is open already.
@@ -295,6 +308,7 @@ fn Doors.let_in(edit self, group: Int) {
 
 // A door closes only for a conflicting group that's waiting, and never during its minimum turn.
 // After that it closes at the first gap in the arrivals, or when such a group has waited enough.
+// There's no gap while anybody is waiting for a place.
 fn Doors.closes_at(self, group: Int) -> MonotonicTime {
   require 0 <= group < @doors.size
 
@@ -302,11 +316,12 @@ fn Doors.closes_at(self, group: Int) -> MonotonicTime {
 
   :open(turn) = @doors[group].phase else return unscheduled
   timing = @layout.timings[group]
+  gap_ends = if @doors[group].waiting > 0 { unscheduled } else { turn.last_entry + timing.gap }
   var earliest = unscheduled
   for rival, door in @doors {
     if door.phase is :waiting(wait) and @layout.conflicts(group, rival) {
       out_of_patience = wait.began + @layout.timings[rival].patience
-      earliest = min(earliest, min(turn.last_entry + timing.gap, out_of_patience))
+      earliest = min(earliest, min(gap_ends, out_of_patience))
     }
   }
 
@@ -325,6 +340,7 @@ fn Doors.opens_at(self, group: Int, kept_out: [Bool]) -> MonotonicTime {
 
   own = @doors[group]
   :waiting(wait) = own.phase else return unscheduled
+  if not @has_place_for_waiter(group) { return unscheduled }
   var all_clear = MonotonicTime.distant_past()
   for rival, door in @doors {
     clearing = @layout.clearing(rival, group) else continue

@@ -12,6 +12,9 @@ pub data Group<Name: Key + Copy + Owned> {
 
   // Once this group has waited this long, arrivals no longer extend a conflicting group's turn.
   patience: Duration,
+
+  // The most of its visitors that may be inside, or none for no limit.
+  capacity: Int? = none,
 }
 
 // The time from the last exit of one group until another may go in. It applies in one direction.
@@ -30,7 +33,7 @@ pub data Plan<Name: Key + Copy + Owned> {
 
 // The part of a plan that's at fault. A number is an index into that list.
 pub type PlanPart = groups(Int) | compatible(Int) | clearing | clearings(Int)
-pub type PlanProblem = repeated | unknown_group | negative_time | no_conflict
+pub type PlanProblem = repeated | unknown_group | negative_time | no_conflict | capacity_below_one
 pub data BadPlan { part: PlanPart, problem: PlanProblem }
 
 BadPlan is Shown {
@@ -47,6 +50,7 @@ BadPlan is Shown {
       :unknown_group => "names a group that isn't declared"
       :negative_time => "has a negative time"
       :no_conflict => "is between groups that don't conflict"
+      :capacity_below_one => "has a limit of less than 1 visitor"
     }
 
     "the plan's {part} {problem}"
@@ -56,11 +60,12 @@ BadPlan is Shown {
 // A plan that has been checked. It knows each group by its index in the plan.
 internal type Layout {
   pub readonly timings: List<Timing>,
+  pub readonly group_capacities: List<Int?>,
 
   // Indexed by the group that leaves and then the one that enters. It's none if they're compatible.
   clearings: List<List<Duration?>>,
 }
-  claim @clearings.size == @timings.size
+  claim @clearings.size == @timings.size and @group_capacities.size == @timings.size
   claim every row in @clearings { row.size == @timings.size }
 
   // Conflict is mutual, and no group conflicts with itself.
@@ -96,6 +101,10 @@ internal fn Plan.check(self) -> (Set<Name>, Layout) fails BadPlan {
     if not names.add(group.name) { fail BadPlan { part: :groups(at), problem: :repeated } }
     if group.min_turn < 0s or group.gap < 0s or group.patience < 0s {
       fail BadPlan { part: :groups(at), problem: :negative_time }
+    }
+
+    if not has_room(group.capacity, 0) {
+      fail BadPlan { part: :groups(at), problem: :capacity_below_one }
     }
   }
 
@@ -145,7 +154,14 @@ internal fn Plan.check(self) -> (Set<Name>, Layout) fails BadPlan {
     some(own_times.get((from.name, to.name)) else @clearing)
   }))
 
-  (names, Layout { timings, clearings })
+  group_capacities = @groups.map(group => group.capacity)
+  (names, Layout { timings, group_capacities, clearings })
+}
+
+// Whether one more may go in while this many are inside.
+internal fn has_room(capacity: Int?, inside: Int) -> Bool {
+  most = capacity else return true
+  inside < most
 }
 
 fn may_share<Name: Key + Copy + Owned>(compatible: Set<(Name, Name)>, a: Name, b: Name) -> Bool {
@@ -167,6 +183,7 @@ spec fn Plan.is_valid_group(self, at: Int) -> Bool {
   group.min_turn >= 0s
     and group.gap >= 0s
     and group.patience >= 0s
+    and (if group.capacity is some(most) { most >= 1 })
     and every earlier in 0..at { @groups[earlier].name != group.name }
 }
 
@@ -195,7 +212,8 @@ internal spec fn Plan.gives_clearing(self, from: Name, to: Name, time: Duration)
   }) and (time == @clearing or any own in @clearings { own.from == from and own.to == to })
 }
 
-// The layout has just the plan's groups, with the times and the conflicts that were declared.
+// The layout has just the plan's groups, with the times, capacities and conflicts that were
+// declared.
 internal spec fn Plan.is_laid_out_as(self, names: Set<Name>, layout: Layout) -> Bool {
   names.size == @groups.size
     and layout.timings.size == @groups.size
@@ -205,6 +223,7 @@ internal spec fn Plan.is_laid_out_as(self, names: Set<Name>, layout: Layout) -> 
         and timing.min_turn == group.min_turn
         and timing.gap == group.gap
         and timing.patience == group.patience
+        and layout.group_capacities[index] == group.capacity
     })
     and every a, from in @groups {
       every b, to in @groups {

@@ -38,6 +38,15 @@ test "no time may be negative" {
   expect plan.check() fails BadPlan { part: :groups(1), problem: :negative_time }
 }
 
+test "a group's capacity has to be at least 1" {
+  var plan = plan_of(["a", "b"])
+  plan.groups[0].capacity = each(1, Int.max_value())
+  expect plan.check() succeeds
+
+  plan.groups[1].capacity = each(0, -1, Int.min_value())
+  expect plan.check() fails BadPlan { part: :groups(1), problem: :capacity_below_one }
+}
+
 test "a compatible pair has to name declared groups" {
   var plan = plan_of(["a", "b"])
   plan.compatible = [("a", "b"), each(("a", "z"), ("z", "a"))]
@@ -70,7 +79,8 @@ test "a refusal says where the fault is" {
 fn refusal_text(part: PlanPart, problem: PlanProblem) -> Text { "{BadPlan { part, problem }}" }
 
 test refusal_text {
-  :groups(2), :repeated          => "the plan's groups[2] repeats an earlier entry"
-  :compatible(0), :unknown_group => "the plan's compatible[0] names a group that isn't declared"
-  :clearing, :negative_time      => "the plan's clearing has a negative time"
+  :groups(2), :repeated           => "the plan's groups[2] repeats an earlier entry"
+  :compatible(0), :unknown_group  => "the plan's compatible[0] names a group that isn't declared"
+  :clearing, :negative_time       => "the plan's clearing has a negative time"
+  :groups(1), :capacity_below_one => "the plan's groups[1] has a limit of less than 1 visitor"
 }

@@ -1,6 +1,6 @@
 // A slow, plain version of the rules, which calls none of the package's code. It keeps a real line
 // and a list of every exit, and asks what may happen now without working out when.
-import ./traffic { Call, Run, Timer, random_run }
+import ./traffic { Call, Capacities, Run, Timer, random_run }
 
 data Turn { group: Int, began: MonotonicTime, last_entry: MonotonicTime }
 
@@ -15,12 +15,23 @@ type Model {
   exits: List<(Int, MonotonicTime)> = [],
   turns: List<Turn> = [],
   line: List<Wait> = [],
+
+  // The groups that have waiters. The first has had them for longest with none going in.
+  unserved: List<Int> = [],
+}
+
+fn Model.has_waiters(self, group: Int) -> Bool {
+  @waiting.any(visitor => @run.group_of[visitor] == group)
+}
+
+fn Model.has_place(self, group: Int) -> Bool {
+  @inside.count(visitor => @run.group_of[visitor] == group) != @run.plan.groups[group].capacity
 }
 
 fn Model.is_over(self, turn: Turn) -> Bool {
   settings = @run.plan.groups[turn.group]
   rivals = @line.filter(wait => @run.conflicts(turn.group, wait.group))
-  has_gap = @now - turn.last_entry >= settings.gap
+  has_gap = not @has_waiters(turn.group) and @now - turn.last_entry >= settings.gap
   @now - turn.began >= settings.min_turn
     and rivals.any(wait => has_gap or @now - wait.began >= @run.plan.groups[wait.group].patience)
 }
@@ -46,34 +57,53 @@ fn Model.end_turn_if_over(edit self, group: Int) {
   position = @turns.find_where(turn => turn.group == group and @is_over(turn)) else return
   _ = @turns.remove(position)
   for edit wait in @line { wait.turns_seen.push(group) }
+  if @has_waiters(group) { @join_line(group) }
+}
+
+fn Model.join_line(edit self, group: Int) {
+  @line.push(Wait { group, began: @now, turns_seen: @inside.map(other => @run.group_of[other]) })
 }
 
 fn Model.end_turns(edit self) {
   for group in 0..@run.plan.groups.size { @end_turn_if_over(group) }
 }
 
+fn Model.is_open(self, group: Int) -> Bool { @turns.any(turn => turn.group == group) }
+
+fn Model.could_use_place(self, group: Int) -> Bool {
+  position = @line.find_where(wait => wait.group == group)
+  @has_place(group) and (@is_open(group) or (position is some(own) and @may_begin(own)))
+}
+
 fn Model.let_in(edit self, group: Int) {
-  @inside.extend(@waiting.filter(visitor => @run.group_of[visitor] == group))
-  @waiting = @waiting.filter(visitor => @run.group_of[visitor] != group)
+  first = @waiting.find_where(visitor => @run.group_of[visitor] == group) else panic("it waits")
+  @inside.push(@waiting.remove(first))
+  @line.retain(wait => wait.group != group)
+  began = @turns.first_where(turn => turn.group == group)?.began else @now
+  @turns.retain(turn => turn.group != group)
+  @turns.push(Turn { group, began, last_entry: @now })
+
+  @unserved.retain(other => other != group)
+  if @has_waiters(group) { @unserved.push(group) }
 }
 
 fn Model.arrive(edit self, visitor: Int) {
   group = @run.group_of[visitor]
-  @waiting.push(visitor)
   @end_turn_if_over(group)
-  if @turns.find_where(turn => turn.group == group) is some(position) {
-    @turns[position].last_entry = @now
-    @let_in(group)
-  } else if not @line.any(wait => wait.group == group) {
-    @line.push(Wait { group, began: @now, turns_seen: @inside.map(other => @run.group_of[other]) })
+  if not @has_waiters(group) {
+    @unserved.push(group)
+    if not @is_open(group) { @join_line(group) }
   }
+
+  @waiting.push(visitor)
 }
 
 fn Model.leave(edit self, visitor: Int) {
   if @inside.has(visitor) { @exits.push((@run.group_of[visitor], @now)) }
   @inside.retain(other => other != visitor)
   @waiting.retain(other => other != visitor)
-  @line = @line.filter(wait => @waiting.any(other => @run.group_of[other] == wait.group))
+  @line = @line.filter(wait => @has_waiters(wait.group))
+  @unserved = @unserved.filter(group => @has_waiters(group))
 }
 
 // Returns the visitors that the call admits.
@@ -86,16 +116,8 @@ fn Model.make(edit self, call: Call) -> List<Int> {
   }
 
   @end_turns()
-  var position = 0
-  while position < @line.size {
-    if @may_begin(position) {
-      group = @line.remove(position).group
-      @turns.push(Turn { group, began: @now, last_entry: @now })
-      @let_in(group)
-      position = 0
-    } else {
-      position += 1
-    }
+  while @unserved.find_where(group => @could_use_place(group)) is some(first) {
+    @let_in(@unserved[first])
   }
 
   @end_turns()
@@ -103,7 +125,7 @@ fn Model.make(edit self, call: Call) -> List<Int> {
 }
 
 test "a Space agrees with the plain model" (seed: u64, timer: Timer) {
-  run = random_run(seed, timer)
+  run = random_run(seed, timer, each(Capacities.all))
   var model = Model { run }
   for step in run.steps {
     model.now = step.now

@@ -1,9 +1,9 @@
 // Holds random traffic to the spec's promises, judging only by what a caller sees.
 import ./plans { wait_limit }
-import ./traffic { Run, Step, Timer, Times, random_run }
+import ./traffic { Capacities, Run, Step, Timer, Times, random_run }
 
 test "nobody meets a conflicting visitor, or follows one too soon" (seed: u64, timer: Timer) {
-  run = random_run(seed, timer)
+  run = random_run(seed, timer, each(Capacities.all))
   var inside = Set<Int>(), last_exit = Map<Int, MonotonicTime>()
   for step in run.steps {
     if step.call is :leave(visitor) and inside.swap_remove(visitor) {
@@ -23,7 +23,7 @@ test "nobody meets a conflicting visitor, or follows one too soon" (seed: u64, t
 }
 
 test "all who don't give up are admitted, once and in order" (seed: u64, timer: Timer) {
-  run = random_run(seed, timer)
+  run = random_run(seed, timer, each(Capacities.all))
   var waiting = Set<Int>()
   for step in run.steps {
     match step.call {
@@ -33,11 +33,29 @@ test "all who don't give up are admitted, once and in order" (seed: u64, timer: 
     }
 
     expect step.admitted.is_sorted()
-    for visitor in step.admitted { expect waiting.swap_remove(visitor) }
+    for visitor in step.admitted {
+      expect waiting.swap_remove(visitor)
+      expect waiting.all(other => other > visitor or run.group_of[other] != run.group_of[visitor])
+    }
+
     expect step.groups.sum(group => group.waiting) == waiting.size
   }
 
   expect waiting.is_empty()
+}
+
+test "no capacity is exceeded, and only a full one keeps anybody at an open door" (
+  seed: u64,
+  timer: Timer,
+) {
+  run = random_run(seed, timer, each(Capacities.all))
+  for step in run.steps {
+    for group, status in step.groups {
+      free = (run.plan.groups[group].capacity else Int.max_value()) - status.inside
+      expect free >= 0
+      if status.is_open and status.waiting > 0 { expect free == 0 }
+    }
+  }
 }
 
 fn Run.admits(self, step: Step, group: Int) -> Bool {
@@ -45,8 +63,9 @@ fn Run.admits(self, step: Step, group: Int) -> Bool {
 }
 
 // A turn counts if its door is open or anybody is inside, just before the wait or during it.
+// If some of a group go in, a new wait begins for the rest.
 test "while a group waits, no rival gets two turns" (seed: u64, timer: Timer) {
-  run = random_run(seed, timer)
+  run = random_run(seed, timer, each(Capacities.all))
   count = run.plan.groups.size
   for group in 0..count {
     for rival in 0..count {
@@ -54,7 +73,7 @@ test "while a group waits, no rival gets two turns" (seed: u64, timer: Timer) {
       var turns_seen = 0, was_open = false
       for step in run.steps {
         is_open = step.groups[rival].is_open
-        if step.groups[group].waiting == 0 {
+        if step.groups[group].waiting == 0 or run.admits(step, group) {
           turns_seen = if is_open or step.groups[rival].inside > 0 { 1 } else { 0 }
         } else if not was_open and run.admits(step, rival) {
           turns_seen += 1
@@ -82,13 +101,14 @@ fn Run.longest_stays(self) -> List<Duration> {
   longest
 }
 
-// The longest that any group had waiters without a break.
+// The longest that any group had waiters with none going in.
 fn Run.longest_wait(self) -> Duration {
   var longest = 0s
   for group in 0..@plan.groups.size {
     var began: MonotonicTime? = none
     for step in @steps {
       if began is some(time) { longest = max(longest, step.now - time) }
+      if @admits(step, group) { began = none }
       began = if step.groups[group].waiting > 0 { began else step.now } else { none }
     }
   }
@@ -97,10 +117,12 @@ fn Run.longest_wait(self) -> Duration {
 }
 
 test "no wait is longer than the limit for its plan's own times" (seed: u64) {
+  capacities = each(Capacities.all)
+
   // Few runs come near the limit, so each seed stands for several.
   for offset in 0..10 {
     for times in Times.all {
-      run = random_run(seed +% u64(offset), :prompt, times)
+      run = random_run(seed +% u64(offset), :prompt, capacities, times)
       stays = run.longest_stays()
       expect run.longest_wait() <= wait_limit(run.plan, group => stays[group])
     }
@@ -108,7 +130,7 @@ test "no wait is longer than the limit for its plan's own times" (seed: u64) {
 }
 
 test "a turn ends only for a waiting rival, after its minimum" (seed: u64, timer: Timer) {
-  run = random_run(seed, timer)
+  run = random_run(seed, timer, each(Capacities.all))
   count = run.plan.groups.size
   for group, settings in run.plan.groups {
     var began: MonotonicTime? = none
@@ -128,7 +150,7 @@ test "a turn ends only for a waiting rival, after its minimum" (seed: u64, timer
 }
 
 test "next_change is exactly when advance first does something" (seed: u64, timer: Timer) {
-  run = random_run(seed, timer)
+  run = random_run(seed, timer, each(Capacities.all))
   for index in 1..run.steps.size {
     before = run.steps[index - 1]
     step = run.steps[index]

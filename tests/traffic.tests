@@ -35,6 +35,9 @@ pub table Times | zero_chance: F64 | longest_patience: Duration | longest_cleari
   lopsided      | 0.75             | 1s                         | 7s
 }
 
+// Which capacities a random plan may have.
+pub type Capacities = unlimited | for_groups
+
 type Traffic {
   rng: Rng,
   space: Space<Int, Int>,
@@ -49,10 +52,13 @@ type Traffic {
 }
 
 // Visitors arrive for two minutes, and the run goes on for long enough that all should be through.
-pub fn random_run(seed: u64, timer: Timer, times: Times = :mixed) -> Run {
+pub fn random_run(seed: u64, timer: Timer, capacities: Capacities, times: Times = :mixed) -> Run {
   var rng = random.new(seed)
-  plan = random_plan(edit rng, times)
-  rates = plan.groups.map(_ => rng.float().powi(2))
+  plan = random_plan(edit rng, times, capacities)
+
+  // At the full rate, a small space would hardly ever be without a queue.
+  load = if capacities is :unlimited { 1.0 } else { 0.1 + 0.6 * rng.float() }
+  rates = plan.groups.map(_ => load * rng.float().powi(2))
   stays = if times is :lopsided {
     plan.groups.map(_ => up_to(edit rng, longest_stay, times))
   } else {
@@ -60,7 +66,8 @@ pub fn random_run(seed: u64, timer: Timer, times: Times = :mixed) -> Run {
   }
 
   var traffic = Traffic { rng, space: Space.new(plan), run: Run { plan }, stays }
-  for second in 0..240 {
+  for second in 0..if capacities is :unlimited { 240 } else { 10_000 } {
+    if second >= 240 and traffic.is_empty() { break }
     traffic.now = start + second * 1s
     if timer is :prompt or traffic.rng.chance(0.3) { traffic.make(:advance) }
     for group, rate in rates {
@@ -81,13 +88,15 @@ fn up_to(edit rng: Rng, longest: Duration, times: Times = :mixed) -> Duration {
   if rng.chance(times.zero_chance) { 0s } else { rng.below(longest.seconds() + 1) * 1s }
 }
 
-pub fn random_plan(edit rng: Rng, times: Times) -> Plan<Int> {
+pub fn random_plan(edit rng: Rng, times: Times, capacities: Capacities = :unlimited) -> Plan<Int> {
   var plan = Plan<Int> { groups: [], clearing: up_to(edit rng, times.longest_clearing, times) }
   for name in 0..2 + rng.below(5) {
     min_turn = up_to(edit rng, 5s, times)
     gap = up_to(edit rng, 4s, times)
     patience = up_to(edit rng, times.longest_patience, times)
-    plan.groups.push(Group { name, min_turn, gap, patience })
+    is_limited = capacities is :for_groups and rng.chance(0.7)
+    capacity = if is_limited { 1 + rng.below(3) } else { none }
+    plan.groups.push(Group { name, min_turn, gap, patience, capacity })
     for other in 0..name {
       pair = if rng.chance(0.5) { (name, other) } else { (other, name) }
       if rng.chance(0.45) {
@@ -107,6 +116,10 @@ fn Traffic.add_visitor(edit self, group: Int) {
   @run.group_of.push(group)
   if @rng.chance(0.25) { @leaves_at[visitor] = @now + up_to(edit @rng, 10s) }
   @make(:arrive(visitor))
+}
+
+fn Traffic.is_empty(self) -> Bool {
+  @run.steps.last() is some(step) and step.groups.all(group => group.inside + group.waiting == 0)
 }
 
 fn Traffic.next_to_leave(self) -> Int? {

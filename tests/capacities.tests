@@ -1,0 +1,145 @@
+// Who goes in when, at a bridge and a database that have room for only a few.
+import turns { Group, GroupStatus, Plan, Space }
+
+// A visitor's group is the first letter of its name.
+fn usual(name: Str, capacity: Int? = none) -> Group<Text> {
+  Group { name, min_turn: 5s, gap: 2s, patience: 20s, capacity }
+}
+
+const bridge = Plan<Text> { groups: [usual("e", 2), usual("w", 2)], clearing: 3s }
+
+// Times are in seconds from the start.
+data Trip { name: Text, arrives: Int, stays: Int = 10, gives_up: Int? = none }
+
+// One trip for each time, numbered from 1.
+fn trips_of(group: Str, arrivals: [Int]) -> List<Trip> {
+  List.filled_by(arrivals.size, index => Trip {
+    name: "{group}{index + 1}",
+    arrives: arrivals[index],
+  })
+}
+
+// Which the space is told first, if they happen at the same time. Arrivals come last.
+type Tie = timer_first | exits_first
+
+data History {
+  // Each call that admitted anybody, with its second.
+  calls: List<(Int, Text)> = [],
+
+  // How each group stood at the end of each second.
+  statuses: Map<(Text, Int), GroupStatus> = Map(),
+}
+
+const last_second = 500
+
+fn at(second: Int) -> MonotonicTime { MonotonicTime.distant_past() + 1h + second * 1s }
+
+// Plays the trips with a timer that's on time.
+fn play(plan: Plan<Text>, trips: [Trip], tie: Tie = :timer_first) -> History {
+  var space = Space<Text, Trip>.new(plan), entered = Map<Trip, Int>(), history = History {}
+  for second in 0..=last_second {
+    now = at(second)
+    var results = List<List<Trip>>()
+    if tie is :timer_first and space.next_change() == now { results.push(space.advance(now)) }
+    for trip in trips {
+      leaves = entered.get(trip).map(entry => entry + trip.stays) else trip.gives_up
+      if leaves == second { results.push(space.leave(trip, now)) }
+    }
+
+    if space.next_change() == now { results.push(space.advance(now)) }
+    for trip in trips {
+      if trip.arrives == second {
+        results.push(space.arrive(trip, trip.name.first_bytes(1), now))
+      }
+    }
+
+    for admitted in results.filter(admitted => not admitted.is_empty()) {
+      for trip in admitted { entered[trip] = second }
+      history.calls.push((second, admitted.map(trip => trip.name).join(" ")))
+    }
+
+    for group in plan.groups {
+      history.statuses[(group.name, second)] = space.group_status(group.name) else panic("declared")
+    }
+  }
+
+  history
+}
+
+fn History.status(self, group: Text, second: Int) -> GroupStatus { @statuses[(group, second)] }
+
+// The seconds at which the group's door closed, after it had been open for a while.
+fn History.closings(self, group: Text) -> List<Int> {
+  List
+    .filled_by(last_second, before => before + 1)
+    .filter(second => @status(group, second - 1).is_open and not @status(group, second).is_open)
+}
+
+test "those without a place wait at an open door, in order, and may give up" {
+  var trips = trips_of("e", [0, 1, 2, 3, 4])
+  trips[2].gives_up = 6
+  history = play(bridge, trips)
+  expect history.calls == [(0, "e1"), (1, "e2"), (10, "e4"), (11, "e5")]
+  expect history.status("e", 5) == GroupStatus { is_open: true, inside: 2, waiting: 3 }
+  expect history.closings("e") == []
+}
+
+test "a gap doesn't end a turn while anybody waits for a place" {
+  history = play(bridge, trips_of("e", [0, 1, 2]) + trips_of("w", [3]))
+  expect history.calls == [(0, "e1"), (1, "e2"), (10, "e3"), (23, "w1")]
+  expect history.closings("e") == [12]
+}
+
+test "the gap counts from the last entry, so a turn may end as its last waiter gives up" {
+  var trips = trips_of("e", [0, 1, 2]) + trips_of("w", [3])
+  trips[2].gives_up = 7
+  history = play(bridge, trips)
+  expect history.calls == [(0, "e1"), (1, "e2"), (14, "w1")]
+  expect history.closings("e") == [7]
+}
+
+test "patience ends a turn with a backlog, whose own patience counts from then" {
+  rush = trips_of("e", [0; 5]) + trips_of("w", [0; 5])
+  history = play(bridge, rush, each(Tie.all))
+  expect history.calls == [
+    (0, "e1"),
+    (0, "e2"),
+    (10, "e3"),
+    (10, "e4"),
+    (23, "w1 w2"),
+    (33, "w3"),
+    (33, "w4"),
+    (46, "e5"),
+    (59, "w5"),
+  ]
+  expect history.closings("e") == [20, 51] and history.closings("w") == [40]
+  expect history.status("e", 20) == GroupStatus { is_open: false, inside: 0, waiting: 1 }
+}
+
+test "a door that opens fills the free places, even if it closes at once" {
+  groups = ["e", "w"].map(name => Group<Text> { name, patience: 0s, capacity: 2 })
+  history = play(Plan { ..bridge, groups }, trips_of("e", [0, 2]) + trips_of("w", [1, 1, 1]))
+  expect history.calls == [(0, "e1"), (13, "w1 w2"), (26, "e2"), (39, "w3")]
+}
+
+test "a full group whose rival has given up reopens only when it has a place" {
+  var trips = trips_of("e", [0, 0, 6]) + trips_of("w", [1])
+  trips[3].gives_up = 7
+  history = play(bridge, trips)
+  expect history.status("e", 9) == GroupStatus { is_open: false, inside: 2, waiting: 1 }
+  expect history.calls == [(0, "e1"), (0, "e2"), (10, "e3")]
+}
+
+test "a group that begins to wait during the draining goes before those who were left outside" {
+  plan = Plan { ..bridge, groups: [usual("e", 1), usual("w"), usual("n")] }
+  var trips = trips_of("e", [0, 0]) + trips_of("w", [0]) + trips_of("n", [25])
+  trips[0].stays = 30
+  expect play(plan, trips).calls == [(0, "e1"), (33, "w1"), (46, "n1"), (59, "e2")]
+}
+
+test "an arrival that finds no place doesn't revive a turn whose gap has passed" {
+  var space = Space<Text, Text>.new(bridge)
+  for name in ["e1", "e2", "w1"] { _ = space.arrive(name, name.first_bytes(1), at(0)) }
+  expect space.arrive("e3", "e", at(each(5, 6))) == []
+  expect space.group_status("e") == GroupStatus { is_open: false, inside: 2, waiting: 1 }
+}
