@@ -22,6 +22,10 @@ type Door {
   waiting: Int = 0,
   last_exit: MonotonicTime? = none,
 
+  // Groups take turns at places. A group takes a new ticket when it comes to have waiters, and at
+  // each entry, so the lowest has had waiters for longest with none going in.
+  ticket: Int = 0,
+
   // The next position in the line when this door last closed, or when the group then finished
   // draining. So a group that has a lower position has already waited through one of its turns.
   line_end_after_turn: Int = 0,
@@ -30,7 +34,9 @@ type Door {
 internal type Doors {
   pub readonly layout: Layout,
   doors: List<Door>,
+  inside: Int = 0,
   next_position: Int = 0,
+  last_ticket: Int = 0,
 
   // The latest time that any call was given.
   pub readonly now: MonotonicTime = MonotonicTime.distant_past(),
@@ -123,6 +129,11 @@ internal fn Doors.arrive(edit self, group: Int) {
   // If the caller's timer is late, an arrival mustn't revive a turn that's over.
   @close_if_due(group)
 
+  if @doors[group].waiting == 0 {
+    @last_ticket += 1
+    @doors[group].ticket = @last_ticket
+  }
+
   @doors[group].waiting += 1
   if @doors[group].phase is :closed {
     @doors[group].phase = :waiting(Wait { position: @next_position, began: @now })
@@ -146,6 +157,7 @@ internal fn Doors.come_out(edit self, group: Int) {
     every b in 0..@doors.size { @has_had_turn(a, b) == (old self).has_had_turn(a, b) }
   }
 
+  @inside -= 1
   @doors[group].inside -= 1
   if @doors[group].inside > 0 { return }
 
@@ -169,7 +181,8 @@ internal fn Doors.give_up(edit self, group: Int) {
   if door.waiting == 0 and door.phase is :waiting(_) { door.phase = :closed }
 }
 
-// Opens and closes every door whose time has come. A group whose door opens goes in at once.
+// Moves every door whose time has come, and fills the free places. Doors close first, so a place
+// that's freed as a turn ends comes too late for it.
 internal fn Doors.settle(edit self) {
   claim terminates
   claim @is_settled()
@@ -185,13 +198,7 @@ internal fn Doors.settle(edit self) {
   @close_due_doors()
   spec drained = self
 
-  // A door that opens may let other groups join its turn.
-  while @open_due_doors() {
-    decreases @line_size()
-    invariant @is_draining_if_due() and @has_only_opened_since(drained)
-    invariant @has_only_admitted_since(old self) and @has_kept_turns_since(old self)
-    invariant if (old self).is_settled() { self == old self }
-  }
+  @fill_places()
 
   // A turn may be over as soon as it has begun.
   spec opened = self
@@ -250,49 +257,57 @@ fn Doors.close_if_due(edit self, group: Int) {
   }
 }
 
-// Returns true if any door opened.
-fn Doors.open_due_doors(edit self) -> Bool {
-  claim if result { @line_size() < (old self).line_size() }
-  claim if not result {
-    every group in 0..@doors.size { not @may_open(group, @now) }
+fn Doors.fill_places(edit self) {
+  var kept_out = @kept_out(), checked = List.filled(@doors.size, 0)
+  while @next_to_enter(kept_out, edit checked) is some(group) {
+    // A door that opens may let other groups join its turn.
+    if not @is_open(group) { @mark_rivals(group, edit kept_out) }
+    @let_in(group)
+
+    // Groups compete only for the plan's places, so without a limit there's no need to choose
+    // again.
+    while @layout.capacity is none and @has_place_for_waiter(group) { @let_in(group) }
+  }
+}
+
+// Of the groups that could use a place now, the one with the lowest ticket.
+//
+// For each group, `checked` counts the leading groups that are known to be out of its way. An entry
+// can only put one back in its way by keeping it out, so each search goes on where the last
+// stopped. Starting again would make a call that opens many doors take the cube of the number of
+// groups.
+fn Doors.next_to_enter(self, kept_out: [Bool], edit checked: [Int]) -> Int? {
+  var best: Int? = none
+  for group, door in @doors {
+    if kept_out[group] or not @has_place_for_waiter(group) { continue }
+    if best is some(other) and @doors[other].ticket <= door.ticket { continue }
+    if door.phase is :waiting(wait) {
+      checked[group] = @first_in_way(group, wait, kept_out, checked[group])
+      if checked[group] < @doors.size { continue }
+    }
+
+    best = group
   }
 
-  claim if (old self).is_draining_if_due() { @is_draining_if_due() }
-  claim if (old self).is_settled() { not result and self == old self }
-  claim @has_only_opened_since(old self)
-  claim @has_only_admitted_since(old self) and @has_kept_turns_since(old self)
+  best
+}
 
-  var has_opened = false, kept_out = @kept_out()
-  for group in 0..@doors.size {
-    invariant @keeps_out(kept_out)
-    invariant @has_only_admitted_since(old self) and @has_kept_turns_since(old self)
-    invariant if (old self).is_draining_if_due() { @is_draining_if_due() }
-    invariant @has_only_opened_since(old self)
-    invariant if has_opened {
-      @line_size() < (old self).line_size() and not (old self).is_settled()
-    }
-
-    invariant if not has_opened {
-      self == old self and every done in 0..group { not @may_open(done, @now) }
-    }
-
-    if @has_come(@opens_at(group, kept_out)) {
-      @let_in(group)
-      @mark_rivals(group, edit kept_out)
-      has_opened = true
-    }
-
-    while @is_open(group) and @has_place_for_waiter(group) { @let_in(group) }
+// The first rival from `start` on that holds the group up now, or else the number of groups.
+fn Doors.first_in_way(self, group: Int, wait: Wait, kept_out: [Bool], start: Int) -> Int {
+  for rival in start..@doors.size {
+    if not @has_come(@gives_way_at(rival, group, wait, kept_out)) { return rival }
   }
 
-  has_opened
+  @doors.size
 }
 
 fn Doors.has_place_for_waiter(self, group: Int) -> Bool {
   require 0 <= group < @doors.size
 
   door = @doors[group]
-  door.waiting > 0 and has_room(@layout.group_capacities[group], door.inside)
+  door.waiting > 0
+    and has_room(@layout.group_capacities[group], door.inside)
+    and has_room(@layout.capacity, @inside)
 }
 
 // Admits the group's first waiter, which begins a turn unless the door is open already.
@@ -304,6 +319,9 @@ fn Doors.let_in(edit self, group: Int) {
   door.phase = :open(Turn { began, last_entry: @now })
   door.waiting -= 1
   door.inside += 1
+  @inside += 1
+  @last_ticket += 1
+  door.ticket = @last_ticket
 }
 
 // A door closes only for a conflicting group that's waiting, and never during its minimum turn.
@@ -328,34 +346,43 @@ fn Doors.closes_at(self, group: Int) -> MonotonicTime {
   max(turn.began + timing.min_turn, earliest)
 }
 
-// A waiting group's door opens once every conflicting group is out of its way, and has cleared.
-// It may pass one that's ahead in the line in order to join a turn which keeps that group out
-// anyway, but not if that group has already waited through one of its turns. While it's draining,
-// every conflicting waiter is waiting through its turn, and so goes first.
+// A waiting group's door opens once it has a place, and every conflicting group has given way.
 fn Doors.opens_at(self, group: Int, kept_out: [Bool]) -> MonotonicTime {
   require 0 <= group < @doors.size
   proved require @keeps_out(kept_out)
 
   claim every time: MonotonicTime { is_due(result, time) == @may_open(group, time) }
 
-  own = @doors[group]
-  :waiting(wait) = own.phase else return unscheduled
+  :waiting(wait) = @doors[group].phase else return unscheduled
   if not @has_place_for_waiter(group) { return unscheduled }
   var all_clear = MonotonicTime.distant_past()
-  for rival, door in @doors {
-    clearing = @layout.clearing(rival, group) else continue
-    if door.inside > 0 or door.phase is :open(_) { return unscheduled }
-    if door.phase is :waiting(other) {
-      has_had_turn = own.inside > 0 or other.position < own.line_end_after_turn
-      if has_had_turn or (other.position < wait.position and not kept_out[rival]) {
-        return unscheduled
-      }
-    }
-
-    if door.last_exit is some(exit) { all_clear = max(all_clear, exit + clearing) }
+  for rival in 0..@doors.size {
+    all_clear = max(all_clear, @gives_way_at(rival, group, wait, kept_out))
+    if all_clear == unscheduled { return unscheduled }
   }
 
   all_clear
+}
+
+// A conflicting group is in a waiting one's way until it has gone and has cleared. The waiting one
+// may pass one that's ahead in the line in order to join a turn which keeps that group out anyway,
+// but not if that group has already waited through one of its turns. While it's draining, every
+// conflicting waiter is waiting through its turn, and so goes first.
+fn Doors.gives_way_at(self, rival: Int, group: Int, wait: Wait, kept_out: [Bool]) -> MonotonicTime {
+  require 0 <= rival < @doors.size and 0 <= group < @doors.size
+
+  clearing = @layout.clearing(rival, group) else return MonotonicTime.distant_past()
+  door = @doors[rival]
+  if door.inside > 0 or door.phase is :open(_) { return unscheduled }
+  if door.phase is :waiting(other) {
+    own = @doors[group]
+    has_had_turn = own.inside > 0 or other.position < own.line_end_after_turn
+    if has_had_turn or (other.position < wait.position and not kept_out[rival]) {
+      return unscheduled
+    }
+  }
+
+  if door.last_exit is some(exit) { exit + clearing } else { MonotonicTime.distant_past() }
 }
 
 // For each group, whether a conflicting one has its door open.

@@ -29,10 +29,13 @@ pub data Plan<Name: Key + Copy + Owned> {
   // The clearing time between conflicting groups, unless `clearings` gives them their own.
   clearing: Duration,
   clearings: List<Clearing<Name>> = [],
+
+  // The most that may be inside, of all groups together, or none for no limit.
+  capacity: Int? = none,
 }
 
 // The part of a plan that's at fault. A number is an index into that list.
-pub type PlanPart = groups(Int) | compatible(Int) | clearing | clearings(Int)
+pub type PlanPart = groups(Int) | compatible(Int) | clearing | clearings(Int) | capacity
 pub type PlanProblem = repeated | unknown_group | negative_time | no_conflict | capacity_below_one
 pub data BadPlan { part: PlanPart, problem: PlanProblem }
 
@@ -43,6 +46,7 @@ BadPlan is Shown {
       :compatible(at) => "compatible[{at}]"
       :clearing => "clearing"
       :clearings(at) => "clearings[{at}]"
+      :capacity => "capacity"
     }
 
     problem = match @problem {
@@ -50,7 +54,7 @@ BadPlan is Shown {
       :unknown_group => "names a group that isn't declared"
       :negative_time => "has a negative time"
       :no_conflict => "is between groups that don't conflict"
-      :capacity_below_one => "has a limit of less than 1 visitor"
+      :capacity_below_one => "has room for nobody"
     }
 
     "the plan's {part} {problem}"
@@ -61,6 +65,7 @@ BadPlan is Shown {
 internal type Layout {
   pub readonly timings: List<Timing>,
   pub readonly group_capacities: List<Int?>,
+  pub readonly capacity: Int?,
 
   // Indexed by the group that leaves and then the one that enters. It's none if they're compatible.
   clearings: List<List<Duration?>>,
@@ -143,6 +148,10 @@ internal fn Plan.check(self) -> (Set<Name>, Layout) fails BadPlan {
     own_times[pair] = clearing.time
   }
 
+  if not has_room(@capacity, 0) {
+    fail BadPlan { part: :capacity, problem: :capacity_below_one }
+  }
+
   timings = @groups.map(group => Timing {
     min_turn: group.min_turn,
     gap: group.gap,
@@ -155,7 +164,7 @@ internal fn Plan.check(self) -> (Set<Name>, Layout) fails BadPlan {
   }))
 
   group_capacities = @groups.map(group => group.capacity)
-  (names, Layout { timings, group_capacities, clearings })
+  (names, Layout { timings, group_capacities, capacity: @capacity, clearings })
 }
 
 // Whether one more may go in while this many are inside.
@@ -200,6 +209,7 @@ internal spec fn Plan.is_valid(self) -> Bool {
   opaque
 
   @clearing >= 0s
+    and (if @capacity is some(most) { most >= 1 })
     and (every at in 0..@groups.size { @is_valid_group(at) })
     and (every pair in @compatible { @declares(pair.0) and @declares(pair.1) })
     and every at in 0..@clearings.size { @is_valid_clearing(at) }
@@ -217,6 +227,7 @@ internal spec fn Plan.gives_clearing(self, from: Name, to: Name, time: Duration)
 internal spec fn Plan.is_laid_out_as(self, names: Set<Name>, layout: Layout) -> Bool {
   names.size == @groups.size
     and layout.timings.size == @groups.size
+    and layout.capacity == @capacity
     and (every index, group in @groups {
       timing = layout.timings[index]
       names.position(group.name) == index

@@ -47,6 +47,15 @@ test "a group's capacity has to be at least 1" {
   expect plan.check() fails BadPlan { part: :groups(1), problem: :capacity_below_one }
 }
 
+test "the plan's capacity has to be at least 1, and may be less than a group's" {
+  var plan = Plan { ..plan_of(["a", "b"]), capacity: 1 }
+  plan.groups[1].capacity = 5
+  expect plan.check() succeeds
+
+  plan.capacity = each(0, -1)
+  expect plan.check() fails BadPlan { part: :capacity, problem: :capacity_below_one }
+}
+
 test "a compatible pair has to name declared groups" {
   var plan = plan_of(["a", "b"])
   plan.compatible = [("a", "b"), each(("a", "z"), ("z", "a"))]
@@ -82,5 +91,6 @@ test refusal_text {
   :groups(2), :repeated           => "the plan's groups[2] repeats an earlier entry"
   :compatible(0), :unknown_group  => "the plan's compatible[0] names a group that isn't declared"
   :clearing, :negative_time       => "the plan's clearing has a negative time"
-  :groups(1), :capacity_below_one => "the plan's groups[1] has a limit of less than 1 visitor"
+  :groups(1), :capacity_below_one => "the plan's groups[1] has room for nobody"
+  :capacity, :capacity_below_one  => "the plan's capacity has room for nobody"
 }

@@ -8,6 +8,15 @@ fn usual(name: Str, capacity: Int? = none) -> Group<Text> {
 
 const bridge = Plan<Text> { groups: [usual("e", 2), usual("w", 2)], clearing: 3s }
 
+fn database(capacity: Int, writes: Int? = none) -> Plan<Text> {
+  Plan {
+    groups: [usual("r"), usual("w", writes), usual("m")],
+    compatible: [("r", "w")],
+    clearing: 3s,
+    capacity,
+  }
+}
+
 // Times are in seconds from the start.
 data Trip { name: Text, arrives: Int, stays: Int = 10, gives_up: Int? = none }
 
@@ -142,4 +151,46 @@ test "an arrival that finds no place doesn't revive a turn whose gap has passed"
   for name in ["e1", "e2", "w1"] { _ = space.arrive(name, name.first_bytes(1), at(0)) }
   expect space.arrive("e3", "e", at(each(5, 6))) == []
   expect space.group_status("e") == GroupStatus { is_open: false, inside: 2, waiting: 1 }
+}
+
+const after_maintenance =
+  trips_of("m", [0]) + trips_of("r", [1, 2, 3, 4]) + trips_of("w", [5, 6, 7])
+
+test "groups take turns at the plan's places, one visitor at a time" {
+  expect play(database(3), after_maintenance).calls
+    == [(0, "m1"), (13, "r1 r2 w1"), (23, "w2"), (23, "r3"), (23, "w3"), (33, "r4")]
+}
+
+test "a group's capacity and the plan's both apply" {
+  expect play(database(3, writes: 1), after_maintenance).calls
+    == [(0, "m1"), (13, "r1 r2 w1"), (23, "r3"), (23, "r4"), (23, "w2"), (33, "w3")]
+}
+
+test "a door opens only when there's a place, and its group keeps its position until then" {
+  var trips = trips_of("r", [0, 1]) + trips_of("w", [2]) + trips_of("m", [3])
+  trips[0].stays = 30
+  history = play(database(1), trips)
+  expect history.status("r", 10).is_open and not history.status("w", 10).is_open
+  expect history.closings("r") == [23]
+  expect history.calls == [(0, "r1"), (30, "w1"), (43, "m1"), (56, "r2")]
+}
+
+test "a group keeps its claim to the next place when its first waiter gives up, but not its last" {
+  var trips = trips_of("r", [0, 2]) + trips_of("w", [1, 4])
+  trips[2].gives_up = 5
+  expect play(database(1), trips).calls == [(0, "r1"), (10, "w2"), (20, "r2")]
+
+  trips[2].gives_up = 3
+  expect play(database(1), trips).calls == [(0, "r1"), (10, "r2"), (20, "w2")]
+}
+
+test "with a late timer, an arrival at an open door doesn't take a place that was due to another" {
+  var space = Space<Text, Text>.new(Plan { ..database(1), compatible: [("r", "w"), ("r", "m")] })
+  for name in ["r1", "m1"] {
+    expect space.arrive(name, name.first_bytes(1), at(0)) == [name]
+    _ = space.leave(name, at(0))
+  }
+
+  expect space.arrive("w1", "w", at(1)) == []
+  expect space.arrive("r2", "r", at(9)) == ["w1"]
 }

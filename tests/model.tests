@@ -26,6 +26,7 @@ fn Model.has_waiters(self, group: Int) -> Bool {
 
 fn Model.has_place(self, group: Int) -> Bool {
   @inside.count(visitor => @run.group_of[visitor] == group) != @run.plan.groups[group].capacity
+    and @inside.size != @run.plan.capacity
 }
 
 fn Model.is_over(self, turn: Turn) -> Bool {

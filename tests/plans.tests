@@ -9,7 +9,7 @@ pub fn clearing<Name: Key + Copy + Owned>(plan: Plan<Name>, from: Name, to: Name
   plan.clearings.first_where(own => own.from == from and own.to == to)?.time else plan.clearing
 }
 
-// The longest that a wait may last, if the timer is on time.
+// The longest that a group may have waiters with none going in, if the timer is on time.
 pub fn wait_limit<Name: Key + Copy + Owned>(
   plan: Plan<Name>,
   longest_stay: fn(Name) -> Duration,
@@ -22,5 +22,14 @@ pub fn wait_limit<Name: Key + Copy + Owned>(
     head_start = max(head_start, max(group.patience, longest_clearing))
   }
 
-  head_start + rotation
+  head_start + rotation + round_of_places(plan, longest_stay)
+}
+
+// Where the plan has a capacity, the longest stay of any group, once for each group.
+pub fn round_of_places<Name: Key + Copy + Owned>(
+  plan: Plan<Name>,
+  longest_stay: fn(Name) -> Duration,
+) -> Duration {
+  if plan.capacity is none { return 0s }
+  (plan.groups.map(group => longest_stay(group.name)).max() else 0s) * plan.groups.size
 }

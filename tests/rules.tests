@@ -1,4 +1,5 @@
 // Holds random traffic to the spec's promises, judging only by what a caller sees.
+import turns { GroupStatus }
 import ./plans { wait_limit }
 import ./traffic { Capacities, Run, Step, Timer, Times, random_run }
 
@@ -50,8 +51,10 @@ test "no capacity is exceeded, and only a full one keeps anybody at an open door
 ) {
   run = random_run(seed, timer, each(Capacities.all))
   for step in run.steps {
+    free_in_all = (run.plan.capacity else Int.max_value()) - step.groups.sum(group => group.inside)
     for group, status in step.groups {
-      free = (run.plan.groups[group].capacity else Int.max_value()) - status.inside
+      free =
+        min(free_in_all, (run.plan.groups[group].capacity else Int.max_value()) - status.inside)
       expect free >= 0
       if status.is_open and status.waiting > 0 { expect free == 0 }
     }
@@ -82,6 +85,47 @@ test "while a group waits, no rival gets two turns" (seed: u64, timer: Timer) {
         expect turns_seen <= 1
         was_open = is_open
       }
+    }
+  }
+}
+
+// Whether the group could go in but for the plan's capacity. This leaves out one that could pass a
+// waiting rival, which a caller can't tell.
+fn Run.lacks_only_a_place(
+  self,
+  step: Step,
+  group: Int,
+  last_exit: Map<Int, MonotonicTime>,
+) -> Bool {
+  own = step.groups[group]
+  if own.waiting == 0 or own.inside == @plan.groups[group].capacity { return false }
+  own.is_open or @plan.groups.all(rival => {
+    not @conflicts(group, rival.name)
+      or (step.groups[rival.name] == GroupStatus { is_open: false, inside: 0, waiting: 0 }
+        and not (last_exit.get(rival.name) is some(exit)
+          and step.now - exit < @clearing(rival.name, group)))
+  })
+}
+
+test "while a group lacks only a place, no other gets two" (seed: u64, timer: Timer) {
+  run = random_run(seed, timer, each(Capacities.for_plan, Capacities.for_both))
+  for group in 0..run.plan.groups.size {
+    var inside = Set<Int>(), last_exit = Map<Int, MonotonicTime>()
+    var served = Set<Int>(), was_lacking = false
+    for step in run.steps {
+      if step.call is :leave(visitor) and inside.swap_remove(visitor) {
+        last_exit[run.group_of[visitor]] = step.now
+      }
+
+      inside.extend(step.admitted)
+      is_lacking = run.lacks_only_a_place(step, group, last_exit)
+      if was_lacking and is_lacking and not run.admits(step, group) {
+        for visitor in step.admitted { expect served.add(run.group_of[visitor]) }
+      } else {
+        served.clear()
+      }
+
+      was_lacking = is_lacking
     }
   }
 }

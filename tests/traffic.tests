@@ -36,7 +36,7 @@ pub table Times | zero_chance: F64 | longest_patience: Duration | longest_cleari
 }
 
 // Which capacities a random plan may have.
-pub type Capacities = unlimited | for_groups
+pub type Capacities = unlimited | for_groups | for_plan | for_both
 
 type Traffic {
   rng: Rng,
@@ -94,7 +94,7 @@ pub fn random_plan(edit rng: Rng, times: Times, capacities: Capacities = :unlimi
     min_turn = up_to(edit rng, 5s, times)
     gap = up_to(edit rng, 4s, times)
     patience = up_to(edit rng, times.longest_patience, times)
-    is_limited = capacities is :for_groups and rng.chance(0.7)
+    is_limited = (capacities is :for_groups | :for_both) and rng.chance(0.7)
     capacity = if is_limited { 1 + rng.below(3) } else { none }
     plan.groups.push(Group { name, min_turn, gap, patience, capacity })
     for other in 0..name {
@@ -108,6 +108,7 @@ pub fn random_plan(edit rng: Rng, times: Times, capacities: Capacities = :unlimi
     }
   }
 
+  if capacities is :for_plan | :for_both { plan.capacity = 1 + rng.below(5) }
   plan
 }
 
