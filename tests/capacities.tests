@@ -1,5 +1,6 @@
 // Who goes in when, at a bridge and a database that have room for only a few.
-import turns { Group, GroupStatus, Plan, Space }
+import turns { Clearing, Group, GroupStatus, Plan, Space }
+import ./plans { closed_door_limit, wait_limit }
 
 // A visitor's group is the first letter of its name.
 fn usual(name: Str, capacity: Int? = none) -> Group<Text> {
@@ -193,4 +194,37 @@ test "with a late timer, an arrival at an open door doesn't take a place that wa
 
   expect space.arrive("w1", "w", at(1)) == []
   expect space.arrive("r2", "r", at(9)) == ["w1"]
+}
+
+// g's door is open from 10 to 45, while y, x and b each take the one place. Then g lines up behind
+// x, y and m, and b takes the place again during each clearing time.
+test "a wait may take one round of places at an open door, and another once that has closed" {
+  plan = Plan<Text> {
+    groups: ["x", "y", "m", "g", "b"].map(name => Group<Text> { name, patience: 0s }),
+    compatible: [
+      ("x", "m"),
+      ("x", "g"),
+      ("y", "g"),
+      ("b", "x"),
+      ("b", "y"),
+      ("b", "m"),
+      ("b", "g"),
+    ],
+    clearing: 1s,
+    clearings: [Clearing { from: "y", to: "x", time: 0s }],
+    capacity: 1,
+  }
+
+  var trips = trips_of("g", [1, 1])
+    + trips_of("y", [2, 41, 44])
+    + trips_of("x", [3, 43])
+    + trips_of("m", [45])
+    + trips_of("b", [0, 4, 4, 4, 4, 4])
+
+  // y2 only closes x's door, so that x2 lines up ahead of y3.
+  trips[3].gives_up = 42
+  calls = play(plan, trips).calls
+  expect calls.map(((_, names)) => names).join(" ") == "b1 g1 y1 x1 b2 b3 x2 b4 y3 b5 m1 b6 g2"
+  expect calls.has((10, "g1")) and calls.has((120, "g2"))
+  expect closed_door_limit(plan, _ => 10s) == 105s and wait_limit(plan, _ => 10s) == 155s
 }

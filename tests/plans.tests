@@ -14,6 +14,14 @@ pub fn wait_limit<Name: Key + Copy + Owned>(
   plan: Plan<Name>,
   longest_stay: fn(Name) -> Duration,
 ) -> Duration {
+  round_of_places(plan, longest_stay) + closed_door_limit(plan, longest_stay)
+}
+
+// The longest part of such a wait that the group's door may be closed for.
+pub fn closed_door_limit<Name: Key + Copy + Owned>(
+  plan: Plan<Name>,
+  longest_stay: fn(Name) -> Duration,
+) -> Duration {
   var rotation = 0s, head_start = 0s
   for group in plan.groups {
     rivals = plan.groups.filter(rival => conflicts(plan, group.name, rival.name))
@@ -26,7 +34,7 @@ pub fn wait_limit<Name: Key + Copy + Owned>(
 }
 
 // Where the plan has a capacity, the longest stay of any group, once for each group.
-pub fn round_of_places<Name: Key + Copy + Owned>(
+fn round_of_places<Name: Key + Copy + Owned>(
   plan: Plan<Name>,
   longest_stay: fn(Name) -> Duration,
 ) -> Duration {

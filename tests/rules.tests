@@ -1,6 +1,6 @@
 // Holds random traffic to the spec's promises, judging only by what a caller sees.
 import turns { GroupStatus }
-import ./plans { wait_limit }
+import ./plans { closed_door_limit, wait_limit }
 import ./traffic { Capacities, Run, Step, Timer, Times, random_run }
 
 test "nobody meets a conflicting visitor, or follows one too soon" (seed: u64, timer: Timer) {
@@ -145,15 +145,17 @@ fn Run.longest_stays(self) -> List<Duration> {
   longest
 }
 
-// The longest that any group had waiters with none going in.
-fn Run.longest_wait(self) -> Duration {
+// The longest that any group had waiters with none going in, while its status was one that
+// `counts`.
+fn Run.longest_wait(self, counts: fn(GroupStatus) -> Bool) -> Duration {
   var longest = 0s
   for group in 0..@plan.groups.size {
     var began: MonotonicTime? = none
     for step in @steps {
       if began is some(time) { longest = max(longest, step.now - time) }
       if @admits(step, group) { began = none }
-      began = if step.groups[group].waiting > 0 { began else step.now } else { none }
+      status = step.groups[group]
+      began = if status.waiting > 0 and counts(status) { began else step.now } else { none }
     }
   }
 
@@ -168,7 +170,9 @@ test "no wait is longer than the limit for its plan's own times" (seed: u64) {
     for times in Times.all {
       run = random_run(seed +% u64(offset), :prompt, capacities, times)
       stays = run.longest_stays()
-      expect run.longest_wait() <= wait_limit(run.plan, group => stays[group])
+      expect run.longest_wait(_ => true) <= wait_limit(run.plan, group => stays[group])
+      expect run.longest_wait(status => not status.is_open)
+        <= closed_door_limit(run.plan, group => stays[group])
     }
   }
 }
