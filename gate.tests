@@ -322,6 +322,49 @@ test "a task leaves if its work panics" {
   expect entry_times(gate, [Trip { mode: :maintenance, arrives: 0s }]) == [3]
 }
 
+test "a place goes to the next waiter if its holder's work panics" {
+  sim.set_max_delay(0ms)
+  sim.allow_panics(1)
+  gate = Gate.new(Plan { ..plan, capacity: 1 })
+  _ = tasks.all(
+    () => {
+      expect tasks.isolated(() => gate.with_turn(:reading, () => {
+        if tasks.sleep(10s) is :woke { panic("a bug") }
+      })) fails tasks.StopReport { .. }
+    },
+    () => {
+      expect entry_times(gate, [Trip { mode: :writing, arrives: 1s }]) == [10]
+    },
+  )
+}
+
+test "a place goes to the next waiter if the first is canceled, before or just as it's admitted" {
+  sim.set_max_delay(0ms)
+  gate = Gate.new(Plan { ..plan, capacity: 1 })
+  _ = tasks.all(
+    () => {
+      expect tasks.cancel_when(
+        () => gate.with_turn(:reading, () => panic("it went in")),
+        () => gate.with_turn(:reading, () => { _ = tasks.sleep(10s) }) catch _ {
+          panic("it's first")
+        },
+      ) fails CancelReason.by_sibling
+    },
+    () => {
+      _ = tasks.sleep(1s)
+      expect canceled_after(
+        5s,
+        () => gate.with_turn(:reading, () => panic("it went in")),
+      ) fails CancelReason.by_sibling
+    },
+    () => {
+      expect entry_times(gate, [Trip { mode: :reading, arrives: 2s }]) == [10]
+    },
+  )
+
+  expect is_deserted(gate)
+}
+
 test "gates are independent" {
   first = new_gate()
   second = new_gate()
@@ -374,7 +417,8 @@ fn call(gate: Gate<Mode>, caller: Caller) -> Stay? {
 }
 
 test "racing callers never conflict, and the patient ones all get in" (callers: Callers) {
-  gate = Gate.new(plan)
+  capacity: Int? = each(none, 1, 2)
+  gate = Gate.new(Plan { ..plan, capacity })
   is_on_cores = each(false, true)
   start = Clock.monotonic()
   stays = simulate(only: [], () => {
@@ -387,6 +431,12 @@ test "racing callers never conflict, and the patient ones all get in" (callers: 
   for index, stay in stays { expect stay is not none or not callers[index].is_patient() }
 
   made = stays.filter_map(stay => stay)
+  if capacity is some(most) {
+    for a in made {
+      expect made.count(b => b.entered <= a.entered < b.left) <= most
+    }
+  }
+
   for a in made.filter(stay => stay.mode is :maintenance) {
     for b in made.filter(stay => stay.mode is not :maintenance) {
       expect a.entered - b.left >= 3s or b.entered - a.left >= 3s

@@ -13,6 +13,12 @@ const plan = Plan<Side> {
   clearing: 5us,
 }
 
+const small_plan = Plan<Side> {
+  ..plan,
+  groups: plan.groups.map(group => Group<Side> { ..group, capacity: 3 }),
+  capacity: 5,
+}
+
 const core_count = 4
 const tasks_per_core = 25
 const rounds = 100
@@ -21,6 +27,8 @@ const rounds = 100
 locked port Witness = Register { enter, exit, summary }
 
 type Register {
+  most_of_a_side: Int? = none,
+  most_in_all: Int? = none,
   inside: List<Side> = [],
   last_exits: Map<Side, MonotonicTime> = Map(),
   entries: Int = 0,
@@ -34,6 +42,10 @@ fn Register.enter(edit self, side: Side, now: MonotonicTime) {
   @violations += @last_exits.count(
     (other, exit) => conflict(side, other) and now - exit < plan.clearing
   )
+  if @inside.size == @most_in_all or @inside.count(other => other == side) == @most_of_a_side {
+    @violations += 1
+  }
+
   @inside.push(side)
   @entries += 1
 }
@@ -128,18 +140,13 @@ fn keep_visiting(gate: Gate<Side>, side: Side) {
   }
 }
 
-fn main() -> u8 {
-  with Gates = GateTable.new(), Witness = Register {} {
-    change_sides_alone()
-    visit_beside_busy_core()
-    with Witness = Register {} {
-      share_pass_between_cores()
-      if Witness.summary() != (core_count * tasks_per_core * rounds + 1, 0) {
-        panic("a helper was lost, or was inside with a rival")
-      }
-    }
-
-    gate = Gate.new(plan)
+// Returns whether every patient visit was made, and within the rules.
+fn survives_rush(rules: Plan<Side>) -> Bool {
+  with Witness = Register {
+    most_of_a_side: rules.groups[0].capacity,
+    most_in_all: rules.capacity,
+  } {
+    gate = Gate.new(rules)
     cores.each(core_count, _ => {
       tasks.each_index(tasks_per_core, task => keep_visiting(gate, Side.all[task % Side.all.size]))
     })
@@ -149,10 +156,21 @@ fn main() -> u8 {
       .filter_map(side => gate.group_status(side))
       .sum(status => status.inside + status.waiting)
     Console.print("{entries} entries, {violations} violations, {remaining} never left")
-    if entries == core_count * tasks_per_core * rounds and violations == 0 and remaining == 0 {
-      0
-    } else {
-      1
+    entries == core_count * tasks_per_core * rounds and violations == 0 and remaining == 0
+  }
+}
+
+fn main() -> u8 {
+  with Gates = GateTable.new() {
+    change_sides_alone()
+    visit_beside_busy_core()
+    with Witness = Register {} {
+      share_pass_between_cores()
+      if Witness.summary() != (core_count * tasks_per_core * rounds + 1, 0) {
+        panic("a helper was lost, or was inside with a rival")
+      }
     }
+
+    if survives_rush(plan) and survives_rush(small_plan) { 0 } else { 1 }
   }
 }

@@ -1,12 +1,12 @@
 // Sends the same random callers to a Gate, as tasks, and to a Space whose timer is on time. Each
-// group has its own times, and many pairs have their own clearing time.
+// group has its own times, and many pairs have their own clearing time. Some plans have capacities.
 import cores
 import random { Rng }
 import sim
 import tasks { CancelReason }
 import turns { GroupStatus, Plan, Space }
 import turns/gate { Gate, GateTable, Gates, Pass }
-import ./traffic { Times, random_plan }
+import ./traffic { Capacities, Times, random_plan }
 
 with Gates = GateTable.new()
 
@@ -42,8 +42,8 @@ data Stay { entered: Duration, left: Duration, groups: List<GroupStatus> }
 // which tasks run decides nothing.
 const tick = 5m
 
-fn plan_in_ticks(edit rng: Rng, times: Times) -> Plan<Int> {
-  var plan = random_plan(edit rng, times)
+fn plan_in_ticks(edit rng: Rng, times: Times, capacities: Capacities) -> Plan<Int> {
+  var plan = random_plan(edit rng, times, capacities)
   plan.clearing *= tick.seconds()
   for edit own in plan.clearings { own.time *= tick.seconds() }
   for edit group in plan.groups {
@@ -226,7 +226,7 @@ fn expect_same_outcomes(plan: Plan<Int>, callers: [Caller]) {
 
 test "tasks go in and give up at a gate just when they would at a Space" (seed: u64, times: Times) {
   var rng = random.new(seed)
-  plan = plan_in_ticks(edit rng, times)
+  plan = plan_in_ticks(edit rng, times, each(Capacities.all))
   expect_same_outcomes(plan, random_callers(edit rng, plan.groups.size))
 }
 
@@ -236,7 +236,7 @@ test "calls from inside a turn never wait, and change nobody's times or counts" 
   times: Times,
 ) {
   var rng = random.new(seed)
-  plan = plan_in_ticks(edit rng, times)
+  plan = plan_in_ticks(edit rng, times, each(Capacities.all))
   var callers = random_callers(edit rng, plan.groups.size)
   for edit caller in callers {
     caller.helpers = List.filled_by(rng.below(4), _ => random_helper(edit rng, caller.stays))

@@ -21,9 +21,11 @@ const plan = Plan<Use> {
 // A gate, and the moment that a test's times count from.
 data Scene { gate: Gate<Use>, start: MonotonicTime }
 
-fn new_scene() -> Scene {
+fn new_scene(most_reads: Int? = none) -> Scene {
   sim.set_max_delay(0ms)
-  Scene { gate: Gate.new(plan), start: Clock.monotonic() }
+  var limited = copy plan
+  limited.groups[0].capacity = most_reads
+  Scene { gate: Gate.new(limited), start: Clock.monotonic() }
 }
 
 fn Scene.now(self) -> Duration { Clock.monotonic() - @start }
@@ -208,4 +210,31 @@ test "a call without the pass is a new visitor, inside a turn or outside one" {
       },
     )
   })
+}
+
+test "a call with a pass takes no place, and one without waits for its own caller's" {
+  scene = new_scene(most_reads: 1)
+  _ = tasks.all(
+    () => {
+      expect scene.gate.with_pass(:reads, pass => {
+        scene.sleep_until(3s)
+        expect scene.helper(pass) == 3s
+        scene.sleep_until(5s)
+        expect scene.gate.with_turn(:reads, 1s, () => {}) fails CancelReason.timed_out
+        expect scene.now() == 6s
+        scene.sleep_until(10s)
+        fail Broke {}
+      }) fails Broke {}
+    },
+    () => {
+      scene.sleep_until(1s)
+      expect scene.gate.with_turn(:reads, 3s, () => {}) fails CancelReason.timed_out
+      expect scene.now() == 4s
+    },
+    () => { expect scene.visit(:reads, arrives: 2s) == 10s },
+    () => {
+      scene.sleep_until(3500ms)
+      expect scene.gate.group_status(:reads) == GroupStatus { is_open: true, inside: 1, waiting: 2 }
+    },
+  )
 }
