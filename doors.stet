@@ -437,8 +437,6 @@ spec fn Doors.has_moved(self, group: Int, before: Doors) -> Bool {
 
 internal spec fn Doors.has_same_doors(self, other: Doors) -> Bool { @doors == other.doors }
 
-spec fn Doors.line_size(self) -> Int { @doors.count(door => door.phase is :waiting(_)) }
-
 spec fn Doors.has_space(self, group: Int) -> Bool { @is_open(group) or @is_occupied(group) }
 
 internal spec fn Doors.is_draining(self, group: Int) -> Bool {

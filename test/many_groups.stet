@@ -17,9 +17,11 @@ fn time_of(work: fn()) -> Duration {
   shortest
 }
 
-fn new_space(take compatible: List<(Int, Int)> = []) -> Space<Int, Int> {
+fn new_space(take compatible: List<(Int, Int)> = [], capacity: Int? = none) -> Space<Int, Int> {
   groups = List.filled_by(group_count, name => Group<Int> { name, min_turn: 1h, patience: 0s })
-  Space.new(Plan { groups, compatible, clearing: 1s }) catch _ { panic("the plan is valid") }
+  Space.new(Plan { groups, compatible, clearing: 1s, capacity }) catch _ {
+    panic("the plan is valid")
+  }
 }
 
 // A visitor of each group arrives, in this order.
@@ -62,9 +64,44 @@ fn is_quick(rush: Rush) -> Bool {
   call <= 10 * checking
 }
 
+// Pairs of rivals wait behind one group, and one call then opens a door for each pair.
+fn opens_many_quickly(capacity: Int?) -> Bool {
+  checking = time_of(() => { _ = new_space() })
+
+  var compatible = List<(Int, Int)>()
+  for a in 1..group_count {
+    for b in 1..a {
+      if a + b != group_count { compatible.push((a, b)) }
+    }
+  }
+
+  var space = new_space(compatible, capacity)
+  now = Clock.monotonic()
+  pairs = List.filled_by(group_count / 2 - 1, index => [index + 1, group_count - 1 - index])
+  _ = space.arrive(0, 0, now)
+  for pair in pairs {
+    for group in reverse pair { _ = space.arrive(group, group, now) }
+  }
+
+  _ = space.leave(0, now)
+  call = time_of(() => {
+    var trial = copy space
+    if trial.advance(now + 1h).size != pairs.size { panic("one of each pair goes in") }
+  })
+
+  Console.print("opening {pairs.size} doors takes {call}, and checking a plan {checking}")
+  call <= 10 * checking
+}
+
 fn main() -> u8 {
   var rng = random.new(1)
   rushes = List.filled_by(8, _ => drawn_rush(edit rng))
     + [0, group_count / 2, group_count - 1].map(holder => behind(holder))
-  if rushes.all(rush => is_quick(rush)) { 0 } else { 1 }
+  if rushes.all(rush => is_quick(rush))
+      and opens_many_quickly(none)
+      and opens_many_quickly(group_count) {
+    0
+  } else {
+    1
+  }
 }
