@@ -258,6 +258,9 @@ fn Doors.close_if_due(edit self, group: Int) {
 }
 
 fn Doors.fill_places(edit self) {
+  // Most calls have nobody to let in, and needn't pay for the lists below.
+  if @doors.all(door => door.waiting == 0) { return }
+
   var kept_out = @kept_out(), checked = List.filled(@doors.size, 0)
   while @next_to_enter(kept_out, edit checked) is some(group) {
     // A door that opens may let other groups join its turn.
