@@ -34,7 +34,7 @@ type Door {
 internal type Doors {
   pub readonly layout: Layout,
   doors: List<Door>,
-  inside: Int = 0,
+  pub readonly inside: Int = 0,
   next_position: Int = 0,
   last_ticket: Int = 0,
 
@@ -49,6 +49,20 @@ internal type Doors {
       if @has_space(group) and @layout.clearing(rival, group) is some(clearing) {
         not @has_space(rival) and if door.last_exit is some(exit) { @now - exit >= clearing }
       }
+    }
+  }
+
+  // There are never more inside than a group's capacity, or the plan's.
+  claim every group, door in @doors {
+    door.inside >= 0 and fits(door.inside, @layout.group_capacities[group])
+  }
+  claim @inside == @doors.sum(door => door.inside) and fits(@inside, @layout.capacity)
+
+  claim every door in @doors {
+    match door.phase {
+      :closed => door.waiting == 0
+      :waiting(_) => door.waiting > 0
+      :open(_) => door.waiting >= 0
     }
   }
 
@@ -103,7 +117,7 @@ internal fn Doors.arrive(edit self, group: Int) {
   claim @last_exit(group) == (old self).last_exit(group)
   claim @is_open(group) or @is_in_line(group)
   claim if (old self).is_in_line(group) {
-    @doors[group] == old @doors[group]
+    @doors[group].phase == old @doors[group].phase
   } else if @doors[group].phase is :waiting(wait) {
     wait.began == @now and wait.position == old @next_position
   }
@@ -119,10 +133,10 @@ internal fn Doors.arrive(edit self, group: Int) {
   }
 
   claim if (old self).turn(group) is some(turn) {
-    @turn(group) == if @is_over(group, turn, @now) { none } else { turn }
+    @turn(group) == if (old self).is_over(group, turn, @now) { none } else { turn }
   }
 
-  claim not @must_close(group, @now)
+  claim not @must_close(group, @now) and @has_noted_call_since(old self)
   claim @inside_count(group) == (old self).inside_count(group)
   claim @waiting_count(group) == (old self).waiting_count(group) + 1
 
@@ -150,9 +164,10 @@ internal fn Doors.come_out(edit self, group: Int) {
   claim @layout == old @layout and @now == old @now
   claim @doors == (old @doors).with_item_at(group, @doors[group])
   claim @inside_count(group) == (old self).inside_count(group) - 1
+  claim @waiting_count(group) == (old self).waiting_count(group)
   claim @last_exit(group) == if @is_occupied(group) { (old self).last_exit(group) } else { @now }
   claim @turn(group) == (old self).turn(group)
-  claim @wait_began(group) == (old self).wait_began(group) and @has_kept_line_since(old self)
+  claim @wait_began(group) == (old self).wait_began(group) and @has_noted_call_since(old self)
   claim every a in 0..@doors.size {
     every b in 0..@doors.size { @has_had_turn(a, b) == (old self).has_had_turn(a, b) }
   }
@@ -176,6 +191,13 @@ internal fn Doors.give_up(edit self, group: Int) {
   require 0 <= group < @doors.size
   require @doors[group].waiting > 0
 
+  claim @layout == old @layout and @now == old @now
+  claim @doors == (old @doors).with_item_at(group, @doors[group])
+  claim @inside_count(group) == (old self).inside_count(group)
+  claim @waiting_count(group) == (old self).waiting_count(group) - 1
+  claim @last_exit(group) == (old self).last_exit(group)
+  claim @has_noted_call_since(old self)
+
   edit door = @doors[group]
   door.waiting -= 1
   if door.waiting == 0 and door.phase is :waiting(_) { door.phase = :closed }
@@ -193,7 +215,7 @@ internal fn Doors.settle(edit self) {
   }
 
   claim @has_only_admitted_since(old self) and @has_kept_turns_since(old self)
-  claim @has_timed_turns_since(old self)
+  claim every group in 0..@doors.size { @has_timed_turn_since(group, old self) }
 
   @close_due_doors()
   spec drained = self
@@ -205,7 +227,10 @@ internal fn Doors.settle(edit self) {
   @close_due_doors()
   proof closing_opens_nothing(opened, self)
   proof keeps_turns_through(old self, opened, self)
-  proof times_turns_through(old self, drained, opened, self)
+  proof moves_unless_settled(old self, drained, opened, self)
+  prove every group in 0..@doors.size { @has_timed_turn_since(group, old self) } by {
+    times_turn_through(old self, drained, opened, self, group)
+  }
 }
 
 // When a door will next open or close, if nobody comes or goes before then.
@@ -234,11 +259,13 @@ fn Doors.has_come(self, time: MonotonicTime) -> Bool { time <= @now and time < u
 
 fn Doors.close_due_doors(edit self) {
   claim @has_closed_due_doors(old self, @doors.size)
+  claim if (old self).is_settled() { self == old self }
   claim @has_only_admitted_since(old self) and @has_kept_turns_since(old self)
 
   for group in 0..@doors.size {
     invariant @has_only_admitted_since(old self) and @has_kept_turns_since(old self)
     invariant @has_closed_due_doors(old self, group)
+    invariant if (old self).is_settled() { self == old self }
 
     @close_if_due(group)
   }
@@ -258,18 +285,34 @@ fn Doors.close_if_due(edit self, group: Int) {
 }
 
 fn Doors.fill_places(edit self) {
+  claim terminates
+  claim every group in 0..@doors.size { not @may_enter(group) }
+  claim @has_only_filled_since(old self)
+
   // Most calls have nobody to let in, and needn't pay for the lists below.
   if @doors.all(door => door.waiting == 0) { return }
 
   var kept_out = @kept_out(), checked = List.filled(@doors.size, 0)
   while @next_to_enter(kept_out, edit checked) is some(group) {
+    decreases @doors.sum(door => door.waiting)
+    invariant @has_only_filled_since(old self)
+    invariant @keeps_out(kept_out) and @has_checked(checked)
+
     // A door that opens may let other groups join its turn.
     if not @is_open(group) { @mark_rivals(group, edit kept_out) }
     @let_in(group)
 
     // Groups compete only for the plan's places, so without a limit there's no need to choose
     // again.
-    while @layout.capacity is none and @has_place_for_waiter(group) { @let_in(group) }
+    spec waiters = @doors.sum(door => door.waiting)
+    while @layout.capacity is none and @has_place_for_waiter(group) {
+      decreases @doors[group].waiting
+      invariant @is_open(group) and @doors.sum(door => door.waiting) <= waiters
+      invariant @has_only_filled_since(old self)
+      invariant @keeps_out(kept_out) and @has_checked(checked)
+
+      @let_in(group)
+    }
   }
 }
 
@@ -280,8 +323,14 @@ fn Doors.fill_places(edit self) {
 // stopped. Starting again would make a call that opens many doors take the cube of the number of
 // groups.
 fn Doors.next_to_enter(self, kept_out: [Bool], edit checked: [Int]) -> Int? {
+  proved require @keeps_out(kept_out) and @has_checked(checked)
+
+  claim @has_checked(checked) and @is_next_of(result, @doors.size)
+
   var best: Int? = none
   for group, door in @doors {
+    invariant @has_checked(checked) and @is_next_of(best, group)
+
     if kept_out[group] or not @has_place_for_waiter(group) { continue }
     if best is some(other) and @doors[other].ticket <= door.ticket { continue }
     if door.phase is :waiting(wait) {
@@ -297,6 +346,13 @@ fn Doors.next_to_enter(self, kept_out: [Bool], edit checked: [Int]) -> Int? {
 
 // The first rival from `start` on that holds the group up now, or else the number of groups.
 fn Doors.first_in_way(self, group: Int, wait: Wait, kept_out: [Bool], start: Int) -> Int {
+  require 0 <= group < @doors.size and 0 <= start <= @doors.size
+  proved require @keeps_out(kept_out) and @is_in_line(group)
+
+  claim start <= result <= @doors.size
+  claim every rival in start..result { not @holds_up(rival, group, wait, @now) }
+  claim result == @doors.size or @holds_up(result, group, wait, @now)
+
   for rival in start..@doors.size {
     if not @has_come(@gives_way_at(rival, group, wait, kept_out)) { return rival }
   }
@@ -307,6 +363,8 @@ fn Doors.first_in_way(self, group: Int, wait: Wait, kept_out: [Bool], start: Int
 fn Doors.has_place_for_waiter(self, group: Int) -> Bool {
   require 0 <= group < @doors.size
 
+  claim result == @has_place(group)
+
   door = @doors[group]
   door.waiting > 0
     and has_room(@layout.group_capacities[group], door.inside)
@@ -316,6 +374,7 @@ fn Doors.has_place_for_waiter(self, group: Int) -> Bool {
 // Admits the group's first waiter, which begins a turn unless the door is open already.
 fn Doors.let_in(edit self, group: Int) {
   require 0 <= group < @doors.size
+  proved require @may_enter(group)
 
   edit door = @doors[group]
   began = if door.phase is :open(turn) { turn.began } else { @now }
@@ -360,6 +419,10 @@ fn Doors.opens_at(self, group: Int, kept_out: [Bool]) -> MonotonicTime {
   if not @has_place_for_waiter(group) { return unscheduled }
   var all_clear = MonotonicTime.distant_past()
   for rival in 0..@doors.size {
+    invariant every time: MonotonicTime {
+      is_due(all_clear, time) == every done in 0..rival { not @holds_up(done, group, wait, time) }
+    }
+
     all_clear = max(all_clear, @gives_way_at(rival, group, wait, kept_out))
     if all_clear == unscheduled { return unscheduled }
   }
@@ -373,6 +436,9 @@ fn Doors.opens_at(self, group: Int, kept_out: [Bool]) -> MonotonicTime {
 // conflicting waiter is waiting through its turn, and so goes first.
 fn Doors.gives_way_at(self, rival: Int, group: Int, wait: Wait, kept_out: [Bool]) -> MonotonicTime {
   require 0 <= rival < @doors.size and 0 <= group < @doors.size
+  proved require @keeps_out(kept_out) and @is_in_line(group)
+
+  claim every time: MonotonicTime { is_due(result, time) != @holds_up(rival, group, wait, time) }
 
   clearing = @layout.clearing(rival, group) else return MonotonicTime.distant_past()
   door = @doors[rival]
@@ -418,6 +484,10 @@ spec fn is_due(deadline: MonotonicTime, time: MonotonicTime) -> Bool {
   deadline != MonotonicTime.distant_future() and time >= deadline
 }
 
+internal spec fn fits(count: Int, capacity: Int?) -> Bool {
+  if capacity is some(most) { count <= most } else { true }
+}
+
 internal spec fn Doors.is_in_line(self, group: Int) -> Bool { @doors[group].phase is :waiting(_) }
 
 internal spec fn Doors.inside_count(self, group: Int) -> Int { @doors[group].inside }
@@ -432,10 +502,13 @@ internal spec fn Doors.is_unused(self) -> Bool {
   }
 }
 
-// Whether the group's door has closed, or its waiters have gone in.
+// Whether the group's door has closed, or any of its waiters has gone in.
 spec fn Doors.has_moved(self, group: Int, before: Doors) -> Bool {
-  (before.is_open(group) and not @is_open(group))
-    or (before.is_in_line(group) and not @is_in_line(group))
+  (before.is_open(group) and not @is_open(group)) or @has_gone_in(group, before)
+}
+
+internal spec fn Doors.has_gone_in(self, group: Int, before: Doors) -> Bool {
+  @inside_count(group) > before.inside_count(group)
 }
 
 internal spec fn Doors.has_same_doors(self, other: Doors) -> Bool { @doors == other.doors }
@@ -462,29 +535,36 @@ internal spec fn Doors.has_noted_exits_since(self, before: Doors) -> Bool {
 // A group that has begun to wait, or has finished draining, is behind all that were waiting. Every
 // other group that's still waiting has kept its position.
 internal spec fn Doors.has_kept_line_since(self, before: Doors) -> Bool {
-  every group in 0..@doors.size {
-    if @is_in_line(group) {
-      if before.is_in_line(group) and before.is_occupied(group) == @is_occupied(group) {
-        @position(group) == before.position(group)
-      } else {
-        @position(group) >= before.next_position
-      }
-    }
+  every group in 0..@doors.size { @has_kept_position(group, before) }
+}
+
+spec fn Doors.has_kept_position(self, group: Int, before: Doors) -> Bool {
+  if not @is_in_line(group) { return true }
+  if before.is_in_line(group) and before.is_occupied(group) == @is_occupied(group) {
+    @position(group) == before.position(group)
+  } else {
+    @position(group) >= before.next_position
   }
 }
 
-// Some waiting groups may have gone in. Apart from that, nobody has come or gone, and every wait
-// is as it was.
+// Some waiters may have gone in. Apart from that, nobody has come or gone. Every wait is as it was,
+// except that a group whose turn has ended with some left outside has just joined the line.
 spec fn Doors.has_only_admitted_since(self, before: Doors) -> Bool {
   @layout == before.layout
     and @now == before.now
-    and @next_position == before.next_position
+    and @next_position >= before.next_position
     and every group, door in @doors {
       was = before.doors[group]
-      has_gone_in = before.is_in_line(group) and not @is_in_line(group)
       door.last_exit == was.last_exit
-        and (door.inside > 0) == (was.inside > 0 or has_gone_in)
-        and if @is_in_line(group) { door.phase == was.phase }
+        and door.inside >= was.inside
+        and door.inside + door.waiting == was.inside + was.waiting
+        and if before.is_open(group) or @has_gone_in(group, before) {
+          if door.phase is :waiting(wait) {
+            wait.began == @now and wait.position >= before.next_position
+          }
+        } else {
+          door.phase == was.phase
+        }
     }
 }
 
@@ -501,7 +581,8 @@ internal spec fn Doors.remembers_turns_since(self, before: Doors) -> Bool {
     every rival in 0..@doors.size {
       was_draining = before.is_draining(group) and @layout.conflicts(group, rival)
       if (was_draining or before.has_had_turn(group, rival)) and @is_in_line(rival) {
-        @has_had_turn(group, rival) and if before.is_in_line(group) { @is_in_line(group) }
+        (@has_had_turn(group, rival) or @has_gone_in(rival, before))
+          and not @has_gone_in(group, before)
       }
     }
   }
@@ -519,34 +600,119 @@ internal spec fn Doors.turn(self, group: Int) -> Turn? {
   if @doors[group].phase is :open(turn) { turn } else { none }
 }
 
-internal spec fn Doors.new_turn(self) -> Turn { Turn { began: @now, last_entry: @now } }
+// What the group's turn would be if one of its visitors went in at this time.
+internal spec fn Doors.turn_after_entry(self, group: Int, time: MonotonicTime) -> Turn {
+  Turn { began: @turn_began(group) else time, last_entry: time }
+}
 
-// Each door is as it was, unless its group was waiting and has just begun a turn.
+// Each door is as it was, unless it's open and some of its group have just gone in.
 spec fn Doors.has_only_opened_since(self, before: Doors) -> Bool {
   every group, door in @doors {
-    door == before.doors[group] or (before.is_in_line(group) and @turn(group) == @new_turn())
-  }
-}
-
-// Whether a call that found the doors as `before` had to end this turn. A conflicting group that's
-// inside can only have gone in during that call, and so it counts as having waited.
-internal spec fn Doors.had_to_end(self, group: Int, turn: Turn, before: Doors) -> Bool {
-  is_due(turn.began + @layout.timings[group].min_turn, @now) and any rival in 0..@doors.size {
-    @layout.conflicts(group, rival)
-      and (@is_in_line(rival) or @is_occupied(rival))
-      and (is_due(turn.last_entry + @layout.timings[group].gap, @now)
-        or is_due((before.wait_began(rival) else @now) + @layout.timings[rival].patience, @now))
-  }
-}
-
-// Each turn that was going on, or has begun since, is as it was unless it had to end.
-spec fn Doors.has_timed_turns_since(self, before: Doors) -> Bool {
-  every group in 0..@doors.size {
-    turn = before.turn(group) else @new_turn()
-    if before.is_open(group) or (before.is_in_line(group) and not @is_in_line(group)) {
-      @turn(group) == if @had_to_end(group, turn, before) { none } else { turn }
+    if @has_gone_in(group, before) {
+      @turn(group) == before.turn_after_entry(group, @now)
+    } else {
+      door == before.doors[group]
     }
   }
+}
+
+spec fn Doors.has_only_filled_since(self, before: Doors) -> Bool {
+  @has_only_admitted_since(before)
+    and @has_only_opened_since(before)
+    and @has_kept_turns_since(before)
+    and if before.is_settled() { self == before }
+}
+
+// Whether a group that's in its turn has kept this one waiting during a call. A conflicting group
+// that's inside can only have gone in during that call, and so it counts as having waited.
+spec fn Doors.has_kept_waiting(self, group: Int, rival: Int) -> Bool {
+  @layout.conflicts(group, rival) and (@is_in_line(rival) or @is_occupied(rival))
+}
+
+spec fn Doors.had_rival(self, group: Int) -> Bool {
+  any rival in 0..@doors.size { @has_kept_waiting(group, rival) }
+}
+
+spec fn Doors.had_impatient_rival(self, group: Int, before: Doors) -> Bool {
+  any rival in 0..@doors.size {
+    @has_kept_waiting(group, rival)
+      and is_due((before.wait_began(rival) else @now) + @layout.timings[rival].patience, @now)
+  }
+}
+
+// Whether a call that found the doors as `before` had to end this turn. `has_queue` says whether
+// any of the group were waiting for a place.
+internal spec fn Doors.had_to_end(
+  self,
+  group: Int,
+  turn: Turn,
+  has_queue: Bool,
+  before: Doors,
+) -> Bool {
+  timing = @layout.timings[group]
+  has_gap = not has_queue and is_due(turn.last_entry + timing.gap, @now)
+  is_due(turn.began + timing.min_turn, @now)
+    and ((has_gap and @had_rival(group)) or @had_impatient_rival(group, before))
+}
+
+// The group's turn is this one, unless that had to end.
+internal spec fn Doors.has_timed(
+  self,
+  group: Int,
+  turn: Turn,
+  has_queue: Bool,
+  before: Doors,
+) -> Bool {
+  @turn(group) == if @had_to_end(group, turn, has_queue, before) { none } else { turn }
+}
+
+// The group's turn, even one that began in this call, goes on unless it had to end. Each entry
+// moves its last entry, and nothing else does. Nobody gets in on a turn that was already over.
+internal spec fn Doors.times_turn(self, group: Int, has_entry: Bool, before: Doors) -> Bool {
+  opaque
+
+  had_queue = before.doors[group].waiting > 0
+  has_queue = @doors[group].waiting > 0
+  if has_entry {
+    @has_timed(group, before.turn_after_entry(group, @now), has_queue, before)
+      and if before.turn(group) is some(turn) { not @had_to_end(group, turn, had_queue, before) }
+  } else if before.turn(group) is some(turn) {
+    @has_timed(group, turn, had_queue and has_queue, before)
+  } else {
+    not @is_open(group)
+  }
+}
+
+spec fn Doors.has_timed_turn_since(self, group: Int, before: Doors) -> Bool {
+  @times_turn(group, @has_gone_in(group, before), before)
+}
+
+// A call has told the doors of its time, and of any visitor that has come or gone. They have yet to
+// settle.
+internal spec fn Doors.has_noted_call_since(self, before: Doors) -> Bool {
+  @layout == before.layout
+    and @next_position >= before.next_position
+    and @has_kept_line_since(before)
+    and @remembers_turns_since(before)
+    and every group in 0..@doors.size {
+      not @has_gone_in(group, before)
+        and (if @wait_began(group) is some(began) { began == (before.wait_began(group) else @now) })
+        and if before.turn(group) is some(turn) {
+          @has_judged_arrival(group, turn, before.doors[group].waiting)
+        } else {
+          not @is_open(group)
+        }
+    }
+}
+
+// Only an arrival ends a turn before the doors settle, and it doesn't count itself as waiting.
+spec fn Doors.has_judged_arrival(self, group: Int, turn: Turn, were_waiting: Int) -> Bool {
+  @keeps_turn(group, turn.began)
+    and if @doors[group].waiting > were_waiting {
+      @has_timed(group, turn, were_waiting > 0, self)
+    } else {
+      @turn(group) == turn
+    }
 }
 
 internal spec fn Doors.turn_began(self, group: Int) -> MonotonicTime? {
@@ -562,7 +728,9 @@ internal spec fn Doors.keeps_turn(self, group: Int, began: MonotonicTime) -> Boo
       @layout.conflicts(group, rival) and (@is_in_line(rival) or @is_occupied(rival))
     })
     and every rival in 0..@doors.size {
-      if @layout.conflicts(group, rival) and @is_in_line(rival) { @has_had_turn(group, rival) }
+      if @layout.conflicts(group, rival) and @is_in_line(rival) {
+        @has_had_turn(group, rival) or @is_occupied(rival)
+      }
     }
 }
 
@@ -571,7 +739,7 @@ spec fn Doors.has_kept_turns_since(self, before: Doors) -> Bool {
   every group, door in @doors {
     if before.turn_began(group) is some(began) {
       @keeps_turn(group, began)
-    } else if before.is_in_line(group) and not @is_in_line(group) {
+    } else if @has_gone_in(group, before) {
       @keeps_turn(group, @now)
         and every rival in 0..@doors.size { not before.has_had_turn(group, rival) }
     } else {
@@ -592,7 +760,7 @@ spec fn Doors.keeps_out(self, marks: [Bool]) -> Bool {
 spec fn Doors.ends_turn(self, rival: Int, group: Int, turn: Turn, time: MonotonicTime) -> Bool {
   @layout.conflicts(group, rival)
     and @doors[rival].phase is :waiting(wait)
-    and (is_due(turn.last_entry + @layout.timings[group].gap, time)
+    and ((@doors[group].waiting == 0 and is_due(turn.last_entry + @layout.timings[group].gap, time))
       or is_due(wait.began + @layout.timings[rival].patience, time))
 }
 
@@ -616,9 +784,40 @@ spec fn Doors.holds_up(self, rival: Int, group: Int, wait: Wait, time: Monotonic
       and not @has_open_rival(rival))
 }
 
+// Whether the group has a waiter, and one more inside would be within both capacities.
+internal spec fn Doors.has_place(self, group: Int) -> Bool {
+  @doors[group].waiting > 0
+    and fits(@inside_count(group) + 1, @layout.group_capacities[group])
+    and fits(@inside + 1, @layout.capacity)
+}
+
 spec fn Doors.may_open(self, group: Int, time: MonotonicTime) -> Bool {
-  @doors[group].phase is :waiting(wait)
+  @has_place(group)
+    and @doors[group].phase is :waiting(wait)
     and every rival in 0..@doors.size { not @holds_up(rival, group, wait, time) }
+}
+
+spec fn Doors.may_enter(self, group: Int) -> Bool {
+  (@is_open(group) and @has_place(group)) or @may_open(group, @now)
+}
+
+// Of the first `count` groups, this is the one with the lowest ticket that may go in, if any may.
+spec fn Doors.is_next_of(self, choice: Int?, count: Int) -> Bool {
+  (if choice is some(group) { 0 <= group < count and @may_enter(group) })
+    and every other in 0..count {
+      if @may_enter(other) {
+        choice is some(group) and @doors[group].ticket <= @doors[other].ticket
+      }
+    }
+}
+
+spec fn Doors.has_checked(self, checked: [Int]) -> Bool {
+  checked.size == @doors.size and every group, count in checked {
+    0 <= count <= @doors.size
+      and if @doors[group].phase is :waiting(wait) and not @has_open_rival(group) {
+        every rival in 0..count { not @holds_up(rival, group, wait, @now) }
+      }
+  }
 }
 
 // No door would be overdue to open or close at that time, if nobody came or went until then.
@@ -626,7 +825,11 @@ internal spec fn Doors.is_settled_at(self, time: MonotonicTime) -> Bool {
   every group in 0..@doors.size { not @may_open(group, time) and not @must_close(group, time) }
 }
 
-internal spec fn Doors.is_settled(self) -> Bool { @is_settled_at(@now) }
+// No door is overdue, and nobody waits at an open door while there's a place for them.
+internal spec fn Doors.is_settled(self) -> Bool {
+  @is_settled_at(@now)
+    and every group in 0..@doors.size { not (@is_open(group) and @has_place(group)) }
+}
 
 // Any door that has to close has occupants, so closing it won't let another one open.
 spec fn Doors.is_draining_if_due(self) -> Bool {
@@ -637,23 +840,23 @@ spec fn Doors.is_draining_if_due(self) -> Bool {
 
 // Of the first `count` doors, just those that were due have closed. The rest are as they were.
 spec fn Doors.has_closed_due_doors(self, before: Doors, count: Int) -> Bool {
-  every group, door in @doors {
+  @inside == before.inside and every group, door in @doors {
     if group < count and before.must_close(group, @now) {
-      door.phase is :closed
+      not @is_open(group) and door.inside == before.doors[group].inside
     } else {
       door == before.doors[group]
     }
   }
 }
 
-// What a settled space means for a waiter: some conflicting group is inside, has its door open, is
-// still clearing, or is waiting and goes first. One that's behind in the line goes first only while
-// the waiter's group is draining. So waiters never just wait for each other.
+// What a settled space means for a waiter that has a place: some conflicting group is inside, has
+// its door open, is still clearing, or is waiting and goes first. One that's behind in the line
+// goes first only while the waiter's group is draining. So waiters never just wait for each other.
 internal proof fn waits_only_for_a_reason(doors: Doors, group: Int) {
   require doors.is_settled() and 0 <= group < doors.doors.size and doors.now < unscheduled
 
-  claim if doors.doors[group].phase is :waiting(wait) {
-    any rival, door in doors.doors {
+  claim if doors.has_place(group) {
+    doors.doors[group].phase is :waiting(wait) and any rival, door in doors.doors {
       doors.layout.clearing(rival, group) is some(clearing)
         and (door.inside > 0
           or door.phase is :open(_)

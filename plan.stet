@@ -73,6 +73,9 @@ internal type Layout {
   claim @clearings.size == @timings.size and @group_capacities.size == @timings.size
   claim every row in @clearings { row.size == @timings.size }
 
+  // Every capacity has room for somebody.
+  claim has_room(@capacity, 0) and every own in @group_capacities { has_room(own, 0) }
+
   // Conflict is mutual, and no group conflicts with itself.
   claim every a, row in @clearings {
     row[a] is none and every b, clearing in row { (clearing is none) == (@clearings[b][a] is none) }

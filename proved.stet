@@ -2,7 +2,7 @@
 // the user wrote, and of any calls at any times.
 
 import ./doors { Turn }
-import ./turns { Group, Plan, Space, changes_when_empty }
+import ./turns { Group, Plan, Space, changes_when_empty, counts_everyone }
 
 // Groups are named by Texts here, and visitors by Ints.
 pub type Call =
@@ -12,8 +12,8 @@ pub type Call =
 
 // Returns those who were admitted, which is nobody if the call was refused.
 fn make(edit space: Space<Text, Int>, call: Call) -> List<Int> {
-  claim is_step(old space, space, result)
-  claim space.times_turns(result, old space) and space.times_waits(old space)
+  claim is_step(old space, space, result) and space.has_noted_exits_since(old space)
+  claim space.times_turns(result, old space) and space.times_waits(result, old space)
 
   match call {
     :arrive(visitor, name, now) => space.arrive(visitor, name, now) catch _ { [] }
@@ -126,8 +126,9 @@ fn has_space(space: Space<Text, Int>, name: Text) -> Bool {
   space.group_status(name) is some(status) and (status.is_open or status.inside > 0)
 }
 
-// While a group has waiters, a conflicting one has at most one turn, counting one that was open or
-// still draining when the wait began. The first call may be the one that begins it.
+// While a group has waiters and none goes in, a conflicting one has at most one turn, counting one
+// that was open or still draining when the wait began. The first call may be the one that begins
+// it.
 pub fn one_turn_per_wait(
   plan: Plan<Text>,
   edit space: Space<Text, Int>,
@@ -140,22 +141,24 @@ pub fn one_turn_per_wait(
   claim result
 
   spec var turns = if has_space(space, rival) { 1 } else { 0 }
+  spec var has_gone_in = false
   for call in calls {
-    invariant if turns == 0 {
-      not has_space(space, rival)
-    } else {
-      turns == 1 and (has_space(space, rival) or space.has_had_turn(rival, group))
-    }
+    invariant turns <= 1
+      and if not has_gone_in {
+        if turns == 0 {
+          not has_space(space, rival)
+        } else {
+          turns == 1 and (has_space(space, rival) or space.has_had_turn(rival, group))
+        }
+      }
 
     spec before = space
     admitted = make(edit space, call)
     if not has_waiters(space, group) { break }
+    spec has_gone_in = has_gone_in or space.has_any_of(admitted, group)
     proof rival_after_step(plan, before, space, admitted, group, rival)
-    spec turns += if not is_open(before, rival) and space.has_any_of(admitted, rival) {
-      1
-    } else {
-      0
-    }
+    spec is_new_turn = not is_open(before, rival) and space.has_any_of(admitted, rival)
+    spec turns += if is_new_turn and not has_gone_in { 1 } else { 0 }
   }
 
   proof_only(turns <= 1)
@@ -176,7 +179,7 @@ proof fn rival_after_step(
 
   claim if has_had_space and not is_open(before, rival) { not after.has_any_of(admitted, rival) }
   claim if has_had_space or after.has_any_of(admitted, rival) {
-    has_space(after, rival) or after.has_had_turn(rival, group)
+    has_space(after, rival) or after.has_had_turn(rival, group) or after.has_any_of(admitted, group)
   } else {
     not has_space(after, rival)
   }
@@ -201,7 +204,8 @@ pub fn stays_open(
 
 // The times that a space goes by are the ones that its caller saw. A turn begins with the call that
 // first admits somebody, and each call that admits somebody is its last entry. A wait begins with
-// the call that leaves a group with waiters when it had none.
+// the call that leaves a group with waiters at a closed door, unless it found them so and let none
+// in.
 pub fn keeps_true_times(edit space: Space<Text, Int>, name: Text, call: Call) -> List<Int> {
   claim space.turn(name)
     == if not is_open(space, name) {
@@ -213,19 +217,22 @@ pub fn keeps_true_times(edit space: Space<Text, Int>, name: Text, call: Call) ->
     }
 
   claim space.wait_began(name)
-    == if not has_waiters(space, name) {
+    == if not has_waiters(space, name) or is_open(space, name) {
       none
-    } else if has_waiters(old space, name) {
-      (old space).wait_began(name)
-    } else {
-      space.now()
-    }
+    } else if has_waiters(old space, name)
+        and not is_open(old space, name)
+        and not space.has_any_of(result, name) {
+          (old space).wait_began(name)
+        } else {
+          space.now()
+        }
 
   make(edit space, call)
 }
 
 // A turn lasts its minimum, and then for as long as its group keeps coming. It ends as soon as a
 // conflicting group is waiting through a gap in the entries, or has waited out its patience.
+// There's no gap while any of the group is waiting for a place.
 pub fn ends_on_time(
   plan: Plan<Text>,
   edit space: Space<Text, Int>,
@@ -246,9 +253,26 @@ pub fn ends_on_time(
   admitted
 }
 
-// The turn that the group had before a call, or else one that begins with that call.
-spec fn turn_in(before: Space<Text, Int>, after: Space<Text, Int>, name: Text) -> Turn {
-  before.turn(name) else Turn { began: after.now(), last_entry: after.now() }
+// The group's turn, once the call's entries are counted. It may begin with that call.
+spec fn turn_in(
+  before: Space<Text, Int>,
+  after: Space<Text, Int>,
+  admitted: [Int],
+  name: Text,
+) -> Turn {
+  turn = before.turn(name) else Turn { began: after.now(), last_entry: after.now() }
+  if after.has_any_of(admitted, name) { Turn { ..turn, last_entry: after.now() } } else { turn }
+}
+
+// Whether any of the group were waiting for a place in that turn. One who has only just arrived,
+// and found nobody waiting, doesn't count.
+spec fn has_queue(
+  before: Space<Text, Int>,
+  after: Space<Text, Int>,
+  admitted: [Int],
+  name: Text,
+) -> Bool {
+  has_waiters(after, name) and (has_waiters(before, name) or after.has_any_of(admitted, name))
 }
 
 spec fn is_over(
@@ -259,12 +283,14 @@ spec fn is_over(
   group: Group<Text>,
 ) -> Bool {
   now = after.now()
-  turn = turn_in(before, after, group.name)
+  turn = turn_in(before, after, admitted, group.name)
+  has_gap =
+    now - turn.last_entry >= group.gap and not has_queue(before, after, admitted, group.name)
   now - turn.began >= group.min_turn and any rival in plan.groups {
     waited = now - (before.wait_began(rival.name) else now)
     plan.conflicts(group.name, rival.name)
       and (has_waiters(after, rival.name) or after.has_any_of(admitted, rival.name))
-      and (now - turn.last_entry >= group.gap or waited >= rival.patience)
+      and (has_gap or waited >= rival.patience)
   }
 }
 
@@ -280,8 +306,12 @@ proof fn over_as_planned(
 
   claim if is_open(before, group.name) or after.has_any_of(admitted, group.name) {
     if after.now() < MonotonicTime.distant_future() {
-      after.had_to_end(group.name, turn_in(before, after, group.name), before)
-        == is_over(plan, before, after, admitted, group)
+      after.had_to_end(
+        group.name,
+        turn_in(before, after, admitted, group.name),
+        has_queue(before, after, admitted, group.name),
+        before,
+      ) == is_over(plan, before, after, admitted, group)
     }
   }
 
@@ -294,18 +324,68 @@ proof fn over_as_planned(
   }
 }
 
-// A visitor that comes during its group's turn goes straight in, unless that turn is over.
+// A visitor that comes during its group's turn goes straight in, unless that turn is over or
+// there's no place.
 pub fn open_door_admits(
+  plan: Plan<Text>,
   edit space: Space<Text, Int>,
   visitor: Int,
-  name: Text,
+  group: Group<Text>,
   now: MonotonicTime,
 ) -> List<Int> {
-  proved require is_open(space, name) and space.status(visitor) is :absent
+  proved require space.follows(plan) and plan.groups.has(group)
+  proved require is_open(space, group.name) and space.status(visitor) is :absent
 
-  claim succeeds and result.has(visitor) == is_open(space, name)
+  claim succeeds
+    and if result.has(visitor) {
+      is_open(space, group.name) or has_waiters(old space, group.name)
+    } else {
+      not is_open(space, group.name) or is_full(plan, space, group)
+    }
 
-  space.arrive(visitor, name, now)
+  admitted = space.arrive(visitor, group.name, now)
+  prove if admitted.has(visitor) { space.has_any_of(admitted, group.name) }
+  proof entry_keeps_door_open(old space, space, admitted, group.name)
+  proof uses_every_place(plan, space, group)
+  admitted
+}
+
+proof fn entry_keeps_door_open(
+  before: Space<Text, Int>,
+  after: Space<Text, Int>,
+  admitted: [Int],
+  name: Text,
+) {
+  require after.has_same_plan(before) and after.now() >= before.now()
+  require after.times_turns(admitted, before) and is_open(before, name)
+
+  claim if after.has_any_of(admitted, name) { is_open(after, name) or has_waiters(before, name) }
+}
+
+spec fn is_full(plan: Plan<Text>, space: Space<Text, Int>, group: Group<Text>) -> Bool {
+  (group.capacity is some(own) and space.inside_count(group.name) == own)
+    or (plan.capacity is some(most) and space.inside_of_all(plan) == most)
+}
+
+// There are never more inside than a group's capacity, or the plan's.
+pub proof fn never_overfull(plan: Plan<Text>, space: Space<Text, Int>, group: Group<Text>) {
+  require space.follows(plan) and plan.groups.has(group)
+
+  claim if group.capacity is some(most) { space.inside_count(group.name) <= most }
+  claim if plan.capacity is some(most) { space.inside_of_all(plan) <= most }
+
+  counts_everyone(plan, space)
+}
+
+// Nobody waits at an open door while there's a place that they could use.
+pub proof fn uses_every_place(plan: Plan<Text>, space: Space<Text, Int>, group: Group<Text>) {
+  require space.follows(plan) and plan.groups.has(group)
+
+  claim if is_open(space, group.name) and has_waiters(space, group.name) {
+    is_full(plan, space, group)
+  }
+
+  counts_everyone(plan, space)
 }
 
 // `next_change` is never early, late or missing. From that time on, `advance` admits somebody or

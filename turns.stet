@@ -7,7 +7,7 @@ pub module
 
 must only panic explicitly
 
-import ./doors { Doors, Turn, arrival_decides, ends_alike, moves_when_empty }
+import ./doors { Doors, Turn, adds_up, call_keeps_rules, moves_when_empty }
 import ./plan { Layout }
 import ./visitors { Visitors }
 
@@ -43,11 +43,7 @@ pub type Space<Name: Key + Copy + Owned, Visitor: Key + Copy + Owned> {
   claim @visitors.group_count() == @names.size and @doors.layout.timings.size == @names.size
 
   // The doors know how many of each group are inside and waiting.
-  claim every group in 0..@names.size {
-    @doors.inside_count(group) == @visitors.inside_count(group)
-      and @doors.waiting_count(group) == @visitors.waiting_count(group)
-  }
-
+  claim counts_agree(@doors, @visitors)
   claim @doors.is_settled()
 
   claim every method {
@@ -89,7 +85,9 @@ pub fn Space.arrive(edit self, visitor: Visitor, name: Name, now: MonotonicTime)
     @keeps_turns(result, old self) and @repeats_no_turn(result, old self)
   }
 
-  claim if succeeds { @times_turns(result, old self) and @times_waits(old self) }
+  claim if succeeds {
+    @times_turns(result, old self) and @times_waits(result, old self)
+  }
 
   group = @names.position(name) else fail :unknown_group
   if @status(visitor) is not :absent { fail :already_here }
@@ -97,28 +95,13 @@ pub fn Space.arrive(edit self, visitor: Visitor, name: Name, now: MonotonicTime)
   @visitors.add_waiter(visitor, group)
   @doors.set_time(now)
   @doors.arrive(group)
-  spec arrived = @doors
+  spec noted = @doors
+  prove counts_agree(noted, @visitors)
   @doors.settle()
+  proof call_keeps_rules(old @doors, noted, @doors)
   admitted = @visitors.admit(@doors)
-
-  // Without these steps, the searches are long and unsteady.
-  prove @times_turns(admitted, old self) by {
-    prove every other in 0..@names.size {
-      @visitors.has_any_of(admitted, other)
-        == if other == group {
-          not @doors.is_in_line(other)
-        } else {
-          arrived.is_in_line(other) and not @doors.is_in_line(other)
-        }
-    }
-
-    proof ends_alike(old @doors, arrived, @doors)
-    if (old @doors).turn(group) is some(turn) { arrival_decides(arrived, @doors, group, turn) }
-  }
-
-  prove @repeats_no_turn(admitted, old self) by {
-    prove arrived.remembers_turns_since(old @doors)
-    prove @doors.remembers_turns_since(arrived)
+  prove every other in 0..@names.size {
+    @visitors.has_any_of(admitted, other) == @doors.has_gone_in(other, noted)
   }
 
   admitted
@@ -135,7 +118,9 @@ pub fn Space.leave(edit self, visitor: Visitor, now: MonotonicTime) -> List<Visi
     @keeps_turns(result, old self) and @repeats_no_turn(result, old self)
   }
 
-  claim if succeeds { @times_turns(result, old self) and @times_waits(old self) }
+  claim if succeeds {
+    @times_turns(result, old self) and @times_waits(result, old self)
+  }
 
   group = @visitors.group_of(visitor) else fail :not_here
   was_inside = @status(visitor) is :inside
@@ -143,23 +128,13 @@ pub fn Space.leave(edit self, visitor: Visitor, now: MonotonicTime) -> List<Visi
   @visitors.remove(visitor)
   @doors.set_time(now)
   if was_inside { @doors.come_out(group) } else { @doors.give_up(group) }
-  spec left = @doors
+  spec noted = @doors
+  prove counts_agree(noted, @visitors)
   @doors.settle()
+  proof call_keeps_rules(old @doors, noted, @doors)
   admitted = @visitors.admit(@doors)
-
-  // Without these steps, the search is long and unsteady.
-  prove @times_turns(admitted, old self) by {
-    prove every other in 0..@names.size {
-      left.turn(other) == (old @doors).turn(other)
-        and @visitors.has_any_of(admitted, other)
-          == (left.is_in_line(other) and not @doors.is_in_line(other))
-    }
-
-    prove every other in 0..@names.size {
-      if left.is_in_line(other) { left.wait_began(other) == (old @doors).wait_began(other) }
-    }
-
-    proof ends_alike(old @doors, left, @doors)
+  prove every other in 0..@names.size {
+    @visitors.has_any_of(admitted, other) == @doors.has_gone_in(other, noted)
   }
 
   admitted
@@ -177,12 +152,20 @@ pub fn Space.advance(edit self, now: MonotonicTime) -> List<Visitor> {
   }
 
   claim @keeps_turns(result, old self) and @repeats_no_turn(result, old self)
-  claim @times_turns(result, old self) and @times_waits(old self)
+  claim @times_turns(result, old self) and @times_waits(result, old self)
 
   @doors.set_time(now)
   prove @doors.is_settled() != (old self).is_due_to_change(now)
+  spec noted = @doors
+  prove counts_agree(noted, @visitors)
   @doors.settle()
-  @visitors.admit(@doors)
+  proof call_keeps_rules(old @doors, noted, @doors)
+  admitted = @visitors.admit(@doors)
+  prove every other in 0..@names.size {
+    @visitors.has_any_of(admitted, other) == @doors.has_gone_in(other, noted)
+  }
+
+  admitted
 }
 
 // When to call `advance`, or none if nothing will happen until somebody arrives or leaves. Ask
@@ -209,6 +192,16 @@ pub fn Space.group_status(self, name: Name) -> GroupStatus? {
 }
 
 // The claims above are written in terms of these definitions, which are never compiled.
+
+spec fn counts_agree<Visitor: Key + Copy + Owned>(
+  doors: Doors,
+  visitors: Visitors<Visitor>,
+) -> Bool {
+  every group in 0..visitors.group_count() {
+    doors.inside_count(group) == visitors.inside_count(group)
+      and doors.waiting_count(group) == visitors.waiting_count(group)
+  }
+}
 
 internal spec fn Space.follows(self, plan: Plan<Name>) -> Bool {
   plan.is_laid_out_as(@names, @doors.layout)
@@ -248,17 +241,22 @@ spec fn Space.reports(
 ) -> Bool {
   every visitor: Visitor {
     if some(visitor) != caller {
-      @group_of(visitor) == before.group_of(visitor) and match admitted.count_of(visitor) {
-        0 => @status(visitor) == before.status(visitor)
-        1 => before.status(visitor) is :waiting and @status(visitor) is :inside
-        else => false
-      }
+      @visitors.arrival(visitor) == before.visitors.arrival(visitor)
+        and match admitted.count_of(visitor) {
+          0 => @status(visitor) == before.status(visitor)
+          1 => before.status(visitor) is :waiting and @status(visitor) is :inside
+          else => false
+        }
     }
   }
 }
 
 internal spec fn Space.has_any_of(self, visitors: [Visitor], name: Name) -> Bool {
   @names.position(name) is some(group) and @visitors.has_any_of(visitors, group)
+}
+
+internal spec fn Space.has_noted_exits_since(self, before: Space<Name, Visitor>) -> Bool {
+  @now() >= before.now() and @doors.has_noted_exits_since(before.doors)
 }
 
 internal spec fn Space.has_same_plan(self, other: Space<Name, Visitor>) -> Bool {
@@ -275,6 +273,7 @@ internal spec fn Space.keeps_turns(
   every group in 0..@names.size {
     if before.doors.turn_began(group) is some(began) {
       @doors.keeps_turn(group, began)
+        and if @visitors.has_any_of(admitted, group) { @doors.is_occupied(group) }
     } else if @visitors.has_any_of(admitted, group) {
       @doors.keeps_turn(group, @now()) and @doors.is_occupied(group)
     } else {
@@ -283,8 +282,6 @@ internal spec fn Space.keeps_turns(
   }
 }
 
-// Every turn, even one that began in this call, goes on unless it had to end. Each entry moves its
-// last entry, and nothing else does. Nobody gets in on a turn that was already over.
 internal spec fn Space.times_turns(
   self,
   admitted: [Visitor],
@@ -293,29 +290,30 @@ internal spec fn Space.times_turns(
   opaque
 
   every group in 0..@names.size {
-    has_entry = @visitors.has_any_of(admitted, group)
-    turn = before.doors.turn(group) else @doors.new_turn()
-    if before.doors.is_open(group) or has_entry {
-      if @doors.had_to_end(group, turn, before.doors) {
-        not @doors.is_open(group) and not (before.doors.is_open(group) and has_entry)
-      } else {
-        @doors.turn(group) == if has_entry { Turn { ..turn, last_entry: @now() } } else { turn }
-      }
-    }
+    @doors.times_turn(group, @visitors.has_any_of(admitted, group), before.doors)
   }
 }
 
-// A wait counts from the call that began it, for as long as the group has any waiters.
-internal spec fn Space.times_waits(self, before: Space<Name, Visitor>) -> Bool {
+// A wait counts from the call that began it, until any of the group goes in or none is left.
+internal spec fn Space.times_waits(
+  self,
+  admitted: [Visitor],
+  before: Space<Name, Visitor>,
+) -> Bool {
   every group in 0..@names.size {
     if @doors.wait_began(group) is some(began) {
-      began == (before.doors.wait_began(group) else @now())
+      began
+        == if @visitors.has_any_of(admitted, group) {
+          @now()
+        } else {
+          before.doors.wait_began(group) else @now()
+        }
     }
   }
 }
 
 // Once a group has waited through a rival's turn, or begins to wait while it's draining, that rival
-// stays out for as long as it waits.
+// stays out for as long as it waits with none going in.
 internal spec fn Space.repeats_no_turn(
   self,
   admitted: [Visitor],
@@ -325,7 +323,8 @@ internal spec fn Space.repeats_no_turn(
     every rival in 0..@names.size {
       was_draining = before.doors.is_draining(rival) and @doors.layout.conflicts(rival, group)
       if (was_draining or before.doors.has_had_turn(rival, group)) and @doors.is_in_line(group) {
-        @doors.has_had_turn(rival, group) and not @visitors.has_any_of(admitted, rival)
+        (@doors.has_had_turn(rival, group) or @visitors.has_any_of(admitted, group))
+          and not @visitors.has_any_of(admitted, rival)
       }
     }
   }
@@ -341,9 +340,10 @@ internal spec fn Space.had_to_end(
   self,
   name: Name,
   turn: Turn,
+  has_queue: Bool,
   before: Space<Name, Visitor>,
 ) -> Bool {
-  @names.position(name) is some(group) and @doors.had_to_end(group, turn, before.doors)
+  @names.position(name) is some(group) and @doors.had_to_end(group, turn, has_queue, before.doors)
 }
 
 internal spec fn Space.has_had_turn(self, name: Name, waiting: Name) -> Bool {
@@ -366,4 +366,18 @@ internal proof fn changes_when_empty(
   claim space.is_due_to_change(space.now() + longest)
 
   if space.names.position(name) is some(group) { moves_when_empty(space.doors, group, longest) }
+}
+
+internal spec fn Space.inside_count(self, name: Name) -> Int { @group_status(name)?.inside else 0 }
+
+internal spec fn Space.inside_of_all(self, plan: Plan<Name>) -> Int {
+  plan.groups.sum(group => @inside_count(group.name))
+}
+
+internal proof fn counts_everyone(plan: Plan<Text>, space: Space<Text, Int>) {
+  require space.follows(plan)
+
+  claim space.inside_of_all(plan) == space.doors.inside
+
+  adds_up(space.doors, plan.groups.map(group => space.inside_count(group.name)))
 }

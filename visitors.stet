@@ -10,23 +10,40 @@ internal type Visitors<Visitor: Key + Copy + Owned> {
   arrivals: Map<Visitor, Arrival> = Map(),
   next_number: Int = 0,
 }
+  claim every crowd in @crowds { crowd.waiting.is_valid() }
+
   // Each visitor is either inside or waiting, in its own group's crowd and no other.
   claim every visitor, arrival in @arrivals {
     0 <= arrival.group < @crowds.size
       and arrival.number < @next_number
       and @crowds[arrival.group].inside.has(visitor)
-        != (@crowds[arrival.group].waiting.get(arrival.number) == visitor)
+        != @crowds[arrival.group].waiting.has(arrival.number)
   }
 
   claim every group, crowd in @crowds {
-    (every visitor in crowd.inside { @arrivals.get(visitor)?.group == group })
-      and every entry in crowd.waiting.entries() {
-        @arrivals.get(entry.value) == Arrival { group, number: entry.key }
-      }
+    every visitor in crowd.inside { @arrivals.get(visitor)?.group == group }
+  }
+
+  claim every group, crowd in @crowds {
+    every entry in crowd.waiting.entries() {
+      @arrivals.get(entry.value) == Arrival { group, number: entry.key }
+    }
+  }
+
+  // No two have the same number, and nobody is inside while an earlier one of its group waits.
+  claim every a, first in @arrivals {
+    every b, second in @arrivals {
+      (if first.number == second.number { a == b })
+        and if first.group == second.group
+            and first.number < second.number
+            and @crowds[second.group].inside.has(b) {
+              @crowds[first.group].inside.has(a)
+            }
+    }
   }
 
 // Visitors are numbered in the order that they arrive.
-data Arrival { group: Int, number: Int }
+internal data Arrival { group: Int, number: Int }
 
 // One group's visitors. The waiters are kept by their numbers, so that both the first and one that
 // gives up are quick to remove.
@@ -34,7 +51,6 @@ type Crowd<Visitor: Key + Copy + Owned> {
   inside: Set<Visitor> = Set(),
   waiting: SortedMap<Int, Visitor> = SortedMap.new(),
 }
-  claim @waiting.is_valid()
 
 internal fn Visitors.new(group_count: Size) -> Visitors<Visitor> {
   Visitors { crowds: List.filled(group_count, Crowd<Visitor> {}) }
@@ -64,7 +80,12 @@ internal fn Visitors.add_waiter(edit self, visitor: Visitor, group: Int) {
   require not @arrivals.has(visitor)
 
   claim @group_of(visitor) == group and @status(visitor) is :waiting
-  claim @inside_count(group) == (old self).inside_count(group) and @waiting_count(group) > 0
+  claim @inside_count(group) == (old self).inside_count(group)
+  claim @waiting_count(group) == (old self).waiting_count(group) + 1
+  claim every other: Visitor {
+    if (old self).status(other) is not :absent { @came_before(other, visitor) }
+  }
+
   claim @has_only_changed(visitor, group, old self)
 
   @arrivals[visitor] = Arrival { group, number: @next_number }
@@ -91,23 +112,12 @@ internal fn Visitors.remove(edit self, visitor: Visitor) {
 // that they arrived.
 internal fn Visitors.admit(edit self, doors: Doors) -> List<Visitor> {
   require doors.layout.timings.size == @crowds.size
-
-  claim @group_count() == (old self).group_count()
-  claim every group in 0..@group_count() {
-    was_inside = (old self).inside_count(group)
-    was_waiting = (old self).waiting_count(group)
-    if doors.is_in_line(group) {
-      @inside_count(group) == was_inside and @waiting_count(group) == was_waiting
-    } else {
-      (@inside_count(group) > 0) == (was_inside + was_waiting > 0) and @waiting_count(group) == 0
-    }
+  proved require every group in 0..@crowds.size {
+    doors.waiting_count(group) <= @waiting_count(group)
   }
 
-  claim every visitor: Visitor {
-    goes_in = @group_of(visitor) is some(group) and not doors.is_in_line(group)
-    @group_of(visitor) == (old self).group_of(visitor)
-      and @status(visitor) == if goes_in { :inside } else { (old self).status(visitor) }
-  }
+  claim @has_only_let_in_since(old self)
+  claim every group in 0..@group_count() { @waiting_count(group) == doors.waiting_count(group) }
 
   // The result has just those who went in, once each.
   claim every visitor: Visitor {
@@ -115,70 +125,53 @@ internal fn Visitors.admit(edit self, doors: Doors) -> List<Visitor> {
   }
 
   claim every group in 0..@group_count() {
-    @has_any_of(result, group)
-      == (not doors.is_in_line(group) and (old self).waiting_count(group) > 0)
+    @has_any_of(result, group) == (@waiting_count(group) < (old self).waiting_count(group))
   }
 
   claim result.is_empty() == every group in 0..@group_count() { not @has_any_of(result, group) }
 
   var admitted = List<(Visitor, Int)>()
   for group in 0..@crowds.size {
-    invariant every index, crowd in @crowds {
-      if index >= group or doors.is_in_line(index) {
-        identical(crowd, old @crowds[index])
-      } else {
-        crowd.has_let_in(old @crowds[index])
-      }
+    invariant @has_only_let_in_since(old self) and @lists_entries(admitted, old self)
+    invariant @has_caught_up(group, doors) and @is_untouched_from(group, old self)
+
+    while @waiting_count(group) > doors.waiting_count(group) {
+      decreases @waiting_count(group)
+      invariant @has_only_let_in_since(old self) and @lists_entries(admitted, old self)
+      invariant @has_caught_up(group, doors) and @is_untouched_from(group + 1, old self)
+      invariant @waiting_count(group) >= doors.waiting_count(group)
+
+      admitted.push(@let_in(group))
     }
-
-    invariant every visitor: Visitor {
-      has_gone_in = (old self).group_of(visitor) is some(own)
-        and own < group
-        and not doors.is_in_line(own)
-        and (old self).status(visitor) is :waiting
-
-      admitted.count(entry => entry.0 == visitor) == if has_gone_in { 1 } else { 0 }
-    }
-
-    @crowds[group].let_in(doors.waiting_count(group), edit admitted)
   }
 
-  admitted.sort_by_int(((_, arrival)) => arrival)
+  admitted.sort_by_int(((_, number)) => number)
   in_order = admitted.map(((visitor, _)) => visitor)
   prove every visitor: Visitor {
     in_order.count_of(visitor) == if @has_admitted(visitor, old self) { 1 } else { 0 }
   }
 
-  prove every visitor in in_order {
-    @group_of(visitor) is some(group)
-      and not doors.is_in_line(group)
-      and (old self).waiting_count(group) > 0
-  }
-
-  // Any one of a group's waiters shows that the result has some of that group.
-  prove every group, crowd in old @crowds {
-    if not doors.is_in_line(group) and crowd.waiting.size > 0 { @has_any_of(in_order, group) }
-  } by {
-    spec first = crowd.waiting.entries()[0].value
-    prove @group_of(first) == group and @has_admitted(first, old self)
-    prove in_order.count_of(first) == 1
+  prove every visitor in in_order { @has_admitted(visitor, old self) }
+  prove every visitor: Visitor {
+    if @has_admitted(visitor, old self) { in_order.has(visitor) }
   }
 
   in_order
 }
 
-fn Crowd.let_in(edit self, left_outside: Int, edit admitted: List<(Visitor, Int)>) {
-  claim @has_let_in(old self)
-  claim every visitor: Visitor {
-    added = if (old self).has_waiter(visitor) { 1 } else { 0 }
-    admitted.count(entry => entry.0 == visitor)
-      == (old admitted).count(entry => entry.0 == visitor) + added
-  }
+// Moves the group's first waiter inside, and returns it with its number.
+fn Visitors.let_in(edit self, group: Int) -> (Visitor, Int) {
+  require 0 <= group < @crowds.size
 
-  while @waiting.size > left_outside and @waiting.pop_first() is some(first) {
-    @inside.add(first.value)
-    admitted.push((first.value, first.key))
-  }
+  claim @has_admitted(result.0, old self) and @group_of(result.0) == group
+  claim @arrival(result.0) == (old self).arrival(result.0)
+  claim @inside_count(group) == (old self).inside_count(group) + 1
+  claim @waiting_count(group) == (old self).waiting_count(group) - 1
+  claim @has_only_changed(result.0, group, old self)
+
+  first = @crowds[group].waiting.pop_first() else panic("the group has a waiter")
+  @crowds[group].inside.add(first.value)
+  (first.value, first.key)
 }
 
 // The claims above are written in terms of these definitions, which are never compiled.
@@ -201,7 +194,7 @@ spec fn Visitors.has_only_changed(
   @group_count() == before.group_count()
     and (every other: Visitor {
       if other != visitor {
-        @group_of(other) == before.group_of(other) and @status(other) == before.status(other)
+        @arrival(other) == before.arrival(other) and @status(other) == before.status(other)
       }
     })
     and every other in 0..@group_count() {
@@ -216,14 +209,51 @@ spec fn Visitors.has_admitted(self, visitor: Visitor, before: Visitors<Visitor>)
   @status(visitor) is :inside and before.status(visitor) is :waiting
 }
 
-spec fn Crowd.has_let_in(self, before: Crowd<Visitor>) -> Bool {
-  @waiting.is_empty()
-    and @inside.is_empty() == (before.inside.is_empty() and before.waiting.is_empty())
+internal spec fn Visitors.arrival(self, visitor: Visitor) -> Arrival? { @arrivals.get(visitor) }
+
+// Whether both are here, and arrived in this order.
+internal spec fn Visitors.came_before(self, first: Visitor, second: Visitor) -> Bool {
+  @arrival(first) is some(earlier)
+    and @arrival(second) is some(later)
+    and earlier.number < later.number
+}
+
+// Some waiters may have gone in. Apart from that, nobody has come or gone.
+spec fn Visitors.has_only_let_in_since(self, before: Visitors<Visitor>) -> Bool {
+  @group_count() == before.group_count()
+    and (every group in 0..@group_count() {
+      @waiting_count(group) <= before.waiting_count(group)
+        and @inside_count(group) + @waiting_count(group)
+          == before.inside_count(group) + before.waiting_count(group)
+    })
     and every visitor: Visitor {
-      @inside.has(visitor) == (before.inside.has(visitor) or before.has_waiter(visitor))
+      @arrival(visitor) == before.arrival(visitor)
+        and (@status(visitor) == before.status(visitor) or @has_admitted(visitor, before))
     }
 }
 
-spec fn Crowd.has_waiter(self, visitor: Visitor) -> Bool {
-  any entry in @waiting.entries() { entry.value == visitor }
+// The list has each visitor that has gone in once, and just their groups have fewer waiters.
+spec fn Visitors.lists_entries(
+  self,
+  admitted: [(Visitor, Int)],
+  before: Visitors<Visitor>,
+) -> Bool {
+  (every visitor: Visitor {
+    admitted.count(entry => entry.0 == visitor)
+      == if @has_admitted(visitor, before) { 1 } else { 0 }
+  })
+    and every group in 0..@group_count() {
+      (@waiting_count(group) < before.waiting_count(group)) == any visitor: Visitor {
+        @has_admitted(visitor, before) and @group_of(visitor) == group
+      }
+    }
+}
+
+// The first `count` groups have as many waiters as the doors say.
+spec fn Visitors.has_caught_up(self, count: Int, doors: Doors) -> Bool {
+  every group in 0..count { @waiting_count(group) == doors.waiting_count(group) }
+}
+
+spec fn Visitors.is_untouched_from(self, start: Int, before: Visitors<Visitor>) -> Bool {
+  every group in start..@group_count() { @waiting_count(group) == before.waiting_count(group) }
 }
