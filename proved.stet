@@ -14,6 +14,7 @@ pub type Call =
 fn make(edit space: Space<Text, Int>, call: Call) -> List<Int> {
   claim is_step(old space, space, result) and space.has_noted_exits_since(old space)
   claim space.times_turns(result, old space) and space.times_waits(result, old space)
+  claim space.keeps_arrivals(old space)
 
   match call {
     :arrive(visitor, name, now) => space.arrive(visitor, name, now) catch _ { [] }
@@ -386,6 +387,29 @@ pub proof fn uses_every_place(plan: Plan<Text>, space: Space<Text, Int>, group: 
   }
 
   counts_everyone(plan, space)
+}
+
+// For as long as both are here, a visitor isn't inside unless each of its group who came first is.
+pub fn keeps_order(
+  edit space: Space<Text, Int>,
+  first: Int,
+  second: Int,
+  name: Text,
+  now: MonotonicTime,
+  calls: [Call],
+) {
+  proved require space.is_in_group(first, name) and space.status(second) is :absent
+
+  claim succeeds and if space.status(second) is :inside { space.status(first) is not :waiting }
+
+  _ = space.arrive(second, name, now)
+  for call in calls {
+    invariant space.is_in_group(first, name) and space.is_in_group(second, name)
+    invariant space.came_before(first, second)
+
+    _ = make(edit space, call)
+    if space.status(first) is :absent or space.status(second) is :absent { break }
+  }
 }
 
 // `next_change` is never early, late or missing. From that time on, `advance` admits somebody or

@@ -80,6 +80,12 @@ pub fn Space.arrive(edit self, visitor: Visitor, name: Name, now: MonotonicTime)
     result.count_of(visitor) == if @status(visitor) is :inside { 1 } else { 0 }
   }
 
+  claim if succeeds {
+    every other: Visitor {
+      if (old self).status(other) is not :absent { @came_before(other, visitor) }
+    }
+  }
+
   claim if succeeds { @reports(result, old self, visitor) }
   claim if succeeds {
     @keeps_turns(result, old self) and @repeats_no_turn(result, old self)
@@ -223,6 +229,19 @@ spec fn Space.group_of(self, visitor: Visitor) -> Int? { @visitors.group_of(visi
 
 internal spec fn Space.is_in_group(self, visitor: Visitor, name: Name) -> Bool {
   @names.has(name) and @group_of(visitor) == @names.position(name)
+}
+
+internal spec fn Space.came_before(self, first: Visitor, second: Visitor) -> Bool {
+  @visitors.came_before(first, second)
+}
+
+// Everyone who's still here has the same group, and the same number in the order of arrival.
+internal spec fn Space.keeps_arrivals(self, before: Space<Name, Visitor>) -> Bool {
+  every visitor: Visitor {
+    if before.status(visitor) is not :absent and @status(visitor) is not :absent {
+      @visitors.arrival(visitor) == before.visitors.arrival(visitor)
+    }
+  }
 }
 
 // Whether the group is still inside, or its last exit was at this time or later.
