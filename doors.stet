@@ -66,6 +66,8 @@ internal type Doors {
     }
   }
 
+  claim every door in @doors { door.ticket <= @last_ticket }
+
   // Nothing is dated in the future.
   claim every door in @doors {
     (if door.phase is :open(turn) { turn.began <= turn.last_entry <= @now })
@@ -216,6 +218,7 @@ internal fn Doors.settle(edit self) {
 
   claim @has_only_admitted_since(old self) and @has_kept_turns_since(old self)
   claim every group in 0..@doors.size { @has_timed_turn_since(group, old self) }
+  claim @has_shared_places_since(old self)
 
   @close_due_doors()
   spec drained = self
@@ -226,6 +229,7 @@ internal fn Doors.settle(edit self) {
   spec opened = self
   @close_due_doors()
   proof closing_opens_nothing(opened, self)
+  proof shares_places_through(old self, drained, opened, self)
   proof keeps_turns_through(old self, opened, self)
   proof moves_unless_settled(old self, drained, opened, self)
   prove every group in 0..@doors.size { @has_timed_turn_since(group, old self) } by {
@@ -287,7 +291,7 @@ fn Doors.close_if_due(edit self, group: Int) {
 fn Doors.fill_places(edit self) {
   claim terminates
   claim every group in 0..@doors.size { not @may_enter(group) }
-  claim @has_only_filled_since(old self)
+  claim @has_only_filled_since(old self) and @has_shared_places_since(old self)
 
   // Most calls have nobody to let in, and needn't pay for the lists below.
   if @doors.all(door => door.waiting == 0) { return }
@@ -297,10 +301,14 @@ fn Doors.fill_places(edit self) {
     decreases @doors.sum(door => door.waiting)
     invariant @has_only_filled_since(old self)
     invariant @keeps_out(kept_out) and @has_checked(checked)
+    invariant @has_shared_places_since(old self)
 
     // A door that opens may let other groups join its turn.
     if not @is_open(group) { @mark_rivals(group, edit kept_out) }
+    spec chosen = self
     @let_in(group)
+    proof fills_one_more(old self, chosen, self, group, checked)
+    proof shares_one_more(old self, chosen, self, group)
 
     // Groups compete only for the plan's places, so without a limit there's no need to choose
     // again.
@@ -311,7 +319,9 @@ fn Doors.fill_places(edit self) {
       invariant @has_only_filled_since(old self)
       invariant @keeps_out(kept_out) and @has_checked(checked)
 
+      spec before = self
       @let_in(group)
+      proof fills_one_more(old self, before, self, group, checked)
     }
   }
 }
@@ -375,6 +385,8 @@ fn Doors.has_place_for_waiter(self, group: Int) -> Bool {
 fn Doors.let_in(edit self, group: Int) {
   require 0 <= group < @doors.size
   proved require @may_enter(group)
+
+  claim @has_let_in(group, old self) and @has_only_admitted_since(old self)
 
   edit door = @doors[group]
   began = if door.phase is :open(turn) { turn.began } else { @now }
@@ -696,6 +708,8 @@ internal spec fn Doors.has_noted_call_since(self, before: Doors) -> Bool {
     and @remembers_turns_since(before)
     and every group in 0..@doors.size {
       not @has_gone_in(group, before)
+        and @ticket(group) >= before.ticket(group)
+        and (if before.doors[group].waiting > 0 { @ticket(group) == before.ticket(group) })
         and (if @wait_began(group) is some(began) { began == (before.wait_began(group) else @now) })
         and if before.turn(group) is some(turn) {
           @has_judged_arrival(group, turn, before.doors[group].waiting)
@@ -811,6 +825,71 @@ spec fn Doors.is_next_of(self, choice: Int?, count: Int) -> Bool {
     }
 }
 
+internal spec fn Doors.ticket(self, group: Int) -> Int { @doors[group].ticket }
+
+spec fn Doors.has_let_in(self, group: Int, before: Doors) -> Bool {
+  @doors == before.doors.with_item_at(group, @doors[group])
+    and @inside_count(group) == before.inside_count(group) + 1
+    and @ticket(group) > before.last_ticket
+    and @last_ticket >= before.last_ticket
+    and @turn(group) == before.turn_after_entry(group, @now)
+}
+
+// The group has a waiter and room of its own, and its door is open, or could open without passing
+// anybody in the line. So only the plan's capacity can be keeping that waiter out.
+internal spec fn Doors.lacks_only_a_place(self, group: Int) -> Bool {
+  opaque
+
+  @doors[group].waiting > 0
+    and fits(@inside_count(group) + 1, @layout.group_capacities[group])
+    and (@is_open(group) or every rival in 0..@doors.size { @has_given_way(rival, group) })
+}
+
+spec fn Doors.has_given_way(self, rival: Int, group: Int) -> Bool {
+  clearing = @layout.clearing(rival, group) else return true
+  not @has_space(rival)
+    and (if @last_exit(rival) is some(exit) { is_due(exit + clearing, @now) })
+    and if @is_in_line(rival) {
+      @position(group) < @position(rival) and not @is_occupied(group)
+    }
+}
+
+// While one group has lacked only a place and has got none, any other has got at most one. It has
+// done so with a ticket that was no higher, and its new one is the higher.
+spec fn Doors.has_shared_places_since(self, before: Doors) -> Bool {
+  opaque
+
+  @layout.capacity is none
+    or (@last_ticket >= before.last_ticket and every other in 0..@doors.size {
+      if @has_gone_in(other, before) {
+        @ticket(other) > before.last_ticket and every group in 0..@doors.size {
+          if @lacks_only_a_place(group) and not @has_gone_in(group, before) {
+            @inside_count(other) == before.inside_count(other) + 1
+              and before.ticket(other) <= before.ticket(group)
+          }
+        }
+      } else {
+        @ticket(other) == before.ticket(other)
+      }
+    })
+}
+
+// The same for a whole call, which has let in this many of the other group and none of this one.
+internal spec fn Doors.shares_places(
+  self,
+  group: Int,
+  other: Int,
+  entries: Int,
+  before: Doors,
+) -> Bool {
+  opaque
+
+  if @layout.capacity is none or not @lacks_only_a_place(group) { return true }
+  had_to_yield = before.doors[group].waiting > 0 and before.ticket(other) > before.ticket(group)
+  entries <= (if had_to_yield { 0 } else { 1 })
+    and if had_to_yield or entries > 0 { @ticket(other) > @ticket(group) }
+}
+
 spec fn Doors.has_checked(self, checked: [Int]) -> Bool {
   checked.size == @doors.size and every group, count in checked {
     0 <= count <= @doors.size
@@ -840,9 +919,11 @@ spec fn Doors.is_draining_if_due(self) -> Bool {
 
 // Of the first `count` doors, just those that were due have closed. The rest are as they were.
 spec fn Doors.has_closed_due_doors(self, before: Doors, count: Int) -> Bool {
-  @inside == before.inside and every group, door in @doors {
+  @inside == before.inside and @last_ticket == before.last_ticket and every group, door in @doors {
     if group < count and before.must_close(group, @now) {
-      not @is_open(group) and door.inside == before.doors[group].inside
+      not @is_open(group)
+        and door.inside == before.doors[group].inside
+        and door.ticket == before.ticket(group)
     } else {
       door == before.doors[group]
     }

@@ -27,7 +27,8 @@ spec fn is_step(before: Space<Text, Int>, after: Space<Text, Int>, admitted: [In
   (identical(after, before) and admitted.is_empty())
     or (after.has_same_plan(before)
       and after.keeps_turns(admitted, before)
-      and after.repeats_no_turn(admitted, before))
+      and after.repeats_no_turn(admitted, before)
+      and after.shares_places(admitted, before))
 }
 
 spec fn is_inside(space: Space<Text, Int>, visitor: Int, name: Text) -> Bool {
@@ -409,6 +410,56 @@ pub fn keeps_order(
 
     _ = make(edit space, call)
     if space.status(first) is :absent or space.status(second) is :absent { break }
+  }
+}
+
+// While a group lacks only a place in the whole space, no other gets two before it gets one. The
+// first call may be the one that leaves it so.
+pub fn one_place_per_wait(
+  plan: Plan<Text>,
+  edit space: Space<Text, Int>,
+  group: Text,
+  other: Text,
+  calls: [Call],
+) -> ProofOnly<Bool> {
+  proved require space.follows(plan) and plan.capacity is not none
+
+  claim result
+
+  spec var places = 0
+  spec var is_lacking = true
+  for call in calls {
+    invariant space.follows(plan) and 0 <= places <= 1
+    invariant if is_lacking and places == 1 {
+      has_waiters(space, group) and space.yields_to(other, group)
+    }
+
+    spec before = space
+    admitted = make(edit space, call)
+    spec is_lacking =
+      is_lacking and space.lacks_only_a_place(group) and not space.has_any_of(admitted, group)
+    proof other_after_step(plan, before, space, admitted, group, other)
+    spec places += if is_lacking { space.count_in(admitted, other) } else { 0 }
+  }
+
+  proof_only(places <= 1)
+}
+
+proof fn other_after_step(
+  plan: Plan<Text>,
+  before: Space<Text, Int>,
+  after: Space<Text, Int>,
+  admitted: [Int],
+  group: Text,
+  other: Text,
+) {
+  require before.follows(plan) and plan.capacity is not none and is_step(before, after, admitted)
+
+  spec has_had_place = has_waiters(before, group) and before.yields_to(other, group)
+  spec places = after.count_in(admitted, other) + if has_had_place { 1 } else { 0 }
+
+  claim if after.lacks_only_a_place(group) and not after.has_any_of(admitted, group) {
+    has_waiters(after, group) and (places == 0 or (places == 1 and after.yields_to(other, group)))
   }
 }
 

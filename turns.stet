@@ -7,7 +7,7 @@ pub module
 
 must only panic explicitly
 
-import ./doors { Doors, Turn, adds_up, call_keeps_rules, moves_when_empty }
+import ./doors { Doors, Turn, adds_up, call_keeps_rules, call_shares_places, moves_when_empty }
 import ./plan { Layout }
 import ./visitors { Visitors }
 
@@ -95,6 +95,8 @@ pub fn Space.arrive(edit self, visitor: Visitor, name: Name, now: MonotonicTime)
     @times_turns(result, old self) and @times_waits(result, old self)
   }
 
+  claim if succeeds { @shares_places(result, old self) }
+
   group = @names.position(name) else fail :unknown_group
   if @status(visitor) is not :absent { fail :already_here }
 
@@ -110,6 +112,7 @@ pub fn Space.arrive(edit self, visitor: Visitor, name: Name, now: MonotonicTime)
     @visitors.has_any_of(admitted, other) == @doors.has_gone_in(other, noted)
   }
 
+  prove @shares_places(admitted, old self) by { call_shares_places(old @doors, noted, @doors) }
   admitted
 }
 
@@ -128,6 +131,8 @@ pub fn Space.leave(edit self, visitor: Visitor, now: MonotonicTime) -> List<Visi
     @times_turns(result, old self) and @times_waits(result, old self)
   }
 
+  claim if succeeds { @shares_places(result, old self) }
+
   group = @visitors.group_of(visitor) else fail :not_here
   was_inside = @status(visitor) is :inside
 
@@ -143,6 +148,7 @@ pub fn Space.leave(edit self, visitor: Visitor, now: MonotonicTime) -> List<Visi
     @visitors.has_any_of(admitted, other) == @doors.has_gone_in(other, noted)
   }
 
+  prove @shares_places(admitted, old self) by { call_shares_places(old @doors, noted, @doors) }
   admitted
 }
 
@@ -159,6 +165,7 @@ pub fn Space.advance(edit self, now: MonotonicTime) -> List<Visitor> {
 
   claim @keeps_turns(result, old self) and @repeats_no_turn(result, old self)
   claim @times_turns(result, old self) and @times_waits(result, old self)
+  claim @shares_places(result, old self)
 
   @doors.set_time(now)
   prove @doors.is_settled() != (old self).is_due_to_change(now)
@@ -171,6 +178,7 @@ pub fn Space.advance(edit self, now: MonotonicTime) -> List<Visitor> {
     @visitors.has_any_of(admitted, other) == @doors.has_gone_in(other, noted)
   }
 
+  prove @shares_places(admitted, old self) by { call_shares_places(old @doors, noted, @doors) }
   admitted
 }
 
@@ -347,6 +355,36 @@ internal spec fn Space.repeats_no_turn(
       }
     }
   }
+}
+
+internal spec fn Space.shares_places(
+  self,
+  admitted: [Visitor],
+  before: Space<Name, Visitor>,
+) -> Bool {
+  opaque
+
+  every group in 0..@names.size {
+    every other in 0..@names.size {
+      @visitors.has_any_of(admitted, group)
+        or @doors.shares_places(group, other, @visitors.count_in(admitted, other), before.doors)
+    }
+  }
+}
+
+internal spec fn Space.lacks_only_a_place(self, name: Name) -> Bool {
+  @names.position(name) is some(group) and @doors.lacks_only_a_place(group)
+}
+
+// Whether the first group would have to let the second have a place that both could use.
+internal spec fn Space.yields_to(self, first: Name, second: Name) -> Bool {
+  @names.position(first) is some(a)
+    and @names.position(second) is some(b)
+    and @doors.ticket(a) > @doors.ticket(b)
+}
+
+internal spec fn Space.count_in(self, visitors: [Visitor], name: Name) -> Int {
+  if @names.position(name) is some(group) { @visitors.count_in(visitors, group) } else { 0 }
 }
 
 internal spec fn Space.turn(self, name: Name) -> Turn? { @doors.turn(try @names.position(name)) }

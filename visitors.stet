@@ -128,16 +128,22 @@ internal fn Visitors.admit(edit self, doors: Doors) -> List<Visitor> {
     @has_any_of(result, group) == (@waiting_count(group) < (old self).waiting_count(group))
   }
 
+  claim every group in 0..@group_count() {
+    @count_in(result, group) == (old self).waiting_count(group) - @waiting_count(group)
+  }
+
   claim result.is_empty() == every group in 0..@group_count() { not @has_any_of(result, group) }
 
   var admitted = List<(Visitor, Int)>()
   for group in 0..@crowds.size {
     invariant @has_only_let_in_since(old self) and @lists_entries(admitted, old self)
+    invariant identical(@arrivals, old @arrivals) and @counts_entries(admitted, old self)
     invariant @has_caught_up(group, doors) and @is_untouched_from(group, old self)
 
     while @waiting_count(group) > doors.waiting_count(group) {
       decreases @waiting_count(group)
       invariant @has_only_let_in_since(old self) and @lists_entries(admitted, old self)
+      invariant identical(@arrivals, old @arrivals) and @counts_entries(admitted, old self)
       invariant @has_caught_up(group, doors) and @is_untouched_from(group + 1, old self)
       invariant @waiting_count(group) >= doors.waiting_count(group)
 
@@ -164,7 +170,7 @@ fn Visitors.let_in(edit self, group: Int) -> (Visitor, Int) {
   require 0 <= group < @crowds.size
 
   claim @has_admitted(result.0, old self) and @group_of(result.0) == group
-  claim @arrival(result.0) == (old self).arrival(result.0)
+  claim identical(@arrivals, old @arrivals)
   claim @inside_count(group) == (old self).inside_count(group) + 1
   claim @waiting_count(group) == (old self).waiting_count(group) - 1
   claim @has_only_changed(result.0, group, old self)
@@ -182,6 +188,25 @@ internal spec fn Visitors.has_any_of(self, visitors: [Visitor], group: Int) -> B
   opaque
 
   any visitor in visitors { @group_of(visitor) == group }
+}
+
+internal spec fn Visitors.count_in(self, visitors: [Visitor], group: Int) -> Int {
+  opaque
+
+  claim result >= 0
+
+  visitors.count(visitor => @arrivals.get(visitor)?.group == group)
+}
+
+spec fn Visitors.counts_entries(
+  self,
+  admitted: [(Visitor, Int)],
+  before: Visitors<Visitor>,
+) -> Bool {
+  every group in 0..@group_count() {
+    admitted.count(entry => before.arrivals.get(entry.0)?.group == group)
+      == before.waiting_count(group) - @waiting_count(group)
+  }
 }
 
 // Every other visitor and every other group is as it was.

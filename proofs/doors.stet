@@ -226,3 +226,88 @@ internal proof fn adds_up(doors: Doors, counts: [Int]) {
 
   prove counts == doors.doors.map(door => door.inside)
 }
+
+proof fn fills_one_more(start: Doors, before: Doors, after: Doors, group: Int, checked: [Int]) {
+  require before.has_only_filled_since(start) and before.has_checked(checked)
+  require 0 <= group < before.doors.size and before.may_enter(group)
+  require after.has_only_admitted_since(before) and after.has_let_in(group, before)
+
+  claim after.has_only_filled_since(start)
+  claim after.has_checked(checked) by { stays_checked(before, after, group, checked) }
+}
+
+// An entry puts nobody back in a group's way, unless it keeps that group out.
+proof fn stays_checked(before: Doors, after: Doors, group: Int, checked: [Int]) {
+  require 0 <= group < before.doors.size and before.has_checked(checked)
+  require after.has_only_admitted_since(before) and after.has_let_in(group, before)
+
+  claim after.has_checked(checked)
+
+  prove every other in 0..after.doors.size {
+    after.has_open_rival(other)
+      == (before.has_open_rival(other) or after.layout.conflicts(group, other))
+  }
+}
+
+// Letting others in never leaves a group with fewer in its way.
+proof fn lacked_a_place_before(before: Doors, after: Doors, group: Int) {
+  require after.has_only_admitted_since(before) and 0 <= group < after.doors.size
+  require every other in 0..after.doors.size {
+    if before.has_space(other) { after.has_space(other) }
+  }
+
+  require after.lacks_only_a_place(group) and not after.has_gone_in(group, before)
+
+  claim before.lacks_only_a_place(group)
+}
+
+proof fn enters_unless_full(doors: Doors, group: Int) {
+  require 0 <= group < doors.doors.size and doors.lacks_only_a_place(group)
+
+  claim if fits(doors.inside + 1, doors.layout.capacity) { doors.may_enter(group) }
+}
+
+proof fn shares_one_more(start: Doors, before: Doors, after: Doors, chosen: Int) {
+  require before.has_only_admitted_since(start) and before.has_shared_places_since(start)
+  require before.is_next_of(chosen, before.doors.size)
+  require after.has_only_admitted_since(before) and after.has_let_in(chosen, before)
+
+  claim after.has_shared_places_since(start)
+
+  prove every group in 0..after.doors.size {
+    if after.lacks_only_a_place(group) and group != chosen {
+      before.lacks_only_a_place(group) and before.ticket(chosen) <= before.ticket(group)
+    }
+  } by {
+    lacked_a_place_before(before, after, group)
+    enters_unless_full(before, group)
+  }
+}
+
+proof fn shares_places_through(first: Doors, drained: Doors, opened: Doors, last: Doors) {
+  require drained.layout == first.layout and opened.layout == first.layout
+  require drained.has_closed_due_doors(first, first.doors.size)
+  require opened.has_shared_places_since(drained) and opened.is_draining_if_due()
+  require last.has_only_admitted_since(opened)
+    and last.has_closed_due_doors(opened, first.doors.size)
+
+  claim last.has_shared_places_since(first)
+
+  prove every group in 0..last.doors.size {
+    if last.lacks_only_a_place(group) { opened.lacks_only_a_place(group) }
+  } by {
+    lacked_a_place_before(opened, last, group)
+  }
+}
+
+internal proof fn call_shares_places(before: Doors, noted: Doors, after: Doors) {
+  require noted.has_noted_call_since(before)
+  require after.layout == noted.layout and after.has_shared_places_since(noted)
+
+  claim every group in 0..after.doors.size {
+    every other in 0..after.doors.size {
+      entries = after.inside_count(other) - noted.inside_count(other)
+      after.has_gone_in(group, noted) or after.shares_places(group, other, entries, before)
+    }
+  }
+}
