@@ -1,7 +1,7 @@
 # Notes
 
 ## Open questions about the spec
-None.
+- **Is the longer limit on a wait acceptable?** Where the plan has a capacity, the owner expected the limit to gain the longest stay once for each group. Under the rules for places it gains that twice, as README.md says, since a group may wait through one round of places at its open door and another after that door has closed. tests/capacities.tests has a wait of 110 s where once would allow 105 s. A shorter limit would need a new rule, such as keeping a place for a group during its clearing time.
 
 ## Rules that must always hold
 1. Nobody is inside together with someone from a conflicting group.

@@ -1,5 +1,5 @@
 # turns
-A Stet package that admits visitors to a shared space which only compatible groups may occupy together, such as a one-lane bridge, a test rig or a database with a maintenance mode. It extends a group's turn while its visitors keep coming, closes the door when others have waited enough, lets the occupants drain, waits out a clearing time, and opens for the next compatible set.
+A Stet package that admits visitors to a shared space which only compatible groups may occupy together, such as a one-lane bridge, a test rig or a database with a maintenance mode. It extends a group's turn while its visitors keep coming, closes the door when others have waited enough, lets the occupants drain, waits out a clearing time, and opens for the next compatible set. It can also limit how many are inside.
 
 Add it to your project with `stet add PATH_TO_THIS_FOLDER local/turns`. There are two ways to use it, and examples/ has a demo of each.
 
@@ -28,14 +28,14 @@ fn main() {
   }
 }
 ```
-`with_turn` waits for the group's turn, does the work, and leaves however the work ends, even by a panic. It fails with a `tasks.CancelReason` if the wait times out or is canceled.
+`with_turn` waits for the group's turn and for a place, does the work, and leaves however the work ends, even by a panic. Its place then goes to the next waiter. It fails with a `tasks.CancelReason` if either part of the wait times out or is canceled.
 
 Put the one `with Gates` around all the tasks and cores that share a gate. A gate's memory is only freed when that block ends. In package.stet, write `may use Clock, tasks` below the package's entry.
 
 A gate has no task of its own, so one of its waiters keeps time for the rest. If that one's core is busy, a task on another core opens its own door, late by at most a quarter of its wait or 10 ms. It doesn't run out its `timeout` at a door that's due. But a chance to pass a rival by joining another group's turn is lost if no waiter runs until that turn is over.
 
 ### Calling from inside a turn
-A gate can't tell who is calling. So **a call without a pass is a new visitor, and may wait for itself** if it's made inside a turn at the same gate. With no timeout, that stops the gate for good. `with_pass` is like `with_turn`, but it lends its work a pass, and can be given one. So one helper serves callers inside a turn and outside one:
+A gate can't tell who is calling. So **a call without a pass is a new visitor, and may wait for itself** if it's made inside a turn at the same gate. Where there's a capacity, **it may wait for its own caller's place, even with no rival.** With no timeout, that stops the gate for good. `with_pass` is like `with_turn`, but it lends its work a pass, and can be given one. So one helper serves callers inside a turn and outside one:
 ```stet
 import local/turns/gate { Pass }
 
@@ -52,7 +52,7 @@ fn report(database: Gate<Use>) {
 }
 ```
 - A call with the pass does its work at once, even if the door has closed, and whatever its `timeout`. That holds at any depth, and in tasks that the work starts. A task that's canceled or past its deadline still fails without working.
-- It's part of the outer visit. It doesn't extend or reopen a turn, isn't counted by `group_status`, and has no exit of its own.
+- It's part of the outer visit. It takes no place, doesn't extend or reopen a turn, isn't counted by `group_status`, and has no exit of its own. So a capacity doesn't limit how many tasks work with one pass.
 - At another gate, or for any other group of the plan, even a compatible one, it fails at once with a `WrongPass` that says which, and changes nothing.
 - Code that would keep a pass after its visit doesn't compile. That's why the work's result has to own its data, as a Text does and a Str doesn't.
 
@@ -83,42 +83,70 @@ test "maintenance follows the last exit" {
 
 The first three return **everyone who may now go in**, in the order that they arrived, and that may include other groups' waiters. If you call `advance` late, the next turn starts late and is still whole. A time that's earlier than the last one counts as the last one.
 
-A call's cost grows with the square of the number of groups, and with how many it admits, but not with how many visitors are waiting. With every group in conflict and waiting, we measured about 0.1 µs for 2 groups, 1 µs for 16, and up to 4 ms for 1,000.
+A call's cost grows with the square of the number of groups, and with how many it admits, but hardly at all with how many visitors are waiting, even when one in the middle gives up. If the plan has a capacity, each visitor that it admits costs one more look at each group. With every group in conflict and waiting, we measured about 0.1 µs for 2 groups, 1 µs for 16, and up to 4 ms for 1,000. With one group and a queue of 200,000, it's still about 0.1 µs.
 
 ## The plan
 | Field | Meaning |
 |-|-|
 | A group's `min_turn` | Its door stays open at least this long. The default is 0s. |
-| A group's `gap` | After that, its door stays open until nobody has gone in for this long. The default is 0s. |
+| A group's `gap` | After that, its door stays open until nobody has gone in for this long, and none of the group is waiting for a place. The default is 0s. |
 | A group's `patience` | Once it has waited this long, arrivals no longer extend a conflicting turn. It may still wait for minimum turns, draining, clearing and the groups ahead of it. |
+| A group's `capacity` | The most of its visitors that may be inside. The default is no limit. |
 | `compatible` | The pairs that may be inside together. Any other two groups conflict. |
 | `clearing` | The time from a group's last exit until a conflicting one may go in. |
 | `clearings` | Exceptions to that, each for one direction, as in `Clearing { from: :maintenance, to: :writes, time: 5s }`. |
+| `capacity` | The most that may be inside, of all groups together. The default is no limit. |
 
-`new` fails with a `BadPlan` that points to a negative time, an unknown or repeated group, or a clearing that's repeated or is between groups that don't conflict.
+`new` fails with a `BadPlan` that points to a negative time, a capacity below 1, an unknown or repeated group, or a clearing that's repeated or is between groups that don't conflict.
+
+Both kinds of capacity apply. This plan lets in 20 queries at a time, of which at most 4 are writes:
+```stet
+const limited_plan = Plan<Use> {
+  groups: [
+    Group { name: :reads, min_turn: 2s, gap: 500ms, patience: 1s },
+    Group { name: :writes, min_turn: 2s, gap: 500ms, patience: 1s, capacity: 4 },
+    Group { name: :maintenance, patience: 30s, capacity: 1 },
+  ],
+  compatible: [(:reads, :writes)],
+  clearing: 100ms,
+  capacity: 20,
+}
+```
 
 ## Who goes next
 A turn is under way until its door has closed and its last visitor has left. So a group that begins to wait while a conflicting group has anybody inside goes before that group's next turn, even if that group's new waiters came first. Their patience still counts from when they began to wait.
 
-Otherwise groups go in the order that they began to wait, and at equal times the order of the calls decides. All of a group's waiters go in together. A group may pass a conflicting one in order to join a turn that's keeping that one out anyway, but not if it has already had the space during that one's wait.
+Otherwise groups go in the order that they began to wait, and at equal times the order of the calls decides. All of a group's waiters that have a place go in together. A group may pass a conflicting one in order to join a turn that's keeping that one out anyway, but not if it has already had the space during that one's wait.
 
-**The limit on a wait.** If the occupants leave and `advance` is called on time, a wait lasts at most one rotation, plus the larger of the plan's largest patience and its longest clearing time. A rotation is the sum, over the groups, of each one's own minimum turn, longest stay and longest clearing time after it.
+**Places.** A group's visitors go in in the order that they arrived, each as soon as its door is open and there's a place. Until then they count as waiting, and may give up.
+- A door opens only when its first waiter has a place, and its group keeps its position in the line until then. The free places are then filled, even if the door closes at once.
+- Groups take turns at places, one visitor at a time. Of those that could use a free place, whether their door is open or could open, it goes to the one that has had waiters for longest with none going in.
+- A gap doesn't end a turn while any of its group is waiting for a place, but a rival's patience does, after the minimum. A place that's freed just as a door is due to close comes too late for that turn.
+- Those who are left outside keep their order for the next turn. For the line and for its patience, their group begins to wait when its door closes.
+
+**The limit on a wait** bounds how long a group has waiters with none going in, if the occupants leave and `advance` is called on time.
+- It's one rotation, plus the larger of the plan's largest patience and its longest clearing time. A rotation is the sum, over the groups, of each one's own minimum turn, longest stay and longest clearing time after it. The groups' own capacities add nothing.
+- If the plan has a capacity, add the longest stay of any group, **twice for each group**. Once is enough from when a group's door is closed. But it may first wait at its open door while each of the others takes a place, and see that door close before it gets one.
+- Someone further back in a queue moves up by at least one in each such time. So with n of its own group ahead, a visitor waits at most n + 1 times the limit, and may sit through several turns of each rival. Nothing limits a queue's length, so give it a timeout. With no capacities, all go in together, and the limit holds for each visitor.
 
 ## What's proved
 `Space.new` accepts just the plans that have none of the faults listed above, and gives a space with no visitors, open doors or past exits, and its clock at the earliest time. The rest hold for a Space with any such plan, and any calls at any times before `MonotonicTime.distant_future()`.
 
 These are stated in proved.stet, with Texts for groups and Ints for visitors:
 - Visitors of conflicting groups are never inside together.
+- There are never more inside than a group's capacity, or the plan's.
+- Nobody waits at an open door unless one of those is reached, and nobody is inside while an earlier visitor of its group is waiting.
+- While a group lacks only a place in the whole space, no other group gets two before it gets one. That covers a group whose door is open, or could open without passing a rival in the line.
 - After any exit, nobody conflicting is inside until the full clearing time has passed.
-- While a group has waiters, each conflicting group gets at most one turn, counting one that was open or still draining when the wait began.
+- While a group has waiters and none goes in, each conflicting group gets at most one turn, counting one that was open or still draining when the wait began.
 - A turn is never closed when nobody conflicting is waiting.
-- A turn lasts at least its minimum. After that, a call ends it if, and only if, a conflicting group is waiting and either the turn's gap has passed since its last entry or that group has waited out its patience. Until then, each of its arrivals goes straight in and becomes its last entry.
+- A turn lasts at least its minimum. After that, a call ends it if, and only if, a conflicting group is waiting and either that group has waited out its patience, or the turn's gap has passed since its last entry and none of its own group is waiting for a place. Until then, each of its arrivals goes straight in if there's a place, and each entry becomes its last entry.
 - `next_change` is never early, late or missing. From that time on, `advance` admits somebody or closes a door, and before it, `advance` does neither.
 - If somebody is waiting and nobody is inside, `next_change` gives a time that's no further off than the plan's longest minimum turn, gap or clearing time, provided that this much is left on the clock.
 
 These are claims in turns.stet and doors.stet:
-- A call leaves a group waiting only if a conflicting one is inside, has its door open, is still clearing, is ahead of it in the line, or is waiting for it to drain.
-- A group joins the line at its end, and keeps its position for as long as it has waiters, except that it goes to the end again when it finishes draining.
+- A call leaves a group waiting only if it has no place, or a conflicting one is inside, has its door open, is still clearing, is ahead of it in the line, or is waiting for it to drain.
+- A group joins the line at its end, and keeps its position until its door opens or it has no waiters, except that it goes to the end again when it finishes draining.
 - Each call returns exactly the visitors that it admitted, once each, and moves nobody else. A call that's refused changes nothing.
 
 In gate.stet, it's claimed that a call with a pass neither waits nor touches any gate's state, apart from what its work does.
@@ -127,10 +155,10 @@ Otherwise the proofs stop at the Space, so they say nothing about when its calle
 
 ## What's only tested
 - That every waiter gets in, within the limit given above. Random traffic is held to the limit for its own plan and stays.
-- That a group joins a compatible turn, and the order in which groups go and visitors are returned. Random traffic is compared with a plain model, and checked against the rules from a caller's side.
+- That a group joins a compatible turn, and gets its share of places when it passes a rival to do so, and the exact order in which groups go, places are given and visitors are returned. Random traffic is compared with a plain model, and checked against the rules from a caller's side.
 - Which fault a `BadPlan` or a refused call names, and the exact counts in `group_status`.
-- How a call's cost grows with the groups, which test/many_groups.stet times on plans with 1,000.
-- Gate's own part: giving its plan to a Space, waking tasks, timeouts, cancels, `group_status`, and leaving after a failure or a panic. On random plans, tasks have to go in and give up at just the times that a Space gives. Other tests have callers race on several tasks and cores, or wait beside a busy core, and test/real_cores.stet does both on the real clock. One holds a waiter up past its timeout at each of its steps.
+- How a call's cost grows. test/many_groups.stet times plans with 1,000 groups, and test/long_queue.stet a queue of 200,000.
+- Gate's own part: giving its plan to a Space, waking tasks, timeouts, cancels, `group_status`, and leaving after a failure or a panic. On random plans, with and without capacities, tasks have to go in and give up at just the times that a Space gives. Other tests have callers race on several tasks and cores, or wait beside a busy core, and test/real_cores.stet does both on the real clock. One holds a waiter up past its timeout at each of its steps.
 - Which calls with a pass do their work, and which are refused. Random callers' helpers have to go in at once, and change nobody's times. test/real_cores.stet shares one pass between cores.
 - That a pass can't be kept. test/kept_passes.sh has the compiler refuse each way that we know of.
 

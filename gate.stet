@@ -28,15 +28,16 @@ pub fn Gate.new(plan: Plan<Name>) -> Gate<Name> fails BadPlan uses Gates, tasks 
   Gate { key, names }
 }
 
-// Waits until the group may go in, calls `work` and returns its result. The task leaves however
-// `work` ends, even by a panic.
+// Waits until the group may go in and there's a place, calls `work` and returns its result. The
+// task leaves however `work` ends, even by a panic.
 //
 // It fails without calling `work` if the task is canceled, or with `:timed_out` if the task's
 // deadline passes first, or if it finds that it's still waiting after `timeout`. `timeout` limits
 // only the wait.
 //
 // Careful: a call inside `work` on the same gate may wait for its own caller to leave. That's so
-// even for the same group, since its door may have closed in the meantime. Use `with_pass` there.
+// even for the same group, since its door may have closed in the meantime, or the caller may hold
+// the last place. Use `with_pass` there.
 pub fn Gate.with_turn<Name: Key + Copy + Owned, R: Any, E>(
   self,
   name: Name,
@@ -84,9 +85,10 @@ WrongPass is Shown {
 
 // Without a `pass`, this is `with_turn`, except that `work` is lent a pass for the visit.
 //
-// With one, the call is part of that visit. It calls `work` at once, even if the door has closed
-// and whatever `timeout` is, and lends it the same pass. It fails without calling `work` if the
-// pass is for another gate or group, or if the task is canceled or past its deadline.
+// With one, the call is part of that visit, and takes no place. It calls `work` at once, even if
+// the door has closed and whatever `timeout` is, and lends it the same pass. It fails without
+// calling `work` if the pass is for another gate or group, or if the task is canceled or past its
+// deadline.
 //
 // The result has to own its data, or it could carry the pass out of the visit.
 pub fn Gate.with_pass<Name: Key + Copy + Owned, R: Any + Owned, E>(
