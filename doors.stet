@@ -34,7 +34,7 @@ type Door {
 internal type Doors {
   pub readonly layout: Layout,
   doors: List<Door>,
-  pub readonly inside: Int = 0,
+  inside: Int = 0,
   next_position: Int = 0,
   last_ticket: Int = 0,
 
@@ -339,6 +339,7 @@ fn Doors.next_to_enter(self, kept_out: [Bool], edit checked: [Int]) -> Int? {
 
   var best: Int? = none
   for group, door in @doors {
+    // `best` is the choice among the groups before this one.
     invariant @has_checked(checked) and @is_next_of(best, group)
 
     if kept_out[group] or not @has_place_for_waiter(group) { continue }
@@ -496,7 +497,7 @@ spec fn is_due(deadline: MonotonicTime, time: MonotonicTime) -> Bool {
   deadline != MonotonicTime.distant_future() and time >= deadline
 }
 
-internal spec fn fits(count: Int, capacity: Int?) -> Bool {
+spec fn fits(count: Int, capacity: Int?) -> Bool {
   if capacity is some(most) { count <= most } else { true }
 }
 
@@ -613,7 +614,7 @@ internal spec fn Doors.turn(self, group: Int) -> Turn? {
 }
 
 // What the group's turn would be if one of its visitors went in at this time.
-internal spec fn Doors.turn_after_entry(self, group: Int, time: MonotonicTime) -> Turn {
+spec fn Doors.turn_after_entry(self, group: Int, time: MonotonicTime) -> Turn {
   Turn { began: @turn_began(group) else time, last_entry: time }
 }
 
@@ -668,13 +669,7 @@ internal spec fn Doors.had_to_end(
 }
 
 // The group's turn is this one, unless that had to end.
-internal spec fn Doors.has_timed(
-  self,
-  group: Int,
-  turn: Turn,
-  has_queue: Bool,
-  before: Doors,
-) -> Bool {
+spec fn Doors.has_timed(self, group: Int, turn: Turn, has_queue: Bool, before: Doors) -> Bool {
   @turn(group) == if @had_to_end(group, turn, has_queue, before) { none } else { turn }
 }
 
@@ -701,7 +696,7 @@ spec fn Doors.has_timed_turn_since(self, group: Int, before: Doors) -> Bool {
 
 // A call has told the doors of its time, and of any visitor that has come or gone. They have yet to
 // settle.
-internal spec fn Doors.has_noted_call_since(self, before: Doors) -> Bool {
+spec fn Doors.has_noted_call_since(self, before: Doors) -> Bool {
   @layout == before.layout
     and @next_position >= before.next_position
     and @has_kept_line_since(before)
@@ -799,7 +794,7 @@ spec fn Doors.holds_up(self, rival: Int, group: Int, wait: Wait, time: Monotonic
 }
 
 // Whether the group has a waiter, and one more inside would be within both capacities.
-internal spec fn Doors.has_place(self, group: Int) -> Bool {
+spec fn Doors.has_place(self, group: Int) -> Bool {
   @doors[group].waiting > 0
     and fits(@inside_count(group) + 1, @layout.group_capacities[group])
     and fits(@inside + 1, @layout.capacity)

@@ -2,7 +2,7 @@
 // the user wrote, and of any calls at any times.
 
 import ./doors { Turn }
-import ./turns { Group, Plan, Space, changes_when_empty, counts_everyone }
+import ./turns { Group, Plan, Space, changes_when_empty }
 
 // Groups are named by Texts here, and visitors by Ints.
 pub type Call =
@@ -375,8 +375,6 @@ pub proof fn never_overfull(plan: Plan<Text>, space: Space<Text, Int>, group: Gr
 
   claim if group.capacity is some(most) { space.inside_count(group.name) <= most }
   claim if plan.capacity is some(most) { space.inside_of_all(plan) <= most }
-
-  counts_everyone(plan, space)
 }
 
 // Nobody waits at an open door while there's a place that they could use.
@@ -386,8 +384,6 @@ pub proof fn uses_every_place(plan: Plan<Text>, space: Space<Text, Int>, group: 
   claim if is_open(space, group.name) and has_waiters(space, group.name) {
     is_full(plan, space, group)
   }
-
-  counts_everyone(plan, space)
 }
 
 // For as long as both are here, a visitor isn't inside unless each of its group who came first is.
@@ -429,7 +425,6 @@ pub fn one_place_per_wait(
   spec var places = 0
   spec var is_lacking = true
   for call in calls {
-    invariant space.follows(plan) and 0 <= places <= 1
     invariant if is_lacking and places == 1 {
       has_waiters(space, group) and space.yields_to(other, group)
     }

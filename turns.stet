@@ -7,7 +7,7 @@ pub module
 
 must only panic explicitly
 
-import ./doors { Doors, Turn, adds_up, call_keeps_rules, call_shares_places, moves_when_empty }
+import ./doors { Doors, Turn, call_keeps_rules, call_shares_places, moves_when_empty }
 import ./plan { Layout }
 import ./visitors { Visitors }
 
@@ -429,12 +429,4 @@ internal spec fn Space.inside_count(self, name: Name) -> Int { @group_status(nam
 
 internal spec fn Space.inside_of_all(self, plan: Plan<Name>) -> Int {
   plan.groups.sum(group => @inside_count(group.name))
-}
-
-internal proof fn counts_everyone(plan: Plan<Text>, space: Space<Text, Int>) {
-  require space.follows(plan)
-
-  claim space.inside_of_all(plan) == space.doors.inside
-
-  adds_up(space.doors, plan.groups.map(group => space.inside_count(group.name)))
 }

@@ -137,15 +137,10 @@ internal fn Visitors.admit(edit self, doors: Doors) -> List<Visitor> {
   var admitted = List<(Visitor, Int)>()
   for group in 0..@crowds.size {
     invariant @has_only_let_in_since(old self) and @lists_entries(admitted, old self)
-    invariant identical(@arrivals, old @arrivals) and @counts_entries(admitted, old self)
     invariant @has_caught_up(group, doors) and @is_untouched_from(group, old self)
 
     while @waiting_count(group) > doors.waiting_count(group) {
       decreases @waiting_count(group)
-      invariant @has_only_let_in_since(old self) and @lists_entries(admitted, old self)
-      invariant identical(@arrivals, old @arrivals) and @counts_entries(admitted, old self)
-      invariant @has_caught_up(group, doors) and @is_untouched_from(group + 1, old self)
-      invariant @waiting_count(group) >= doors.waiting_count(group)
 
       admitted.push(@let_in(group))
     }
@@ -196,17 +191,6 @@ internal spec fn Visitors.count_in(self, visitors: [Visitor], group: Int) -> Int
   claim result >= 0
 
   visitors.count(visitor => @arrivals.get(visitor)?.group == group)
-}
-
-spec fn Visitors.counts_entries(
-  self,
-  admitted: [(Visitor, Int)],
-  before: Visitors<Visitor>,
-) -> Bool {
-  every group in 0..@group_count() {
-    admitted.count(entry => before.arrivals.get(entry.0)?.group == group)
-      == before.waiting_count(group) - @waiting_count(group)
-  }
 }
 
 // Every other visitor and every other group is as it was.

@@ -57,9 +57,7 @@ proof fn call_keeps_position(before: Doors, noted: Doors, after: Doors, group: I
 
   if before.is_draining(group) and after.has_gone_in(group, noted) {
     prove noted.has_no_rival_in_space(group)
-    keeps_rivals(noted, after, group)
     prove not noted.had_rival(group)
-    prove after.is_open(group)
   }
 }
 
@@ -76,7 +74,6 @@ proof fn call_times_turn(before: Doors, noted: Doors, after: Doors, group: Int) 
     keeps_rivals(noted, after, group)
     call_keeps_turn(before, noted, after, group)
   } else if after.has_gone_in(group, noted) {
-    prove after.has_no_rival_in_space(group)
     ends_alike(before, noted, after, group)
   }
 }
@@ -92,12 +89,6 @@ proof fn ends_alike(before: Doors, noted: Doors, after: Doors, group: Int) {
   require noted.has_no_rival_in_space(group) or after.has_no_rival_in_space(group)
 
   claim after.had_impatient_rival(group, noted) == after.had_impatient_rival(group, before)
-
-  prove every rival in 0..after.doors.size {
-    if after.has_kept_waiting(group, rival) {
-      (noted.wait_began(rival) else after.now) == (before.wait_began(rival) else after.now)
-    }
-  }
 }
 
 // Settling doesn't change which rivals a turn has kept waiting.
@@ -107,10 +98,6 @@ proof fn keeps_rivals(before: Doors, after: Doors, group: Int) {
 
   claim after.had_rival(group) == before.had_rival(group)
   claim after.had_impatient_rival(group, before) == before.had_impatient_rival(group, before)
-
-  prove every rival in 0..after.doors.size {
-    after.has_kept_waiting(group, rival) == before.has_kept_waiting(group, rival)
-  }
 }
 
 // A door is due to close just if, looking back, its turn had to end.
@@ -121,8 +108,6 @@ proof fn closes_if_it_had_to(before: Doors, after: Doors, group: Int) {
     before.must_close(group, before.now)
       == after.had_to_end(group, turn, before.doors[group].waiting > 0, before)
   }
-
-  if before.is_open(group) { keeps_rivals(before, after, group) }
 }
 
 // The doors that close last have occupants, so nothing is due once they have closed.
@@ -171,13 +156,6 @@ proof fn waits_alike(first: Doors, opened: Doors, last: Doors, group: Int) {
   require 0 <= group < first.doors.size and opened.is_open(group)
 
   claim last.had_impatient_rival(group, opened) == last.had_impatient_rival(group, first)
-
-  prove opened.has_no_rival_in_space(group)
-  prove every rival in 0..last.doors.size {
-    if last.has_kept_waiting(group, rival) {
-      (opened.wait_began(rival) else last.now) == (first.wait_began(rival) else last.now)
-    }
-  }
 }
 
 proof fn moves_unless_settled(first: Doors, drained: Doors, opened: Doors, last: Doors) {
@@ -190,7 +168,6 @@ proof fn moves_unless_settled(first: Doors, drained: Doors, opened: Doors, last:
   claim first.is_settled() or any group in 0..first.doors.size { last.has_moved(group, first) }
 
   if every group in 0..first.doors.size { not last.has_moved(group, first) } {
-    prove every group, door in last.doors { door == first.doors[group] }
     settled_alike(first, last)
   }
 }
@@ -218,15 +195,6 @@ internal proof fn moves_when_empty(doors: Doors, group: Int, longest: Duration) 
   if ahead is some(other) { moves_when_empty(doors, other, longest) }
 }
 
-internal proof fn adds_up(doors: Doors, counts: [Int]) {
-  require counts.size == doors.doors.size
-  require every group, count in counts { count == doors.inside_count(group) }
-
-  claim counts.sum() == doors.inside
-
-  prove counts == doors.doors.map(door => door.inside)
-}
-
 proof fn fills_one_more(start: Doors, before: Doors, after: Doors, group: Int, checked: [Int]) {
   require before.has_only_filled_since(start) and before.has_checked(checked)
   require 0 <= group < before.doors.size and before.may_enter(group)
@@ -242,11 +210,6 @@ proof fn stays_checked(before: Doors, after: Doors, group: Int, checked: [Int]) 
   require after.has_only_admitted_since(before) and after.has_let_in(group, before)
 
   claim after.has_checked(checked)
-
-  prove every other in 0..after.doors.size {
-    after.has_open_rival(other)
-      == (before.has_open_rival(other) or after.layout.conflicts(group, other))
-  }
 }
 
 // Letting others in never leaves a group with fewer in its way.
@@ -259,12 +222,6 @@ proof fn lacked_a_place_before(before: Doors, after: Doors, group: Int) {
   require after.lacks_only_a_place(group) and not after.has_gone_in(group, before)
 
   claim before.lacks_only_a_place(group)
-}
-
-proof fn enters_unless_full(doors: Doors, group: Int) {
-  require 0 <= group < doors.doors.size and doors.lacks_only_a_place(group)
-
-  claim if fits(doors.inside + 1, doors.layout.capacity) { doors.may_enter(group) }
 }
 
 proof fn shares_one_more(start: Doors, before: Doors, after: Doors, chosen: Int) {
@@ -280,7 +237,6 @@ proof fn shares_one_more(start: Doors, before: Doors, after: Doors, chosen: Int)
     }
   } by {
     lacked_a_place_before(before, after, group)
-    enters_unless_full(before, group)
   }
 }
 
@@ -295,8 +251,6 @@ proof fn shares_places_through(first: Doors, drained: Doors, opened: Doors, last
 
   prove every group in 0..last.doors.size {
     if last.lacks_only_a_place(group) { opened.lacks_only_a_place(group) }
-  } by {
-    lacked_a_place_before(opened, last, group)
   }
 }
 
