@@ -1,7 +1,8 @@
 # Notes
 
 ## Open questions about the spec
-- **Is the longer limit on a wait acceptable?** Where the plan has a capacity, the owner expected the limit to gain the longest stay once for each group. Under the rules for places it gains that twice, as README.md says, since a group may wait through one round of places at its open door and another after that door has closed. tests/capacities.tests has a wait of 110 s where once would allow 105 s. A shorter limit would need a new rule, such as keeping a place for a group during its clearing time.
+- **Is the longer limit on a wait acceptable?** Where the plan has a capacity, the owner expected the limit to gain the longest stay once for each group. Under the rules for places it gains that twice, as README.md says, since a group may wait through one round of places at its open door and another after that door has closed. tests/capacities.tests has a wait of 110 s where once would allow 105 s.
+- **Does the answer about joining a turn also go for a place?** It's taken to. A place goes by who can use it when the gate looks. So if no waiter runs from when my door is due until a group that has waited for longer can use the last place too, that group gets it. My door is then no longer due under rule 8, and I may time out. Dating my entry back would cut my minimum turn short (rule 6), and serving my group first could give it two places before theirs gets one (rule 13).
 
 ## Rules that must always hold
 1. Nobody is inside together with someone from a conflicting group.

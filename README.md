@@ -32,7 +32,7 @@ fn main() {
 
 Put the one `with Gates` around all the tasks and cores that share a gate. A gate's memory is only freed when that block ends. In package.stet, write `may use Clock, tasks` below the package's entry.
 
-A gate has no task of its own, so one of its waiters keeps time for the rest. If that one's core is busy, a task on another core opens its own door, late by at most a quarter of its wait or 10 ms. It doesn't run out its `timeout` at a door that's due. But a chance to pass a rival by joining another group's turn is lost if no waiter runs until that turn is over.
+A gate has no task of its own, so one of its waiters keeps time for the rest. If that one's core is busy, a task on another core opens its own door, late by at most a quarter of its wait or 10 ms. It doesn't run out its `timeout` at a door that's due. But a chance to pass a rival by joining another group's turn is lost if no waiter runs until that turn is over. So is a chance at the plan's last place, if none runs until a group that has waited for longer can use it.
 
 ### Calling from inside a turn
 A gate can't tell who is calling. So **a call without a pass is a new visitor, and may wait for itself** if it's made inside a turn at the same gate. Where there's a capacity, **it may wait for its own caller's place, even with no rival.** With no timeout, that stops the gate for good. `with_pass` is like `with_turn`, but it lends its work a pass, and can be given one. So one helper serves callers inside a turn and outside one:

@@ -2,7 +2,7 @@
 import random
 import sim { Sim }
 import tasks
-import turns { Group, Plan, Space }
+import turns { Clearing, Group, Plan, Space }
 import turns/gate { Gate, GateTable, Gates }
 import ./traffic { Times, random_plan }
 
@@ -118,6 +118,33 @@ test "a chance to join a turn is lost if no waiter runs until that turn is over"
     () => {
       _ = tasks.sleep(1s)
       has_entered = gate.with_turn(1, 2s, () => true) catch tasks.CancelReason.timed_out { false }
+      expect has_entered == (held_until < 3200ms)
+    },
+    () => {
+      _ = tasks.sleep(2900ms)
+      sim.block_core(held_until - 2900ms)
+    },
+  )
+}
+
+// Group 2 has cleared at 3 s. Group 1 has waited for longer, but only clears at 3.2 s.
+test "a chance at the last place is lost if no waiter runs until an earlier group can use it" {
+  sim.set_max_delay(0ms)
+  gate = Gate.new(Plan {
+    groups: [0, 1, 2].map(name => Group<Int> { name, patience: 0s }),
+    compatible: [(1, 2)],
+    clearing: 3s,
+    clearings: [Clearing { from: 0, to: 1, time: 3200ms }],
+    capacity: 1,
+  })
+
+  gate.with_turn(0, () => {})
+  held_until = each(3100ms, 3500ms)
+  _ = tasks.all(
+    () => gate.with_turn(1, () => { _ = tasks.sleep(1s) }),
+    () => {
+      _ = tasks.sleep(1s)
+      has_entered = gate.with_turn(2, 2s, () => true) catch tasks.CancelReason.timed_out { false }
       expect has_entered == (held_until < 3200ms)
     },
     () => {
