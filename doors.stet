@@ -3,7 +3,7 @@
 
 part proofs/doors
 
-import ./plan { Layout, has_room }
+import ./plan { Layout, Scope, has_room }
 
 // When something happens if nothing has been scheduled. This time never counts as having come.
 const unscheduled = MonotonicTime.distant_future()
@@ -104,6 +104,27 @@ internal fn Doors.waiting_count(self, group: Int) -> Int {
   require 0 <= group < @doors.size
 
   @doors[group].waiting
+}
+
+// Nobody is thrown out, so a capacity that was set below the number inside only comes down as they
+// leave. It has no free place until then, so entries can go by the number that was set.
+internal fn Doors.capacity(self, scope: Scope<Int>) -> Int? {
+  require if scope is :group(group) { 0 <= group < @doors.size }
+
+  inside = match scope {
+    :plan => @inside
+    :group(group) => @doors[group].inside
+  }
+
+  max(try @layout.last_set(scope), inside)
+}
+
+// Any new places stay free until `settle` fills them.
+internal fn Doors.set_capacity(edit self, scope: Scope<Int>, capacity: Int?) {
+  require if scope is :group(group) { 0 <= group < @doors.size }
+  require has_room(capacity, 0)
+
+  @layout.set_capacity(scope, capacity)
 }
 
 // An earlier time than the last one counts as the last one, so an exit is never dated before its

@@ -34,6 +34,9 @@ pub data Plan<Name: Key + Copy + Owned> {
   capacity: Int? = none,
 }
 
+// Whose capacity is meant: the plan's, which is for all groups together, or one group's.
+pub type Scope<Name: Key + Copy + Owned> = plan | group(Name)
+
 // The part of a plan that's at fault. A number is an index into that list.
 pub type PlanPart = groups(Int) | compatible(Int) | clearing | clearings(Int) | capacity
 pub type PlanProblem = repeated | unknown_group | negative_time | no_conflict | capacity_below_one
@@ -61,7 +64,8 @@ BadPlan is Shown {
   }
 }
 
-// A plan that has been checked. It knows each group by its index in the plan.
+// A plan that has been checked, with each capacity as it was last set. It knows each group by its
+// index in the plan.
 internal type Layout {
   pub readonly timings: List<Timing>,
   pub readonly group_capacities: List<Int?>,
@@ -93,6 +97,33 @@ internal fn Layout.conflicts(self, a: Int, b: Int) -> Bool {
   require 0 <= a < @timings.size and 0 <= b < @timings.size
 
   @clearing(a, b) is not none
+}
+
+internal fn Layout.last_set(self, scope: Scope<Int>) -> Int? {
+  require if scope is :group(group) { 0 <= group < @timings.size }
+
+  match scope {
+    :plan => @capacity
+    :group(group) => @group_capacities[group]
+  }
+}
+
+internal fn Layout.set_capacity(edit self, scope: Scope<Int>, capacity: Int?) {
+  require if scope is :group(group) { 0 <= group < @timings.size }
+  require has_room(capacity, 0)
+
+  match scope {
+    :plan => @capacity = capacity
+    :group(group) => @group_capacities[group] = capacity
+  }
+}
+
+// The same scope as a layout knows it, or none if its group isn't among the names.
+internal fn Scope.by_index(self, names: Set<Name>) -> Scope<Int>? {
+  match self {
+    :plan => :plan
+    :group(name) => :group(try names.position(name))
+  }
 }
 
 // Returns the groups' names, each at its group's index, and the layout.

@@ -8,12 +8,13 @@ pub module
 must only panic explicitly
 
 import ./doors { Doors, Turn, call_keeps_rules, call_shares_places, moves_when_empty }
-import ./plan { Layout }
+import ./plan { Layout, has_room }
 import ./visitors { Visitors }
 
 pub type Plan<Name: Key + Copy + Owned> = plan.Plan<Name>
 pub type Group<Name: Key + Copy + Owned> = plan.Group<Name>
 pub type Clearing<Name: Key + Copy + Owned> = plan.Clearing<Name>
+pub type Scope<Name: Key + Copy + Owned> = plan.Scope<Name>
 pub type BadPlan = plan.BadPlan
 pub type PlanPart = plan.PlanPart
 pub type PlanProblem = plan.PlanProblem
@@ -27,6 +28,19 @@ Refusal is Shown {
       :unknown_group => "the plan has no such group"
       :already_here => "that visitor is already waiting or inside"
       :not_here => "that visitor is neither waiting nor inside"
+    }
+  }
+}
+
+// This is a type of its own, because a new case of Refusal would stop its callers' matches from
+// compiling.
+pub type CapacityRefusal = unknown_group | capacity_below_one
+
+CapacityRefusal is Shown {
+  fn text(self) -> Text {
+    match self {
+      :unknown_group => "{Refusal.unknown_group}"
+      :capacity_below_one => "a capacity can't be below 1"
     }
   }
 }
@@ -180,6 +194,29 @@ pub fn Space.advance(edit self, now: MonotonicTime) -> List<Visitor> {
 
   prove @shares_places(admitted, old self) by { call_shares_places(old @doors, noted, @doors) }
   admitted
+}
+
+// Sets a capacity, where none is no limit, and then lets time pass. Returns all who may now go in.
+// If more than that are inside, they stay, and the capacity comes down as they leave.
+pub fn Space.set_capacity(
+  edit self,
+  scope: Scope<Name>,
+  capacity: Int?,
+  now: MonotonicTime,
+) -> List<Visitor> fails CapacityRefusal {
+  indexed = scope.by_index(@names) else fail :unknown_group
+  if not has_room(capacity, 0) { fail :capacity_below_one }
+
+  @doors.set_time(now)
+  @doors.set_capacity(indexed, capacity)
+  @doors.settle()
+  @visitors.admit(@doors)
+}
+
+// What a capacity now is, or none for no limit. That's more than it was set to for as long as more
+// are still inside.
+pub fn Space.capacity(self, scope: Scope<Name>) -> Int? fails CapacityRefusal {
+  @doors.capacity(scope.by_index(@names) else fail :unknown_group)
 }
 
 // When to call `advance`, or none if nothing will happen until somebody arrives or leaves. Ask

@@ -80,6 +80,7 @@ test "a refused call changes nothing" {
   before = copy space
   expect space.arrive(each("e1", "w1"), each(Way.all), at(9)) fails :already_here
   expect space.leave("nobody", at(9)) fails :not_here
+  expect space.set_capacity(:plan, 0, at(9)) fails :capacity_below_one
   expect space == before
 }
 
@@ -93,6 +94,8 @@ test "a refused call says why" {
   expect "{Refusal.unknown_group}" == "the plan has no such group"
   expect "{Refusal.already_here}" == "that visitor is already waiting or inside"
   expect "{Refusal.not_here}" == "that visitor is neither waiting nor inside"
+  expect "{CapacityRefusal.unknown_group}" == "the plan has no such group"
+  expect "{CapacityRefusal.capacity_below_one}" == "a capacity can't be below 1"
 }
 
 fn Space.is_open(self, name: Name) -> Bool { @group_status(name)?.is_open == true }

@@ -1,5 +1,5 @@
 // Who goes in when, at a bridge and a database that have room for only a few.
-import turns { Clearing, Group, GroupStatus, Plan, Space }
+import turns { Clearing, Group, GroupStatus, Plan, Scope, Space }
 import ./plans { closed_door_limit, wait_limit }
 
 // A visitor's group is the first letter of its name.
@@ -9,7 +9,7 @@ fn usual(name: Str, capacity: Int? = none) -> Group<Text> {
 
 const bridge = Plan<Text> { groups: [usual("e", 2), usual("w", 2)], clearing: 3s }
 
-fn database(capacity: Int, writes: Int? = none) -> Plan<Text> {
+fn database(capacity: Int?, writes: Int? = none) -> Plan<Text> {
   Plan {
     groups: [usual("r"), usual("w", writes), usual("m")],
     compatible: [("r", "w")],
@@ -29,8 +29,10 @@ fn trips_of(group: Str, arrivals: [Int]) -> List<Trip> {
   })
 }
 
-// Which the space is told first, if they happen at the same time. Arrivals come last.
-type Tie = timer_first | exits_first
+data Change { second: Int, scope: Scope<Text>, capacity: Int? }
+
+// Whether the timer fires before or after that second's exits and changes. Arrivals come last.
+type Tie = timer_first | timer_after
 
 data History {
   // Each call that admitted anybody, with its second.
@@ -45,7 +47,12 @@ const last_second = 500
 fn at(second: Int) -> MonotonicTime { MonotonicTime.distant_past() + 1h + second * 1s }
 
 // Plays the trips with a timer that's on time.
-fn play(plan: Plan<Text>, trips: [Trip], tie: Tie = :timer_first) -> History {
+fn play(
+  plan: Plan<Text>,
+  trips: [Trip],
+  tie: Tie = :timer_first,
+  changes: [Change] = [],
+) -> History {
   var space = Space<Text, Trip>.new(plan), entered = Map<Trip, Int>(), history = History {}
   for second in 0..=last_second {
     now = at(second)
@@ -54,6 +61,12 @@ fn play(plan: Plan<Text>, trips: [Trip], tie: Tie = :timer_first) -> History {
     for trip in trips {
       leaves = entered.get(trip).map(entry => entry + trip.stays) else trip.gives_up
       if leaves == second { results.push(space.leave(trip, now)) }
+    }
+
+    for change in changes {
+      if change.second == second {
+        results.push(space.set_capacity(change.scope, change.capacity, now))
+      }
     }
 
     if space.next_change() == now { results.push(space.advance(now)) }
@@ -227,4 +240,95 @@ test "a wait may take one round of places at an open door, and another once that
   expect calls.map(((_, names)) => names).join(" ") == "b1 g1 y1 x1 b2 b3 x2 b4 y3 b5 m1 b6 g2"
   expect calls.has((10, "g1")) and calls.has((120, "g2"))
   expect closed_door_limit(plan, _ => 10s) == 105s and wait_limit(plan, _ => 10s) == 155s
+}
+
+// A space at which these visitors have arrived, one each second from 0.
+fn after_arrivals(plan: Plan<Text>, names: [Str]) -> Space<Text, Text> {
+  var space = Space<Text, Text>.new(plan)
+  for second, name in names { _ = space.arrive(name, name.first_bytes(1), at(second)) }
+  space
+}
+
+test "a larger capacity admits waiters at once, and so does lifting it" {
+  trips = trips_of("e", [0, 1, 2, 3, 4])
+  change = Change { second: 6, scope: :group("e"), capacity: 4 }
+  expect play(bridge, trips, changes: [change]).calls
+    == [(0, "e1"), (1, "e2"), (6, "e3 e4"), (10, "e5")]
+  expect play(bridge, trips, changes: [Change { ..change, capacity: none }]).calls
+    == [(0, "e1"), (1, "e2"), (6, "e3 e4 e5")]
+}
+
+test "a change sets just the one capacity" {
+  var space = after_arrivals(bridge, ["e1", "e2", "e3", "e4", "e5"])
+  expect space.set_capacity(:group("e"), 4, at(6)) == ["e3", "e4"]
+  expect space.capacity(:group("e")) == 4 and space.capacity(:group("w")) == 2
+  expect space.capacity(:plan) is none
+  expect space.capacity(:group("n")) fails :unknown_group
+}
+
+test "a change during a clearing time neither cuts it short nor starts it again" {
+  trips = trips_of("e", [0]) + trips_of("w", [1, 2, 3])
+  change = Change { second: 11, scope: :group("w"), capacity: 1 }
+  expect play(bridge, trips, changes: [change]).calls
+    == [(0, "e1"), (13, "w1"), (23, "w2"), (33, "w3")]
+  expect play(bridge, trips, changes: [Change { ..change, capacity: 3 }]).calls
+    == [(0, "e1"), (13, "w1 w2 w3")]
+  expect play(bridge, trips, changes: [Change { ..change, scope: :group("e") }]).calls
+    == [(0, "e1"), (13, "w1 w2"), (23, "w3")]
+}
+
+test "groups take turns at new places, as they do at freed ones" {
+  trips = trips_of("r", [0, 1, 2, 3]) + trips_of("w", [4, 5])
+  expect play(database(1), trips, changes: [Change { second: 6, scope: :plan, capacity: 4 }]).calls
+    == [(0, "r1"), (6, "r2 r3 w1"), (10, "w2"), (16, "r4")]
+}
+
+test "a place that's added just as a door is due to close comes too late for that turn" {
+  var trips = trips_of("e", [0, 0, 0]) + trips_of("w", [1])
+  for edit trip in trips[..2] { trip.stays = 30 }
+  change = Change { second: 20, scope: :group("e"), capacity: 3 }
+  in_time = play(bridge, trips, changes: [change])
+  expect in_time.calls == [(0, "e1"), (0, "e2"), (20, "e3"), (33, "w1")]
+  expect in_time.closings("e") == [21]
+  expect play(bridge, trips, each(Tie.all), [Change { ..change, second: 21 }]).calls
+    == [(0, "e1"), (0, "e2"), (33, "w1"), (46, "e3")]
+}
+
+test "a capacity where there was none counts those who are already inside" {
+  trips = trips_of("r", [0, 3, 4, 5]) + trips_of("w", [1, 6])
+  change = Change { second: 2, scope: :plan, capacity: 3 }
+  expect play(database(none), trips, changes: [change]).calls
+    == [(0, "r1"), (1, "w1"), (3, "r2"), (10, "r3"), (11, "w2"), (13, "r4")]
+}
+
+test "a refused change says why, and doesn't even move a door that's overdue" {
+  var space = after_arrivals(bridge, ["e1", "w1"])
+  _ = space.leave("e1", at(10))
+  expect space.set_capacity(:group("e"), 0, at(15)) fails :capacity_below_one
+  expect space.set_capacity(:plan, -1, at(15)) fails :capacity_below_one
+  expect space.set_capacity(:group("n"), each(0, 1), at(15)) fails :unknown_group
+  expect space.capacity(:group("e")) == 2 and space.capacity(:group("w")) == 2
+  expect space.capacity(:plan) is none
+  expect space.status("w1") == :waiting and space.next_change() == at(13)
+  expect space.set_capacity(:group("e"), 2, at(15)) == ["w1"]
+}
+
+test "a capacity that's set below the number inside comes down as they leave" {
+  scope: Scope<Text> = each(:plan, :group("r"))
+  var space = after_arrivals(database(none), ["r1", "r2", "r3"])
+  expect space.set_capacity(scope, 1, at(3)) == [] and space.capacity(scope) == 3
+  expect space.arrive("r4", "r", at(4)) == []
+  expect space.leave("r1", at(10)) == [] and space.capacity(scope) == 2
+  expect space.leave("r2", at(11)) == [] and space.capacity(scope) == 1
+  expect space.leave("r3", at(12)) == ["r4"]
+  expect space.leave("r4", at(22)) == [] and space.capacity(scope) == 1
+}
+
+test "a later change replaces one that's still coming down" {
+  var space = after_arrivals(bridge, ["e1", "e2", "e3"])
+  for capacity in [1, 2] {
+    expect space.set_capacity(:group("e"), capacity, at(3)) == []
+  }
+
+  expect space.leave("e1", at(10)) == ["e3"]
 }
