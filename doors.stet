@@ -317,12 +317,15 @@ fn Doors.fill_places(edit self) {
   // Most calls have nobody to let in, and needn't pay for the lists below.
   if @doors.all(door => door.waiting == 0) { return }
 
+  last_earlier_ticket = @last_ticket
   var kept_out = @kept_out(), checked = List.filled(@doors.size, 0)
   while @next_to_enter(kept_out, edit checked) is some(group) {
     decreases @doors.sum(door => door.waiting)
     invariant @has_only_filled_since(old self)
     invariant @keeps_out(kept_out) and @has_checked(checked)
     invariant @has_shared_places_since(old self)
+
+    is_second_entry = @doors[group].ticket > last_earlier_ticket
 
     // A door that opens may let other groups join its turn.
     if not @is_open(group) { @mark_rivals(group, edit kept_out) }
@@ -331,20 +334,34 @@ fn Doors.fill_places(edit self) {
     proof fills_one_more(old self, chosen, self, group, checked)
     proof shares_one_more(old self, chosen, self, group)
 
-    // Groups compete only for the plan's places, so without a limit there's no need to choose
-    // again.
+    // Once a group has gone in twice, every door that can open has. So if the plan has no capacity,
+    // there's no need to search again. The groups still take turns, as their tickets will count if
+    // it's given one.
+    if @layout.capacity is not none or not is_second_entry { continue }
     spec waiters = @doors.sum(door => door.waiting)
-    while @layout.capacity is none and @has_place_for_waiter(group) {
-      decreases @doors[group].waiting
-      invariant @is_open(group) and @doors.sum(door => door.waiting) <= waiters
+    var round = @groups_by_ticket()
+    while round.pop_front() is some(next) {
+      decreases @doors.sum(door => door.waiting) + round.size
+      invariant every other in round { 0 <= other < @doors.size }
+      invariant @doors.sum(door => door.waiting) <= waiters
       invariant @has_only_filled_since(old self)
       invariant @keeps_out(kept_out) and @has_checked(checked)
 
+      if not (@is_open(next) and @has_place_for_waiter(next)) { continue }
       spec before = self
-      @let_in(group)
-      proof fills_one_more(old self, before, self, group, checked)
+      @let_in(next)
+      proof fills_one_more(old self, before, self, next, checked)
+      round.push_back(next)
     }
   }
+}
+
+fn Doors.groups_by_ticket(self) -> Deque<Int> {
+  claim every group in result { 0 <= group < @doors.size }
+
+  var groups = List.filled_by(@doors.size, group => group)
+  groups.sort_by_int(group => @doors[group].ticket)
+  Deque.of(groups)
 }
 
 // Of the groups that could use a place now, the one with the lowest ticket.

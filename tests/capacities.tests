@@ -332,3 +332,11 @@ test "a later change replaces one that's still coming down" {
 
   expect space.leave("e1", at(10)) == ["e3"]
 }
+
+// At 13 they go in as r1, w1 and r2, so writes have then gone for longer without an entry.
+test "the order of entries before the plan had a capacity decides who gets its first place" {
+  plan = Plan { ..database(none), groups: [usual("r", 2), usual("w", 1), usual("m")] }
+  change = Change { second: 14, scope: :plan, capacity: 1 }
+  expect play(plan, after_maintenance, changes: [change]).calls
+    == [(0, "m1"), (13, "r1 r2 w1"), (23, "w2"), (33, "r3"), (43, "w3"), (53, "r4")]
+}

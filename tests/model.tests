@@ -1,5 +1,7 @@
 // A slow, plain version of the rules, which calls none of the package's code. It keeps a real line
 // and a list of every exit, and asks what may happen now without working out when.
+import random
+import turns { Group, Plan, Space }
 import ./traffic { Call, Capacities, Run, Timer, random_run }
 
 data Turn { group: Int, began: MonotonicTime, last_entry: MonotonicTime }
@@ -8,6 +10,7 @@ data Turn { group: Int, began: MonotonicTime, last_entry: MonotonicTime }
 data Wait { group: Int, began: MonotonicTime, turns_seen: List<Int> }
 
 type Model {
+  // Its plan has each capacity as it was last set.
   run: Run,
   now: MonotonicTime = MonotonicTime.distant_past(),
   waiting: List<Int> = [],
@@ -25,8 +28,13 @@ fn Model.has_waiters(self, group: Int) -> Bool {
 }
 
 fn Model.has_place(self, group: Int) -> Bool {
-  @inside.count(visitor => @run.group_of[visitor] == group) != @run.plan.groups[group].capacity
-    and @inside.size != @run.plan.capacity
+  own = @inside.count(visitor => @run.group_of[visitor] == group)
+  own != capacity_now(@run.plan.groups[group].capacity, own)
+    and @inside.size != capacity_now(@run.plan.capacity, @inside.size)
+}
+
+fn capacity_now(last_set: Int?, inside: Int) -> Int? {
+  if last_set is some(most) and most < inside { inside } else { last_set }
 }
 
 fn Model.is_over(self, turn: Turn) -> Bool {
@@ -114,6 +122,8 @@ fn Model.make(edit self, call: Call) -> List<Int> {
     :arrive(visitor) => @arrive(visitor)
     :leave(visitor) => @leave(visitor)
     :advance => {}
+    :set_capacity(:plan, capacity) => @run.plan.capacity = capacity
+    :set_capacity(:group(group), capacity) => @run.plan.groups[group].capacity = capacity
   }
 
   @end_turns()
@@ -131,10 +141,36 @@ test "a Space agrees with the plain model" (seed: u64, timer: Timer) {
   for step in run.steps {
     model.now = step.now
     expect step.admitted == model.make(step.call)
+    expect step.capacity == capacity_now(model.run.plan.capacity, model.inside.size)
     for group, status in step.groups {
+      expect step.group_capacities[group]
+        == capacity_now(model.run.plan.groups[group].capacity, status.inside)
       expect status.is_open == model.turns.any(turn => turn.group == group)
       expect status.inside == model.inside.count(visitor => run.group_of[visitor] == group)
       expect status.waiting == model.waiting.count(visitor => run.group_of[visitor] == group)
     }
+  }
+}
+
+// Random traffic seldom has several queues go in at once, just before the plan gets a capacity.
+test "a Space agrees with the model on who's next after a rush" (seed: u64) {
+  var rng = random.new(seed)
+  var plan = Plan<Int> { groups: [], clearing: 0s }
+  for name in 0..5 {
+    plan.groups.push(Group { name, patience: 0s, capacity: 1 + rng.below(5) })
+    for other in 1..name { plan.compatible.push((name, other)) }
+  }
+
+  // All the rest wait for visitor 0, whose group conflicts with theirs.
+  group_of = List.filled_by(40, visitor => if visitor == 0 { 0 } else { 1 + rng.below(4) })
+  var space = Space<Int, Int>.new(plan), model = Model { run: Run { plan, group_of } }
+  for visitor, group in group_of {
+    expect space.arrive(visitor, group, model.now) == model.make(:arrive(visitor))
+  }
+
+  expect space.leave(0, model.now) == model.make(:leave(0))
+  expect space.set_capacity(:plan, 1, model.now) == model.make(:set_capacity(:plan, 1))
+  while model.inside.first() is some(visitor) {
+    expect space.leave(visitor, model.now) == model.make(:leave(visitor))
   }
 }

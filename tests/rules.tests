@@ -1,5 +1,5 @@
 // Holds random traffic to the spec's promises, judging only by what a caller sees.
-import turns { GroupStatus }
+import turns { GroupStatus, Plan }
 import ./plans { closed_door_limit, wait_limit }
 import ./traffic { Capacities, Run, Step, Timer, Times, random_run }
 
@@ -30,7 +30,7 @@ test "all who don't give up are admitted, once and in order" (seed: u64, timer: 
     match step.call {
       :arrive(visitor) => waiting.add(visitor)
       :leave(visitor) => waiting.swap_remove(visitor)
-      :advance => {}
+      :advance | :set_capacity(_, _) => {}
     }
 
     expect step.admitted.is_sorted()
@@ -51,12 +51,30 @@ test "no capacity is exceeded, and only a full one keeps anybody at an open door
 ) {
   run = random_run(seed, timer, each(Capacities.all))
   for step in run.steps {
-    free_in_all = (run.plan.capacity else Int.max_value()) - step.groups.sum(group => group.inside)
+    free_in_all = (step.capacity else Int.max_value()) - step.groups.sum(group => group.inside)
     for group, status in step.groups {
-      free =
-        min(free_in_all, (run.plan.groups[group].capacity else Int.max_value()) - status.inside)
+      free = min(free_in_all, (step.group_capacities[group] else Int.max_value()) - status.inside)
       expect free >= 0
       if status.is_open and status.waiting > 0 { expect free == 0 }
+    }
+  }
+}
+
+// This goes by what the caller set, and doesn't ask the space.
+test "nobody goes in beyond the number that was last set" (seed: u64, timer: Timer) {
+  run = random_run(seed, timer, each(Capacities.all))
+  var plan = copy run.plan
+  for step in run.steps {
+    match step.call {
+      :set_capacity(:plan, capacity) => plan.capacity = capacity
+      :set_capacity(:group(group), capacity) => plan.groups[group].capacity = capacity
+      :arrive(_) | :leave(_) | :advance => {}
+    }
+
+    for visitor in step.admitted {
+      group = run.group_of[visitor]
+      if plan.groups[group].capacity is some(most) { expect step.groups[group].inside <= most }
+      if plan.capacity is some(most) { expect step.groups.sum(status => status.inside) <= most }
     }
   }
 }
@@ -98,7 +116,7 @@ fn Run.lacks_only_a_place(
   last_exit: Map<Int, MonotonicTime>,
 ) -> Bool {
   own = step.groups[group]
-  if own.waiting == 0 or own.inside == @plan.groups[group].capacity { return false }
+  if own.waiting == 0 or own.inside == step.group_capacities[group] { return false }
   own.is_open or @plan.groups.all(rival => {
     not @conflicts(group, rival.name)
       or (step.groups[rival.name] == GroupStatus { is_open: false, inside: 0, waiting: 0 }
@@ -108,7 +126,7 @@ fn Run.lacks_only_a_place(
 }
 
 test "while a group lacks only a place, no other gets two" (seed: u64, timer: Timer) {
-  run = random_run(seed, timer, each(Capacities.for_plan, Capacities.for_both))
+  run = random_run(seed, timer, each(Capacities.for_plan, Capacities.for_both, Capacities.changing))
   for group in 0..run.plan.groups.size {
     var inside = Set<Int>(), last_exit = Map<Int, MonotonicTime>()
     var served = Set<Int>(), was_lacking = false
@@ -145,21 +163,28 @@ fn Run.longest_stays(self) -> List<Duration> {
   longest
 }
 
-// The longest that any group had waiters with none going in, while its status was one that
-// `counts`.
-fn Run.longest_wait(self, counts: fn(GroupStatus) -> Bool) -> Duration {
-  var longest = 0s
+// Checks each time that a group had waiters with none going in, while its status was one that
+// `counts`. The plan counts as having a capacity only if it had one during that wait.
+fn Run.expect_waits_within(
+  self,
+  limit: fn(Plan<Int>) -> Duration,
+  counts: fn(GroupStatus) -> Bool,
+) {
+  with_capacity = limit(Plan { ..@plan, capacity: 1 })
+  without_capacity = limit(Plan { ..@plan, capacity: none })
   for group in 0..@plan.groups.size {
-    var began: MonotonicTime? = none
+    var began: MonotonicTime? = none, had_capacity = false
     for step in @steps {
-      if began is some(time) { longest = max(longest, step.now - time) }
+      if began is some(time) {
+        expect step.now - time <= if had_capacity { with_capacity } else { without_capacity }
+      }
+
       if @admits(step, group) { began = none }
+      had_capacity = step.capacity is not none or (had_capacity and began is not none)
       status = step.groups[group]
       began = if status.waiting > 0 and counts(status) { began else step.now } else { none }
     }
   }
-
-  longest
 }
 
 test "no wait is longer than the limit for its plan's own times" (seed: u64) {
@@ -170,9 +195,11 @@ test "no wait is longer than the limit for its plan's own times" (seed: u64) {
     for times in Times.all {
       run = random_run(seed +% u64(offset), :prompt, capacities, times)
       stays = run.longest_stays()
-      expect run.longest_wait(_ => true) <= wait_limit(run.plan, group => stays[group])
-      expect run.longest_wait(status => not status.is_open)
-        <= closed_door_limit(run.plan, group => stays[group])
+      run.expect_waits_within(plan => wait_limit(plan, group => stays[group]), _ => true)
+      run.expect_waits_within(
+        plan => closed_door_limit(plan, group => stays[group]),
+        status => not status.is_open,
+      )
     }
   }
 }

@@ -1,6 +1,6 @@
 // Runs random traffic through a Space with a random plan, and records what a caller would see.
 import random { Rng }
-import turns { Clearing, Group, GroupStatus, Plan, Space }
+import turns { Clearing, Group, GroupStatus, Plan, Scope, Space }
 import ./plans
 
 const longest_stay = 6s
@@ -8,7 +8,7 @@ const longest_stay = 6s
 const start = MonotonicTime.distant_past() + 1h
 
 // A group's name is its index in the plan, and a visitor's is its index in `Run.group_of`.
-pub type Call = arrive(Int) | leave(Int) | advance
+pub type Call = arrive(Int) | leave(Int) | advance | set_capacity(Scope<Int>, Int?)
 
 // A call, and how things stood after it.
 pub data Step {
@@ -16,6 +16,8 @@ pub data Step {
   call: Call,
   admitted: List<Int>,
   groups: List<GroupStatus>,
+  group_capacities: List<Int?>,
+  capacity: Int?,
   next_change: MonotonicTime?,
 }
 
@@ -35,8 +37,8 @@ pub table Times | zero_chance: F64 | longest_patience: Duration | longest_cleari
   lopsided      | 0.75             | 1s                         | 7s
 }
 
-// Which capacities a random plan may have.
-pub type Capacities = unlimited | for_groups | for_plan | for_both
+// Which capacities a random plan may have. Those that are `changing` begin as any of the others.
+pub type Capacities = unlimited | for_groups | for_plan | for_both | changing
 
 type Traffic {
   rng: Rng,
@@ -65,6 +67,7 @@ pub fn random_run(seed: u64, timer: Timer, capacities: Capacities, times: Times 
     none
   }
 
+  change_rate = if capacities is :changing { rng.float().powi(2) } else { none }
   var traffic = Traffic { rng, space: Space.new(plan), run: Run { plan }, stays }
   for second in 0..if capacities is :unlimited { 240 } else { 10_000 } {
     if second >= 240 and traffic.is_empty() { break }
@@ -72,6 +75,11 @@ pub fn random_run(seed: u64, timer: Timer, capacities: Capacities, times: Times 
     if timer is :prompt or traffic.rng.chance(0.3) { traffic.make(:advance) }
     for group, rate in rates {
       if second < 120 and traffic.rng.chance(rate) { traffic.add_visitor(group) }
+    }
+
+    if change_rate is some(rate) and traffic.rng.chance(rate) {
+      (scope, capacity) = random_change(edit traffic.rng, plan.groups.size)
+      traffic.make(:set_capacity(scope, capacity))
     }
 
     while traffic.next_to_leave() is some(visitor) {
@@ -89,12 +97,18 @@ fn up_to(edit rng: Rng, longest: Duration, times: Times = :mixed) -> Duration {
 }
 
 pub fn random_plan(edit rng: Rng, times: Times, capacities: Capacities = :unlimited) -> Plan<Int> {
+  kind = if capacities is :changing {
+    Capacities.all[rng.below(Int(capacities))]
+  } else {
+    capacities
+  }
+
   var plan = Plan<Int> { groups: [], clearing: up_to(edit rng, times.longest_clearing, times) }
   for name in 0..2 + rng.below(5) {
     min_turn = up_to(edit rng, 5s, times)
     gap = up_to(edit rng, 4s, times)
     patience = up_to(edit rng, times.longest_patience, times)
-    is_limited = (capacities is :for_groups | :for_both) and rng.chance(0.7)
+    is_limited = (kind is :for_groups | :for_both) and rng.chance(0.7)
     capacity = if is_limited { 1 + rng.below(3) } else { none }
     plan.groups.push(Group { name, min_turn, gap, patience, capacity })
     for other in 0..name {
@@ -108,8 +122,13 @@ pub fn random_plan(edit rng: Rng, times: Times, capacities: Capacities = :unlimi
     }
   }
 
-  if capacities is :for_plan | :for_both { plan.capacity = 1 + rng.below(5) }
+  if kind is :for_plan | :for_both { plan.capacity = 1 + rng.below(5) }
   plan
+}
+
+pub fn random_change(edit rng: Rng, group_count: Int) -> (Scope<Int>, Int?) {
+  scope: Scope<Int> = if rng.chance(0.5) { :plan } else { :group(rng.below(group_count)) }
+  (scope, if rng.chance(0.3) { none } else { 1 + rng.below(5) })
 }
 
 fn Traffic.add_visitor(edit self, group: Int) {
@@ -132,6 +151,7 @@ fn Traffic.make(edit self, call: Call) {
     :arrive(visitor) => @space.arrive(visitor, @run.group_of[visitor], @now)
     :leave(visitor) => @space.leave(visitor, @now)
     :advance => @space.advance(@now)
+    :set_capacity(scope, capacity) => @space.set_capacity(scope, capacity, @now)
   }
 
   for visitor in admitted {
@@ -140,5 +160,13 @@ fn Traffic.make(edit self, call: Call) {
   }
 
   groups = @run.plan.groups.map(group => @space.group_status(group.name) else panic("declared"))
-  @run.steps.push(Step { now: @now, call, admitted, groups, next_change: @space.next_change() })
+  @run.steps.push(Step {
+    now: @now,
+    call,
+    admitted,
+    groups,
+    group_capacities: @run.plan.groups.map(group => @space.capacity(:group(group.name))),
+    capacity: @space.capacity(:plan),
+    next_change: @space.next_change(),
+  })
 }
