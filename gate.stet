@@ -11,7 +11,7 @@ pub module
 must only panic explicitly
 
 import tasks { CancelReason, Notify }
-import ./turns { BadPlan, GroupStatus, Plan, Refusal, Space }
+import ./turns { BadPlan, CapacityRefusal, GroupStatus, Plan, Refusal, Scope, Space }
 
 // Keeps the state of every gate that's made under it. Provide it once, around all the tasks and
 // cores that share a gate.
@@ -127,6 +127,24 @@ pub fn Gate.group_status(self, name: Name) -> GroupStatus? uses Gates {
   Gates.group_status(@key, group) else panic(wrong_table)
 }
 
+// Sets one of this gate's capacities, where none is no limit, and wakes those who may now go in.
+// If more than that are inside, they stay, and the capacity comes down as they leave. It never
+// waits, so any task may call it, even from inside a turn.
+pub fn Gate.set_capacity(self, scope: Scope<Name>, capacity: Int?) fails CapacityRefusal
+    uses Gates, Clock, tasks {
+  indexed = scope.by_index(@names) else fail :unknown_group
+  if not Gates.has(@key) { panic(wrong_table) }
+  Gates.set_capacity(@key, indexed, capacity)
+}
+
+// What a capacity now is, or none for no limit. That's more than it was set to for as long as more
+// are still inside.
+pub fn Gate.capacity(self, scope: Scope<Name>) -> Int? fails CapacityRefusal uses Gates {
+  indexed = scope.by_index(@names) else fail :unknown_group
+  if not Gates.has(@key) { panic(wrong_table) }
+  Gates.capacity(@key, indexed)
+}
+
 const wrong_table = "a gate can only be used under the Gates that it was made under"
 
 fn fail_as_canceled() -> never fails CancelReason {
@@ -197,6 +215,22 @@ internal fn GateTable.leave(edit self, gate: Notify, visitor: Notify) uses Clock
 
 internal fn GateTable.group_status(self, gate: Notify, group: Int) -> GroupStatus? {
   (try @rooms.get(gate)).space.group_status(group)
+}
+
+internal fn GateTable.has(self, gate: Notify) -> Bool { @rooms.has(gate) }
+
+internal fn GateTable.set_capacity(edit self, gate: Notify, scope: Scope<Int>, capacity: Int?)
+    fails CapacityRefusal uses Clock, tasks {
+  edit room = @rooms.get(gate) else panic("the caller has checked, and no gate is ever removed")
+  room.alarm = none
+  admitted = room.space.set_capacity(scope, capacity, Clock.monotonic())
+  room.wake(admitted)
+}
+
+internal fn GateTable.capacity(self, gate: Notify, scope: Scope<Int>) -> Int?
+    fails CapacityRefusal {
+  room = @rooms.get(gate) else panic("the caller has checked, and no gate is ever removed")
+  room.space.capacity(scope)
 }
 
 // Moves the doors that are due, and returns when the next one will be.

@@ -365,6 +365,68 @@ test "a place goes to the next waiter if the first is canceled, before or just a
   expect is_deserted(gate)
 }
 
+test "a change wakes those that it admits, from inside a turn or outside, and at that gate only" {
+  sim.set_max_delay(0ms)
+  var one_reader = copy plan
+  one_reader.groups[0].capacity = 1
+  gate = Gate.new(one_reader)
+  other = Gate.new(one_reader)
+  is_from_inside = each(false, true)
+  start = Clock.monotonic()
+  _ = tasks.all(
+    () => gate.with_turn(:reading, () => {
+      _ = tasks.sleep(4s)
+      if is_from_inside { gate.set_capacity(:group(:reading), 2) }
+      expect Clock.monotonic() - start == 4s
+      _ = tasks.sleep(6s)
+    }),
+    () => {
+      _ = tasks.sleep(1s)
+      expect gate.with_turn(:reading, () => Clock.monotonic() - start) == 4s
+    },
+    () => {
+      _ = tasks.sleep(4s)
+      if not is_from_inside { gate.set_capacity(:group(:reading), 2) }
+    },
+  )
+
+  expect gate.capacity(:group(:reading)) == 2 and other.capacity(:group(:reading)) == 1
+  expect gate.capacity(:group(:writing)) is none and gate.capacity(:plan) is none
+}
+
+test "a change to fewer than are inside doesn't wait for them, even if its caller is one" {
+  gate = new_gate()
+  gate.with_turn(:reading, () => {
+    gate.with_turn(:writing, () => {
+      gate.set_capacity(:plan, 1)
+      expect gate.capacity(:plan) == 2
+    })
+
+    expect gate.capacity(:plan) == 1
+    expect gate.with_turn(:writing, 1m, () => {}) fails CancelReason.timed_out
+  })
+}
+
+test "a task that has been canceled can still make a change" {
+  gate = new_gate()
+  canceled_after(1s, () => {
+    _ = tasks.sleep(forever)
+    gate.set_capacity(:plan, 7)
+  })
+
+  expect gate.capacity(:plan) == 7
+}
+
+test "a gate says why it refuses a change" {
+  gate = Gate.new(Plan { ..plan, groups: plan.groups[..2] })
+  expect gate.set_capacity(:group(:maintenance), each(0, 1)) fails :unknown_group
+  expect gate.capacity(:group(:maintenance)) fails :unknown_group
+
+  scope: Scope<Mode> = each(:plan, :group(:writing))
+  expect gate.set_capacity(scope, each(0, -1)) fails :capacity_below_one
+  expect gate.capacity(scope) is none
+}
+
 test "gates are independent" {
   first = new_gate()
   second = new_gate()
@@ -390,6 +452,15 @@ test "a gate neither admits anyone nor gives a status under another table" {
   with Gates = GateTable.new() {
     expect tasks.isolated(() => gate.group_status(:reading)) fails tasks.StopReport { .. }
     expect tasks.isolated(() => gate.with_turn(:reading, () => 7)) fails tasks.StopReport { .. }
+  }
+}
+
+test "a gate neither sets nor gives a capacity under another table" {
+  gate = new_gate()
+  sim.allow_panics(2)
+  with Gates = GateTable.new() {
+    expect tasks.isolated(() => gate.set_capacity(:plan, 1)) fails tasks.StopReport { .. }
+    expect tasks.isolated(() => gate.capacity(:plan)) fails tasks.StopReport { .. }
   }
 }
 

@@ -154,6 +154,32 @@ test "a chance at the last place is lost if no waiter runs until an earlier grou
   )
 }
 
+// Group 2 has cleared at 3 s, while one of group 1 is inside.
+test "a chance at the last place is lost if no waiter runs until a change takes it away" {
+  sim.set_max_delay(0ms)
+  gate = Gate.new(Plan {
+    groups: [0, 1, 2].map(name => Group<Int> { name, patience: 0s }),
+    compatible: [(0, 1), (1, 2)],
+    clearing: 3s,
+    capacity: 2,
+  })
+
+  gate.with_turn(0, () => {})
+  is_held = each(false, true)
+  _ = tasks.all(
+    () => gate.with_turn(1, () => {
+      _ = tasks.sleep(2900ms)
+      if is_held { sim.block_core(200ms) } else { _ = tasks.sleep(200ms) }
+      gate.set_capacity(:plan, 1)
+      _ = tasks.sleep(1m)
+    }),
+    () => {
+      has_entered = gate.with_turn(2, 5s, () => true) catch tasks.CancelReason.timed_out { false }
+      expect has_entered != is_held
+    },
+  )
+}
+
 const stuck_group = -1
 const stuck_groups_rival = -2
 
