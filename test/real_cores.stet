@@ -57,7 +57,7 @@ fn Register.exit(edit self, side: Side, now: MonotonicTime) {
 
 fn Register.summary(self) -> (Int, Int) { (@entries, @violations) }
 
-fn visit_patiently(gate: Gate<Side>, side: Side, work: fn()) {
+fn visit_patiently<E>(gate: Gate<Side>, side: Side, work: fn() fails E) {
   start = Clock.monotonic()
   gate.with_turn(side, 30s, work)
 
@@ -132,23 +132,32 @@ fn stay(side: Side) {
   Witness.exit(side, Clock.monotonic())
 }
 
-// Each round has a patient visit, and then one that's quick to give up.
-fn keep_visiting(gate: Gate<Side>, side: Side) {
-  for _ in 0..rounds {
-    visit_patiently(gate, side, () => stay(side))
+// Each round has a patient visit, and then one that's quick to give up. No change goes above
+// `small_plan`'s capacities.
+fn keep_visiting(gate: Gate<Side>, side: Side, makes_changes: Bool) {
+  for round in 0..rounds {
+    visit_patiently(gate, side, () => {
+      if makes_changes { gate.set_capacity(:plan, 1 + round % 5) }
+      stay(side)
+    })
+
+    if makes_changes { gate.set_capacity(:group(side), 1 + round % 3) }
     gate.with_turn(side, 10us, () => {}) catch CancelReason(_) {}
   }
 }
 
 // Returns whether every patient visit was made, and within the rules.
-fn survives_rush(rules: Plan<Side>) -> Bool {
+fn survives_rush(rules: Plan<Side>, makes_changes: Bool = false) -> Bool {
   with Witness = Register {
     most_of_a_side: rules.groups[0].capacity,
     most_in_all: rules.capacity,
   } {
     gate = Gate.new(rules)
     cores.each(core_count, _ => {
-      tasks.each_index(tasks_per_core, task => keep_visiting(gate, Side.all[task % Side.all.size]))
+      tasks.each_index(
+        tasks_per_core,
+        task => keep_visiting(gate, Side.all[task % Side.all.size], makes_changes),
+      )
     })
 
     (entries, violations) = Witness.summary()
@@ -171,6 +180,12 @@ fn main() -> u8 {
       }
     }
 
-    if survives_rush(plan) and survives_rush(small_plan) { 0 } else { 1 }
+    if survives_rush(plan)
+        and survives_rush(small_plan)
+        and survives_rush(small_plan, makes_changes: true) {
+      0
+    } else {
+      1
+    }
   }
 }

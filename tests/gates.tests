@@ -1,12 +1,13 @@
 // Sends the same random callers to a Gate, as tasks, and to a Space whose timer is on time. Each
-// group has its own times, and many pairs have their own clearing time. Some plans have capacities.
+// group has its own times, and many pairs have their own clearing time. Some plans have capacities,
+// which may change.
 import cores
 import random { Rng }
 import sim
 import tasks { CancelReason }
-import turns { GroupStatus, Plan, Space }
+import turns { GroupStatus, Plan, Scope, Space }
 import turns/gate { Gate, GateTable, Gates, Pass }
-import ./traffic { Capacities, Times, random_plan }
+import ./traffic { Capacities, Times, random_change, random_plan }
 
 with Gates = GateTable.new()
 
@@ -32,15 +33,18 @@ data Helper { begins: Duration, works: Duration, depth: Int, timeout: Duration, 
 
 data Broke {}
 
+data Change { time: Duration, scope: Scope<Int>, capacity: Int? }
+
 // Times are from the start. `groups` is how things stood just before the caller left.
 type Outcome = stayed(Stay) | gave_up(Duration, CancelReason)
 
 data Stay { entered: Duration, left: Duration, groups: List<GroupStatus> }
 
-// A plan's times are whole ticks, and each arrival and departure adds a different power of two in
-// milliseconds, which is as fine as a task's timer goes. So no two happen at once, and the order in
-// which tasks run decides nothing.
-const tick = 5m
+// A plan's times are whole ticks, and each arrival, departure and change adds a different power of
+// two in milliseconds, which is as fine as a task's timer goes. So no two happen at once, and the
+// order in which tasks run decides nothing.
+const tick = 80m
+const caller_count = 9
 
 fn plan_in_ticks(edit rng: Rng, times: Times, capacities: Capacities) -> Plan<Int> {
   var plan = random_plan(edit rng, times, capacities)
@@ -56,7 +60,7 @@ fn plan_in_ticks(edit rng: Rng, times: Times, capacities: Capacities) -> Plan<In
 }
 
 fn random_callers(edit rng: Rng, group_count: Int) -> List<Caller> {
-  List.filled_by(9, index => {
+  List.filled_by(caller_count, index => {
     arrival_mark = 4.pow(index) * 1ms
     departure_mark = 2 * arrival_mark
     Caller {
@@ -66,6 +70,15 @@ fn random_callers(edit rng: Rng, group_count: Int) -> List<Caller> {
       limit: Limit.all[rng.below(Limit.all.size)],
       allows: (if rng.chance(0.5) { 1000 } else { rng.below(8) }) * tick + departure_mark,
     }
+  })
+}
+
+fn random_changes(edit rng: Rng, group_count: Int, capacities: Capacities) -> List<Change> {
+  if capacities is not :changing { return [] }
+  List.filled_by(4, index => {
+    mark = 4.pow(caller_count) * 2.pow(index) * 1ms
+    (scope, capacity) = random_change(edit rng, group_count)
+    Change { time: rng.below(20) * tick + mark, scope, capacity }
   })
 }
 
@@ -86,17 +99,22 @@ fn Caller.departure(self, entered: Duration?) -> Duration {
   if @limit.ends_stay { min(entry + @stays, limit) } else { entry + @stays }
 }
 
-fn outcomes_at_space(plan: Plan<Int>, callers: [Caller]) -> List<Outcome> {
+fn outcomes_at_space(plan: Plan<Int>, callers: [Caller], changes: [Change]) -> List<Outcome> {
   start = Clock.monotonic()
   var space = Space<Int, Int>.new(plan)
   var entered = Map<Int, Duration>(), outcomes = Map<Int, Outcome>()
+  var changes_left = changes.sorted_by(change => change.time)
 
   // When each caller that hasn't left will next make a call.
   var due = Map.of_pairs(List.filled_by(callers.size, index => (index, callers[index].arrives)))
   while due.keys().min_by(index => due[index]) is some(index) {
     caller = callers[index]
-    time = min(due[index], space.next_change().map(alarm => alarm - start) else forever)
-    admitted = if time < due[index] {
+    alarm = space.next_change().map(next => next - start) else forever
+    time = min(min(due[index], alarm), changes_left.first()?.time else forever)
+    admitted = if changes_left.first()?.time == time {
+      change = changes_left.remove(0)
+      space.set_capacity(change.scope, change.capacity, start + time)
+    } else if time < due[index] {
       space.advance(start + time)
     } else if space.status(index) is :absent {
       due[index] = caller.departure(none)
@@ -202,21 +220,27 @@ fn nested_entry(
   })
 }
 
-fn expect_same_outcomes(plan: Plan<Int>, callers: [Caller]) {
+fn expect_same_outcomes(plan: Plan<Int>, callers: [Caller], changes: [Change]) {
   sim.set_max_delay(0ms)
-  expected = outcomes_at_space(plan, callers)
+  expected = outcomes_at_space(plan, callers, changes)
 
   gate = Gate.new(plan)
   is_on_cores = each(false, true)
   simulate(only: [], () => {
     start = Clock.monotonic()
-    if is_on_cores {
-      cores.each(callers.size, index => {
-        expect outcome_at_gate(gate, plan, callers[index], start) == expected[index]
-      })
-    } else {
-      expect tasks.map(callers, caller => outcome_at_gate(gate, plan, caller, start)) == expected
-    }
+    _ = tasks.all(
+      () => if is_on_cores {
+        cores.each(callers.size, index => {
+          expect outcome_at_gate(gate, plan, callers[index], start) == expected[index]
+        })
+      } else {
+        expect tasks.map(callers, caller => outcome_at_gate(gate, plan, caller, start)) == expected
+      },
+      () => tasks.map(changes, change => {
+        _ = tasks.sleep(change.time)
+        gate.set_capacity(change.scope, change.capacity)
+      }),
+    )
   })
 
   for group in plan.groups {
@@ -226,8 +250,10 @@ fn expect_same_outcomes(plan: Plan<Int>, callers: [Caller]) {
 
 test "tasks go in and give up at a gate just when they would at a Space" (seed: u64, times: Times) {
   var rng = random.new(seed)
-  plan = plan_in_ticks(edit rng, times, each(Capacities.all))
-  expect_same_outcomes(plan, random_callers(edit rng, plan.groups.size))
+  capacities = each(Capacities.all)
+  plan = plan_in_ticks(edit rng, times, capacities)
+  callers = random_callers(edit rng, plan.groups.size)
+  expect_same_outcomes(plan, callers, random_changes(edit rng, plan.groups.size, capacities))
 }
 
 // The Space is never told of the helpers.
@@ -236,11 +262,12 @@ test "calls from inside a turn never wait, and change nobody's times or counts" 
   times: Times,
 ) {
   var rng = random.new(seed)
-  plan = plan_in_ticks(edit rng, times, each(Capacities.all))
+  capacities = each(Capacities.all)
+  plan = plan_in_ticks(edit rng, times, capacities)
   var callers = random_callers(edit rng, plan.groups.size)
   for edit caller in callers {
     caller.helpers = List.filled_by(rng.below(4), _ => random_helper(edit rng, caller.stays))
   }
 
-  expect_same_outcomes(plan, callers)
+  expect_same_outcomes(plan, callers, random_changes(edit rng, plan.groups.size, capacities))
 }
