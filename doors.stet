@@ -52,11 +52,8 @@ internal type Doors {
     }
   }
 
-  // There are never more inside than a group's capacity, or the plan's.
-  claim every group, door in @doors {
-    door.inside >= 0 and fits(door.inside, @layout.group_capacities[group])
-  }
-  claim @inside == @doors.sum(door => door.inside) and fits(@inside, @layout.capacity)
+  claim every door in @doors { door.inside >= 0 }
+  claim @inside == @doors.sum(door => door.inside)
 
   claim every door in @doors {
     match door.phase {
@@ -123,6 +120,8 @@ internal fn Doors.capacity(self, scope: Scope<Int>) -> Int? {
 internal fn Doors.set_capacity(edit self, scope: Scope<Int>, capacity: Int?) {
   require if scope is :group(group) { 0 <= group < @doors.size }
   require has_room(capacity, 0)
+
+  claim @has_same_doors(old self) and @now == old @now and @has_noted_call_since(old self)
 
   @layout.set_capacity(scope, capacity)
 }
@@ -240,6 +239,7 @@ internal fn Doors.settle(edit self) {
   claim @has_only_admitted_since(old self) and @has_kept_turns_since(old self)
   claim every group in 0..@doors.size { @has_timed_turn_since(group, old self) }
   claim @has_shared_places_since(old self)
+  claim @has_kept_to_capacities_since(old self)
 
   @close_due_doors()
   spec drained = self
@@ -313,6 +313,7 @@ fn Doors.fill_places(edit self) {
   claim terminates
   claim every group in 0..@doors.size { not @may_enter(group) }
   claim @has_only_filled_since(old self) and @has_shared_places_since(old self)
+  claim @has_kept_to_capacities_since(old self)
 
   // Most calls have nobody to let in, and needn't pay for the lists below.
   if @doors.all(door => door.waiting == 0) { return }
@@ -321,7 +322,7 @@ fn Doors.fill_places(edit self) {
   var kept_out = @kept_out(), checked = List.filled(@doors.size, 0)
   while @next_to_enter(kept_out, edit checked) is some(group) {
     decreases @doors.sum(door => door.waiting)
-    invariant @has_only_filled_since(old self)
+    invariant @has_only_filled_since(old self) and @has_kept_to_capacities_since(old self)
     invariant @keeps_out(kept_out) and @has_checked(checked)
     invariant @has_shared_places_since(old self)
 
@@ -344,7 +345,7 @@ fn Doors.fill_places(edit self) {
       decreases @doors.sum(door => door.waiting) + round.size
       invariant every other in round { 0 <= other < @doors.size }
       invariant @doors.sum(door => door.waiting) <= waiters
-      invariant @has_only_filled_since(old self)
+      invariant @has_only_filled_since(old self) and @has_kept_to_capacities_since(old self)
       invariant @keeps_out(kept_out) and @has_checked(checked)
 
       if not (@is_open(next) and @has_place_for_waiter(next)) { continue }
@@ -537,6 +538,13 @@ spec fn is_due(deadline: MonotonicTime, time: MonotonicTime) -> Bool {
 
 spec fn fits(count: Int, capacity: Int?) -> Bool {
   if capacity is some(most) { count <= most } else { true }
+}
+
+// Wherever more are inside than before, they're within the number that was last set.
+internal spec fn Doors.has_kept_to_capacities_since(self, before: Doors) -> Bool {
+  (@inside <= before.inside or fits(@inside, @layout.capacity)) and every group, door in @doors {
+    door.inside <= before.inside_count(group) or fits(door.inside, @layout.group_capacities[group])
+  }
 }
 
 internal spec fn Doors.is_in_line(self, group: Int) -> Bool { @doors[group].phase is :waiting(_) }
@@ -732,10 +740,10 @@ spec fn Doors.has_timed_turn_since(self, group: Int, before: Doors) -> Bool {
   @times_turn(group, @has_gone_in(group, before), before)
 }
 
-// A call has told the doors of its time, and of any visitor that has come or gone. They have yet to
-// settle.
+// A call has told the doors of its time, and of any visitor that has come or gone, or capacity that
+// has been set. They have yet to settle.
 spec fn Doors.has_noted_call_since(self, before: Doors) -> Bool {
-  @layout == before.layout
+  @layout.has_same_times(before.layout)
     and @next_position >= before.next_position
     and @has_kept_line_since(before)
     and @remembers_turns_since(before)

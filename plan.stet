@@ -129,7 +129,9 @@ internal fn Scope.by_index(self, names: Set<Name>) -> Scope<Int>? {
 // Returns the groups' names, each at its group's index, and the layout.
 internal fn Plan.check(self) -> (Set<Name>, Layout) fails BadPlan {
   claim succeeds == @is_valid()
-  claim if succeeds { @is_laid_out_as(result.0, result.1) }
+  claim if succeeds {
+    @is_laid_out_as(result.0, result.1) and @has_capacities_of(result.1)
+  }
 
   var names = Set<Name>()
   for at, group in @groups {
@@ -256,19 +258,16 @@ internal spec fn Plan.gives_clearing(self, from: Name, to: Name, time: Duration)
   }) and (time == @clearing or any own in @clearings { own.from == from and own.to == to })
 }
 
-// The layout has just the plan's groups, with the times, capacities and conflicts that were
-// declared.
+// The layout has just the plan's groups, with the times and conflicts that were declared.
 internal spec fn Plan.is_laid_out_as(self, names: Set<Name>, layout: Layout) -> Bool {
   names.size == @groups.size
     and layout.timings.size == @groups.size
-    and layout.capacity == @capacity
     and (every index, group in @groups {
       timing = layout.timings[index]
       names.position(group.name) == index
         and timing.min_turn == group.min_turn
         and timing.gap == group.gap
         and timing.patience == group.patience
-        and layout.group_capacities[index] == group.capacity
     })
     and every a, from in @groups {
       every b, to in @groups {
@@ -276,6 +275,17 @@ internal spec fn Plan.is_laid_out_as(self, names: Set<Name>, layout: Layout) -> 
           and if layout.clearing(a, b) is some(time) { @gives_clearing(from.name, to.name, time) }
       }
     }
+}
+
+internal spec fn Plan.has_capacities_of(self, layout: Layout) -> Bool {
+  layout.capacity == @capacity
+    and layout.timings.size == @groups.size
+    and every index, group in @groups { layout.group_capacities[index] == group.capacity }
+}
+
+// They differ at most in their capacities.
+internal spec fn Layout.has_same_times(self, other: Layout) -> Bool {
+  @timings == other.timings and @clearings == other.clearings
 }
 
 // Whether no minimum turn, gap or clearing time is longer than this.

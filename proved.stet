@@ -2,24 +2,40 @@
 // the user wrote, and of any calls at any times.
 
 import ./doors { Turn }
-import ./turns { Group, Plan, Space, changes_when_empty }
+import ./turns { Group, Plan, Scope, Space, changes_when_empty, has_capacity_if_lacking }
 
 // Groups are named by Texts here, and visitors by Ints.
 pub type Call =
   | arrive(Int, Text, MonotonicTime)
   | leave(Int, MonotonicTime)
   | advance(MonotonicTime)
+  | set_capacity(Scope<Text>, Int?, MonotonicTime)
 
 // Returns those who were admitted, which is nobody if the call was refused.
 fn make(edit space: Space<Text, Int>, call: Call) -> List<Int> {
   claim is_step(old space, space, result) and space.has_noted_exits_since(old space)
   claim space.times_turns(result, old space) and space.times_waits(result, old space)
   claim space.keeps_arrivals(old space)
+  claim space.has_kept_to_capacities_since(old space)
+
+  // Only a change that's accepted sets a capacity, and only the one that it names.
+  claim every scope: Scope<Text> {
+    space.last_set(scope)
+      == if call is :set_capacity(named, capacity, _)
+          and named == scope
+          and space.has_scope(scope)
+          and (capacity else 1) >= 1 {
+            capacity
+          } else {
+            (old space).last_set(scope)
+          }
+  }
 
   match call {
     :arrive(visitor, name, now) => space.arrive(visitor, name, now) catch _ { [] }
     :leave(visitor, now) => space.leave(visitor, now) catch _ { [] }
     :advance(now) => space.advance(now)
+    :set_capacity(scope, capacity, now) => space.set_capacity(scope, capacity, now) catch _ { [] }
   }
 }
 
@@ -365,16 +381,78 @@ proof fn entry_keeps_door_open(
 }
 
 spec fn is_full(plan: Plan<Text>, space: Space<Text, Int>, group: Group<Text>) -> Bool {
-  (group.capacity is some(own) and space.inside_count(group.name) == own)
-    or (plan.capacity is some(most) and space.inside_of_all(plan) == most)
+  (space.capacity_now(:group(group.name)) is some(own) and space.inside_count(group.name) == own)
+    or (space.capacity_now(:plan) is some(most) and space.inside_of_all(plan) == most)
 }
 
 // There are never more inside than a group's capacity, or the plan's.
 pub proof fn never_overfull(plan: Plan<Text>, space: Space<Text, Int>, group: Group<Text>) {
   require space.follows(plan) and plan.groups.has(group)
 
-  claim if group.capacity is some(most) { space.inside_count(group.name) <= most }
-  claim if plan.capacity is some(most) { space.inside_of_all(plan) <= most }
+  claim if space.capacity_now(:group(group.name)) is some(most) {
+    space.inside_count(group.name) <= most
+  }
+
+  claim if space.capacity_now(:plan) is some(most) { space.inside_of_all(plan) <= most }
+}
+
+spec fn inside_of(plan: Plan<Text>, space: Space<Text, Int>, scope: Scope<Text>) -> Int {
+  match scope {
+    :plan => space.inside_of_all(plan)
+    :group(name) => space.inside_count(name)
+  }
+}
+
+// `never_overfull` would say nothing if a capacity could grow to fit. It's the number that was last
+// set, unless more than that were inside before the call and still are.
+pub fn keeps_to_number_set(
+  plan: Plan<Text>,
+  edit space: Space<Text, Int>,
+  scope: Scope<Text>,
+  call: Call,
+) {
+  proved require space.follows(plan)
+
+  claim if space.last_set(scope) is some(most) {
+    space.capacity_now(scope) is some(capacity)
+      and capacity == max(most, inside_of(plan, space, scope))
+      and capacity <= max(most, inside_of(plan, old space, scope))
+  } else {
+    space.capacity_now(scope) is none
+  }
+
+  _ = make(edit space, call)
+}
+
+// A capacity that's never changed stays as the plan gave it, and there are never more inside.
+pub fn keeps_to_plan(
+  plan: Plan<Text>,
+  scope: Scope<Text>,
+  most: Int,
+  calls: [Call],
+) -> Space<Text, Int> {
+  proved require match scope {
+    :plan => plan.capacity == most
+    :group(name) => any group in plan.groups { group.name == name and group.capacity == most }
+  }
+
+  proved require every call in calls {
+    if call is :set_capacity(named, _, _) { named != scope }
+  }
+
+  claim if succeeds {
+    result.capacity_now(scope) == most and inside_of(plan, result, scope) <= most
+  }
+
+  var space = Space<Text, Int>.new(plan)
+  for call in calls {
+    invariant space.follows(plan) and space.last_set(scope) == most
+    invariant space.capacity_now(scope) == most
+
+    _ = make(edit space, call)
+  }
+
+  space
 }
 
 // Nobody waits at an open door while there's a place that they could use.
@@ -418,7 +496,7 @@ pub fn one_place_per_wait(
   other: Text,
   calls: [Call],
 ) -> ProofOnly<Bool> {
-  proved require space.follows(plan) and plan.capacity is not none
+  proved require space.follows(plan)
 
   claim result
 
@@ -448,7 +526,7 @@ proof fn other_after_step(
   group: Text,
   other: Text,
 ) {
-  require before.follows(plan) and plan.capacity is not none and is_step(before, after, admitted)
+  require before.follows(plan) and is_step(before, after, admitted)
 
   spec has_had_place = has_waiters(before, group) and before.yields_to(other, group)
   spec places = after.count_in(admitted, other) + if has_had_place { 1 } else { 0 }
@@ -456,6 +534,8 @@ proof fn other_after_step(
   claim if after.lacks_only_a_place(group) and not after.has_any_of(admitted, group) {
     has_waiters(after, group) and (places == 0 or (places == 1 and after.yields_to(other, group)))
   }
+
+  has_capacity_if_lacking(after, group)
 }
 
 // `next_change` is never early, late or missing. From that time on, `advance` admits somebody or

@@ -7,7 +7,10 @@ pub module
 
 must only panic explicitly
 
-import ./doors { Doors, Turn, call_keeps_rules, call_shares_places, moves_when_empty }
+import ./doors {
+  Doors, Turn, call_keeps_rules, call_shares_places, lacks_a_place_only_if_limited,
+  moves_when_empty,
+}
 import ./plan { Layout, has_room }
 import ./visitors { Visitors }
 
@@ -65,10 +68,12 @@ pub type Space<Name: Key + Copy + Owned, Visitor: Key + Copy + Owned> {
   }
 
   claim every method { @doors.has_kept_line_since(old @doors) }
+  claim every method { @doors.has_kept_to_capacities_since(old @doors) }
 
 pub fn Space.new(plan: Plan<Name>) -> Space<Name, Visitor> fails BadPlan {
   claim succeeds == plan.is_valid()
   claim if succeeds { result.follows(plan) and result.is_unused() }
+  claim if succeeds { result.has_capacities_of(plan) }
 
   (names, layout) = plan.check()
   Space.with_layout(names, layout)
@@ -204,18 +209,60 @@ pub fn Space.set_capacity(
   capacity: Int?,
   now: MonotonicTime,
 ) -> List<Visitor> fails CapacityRefusal {
+  claim if not @has_scope(scope) {
+    fails :unknown_group
+  } else if capacity is some(most) and most < 1 {
+    fails :capacity_below_one
+  } else {
+    succeeds
+  }
+
+  claim if fails { identical(self, old self) }
+  claim if succeeds { @now() == max((old self).now(), now) }
+  claim if succeeds {
+    every other: Scope<Name> {
+      @last_set(other) == if other == scope { capacity } else { (old self).last_set(other) }
+    }
+  }
+
+  // A change isn't an exit.
+  claim every group in 0..@names.size { @doors.last_exit(group) == (old @doors).last_exit(group) }
+
+  claim if succeeds { @reports(result, old self, none) }
+  claim if succeeds {
+    @keeps_turns(result, old self) and @repeats_no_turn(result, old self)
+  }
+
+  claim if succeeds {
+    @times_turns(result, old self) and @times_waits(result, old self)
+  }
+
+  claim if succeeds { @shares_places(result, old self) }
+
   indexed = scope.by_index(@names) else fail :unknown_group
   if not has_room(capacity, 0) { fail :capacity_below_one }
 
   @doors.set_time(now)
   @doors.set_capacity(indexed, capacity)
+  spec noted = @doors
+  prove counts_agree(noted, @visitors)
   @doors.settle()
-  @visitors.admit(@doors)
+  proof call_keeps_rules(old @doors, noted, @doors)
+  admitted = @visitors.admit(@doors)
+  prove every other in 0..@names.size {
+    @visitors.has_any_of(admitted, other) == @doors.has_gone_in(other, noted)
+  }
+
+  prove @shares_places(admitted, old self) by { call_shares_places(old @doors, noted, @doors) }
+  admitted
 }
 
 // What a capacity now is, or none for no limit. That's more than it was set to for as long as more
 // are still inside.
 pub fn Space.capacity(self, scope: Scope<Name>) -> Int? fails CapacityRefusal {
+  claim succeeds == @has_scope(scope)
+  claim if succeeds { result == @capacity_now(scope) }
+
   @doors.capacity(scope.by_index(@names) else fail :unknown_group)
 }
 
@@ -256,6 +303,22 @@ spec fn counts_agree<Visitor: Key + Copy + Owned>(
 
 internal spec fn Space.follows(self, plan: Plan<Name>) -> Bool {
   plan.is_laid_out_as(@names, @doors.layout)
+}
+
+internal spec fn Space.has_capacities_of(self, plan: Plan<Name>) -> Bool {
+  plan.has_capacities_of(@doors.layout)
+}
+
+internal spec fn Space.has_scope(self, scope: Scope<Name>) -> Bool {
+  if scope is :group(name) { @names.has(name) } else { true }
+}
+
+internal spec fn Space.last_set(self, scope: Scope<Name>) -> Int? {
+  @doors.layout.last_set(try scope.by_index(@names))
+}
+
+internal spec fn Space.capacity_now(self, scope: Scope<Name>) -> Int? {
+  @doors.capacity(try scope.by_index(@names))
 }
 
 internal spec fn Space.is_unused(self) -> Bool {
@@ -323,8 +386,13 @@ internal spec fn Space.has_noted_exits_since(self, before: Space<Name, Visitor>)
   @now() >= before.now() and @doors.has_noted_exits_since(before.doors)
 }
 
+internal spec fn Space.has_kept_to_capacities_since(self, before: Space<Name, Visitor>) -> Bool {
+  @doors.has_kept_to_capacities_since(before.doors)
+}
+
+// Their capacities may differ.
 internal spec fn Space.has_same_plan(self, other: Space<Name, Visitor>) -> Bool {
-  identical(@names, other.names) and @doors.layout == other.doors.layout
+  identical(@names, other.names) and @doors.layout.has_same_times(other.doors.layout)
 }
 
 // A turn begins only by admitting somebody. Every turn, even one that began in this call, is still
@@ -460,6 +528,12 @@ internal proof fn changes_when_empty(
   claim space.is_due_to_change(space.now() + longest)
 
   if space.names.position(name) is some(group) { moves_when_empty(space.doors, group, longest) }
+}
+
+internal proof fn has_capacity_if_lacking(space: Space<Text, Int>, name: Text) {
+  claim if space.lacks_only_a_place(name) { space.last_set(:plan) is not none }
+
+  if space.names.position(name) is some(group) { lacks_a_place_only_if_limited(space.doors, group) }
 }
 
 internal spec fn Space.inside_count(self, name: Name) -> Int { @group_status(name)?.inside else 0 }

@@ -265,3 +265,9 @@ internal proof fn call_shares_places(before: Doors, noted: Doors, after: Doors) 
     }
   }
 }
+
+internal proof fn lacks_a_place_only_if_limited(doors: Doors, group: Int) {
+  require doors.is_settled() and 0 <= group < doors.doors.size
+
+  claim if doors.lacks_only_a_place(group) { doors.layout.capacity is not none }
+}
