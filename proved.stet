@@ -455,6 +455,23 @@ pub fn keeps_to_plan(
   space
 }
 
+// Setting a capacity to what it was last set to does only what letting time pass would do.
+pub fn same_capacity_only_advances(
+  edit space: Space<Text, Int>,
+  scope: Scope<Text>,
+  capacity: Int?,
+  now: MonotonicTime,
+) -> ProofOnly<Bool> {
+  proved require space.has_scope(scope) and capacity == space.last_set(scope)
+
+  claim succeeds and result
+
+  var twin = copy space
+  admitted = space.set_capacity(scope, capacity, now)
+  admitted_by_twin = twin.advance(now)
+  proof_only(admitted == admitted_by_twin and identical(space, twin))
+}
+
 // Nobody waits at an open door while there's a place that they could use.
 pub proof fn uses_every_place(plan: Plan<Text>, space: Space<Text, Int>, group: Group<Text>) {
   require space.follows(plan) and plan.groups.has(group)
