@@ -1,5 +1,5 @@
 # turns
-A Stet package that admits visitors to a shared space which only compatible groups may occupy together, such as a one-lane bridge, a test rig or a database with a maintenance mode. It extends a group's turn while its visitors keep coming, closes the door when others have waited enough, lets the occupants drain, waits out a clearing time, and opens for the next compatible set. It can also limit how many are inside.
+A Stet package that admits visitors to a shared space which only compatible groups may occupy together, such as a one-lane bridge, a test rig or a database with a maintenance mode. It extends a group's turn while its visitors keep coming, closes the door when others have waited enough, lets the occupants drain, waits out a clearing time, and opens for the next compatible set. It can also limit how many are inside, and that limit can change while it runs.
 
 Add it to your project with `stet add PATH_TO_THIS_FOLDER local/turns`. There are two ways to use it, and examples/ has a demo of each.
 
@@ -32,7 +32,7 @@ fn main() {
 
 Put the one `with Gates` around all the tasks and cores that share a gate. A gate's memory is only freed when that block ends. In package.stet, write `may use Clock, tasks` below the package's entry.
 
-A gate has no task of its own, so one of its waiters keeps time for the rest. If that one's core is busy, a task on another core opens its own door, late by at most a quarter of its wait or 10 ms. It doesn't run out its `timeout` at a door that's due. But a chance to pass a rival by joining another group's turn is lost if no waiter runs until that turn is over. So is a chance at the plan's last place, if none runs until a group that has waited for longer can use it.
+A gate has no task of its own, so one of its waiters keeps time for the rest. If that one's core is busy, a task on another core opens its own door, late by at most a quarter of its wait or 10 ms. It doesn't run out its `timeout` at a door that's due. But a chance to pass a rival by joining another group's turn is lost if no waiter runs until that turn is over. So is a chance at the plan's last place, if none runs until a group that has waited for longer can use it, or a change takes that place away.
 
 ### Calling from inside a turn
 A gate can't tell who is calling. So **a call without a pass is a new visitor, and may wait for itself** if it's made inside a turn at the same gate. Where there's a capacity, **it may wait for its own caller's place, even with no rival.** With no timeout, that stops the gate for good. `with_pass` is like `with_turn`, but it lends its work a pass, and can be given one. So one helper serves callers inside a turn and outside one:
@@ -77,11 +77,13 @@ test "maintenance follows the last exit" {
 | `arrive(visitor, group, now)` | Adds a visitor. It fails if the group is unknown or the visitor is already here. |
 | `leave(visitor, now)` | Removes a visitor that has come out, or has given up waiting. It fails if the visitor isn't here. |
 | `advance(now)` | Lets time pass. |
+| `set_capacity(scope, capacity, now)` | Changes a capacity, as described below, and then lets time pass. |
 | `next_change()` | Says when to call `advance`, if at all. Ask again after each of the calls above. |
 | `status(visitor)` | Returns `:absent`, `:waiting` or `:inside`. |
 | `group_status(group)` | Says whether the door is open, and how many are inside and waiting. A Gate has this too. |
+| `capacity(scope)` | Says what a capacity now is. It fails if the group is unknown. A Gate has this too. |
 
-The first three return **everyone who may now go in**, in the order that they arrived, and that may include other groups' waiters. If you call `advance` late, the next turn starts late and is still whole. A time that's earlier than the last one counts as the last one.
+The first four return **everyone who may now go in**, in the order that they arrived, and that may include other groups' waiters. If you call `advance` late, the next turn starts late and is still whole. A time that's earlier than the last one counts as the last one.
 
 A call's cost grows with the square of the number of groups, and with how many it admits, but hardly at all with how many visitors are waiting, even when one in the middle gives up. If the plan has a capacity, each visitor that it admits costs one more look at each group. With every group in conflict and waiting, we measured about 0.1 µs for 2 groups, 1 µs for 16, and up to 4 ms for 1,000. With one group and a queue of 200,000, it's still about 0.1 µs.
 
@@ -113,6 +115,32 @@ const limited_plan = Plan<Use> {
 }
 ```
 
+### Changing a capacity
+`set_capacity` sets one group's capacity or the plan's, even where there was none, and `capacity` says what it now is. In both, `none` is no limit.
+```stet
+fn resize_pool(database: Gate<Use>) {
+  database.set_capacity(:plan, 40)
+  database.set_capacity(:group(:writes), none)
+}
+
+test "a larger capacity admits waiters, and a smaller one comes down as visitors leave" {
+  var space = Space<Use, Text>.new(limited_plan)
+  start = Clock.monotonic()
+  expect space.arrive("vacuum", :maintenance, start) == ["vacuum"]
+  expect space.arrive("reindex", :maintenance, start) == []
+  expect space.set_capacity(:group(:maintenance), 2, start + 1s) == ["reindex"]
+
+  expect space.set_capacity(:group(:maintenance), 1, start + 2s) == []
+  expect space.capacity(:group(:maintenance)) == 2  // Both are still inside.
+  expect space.leave("vacuum", start + 3s) == []
+  expect space.capacity(:group(:maintenance)) == 1
+}
+```
+- **A capacity never falls below the number inside,** since nobody is thrown out. If you set it lower, it comes down as they leave, and lets nobody in meanwhile. So wait until `capacity` gives your number before you take a bench away.
+- New places are given out just as freed ones are. A change isn't an exit, so it starts no clearing time. Waiters keep their order, and a group that's still in the line keeps its position and the time that it has waited.
+- At a gate, any task may make a change, even from inside a turn. The call doesn't wait, and wakes those that it admits. Other gates with the same plan are unaffected.
+- It fails with a `CapacityRefusal`, which is `:unknown_group` or else `:capacity_below_one`. It then changes nothing, and doesn't let time pass.
+
 ## Who goes next
 A turn is under way until its door has closed and its last visitor has left. So a group that begins to wait while a conflicting group has anybody inside goes before that group's next turn, even if that group's new waiters came first. Their patience still counts from when they began to wait.
 
@@ -126,19 +154,21 @@ Otherwise groups go in the order that they began to wait, and at equal times the
 
 **The limit on a wait** bounds how long a group has waiters with none going in, if the occupants leave and `advance` is called on time.
 - It's one rotation, plus the larger of the plan's largest patience and its longest clearing time. A rotation is the sum, over the groups, of each one's own minimum turn, longest stay and longest clearing time after it. The groups' own capacities add nothing.
-- If the plan has a capacity, add the longest stay of any group, **twice for each group**. Once is enough from when a group's door is closed. But it may first wait at its open door while each of the others takes a place, and see that door close before it gets one.
+- If the plan has a capacity at any time during the wait, add the longest stay of any group, **twice for each group**. Once is enough from when a group's door is closed. But it may first wait at its open door while each of the others takes a place, and see that door close before it gets one.
 - Someone further back in a queue moves up by at least one in each such time. So with n of its own group ahead, a visitor waits at most n + 1 times the limit, and may sit through several turns of each rival. Nothing limits a queue's length, so give it a timeout. With no capacities, all go in together, and the limit holds for each visitor.
 
 ## What's proved
-`Space.new` accepts just the plans that have none of the faults listed above, and gives a space with no visitors, open doors or past exits, and its clock at the earliest time. The rest hold for a Space with any such plan, and any calls at any times before `MonotonicTime.distant_future()`.
+`Space.new` accepts just the plans that have none of the faults listed above, and gives a space with the plan's capacities, no visitors, open doors or past exits, and its clock at the earliest time. The rest hold for a Space with any such plan, and any calls, including changes of capacity, at any times before `MonotonicTime.distant_future()`.
 
 These are stated in proved.stet, with Texts for groups and Ints for visitors:
 - Visitors of conflicting groups are never inside together.
-- There are never more inside than a group's capacity, or the plan's.
-- Nobody waits at an open door unless one of those is reached, and nobody is inside while an earlier visitor of its group is waiting.
+- There are never more inside than a group's capacity, or the plan's. Each is the number that it was last set to, or that the plan gave. It's higher only while more are still inside from before a change, and is then just that many, and can't rise until it's set again.
+- Setting a capacity to what it was last set to does exactly what `advance` does.
+- Nobody waits at an open door unless a capacity is reached, and nobody is inside while an earlier visitor of its group is waiting.
 - While a group lacks only a place in the whole space, no other group gets two before it gets one. That covers a group whose door is open, or could open without passing a rival in the line.
 - After any exit, nobody conflicting is inside until the full clearing time has passed.
 - While a group has waiters and none goes in, each conflicting group gets at most one turn, counting one that was open or still draining when the wait began.
+- A group keeps the time that it has waited until its door opens or it has no waiters.
 - A turn is never closed when nobody conflicting is waiting.
 - A turn lasts at least its minimum. After that, a call ends it if, and only if, a conflicting group is waiting and either that group has waited out its patience, or the turn's gap has passed since its last entry and none of its own group is waiting for a place. Until then, each of its arrivals goes straight in if there's a place, and each entry becomes its last entry.
 - `next_change` is never early, late or missing. From that time on, `advance` admits somebody or closes a door, and before it, `advance` does neither.
@@ -148,6 +178,7 @@ These are claims in turns.stet and doors.stet:
 - A call leaves a group waiting only if it has no place, or a conflicting one is inside, has its door open, is still clearing, is ahead of it in the line, or is waiting for it to drain.
 - A group joins the line at its end, and keeps its position until its door opens or it has no waiters, except that it goes to the end again when it finishes draining.
 - Each call returns exactly the visitors that it admitted, once each, and moves nobody else. A call that's refused changes nothing.
+- A change is refused just for an unknown group or else a capacity below 1, and says which. Otherwise it sets only the capacity that it names, and starts no clearing time.
 
 In gate.stet, it's claimed that a call with a pass neither waits nor touches any gate's state, apart from what its work does.
 
@@ -156,9 +187,9 @@ Otherwise the proofs stop at the Space, so they say nothing about when its calle
 ## What's only tested
 - That every waiter gets in, within the limit given above. Random traffic is held to the limit for its own plan and stays.
 - That a group joins a compatible turn, and gets its share of places when it passes a rival to do so, and the exact order in which groups go, places are given and visitors are returned. Random traffic is compared with a plain model, and checked against the rules from a caller's side.
-- Which fault a `BadPlan` or a refused call names, and the exact counts in `group_status`.
+- Which fault a `BadPlan` or any other refused call names, and the exact counts in `group_status`.
 - How a call's cost grows. test/many_groups.stet times plans with 1,000 groups, and test/long_queue.stet a queue of 200,000.
-- Gate's own part: giving its plan to a Space, waking tasks, timeouts, cancels, `group_status`, and leaving after a failure or a panic. On random plans, with and without capacities, tasks have to go in and give up at just the times that a Space gives. Other tests have callers race on several tasks and cores, or wait beside a busy core, and test/real_cores.stet does both on the real clock. One holds a waiter up past its timeout at each of its steps.
+- Gate's own part: giving its plan and its changes to a Space, waking tasks, timeouts, cancels, `group_status`, `capacity`, and leaving after a failure or a panic. On random plans, with and without capacities and changes, tasks have to go in and give up at just the times that a Space gives. Other tests have callers race on several tasks and cores, or wait beside a busy core, and test/real_cores.stet does both on the real clock. One holds a waiter up past its timeout at each of its steps.
 - Which calls with a pass do their work, and which are refused. Random callers' helpers have to go in at once, and change nobody's times. test/real_cores.stet shares one pass between cores.
 - That a pass can't be kept. test/kept_passes.sh has the compiler refuse each way that we know of.
 
