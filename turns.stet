@@ -7,10 +7,7 @@ pub module
 
 must only panic explicitly
 
-import ./doors {
-  Doors, Turn, call_keeps_rules, call_shares_places, lacks_a_place_only_if_limited,
-  moves_when_empty,
-}
+import ./doors { Doors, Turn, call_keeps_rules, call_shares_places, moves_when_empty }
 import ./plan { Layout, has_room }
 import ./visitors { Visitors }
 
@@ -532,8 +529,6 @@ internal proof fn changes_when_empty(
 
 internal proof fn has_capacity_if_lacking(space: Space<Text, Int>, name: Text) {
   claim if space.lacks_only_a_place(name) { space.last_set(:plan) is not none }
-
-  if space.names.position(name) is some(group) { lacks_a_place_only_if_limited(space.doors, group) }
 }
 
 internal spec fn Space.inside_count(self, name: Name) -> Int { @group_status(name)?.inside else 0 }

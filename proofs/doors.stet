@@ -24,12 +24,6 @@ internal proof fn call_keeps_rules(before: Doors, noted: Doors, after: Doors) {
     call_keeps_position(before, noted, after, group)
   }
 
-  claim after.remembers_turns_since(noted) by { settling_remembers_turns(noted, after) }
-}
-
-proof fn settling_remembers_turns(noted: Doors, after: Doors) {
-  require after.has_only_admitted_since(noted) and after.has_kept_turns_since(noted)
-
   claim after.remembers_turns_since(noted)
 }
 
@@ -57,7 +51,6 @@ proof fn call_keeps_position(before: Doors, noted: Doors, after: Doors, group: I
 
   if before.is_draining(group) and after.has_gone_in(group, noted) {
     prove noted.has_no_rival_in_space(group)
-    prove not noted.had_rival(group)
   }
 }
 
@@ -264,10 +257,4 @@ internal proof fn call_shares_places(before: Doors, noted: Doors, after: Doors) 
       after.has_gone_in(group, noted) or after.shares_places(group, other, entries, before)
     }
   }
-}
-
-internal proof fn lacks_a_place_only_if_limited(doors: Doors, group: Int) {
-  require doors.is_settled() and 0 <= group < doors.doors.size
-
-  claim if doors.lacks_only_a_place(group) { doors.layout.capacity is not none }
 }
