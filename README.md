@@ -158,36 +158,44 @@ Otherwise groups go in the order that they began to wait, and at equal times the
 - Someone further back in a queue moves up by at least one in each such time. So with n of its own group ahead, a visitor waits at most n + 1 times the limit, and may sit through several turns of each rival. Nothing limits a queue's length, so give it a timeout. With no capacities, all go in together, and the limit holds for each visitor.
 
 ## What's proved
-`Space.new` accepts just the plans that have none of the faults listed above, and gives a space with the plan's capacities, no visitors, open doors or past exits, and its clock at the earliest time. The rest hold for a Space with any such plan, and any calls, including changes of capacity, at any times before `MonotonicTime.distant_future()`.
+`Space.new` accepts just the plans that have none of the faults listed above. It gives a space with the plan's capacities, no visitors, open doors or past exits, and its clock at the earliest time.
 
-These are stated in proved.stet, with Texts for groups and Ints for visitors:
+The rules below hold for a Space with any such plan, and any calls, including changes of capacity, at any times before `MonotonicTime.distant_future()`. They're proved in proved.stet, turns.stet and doors.stet, with Texts for groups and Ints for visitors.
+
+**Who is inside**
 - Visitors of conflicting groups are never inside together.
-- There are never more inside than a group's capacity, or the plan's. Each is the number that it was last set to, or that the plan gave. It's higher only while more are still inside from before a change, and is then just that many, and can't rise until it's set again.
-- Setting a capacity to what it was last set to does exactly what `advance` does.
-- Nobody waits at an open door unless a capacity is reached, and nobody is inside while an earlier visitor of its group is waiting.
-- While a group lacks only a place in the whole space, no other group gets two before it gets one. That covers a group whose door is open, or could open without passing a rival in the line.
 - After any exit, nobody conflicting is inside until the full clearing time has passed.
+- Nobody goes in unless there's a place under both their group's capacity and the plan's, as those were last set.
+- More than the number set are inside only after a change to fewer than were inside already. Until enough have left, `capacity` gives the number inside. Otherwise it gives the number set.
+
+**Turns**
+- A door never closes when nobody conflicting is waiting, or before its minimum turn is over.
+- After that minimum, it closes in just two cases. One is that a conflicting group has waited out its patience. The other is that a conflicting group is waiting, the gap has passed since the last entry, and none of the door's own group is waiting for a place.
+- Until it closes, each arrival of its group goes straight in if there's a place.
+
+**Waiting**
+- Nobody waits at an open door unless a capacity is reached.
+- A group that has a place is kept waiting only by a conflicting one that's inside, has its door open, is still clearing, is ahead of it in the line, or is waiting for it to drain.
+- Nobody is inside while an earlier visitor of its group is waiting.
+- A group joins the line at its end. It keeps its position, and the time that it has waited, until its door opens or it has no waiters. But if it's draining, it goes to the end again when its last visitor leaves.
 - While a group has waiters and none goes in, each conflicting group gets at most one turn, counting one that was open or still draining when the wait began.
-- A group keeps the time that it has waited until its door opens or it has no waiters.
-- A turn is never closed when nobody conflicting is waiting.
-- A turn lasts at least its minimum. After that, a call ends it if, and only if, a conflicting group is waiting and either that group has waited out its patience, or the turn's gap has passed since its last entry and none of its own group is waiting for a place. Until then, each of its arrivals goes straight in if there's a place, and each entry becomes its last entry.
+- While only the plan's capacity keeps a group out, no other group gets two places before it gets one. This is proved for a group that needn't pass a rival in the line. If one call gives out several places, as a change may, it's proved only for the group's first. That the rest are shared evenly is only tested.
+
+**Calls**
+- Each call returns exactly the visitors that it admitted, once each, and moves nobody else. A call that's refused changes nothing.
+- A change is refused just for an unknown group or else a capacity below 1, and says which. Otherwise it sets only the capacity that it names, and starts no clearing time.
+- Setting a capacity to what it was last set to does exactly what `advance` does.
 - `next_change` is never early, late or missing. From that time on, `advance` admits somebody or closes a door, and before it, `advance` does neither.
 - If somebody is waiting and nobody is inside, `next_change` gives a time that's no further off than the plan's longest minimum turn, gap or clearing time, provided that this much is left on the clock.
 
-These are claims in turns.stet and doors.stet:
-- A call leaves a group waiting only if it has no place, or a conflicting one is inside, has its door open, is still clearing, is ahead of it in the line, or is waiting for it to drain.
-- A group joins the line at its end, and keeps its position until its door opens or it has no waiters, except that it goes to the end again when it finishes draining.
-- Each call returns exactly the visitors that it admitted, once each, and moves nobody else. A call that's refused changes nothing.
-- A change is refused just for an unknown group or else a capacity below 1, and says which. Otherwise it sets only the capacity that it names, and starts no clearing time.
+The proofs don't add these rules up to a limit on a wait, and can't make a caller call `advance` on time.
 
-In gate.stet, it's claimed that a call with a pass neither waits nor touches any gate's state, apart from what its work does.
-
-Otherwise the proofs stop at the Space, so they say nothing about when its caller calls `advance`, or about a Gate's tasks. They show that the doors keep moving and that no rival goes twice, but don't add that up to a limit on a wait.
+Of a Gate's own part, just one thing is proved, in gate.stet: a call with a pass neither waits nor touches any gate's state, apart from what its work does.
 
 ## What's only tested
 - That every waiter gets in, within the limit given above. Random traffic is held to the limit for its own plan and stays.
 - That a group joins a compatible turn, and gets its share of places when it passes a rival to do so, and the exact order in which groups go, places are given and visitors are returned. Random traffic is compared with a plain model, and checked against the rules from a caller's side.
-- Which fault a `BadPlan` or any other refused call names, and the exact counts in `group_status`.
+- Which fault is named when `new`, `arrive` or `leave` fails, and the exact counts in `group_status`.
 - How a call's cost grows. test/many_groups.stet times plans with 1,000 groups, and test/long_queue.stet a queue of 200,000.
 - Gate's own part: giving its plan and its changes to a Space, waking tasks, timeouts, cancels, `group_status`, `capacity`, and leaving after a failure or a panic. On random plans, with and without capacities and changes, tasks have to go in and give up at just the times that a Space gives. Other tests have callers race on several tasks and cores, or wait beside a busy core, and test/real_cores.stet does both on the real clock. One holds a waiter up past its timeout at each of its steps.
 - Which calls with a pass do their work, and which are refused. Random callers' helpers have to go in at once, and change nobody's times. test/real_cores.stet shares one pass between cores.
