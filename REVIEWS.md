@@ -1,5 +1,30 @@
 # Reviews
 
+## 2027-01-08, again, from the side of a program that imports it
+**One bug found.**
+
+### Bug: a program that imports the package can't be released
+**Input.** Run `stet new app tool empty`. In app, follow README.md: run `stet add PATH_TO_THIS_FOLDER local/turns`, and grant it `may use Clock, tasks`. Make README.md's first example, unchanged, the whole of src/main.stet. Commit, and run `stet release`.
+
+**The right answer** is a program in out/main. SPEC.md asks for "a package that other programs import", and a release is how they're shipped.
+
+**What it did.** The release fails, and builds nothing, even with `--thorough`:
+```text
+deps/local.turns/gate.stet:27:18: error: unproved: This call may not satisfy a `require` clause, and `must only panic explicitly` covers it. This is in package `local/turns`. Its author needs to fix it.
+```
+- No caller that I tried could be released, whether or not it had a `must` line of its own. An HTTP server with a Gate gets the same error.
+- A Space fails too, at other lines. With examples/bridge.stet as the app's main, importing `local/turns`, there are nine errors: at turns.stet's lines 76, 119, 121, 126, 157 (twice), 162 and 192, and visitors.stet:142. A main that only makes a `Space<Text, Int>` and calls `arrive` gets five of them.
+- Nothing warns of it earlier. In the app, `stet check`, `stet run` and `stet prove` all pass. In this project, so do `stet prove --thorough`, `stet release`, and the release of each example. It shows only in a separate project.
+- It used to work. README.md's example and that small Space both release with the package at 95c3c49, and both fail at b2ac277.
+
+### What else I tried, with no bug found
+- Earlier callers: 200,000 random runs against the version before capacities, and as many against the one before changes, with up to 40 groups, ties, late timers and times that go backward. Every admission and `next_change` was the same. Calls are as fast as they were before changes.
+- A gate in an HTTP server on 4 cores, for 50,000 requests with dropped connections, time limits, panics and changes of capacity. No conflicting visits met, no clearing time was cut short, and nobody was left behind.
+- 200,000 tasks on 4 cores that queue for 8 places, all go in at once, or all time out at once. Each took at most about a second more than its waits.
+- Work that runs out of stack, a panic under an inner `with`, a wait inside a port's `within`, and a caller's Clock that's an hour off the gate's. Optionals, lists, tuples and the empty text as groups and visitors.
+- The 86 tests that can run as JavaScript, and `stet prove deps` in a caller.
+- A caller's own `simulate`, for 700,000 runs without crashes. A task that `sim.with_crashes` ends can keep its place at a gate that was made outside that call. I don't count that, since a real crash takes the gate with it.
+
 ## 2027-01-08, after capacities became changeable
 **No bug found.** I used the package from a separate project, and tried:
 - About 80 million schedules from a search that aims at the limit on a wait, with 1 to 8 groups, ties, waiters that give up, and changing capacities. Some reached the limit exactly. None passed it, or left a waiter stuck.
