@@ -319,7 +319,7 @@ fn Doors.fill_places(edit self) {
   if @doors.all(door => door.waiting == 0) { return }
 
   last_earlier_ticket = @last_ticket
-  var kept_out = @kept_out(), checked = List.filled(@doors.size, 0)
+  var kept_out = @kept_out(), checked = List.filled(@doors.size, Size(0))
   while @next_to_enter(kept_out, edit checked) is some(group) {
     decreases @doors.sum(door => door.waiting)
     invariant @has_only_filled_since(old self) and @has_kept_to_capacities_since(old self)
@@ -329,8 +329,12 @@ fn Doors.fill_places(edit self) {
     is_second_entry = @doors[group].ticket > last_earlier_ticket
 
     // A door that opens may let other groups join its turn.
-    if not @is_open(group) { @mark_rivals(group, edit kept_out) }
     spec chosen = self
+    if not @is_open(group) {
+      @mark_rivals(group, edit kept_out)
+      @doors[group].phase = :open(Turn { began: @now, last_entry: @now })
+    }
+
     @let_in(group)
     proof fills_one_more(old self, chosen, self, group, checked)
     proof shares_one_more(old self, chosen, self, group)
@@ -371,15 +375,17 @@ fn Doors.groups_by_ticket(self) -> Deque<Int> {
 // can only put one back in its way by keeping it out, so each search goes on where the last
 // stopped. Starting again would make a call that opens many doors take the cube of the number of
 // groups.
-fn Doors.next_to_enter(self, kept_out: [Bool], edit checked: [Int]) -> Int? {
-  proved require @keeps_out(kept_out) and @has_checked(checked)
+fn Doors.next_to_enter(self, kept_out: [Bool], edit checked: [Size]) -> Int? {
+  require kept_out.size == @doors.size and checked.size == @doors.size
 
-  claim @has_checked(checked) and @is_next_of(result, @doors.size)
+  spec has_true_lists = @keeps_out(kept_out) and @has_checked(old checked)
+
+  claim if has_true_lists { @has_checked(checked) and @is_next_of(result, @doors.size) }
 
   var best: Int? = none
   for group, door in @doors {
     // `best` is the choice among the groups before this one.
-    invariant @has_checked(checked) and @is_next_of(best, group)
+    invariant if has_true_lists { @has_checked(checked) and @is_next_of(best, group) }
 
     if kept_out[group] or not @has_place_for_waiter(group) { continue }
     if best is some(other) and @doors[other].ticket <= door.ticket { continue }
@@ -395,13 +401,14 @@ fn Doors.next_to_enter(self, kept_out: [Bool], edit checked: [Int]) -> Int? {
 }
 
 // The first rival from `start` on that holds the group up now, or else the number of groups.
-fn Doors.first_in_way(self, group: Int, wait: Wait, kept_out: [Bool], start: Int) -> Int {
-  require 0 <= group < @doors.size and 0 <= start <= @doors.size
-  proved require @keeps_out(kept_out) and @is_in_line(group)
+fn Doors.first_in_way(self, group: Int, wait: Wait, kept_out: [Bool], start: Size) -> Size {
+  require 0 <= group < @doors.size and kept_out.size == @doors.size
 
-  claim start <= result <= @doors.size
-  claim every rival in start..result { not @holds_up(rival, group, wait, @now) }
-  claim result == @doors.size or @holds_up(result, group, wait, @now)
+  claim min(start, @doors.size) <= result <= @doors.size
+  claim if @keeps_out(kept_out) and @is_in_line(group) {
+    (every rival in start..result { not @holds_up(rival, group, wait, @now) })
+      and (result == @doors.size or @holds_up(result, group, wait, @now))
+  }
 
   for rival in start..@doors.size {
     if not @has_come(@gives_way_at(rival, group, wait, kept_out)) { return rival }
@@ -421,16 +428,15 @@ fn Doors.has_place_for_waiter(self, group: Int) -> Bool {
     and has_room(@layout.capacity, @inside)
 }
 
-// Admits the group's first waiter, which begins a turn unless the door is open already.
+// Admits the first waiter at the group's open door.
 fn Doors.let_in(edit self, group: Int) {
   require 0 <= group < @doors.size
-  proved require @may_enter(group)
+  require @is_open(group) and @doors[group].waiting > 0
 
   claim @has_let_in(group, old self) and @has_only_admitted_since(old self)
 
   edit door = @doors[group]
-  began = if door.phase is :open(turn) { turn.began } else { @now }
-  door.phase = :open(Turn { began, last_entry: @now })
+  if edit door.phase is :open(turn) { turn.last_entry = @now }
   door.waiting -= 1
   door.inside += 1
   @inside += 1
@@ -462,17 +468,20 @@ fn Doors.closes_at(self, group: Int) -> MonotonicTime {
 
 // A waiting group's door opens once it has a place, and every conflicting group has given way.
 fn Doors.opens_at(self, group: Int, kept_out: [Bool]) -> MonotonicTime {
-  require 0 <= group < @doors.size
-  proved require @keeps_out(kept_out)
+  require 0 <= group < @doors.size and kept_out.size == @doors.size
 
-  claim every time: MonotonicTime { is_due(result, time) == @may_open(group, time) }
+  claim if @keeps_out(kept_out) {
+    every time: MonotonicTime { is_due(result, time) == @may_open(group, time) }
+  }
 
   :waiting(wait) = @doors[group].phase else return unscheduled
   if not @has_place_for_waiter(group) { return unscheduled }
   var all_clear = MonotonicTime.distant_past()
   for rival in 0..@doors.size {
-    invariant every time: MonotonicTime {
-      is_due(all_clear, time) == every done in 0..rival { not @holds_up(done, group, wait, time) }
+    invariant if @keeps_out(kept_out) {
+      every time: MonotonicTime {
+        is_due(all_clear, time) == every done in 0..rival { not @holds_up(done, group, wait, time) }
+      }
     }
 
     all_clear = max(all_clear, @gives_way_at(rival, group, wait, kept_out))
@@ -488,9 +497,11 @@ fn Doors.opens_at(self, group: Int, kept_out: [Bool]) -> MonotonicTime {
 // conflicting waiter is waiting through its turn, and so goes first.
 fn Doors.gives_way_at(self, rival: Int, group: Int, wait: Wait, kept_out: [Bool]) -> MonotonicTime {
   require 0 <= rival < @doors.size and 0 <= group < @doors.size
-  proved require @keeps_out(kept_out) and @is_in_line(group)
+  require kept_out.size == @doors.size
 
-  claim every time: MonotonicTime { is_due(result, time) != @holds_up(rival, group, wait, time) }
+  claim if @keeps_out(kept_out) and @is_in_line(group) {
+    every time: MonotonicTime { is_due(result, time) != @holds_up(rival, group, wait, time) }
+  }
 
   clearing = @layout.clearing(rival, group) else return MonotonicTime.distant_past()
   door = @doors[rival]

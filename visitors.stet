@@ -112,12 +112,9 @@ internal fn Visitors.remove(edit self, visitor: Visitor) {
 // that they arrived.
 internal fn Visitors.admit(edit self, doors: Doors) -> List<Visitor> {
   require doors.layout.timings.size == @crowds.size
-  proved require every group in 0..@crowds.size {
-    doors.waiting_count(group) <= @waiting_count(group)
-  }
 
   claim @has_only_let_in_since(old self)
-  claim every group in 0..@group_count() { @waiting_count(group) == doors.waiting_count(group) }
+  claim @has_caught_up(@group_count(), doors, old self)
 
   // The result has just those who went in, once each.
   claim every visitor: Visitor {
@@ -137,7 +134,7 @@ internal fn Visitors.admit(edit self, doors: Doors) -> List<Visitor> {
   var admitted = List<(Visitor, Int)>()
   for group in 0..@crowds.size {
     invariant @has_only_let_in_since(old self) and @lists_entries(admitted, old self)
-    invariant @has_caught_up(group, doors) and @is_untouched_from(group, old self)
+    invariant @has_caught_up(group, doors, old self) and @is_untouched_from(group, old self)
 
     while @waiting_count(group) > doors.waiting_count(group) {
       decreases @waiting_count(group)
@@ -258,9 +255,11 @@ spec fn Visitors.lists_entries(
     }
 }
 
-// The first `count` groups have as many waiters as the doors say.
-spec fn Visitors.has_caught_up(self, count: Int, doors: Doors) -> Bool {
-  every group in 0..count { @waiting_count(group) == doors.waiting_count(group) }
+// The first `count` groups have as many waiters as the doors say, unless they had fewer already.
+spec fn Visitors.has_caught_up(self, count: Int, doors: Doors, before: Visitors<Visitor>) -> Bool {
+  every group in 0..count {
+    @waiting_count(group) == min(doors.waiting_count(group), before.waiting_count(group))
+  }
 }
 
 spec fn Visitors.is_untouched_from(self, start: Int, before: Visitors<Visitor>) -> Bool {
