@@ -19,6 +19,7 @@
 13. While my group lacks only a place in the whole space, no other group gets two before we get one.
 14. A change of capacity never costs me my order in my group's queue, and never costs a group that's still in the line its position or the time that it has waited.
 15. A refused change changes nothing. Setting a capacity to what it was last set to does only what letting time pass would do.
+16. The package never stops my program from being released, whichever of its calls I use, and whatever I name my groups and visitors by.
 
 ## Other rules
 - A minimum turn beats patience, even if the space is empty for most of it.

@@ -4,6 +4,7 @@
 part proofs/doors
 
 import ./plan { Layout, Scope, has_room }
+import ./recheck { recheck }
 
 // When something happens if nothing has been scheduled. This time never counts as having come.
 const unscheduled = MonotonicTime.distant_future()
@@ -91,6 +92,12 @@ internal fn Doors.new(take layout: Layout) -> Doors {
   Doors { doors: List.filled(layout.timings.size, Door {}), layout }
 }
 
+internal fn Doors.group_count(self) -> Size { @doors.size }
+
+internal fn Doors.has_scope(self, scope: Scope<Int>) -> Bool {
+  if scope is :group(group) { 0 <= group < @doors.size } else { true }
+}
+
 internal fn Doors.is_open(self, group: Int) -> Bool {
   require 0 <= group < @doors.size
 
@@ -106,7 +113,7 @@ internal fn Doors.waiting_count(self, group: Int) -> Int {
 // Nobody is thrown out, so a capacity that was set below the number inside only comes down as they
 // leave. It has no free place until then, so entries can go by the number that was set.
 internal fn Doors.capacity(self, scope: Scope<Int>) -> Int? {
-  require if scope is :group(group) { 0 <= group < @doors.size }
+  require @has_scope(scope)
 
   inside = match scope {
     :plan => @inside
@@ -118,8 +125,7 @@ internal fn Doors.capacity(self, scope: Scope<Int>) -> Int? {
 
 // Any new places stay free until `settle` fills them.
 internal fn Doors.set_capacity(edit self, scope: Scope<Int>, capacity: Int?) {
-  require if scope is :group(group) { 0 <= group < @doors.size }
-  require has_room(capacity, 0)
+  require @has_scope(scope) and has_room(capacity, 0)
 
   claim @has_same_doors(old self) and @now == old @now and @has_noted_call_since(old self)
 
@@ -132,8 +138,6 @@ internal fn Doors.set_time(edit self, now: MonotonicTime) { @now = max(@now, now
 
 // Somebody has come to the group's door. They wait there until `settle` lets them in.
 internal fn Doors.arrive(edit self, group: Int) {
-  require 0 <= group < @doors.size
-
   claim @layout == old @layout and @now == old @now
   claim @doors == (old @doors).with_item_at(group, @doors[group])
   claim @last_exit(group) == (old self).last_exit(group)
@@ -162,6 +166,8 @@ internal fn Doors.arrive(edit self, group: Int) {
   claim @inside_count(group) == (old self).inside_count(group)
   claim @waiting_count(group) == (old self).waiting_count(group) + 1
 
+  recheck(0 <= group < @doors.size)
+
   // If the caller's timer is late, an arrival mustn't revive a turn that's over.
   @close_if_due(group)
 
@@ -180,9 +186,6 @@ internal fn Doors.arrive(edit self, group: Int) {
 // One of the group's occupants has left. The last exit after its door has closed ends its turn, and
 // its waiters go behind every group that's waiting. They keep the time that they've waited.
 internal fn Doors.come_out(edit self, group: Int) {
-  require 0 <= group < @doors.size
-  require @doors[group].inside > 0
-
   claim @layout == old @layout and @now == old @now
   claim @doors == (old @doors).with_item_at(group, @doors[group])
   claim @inside_count(group) == (old self).inside_count(group) - 1
@@ -194,6 +197,7 @@ internal fn Doors.come_out(edit self, group: Int) {
     every b in 0..@doors.size { @has_had_turn(a, b) == (old self).has_had_turn(a, b) }
   }
 
+  recheck(0 <= group < @doors.size and @doors[group].inside > 0)
   @inside -= 1
   @doors[group].inside -= 1
   if @doors[group].inside > 0 { return }
@@ -210,9 +214,6 @@ internal fn Doors.come_out(edit self, group: Int) {
 
 // One of the group's waiters has given up.
 internal fn Doors.give_up(edit self, group: Int) {
-  require 0 <= group < @doors.size
-  require @doors[group].waiting > 0
-
   claim @layout == old @layout and @now == old @now
   claim @doors == (old @doors).with_item_at(group, @doors[group])
   claim @inside_count(group) == (old self).inside_count(group)
@@ -220,6 +221,7 @@ internal fn Doors.give_up(edit self, group: Int) {
   claim @last_exit(group) == (old self).last_exit(group)
   claim @has_noted_call_since(old self)
 
+  recheck(0 <= group < @doors.size and @doors[group].waiting > 0)
   edit door = @doors[group]
   door.waiting -= 1
   if door.waiting == 0 and door.phase is :waiting(_) { door.phase = :closed }

@@ -11,6 +11,7 @@ pub module
 must only panic explicitly
 
 import tasks { CancelReason, Notify }
+import ./recheck { recheck }
 import ./turns { BadPlan, CapacityRefusal, GroupStatus, Plan, Refusal, Scope, Space }
 
 // Keeps the state of every gate that's made under it. Provide it once, around all the tasks and
@@ -21,6 +22,8 @@ pub locked port Gates = GateTable
 pub type Gate<Name: Key + Copy + Owned> { key: Notify, names: Set<Name> }
 
 pub fn Gate.new(plan: Plan<Name>) -> Gate<Name> fails BadPlan uses Gates, tasks {
+  claim before recheck(fact) { fact }
+
   (names, layout) = plan.check()
   indexes = Set.of(List.filled_by(names.size, index => index))
   key = Notify.new()

@@ -9,6 +9,7 @@ must only panic explicitly
 
 import ./doors { Doors, Turn, call_keeps_rules, call_shares_places, moves_when_empty }
 import ./plan { Layout, has_room }
+import ./recheck { recheck }
 import ./visitors { Visitors }
 
 pub type Plan<Name: Key + Copy + Owned> = plan.Plan<Name>
@@ -67,18 +68,23 @@ pub type Space<Name: Key + Copy + Owned, Visitor: Key + Copy + Owned> {
   claim every method { @doors.has_kept_line_since(old @doors) }
   claim every method { @doors.has_kept_to_capacities_since(old @doors) }
 
+  // No recheck ever panics. This only covers methods that edit, so the others say it themselves.
+  claim every method {
+    before recheck(fact) { fact }
+  }
+
 pub fn Space.new(plan: Plan<Name>) -> Space<Name, Visitor> fails BadPlan {
   claim succeeds == plan.is_valid()
   claim if succeeds { result.follows(plan) and result.is_unused() }
   claim if succeeds { result.has_capacities_of(plan) }
+  claim before recheck(fact) { fact }
 
   (names, layout) = plan.check()
   Space.with_layout(names, layout)
 }
 
 internal fn Space.with_layout(take names: Set<Name>, take layout: Layout) -> Space<Name, Visitor> {
-  require names.size == layout.timings.size
-
+  recheck(names.size == layout.timings.size)
   Space { visitors: Visitors.new(names.size), names, doors: Doors.new(layout) }
 }
 
@@ -236,7 +242,7 @@ pub fn Space.set_capacity(
 
   claim if succeeds { @shares_places(result, old self) }
 
-  indexed = scope.by_index(@names) else fail :unknown_group
+  indexed = @indexed(scope)
   if not has_room(capacity, 0) { fail :capacity_below_one }
 
   @doors.set_time(now)
@@ -260,7 +266,17 @@ pub fn Space.capacity(self, scope: Scope<Name>) -> Int? fails CapacityRefusal {
   claim succeeds == @has_scope(scope)
   claim if succeeds { result == @capacity_now(scope) }
 
-  @doors.capacity(scope.by_index(@names) else fail :unknown_group)
+  @doors.capacity(@indexed(scope))
+}
+
+// The same scope as the doors know it.
+fn Space.indexed(self, scope: Scope<Name>) -> Scope<Int> fails CapacityRefusal {
+  claim if succeeds { @doors.has_scope(result) }
+  claim before recheck(fact) { fact }
+
+  indexed = scope.by_index(@names) else fail :unknown_group
+  recheck(@doors.has_scope(indexed))
+  indexed
 }
 
 // When to call `advance`, or none if nothing will happen until somebody arrives or leaves. Ask
@@ -274,11 +290,18 @@ pub fn Space.next_change(self) -> MonotonicTime? {
   @doors.next_change()
 }
 
-pub fn Space.status(self, visitor: Visitor) -> Status { @visitors.status(visitor) }
+pub fn Space.status(self, visitor: Visitor) -> Status {
+  claim before recheck(fact) { fact }
+
+  @visitors.status(visitor)
+}
 
 // Returns none if the plan has no such group.
 pub fn Space.group_status(self, name: Name) -> GroupStatus? {
+  claim before recheck(fact) { fact }
+
   group = try @names.position(name)
+  recheck(group < @doors.group_count() and group < @visitors.group_count())
   GroupStatus {
     is_open: @doors.is_open(group),
     inside: @visitors.inside_count(group),

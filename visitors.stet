@@ -2,6 +2,7 @@
 
 import sorted { SortedMap }
 import ./doors { Doors }
+import ./recheck { recheck }
 
 pub type Status = absent | waiting | inside
 
@@ -56,10 +57,13 @@ internal fn Visitors.new(group_count: Size) -> Visitors<Visitor> {
   Visitors { crowds: List.filled(group_count, Crowd<Visitor> {}) }
 }
 
+internal fn Visitors.group_count(self) -> Size { @crowds.size }
+
 internal fn Visitors.group_of(self, visitor: Visitor) -> Int? { @arrivals.get(visitor)?.group }
 
 internal fn Visitors.status(self, visitor: Visitor) -> Status {
   group = @group_of(visitor) else return :absent
+  recheck(0 <= group < @crowds.size)
   if @crowds[group].inside.has(visitor) { :inside } else { :waiting }
 }
 
@@ -76,9 +80,6 @@ internal fn Visitors.waiting_count(self, group: Int) -> Size {
 }
 
 internal fn Visitors.add_waiter(edit self, visitor: Visitor, group: Int) {
-  require 0 <= group < @crowds.size
-  require not @arrivals.has(visitor)
-
   claim @group_of(visitor) == group and @status(visitor) is :waiting
   claim @inside_count(group) == (old self).inside_count(group)
   claim @waiting_count(group) == (old self).waiting_count(group) + 1
@@ -88,6 +89,7 @@ internal fn Visitors.add_waiter(edit self, visitor: Visitor, group: Int) {
 
   claim @has_only_changed(visitor, group, old self)
 
+  recheck(0 <= group < @crowds.size and not @arrivals.has(visitor))
   @arrivals[visitor] = Arrival { group, number: @next_number }
   _ = @crowds[group].waiting.put(@next_number, visitor)
   @next_number += 1
@@ -104,6 +106,7 @@ internal fn Visitors.remove(edit self, visitor: Visitor) {
   }
 
   arrival = @arrivals.swap_remove(visitor) else panic("the visitor is here")
+  recheck(0 <= arrival.group < @crowds.size)
   edit crowd = @crowds[arrival.group]
   if not crowd.inside.swap_remove(visitor) { _ = crowd.waiting.remove(arrival.number) }
 }
@@ -111,8 +114,6 @@ internal fn Visitors.remove(edit self, visitor: Visitor) {
 // Lets in as many of each group's first waiters as the doors have, and returns them in the order
 // that they arrived.
 internal fn Visitors.admit(edit self, doors: Doors) -> List<Visitor> {
-  require doors.layout.timings.size == @crowds.size
-
   claim @has_only_let_in_since(old self)
   claim @has_caught_up(@group_count(), doors, old self)
 
@@ -131,6 +132,7 @@ internal fn Visitors.admit(edit self, doors: Doors) -> List<Visitor> {
 
   claim result.is_empty() == every group in 0..@group_count() { not @has_any_of(result, group) }
 
+  recheck(doors.group_count() == @crowds.size)
   var admitted = List<(Visitor, Int)>()
   for group in 0..@crowds.size {
     invariant @has_only_let_in_since(old self) and @lists_entries(admitted, old self)
@@ -173,8 +175,6 @@ fn Visitors.let_in(edit self, group: Int) -> (Visitor, Int) {
 }
 
 // The claims above are written in terms of these definitions, which are never compiled.
-
-internal spec fn Visitors.group_count(self) -> Int { @crowds.size }
 
 internal spec fn Visitors.has_any_of(self, visitors: [Visitor], group: Int) -> Bool {
   opaque
