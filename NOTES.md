@@ -1,7 +1,7 @@
 # Notes
 
 ## Open questions about the spec
-- **What should happen when a capacity is set below the number who are inside?** Taking effect at once would break rule 11, since nobody is thrown out. So the change is accepted, and the capacity comes down as they leave: it's the number inside until it reaches the number that was set, and it lets nobody in meanwhile. Asking gives the capacity as it now is, and not the number that was set. Refusing the change would keep rule 11 too, but a space that always has a queue could then never be made smaller.
+None.
 
 ## Rules that must always hold
 1. Nobody is inside together with someone from a conflicting group.
@@ -20,6 +20,7 @@
 14. A change of capacity never costs me my order in my group's queue, and never costs a group that's still in the line its position or the time that it has waited.
 15. A refused change changes nothing. Setting a capacity to what it was last set to does only what letting time pass would do.
 16. The package never stops my program from being released, whichever of its calls I use, and whatever I name my groups and visitors by.
+17. When I ask for the number that was set, I get just what the last accepted change gave, or else the plan, whoever has come or gone since.
 
 ## Other rules
 - A minimum turn beats patience, even if the space is empty for most of it.
@@ -39,4 +40,4 @@
 - A task with a timeout of `0s` counts as waiting for an instant, which is enough to close a conflicting turn that's past its minimum and its gap. That group's next arrival then begins a new minimum turn.
 - A task that was admitted before it next ran, as on a busy core, goes in even after its timeout, and its place is taken in the meantime. A task's deadline is strict.
 - If a call with a pass has several faults, it names the first of these: a group that isn't in the plan (`Refusal.unknown_group`), another gate, another group, and a cancel.
-- A task that's canceled or past its deadline can still change a capacity.
+- A task that's canceled or past its deadline can still change a capacity, or ask for one.
