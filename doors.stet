@@ -110,6 +110,12 @@ internal fn Doors.waiting_count(self, group: Int) -> Int {
   @doors[group].waiting
 }
 
+internal fn Doors.last_set(self, scope: Scope<Int>) -> Int? {
+  require @has_scope(scope)
+
+  @layout.last_set(scope)
+}
+
 // Nobody is thrown out, so a capacity that was set below the number inside only comes down as they
 // leave. It has no free place until then, so entries can go by the number that was set.
 internal fn Doors.capacity(self, scope: Scope<Int>) -> Int? {
@@ -120,7 +126,7 @@ internal fn Doors.capacity(self, scope: Scope<Int>) -> Int? {
     :group(group) => @doors[group].inside
   }
 
-  max(try @layout.last_set(scope), inside)
+  max(try @last_set(scope), inside)
 }
 
 // Any new places stay free until `settle` fills them.

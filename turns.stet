@@ -269,6 +269,18 @@ pub fn Space.capacity(self, scope: Scope<Name>) -> Int? fails CapacityRefusal {
   @doors.capacity(@indexed(scope))
 }
 
+// What the last accepted change set a capacity to, or else what the plan gave. It's none for no
+// limit, and never depends on who is inside.
+pub fn Space.last_set_capacity(self, scope: Scope<Name>) -> Int? fails CapacityRefusal {
+  claim if @has_scope(scope) {
+    succeeds and result == @last_set(scope)
+  } else {
+    fails :unknown_group
+  }
+
+  @doors.last_set(@indexed(scope))
+}
+
 // The same scope as the doors know it.
 fn Space.indexed(self, scope: Scope<Name>) -> Scope<Int> fails CapacityRefusal {
   claim if succeeds { @doors.has_scope(result) }

@@ -101,7 +101,7 @@ fn make_every_call<Name: Key + Copy + Owned, Visitor: Key + Copy + Owned>(
   check(space.arrive(visitor, name, now) == [visitor])
   check(space.status(visitor) is :inside and space.group_status(name)?.inside == 1)
   check(space.set_capacity(:group(name), 2, now).is_empty())
-  check(space.capacity(:group(name)) == 2)
+  check(space.capacity(:group(name)) == 2 and space.last_set_capacity(:group(name)) == 2)
   check(space.leave(visitor, now).is_empty())
   check(space.next_change() is none and space.advance(now).is_empty())
 

@@ -142,7 +142,9 @@ test "a Space agrees with the plain model" (seed: u64, timer: Timer) {
     model.now = step.now
     expect step.admitted == model.make(step.call)
     expect step.capacity == capacity_now(model.run.plan.capacity, model.inside.size)
+    expect step.last_set[:plan] == model.run.plan.capacity
     for group, status in step.groups {
+      expect step.last_set[:group(group)] == model.run.plan.groups[group].capacity
       expect step.group_capacities[group]
         == capacity_now(model.run.plan.groups[group].capacity, status.inside)
       expect status.is_open == model.turns.any(turn => turn.group == group)

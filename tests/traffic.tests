@@ -18,6 +18,7 @@ pub data Step {
   groups: List<GroupStatus>,
   group_capacities: List<Int?>,
   capacity: Int?,
+  last_set: Map<Scope<Int>, Int?>,
   next_change: MonotonicTime?,
 }
 
@@ -160,6 +161,7 @@ fn Traffic.make(edit self, call: Call) {
   }
 
   groups = @run.plan.groups.map(group => @space.group_status(group.name) else panic("declared"))
+  scopes = @run.plan.groups.map(group => Scope<Int>.group(group.name)) + [:plan]
   @run.steps.push(Step {
     now: @now,
     call,
@@ -167,6 +169,7 @@ fn Traffic.make(edit self, call: Call) {
     groups,
     group_capacities: @run.plan.groups.map(group => @space.capacity(:group(group.name))),
     capacity: @space.capacity(:plan),
+    last_set: Map.of(scopes, scope => (scope, @space.last_set_capacity(scope))),
     next_change: @space.next_change(),
   })
 }
