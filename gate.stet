@@ -148,6 +148,14 @@ pub fn Gate.capacity(self, scope: Scope<Name>) -> Int? fails CapacityRefusal use
   Gates.capacity(@key, indexed)
 }
 
+// What the last accepted change set a capacity to, or else what the plan gave. It's none for no
+// limit, and never depends on who is inside. Another task may change it before you set a new one.
+pub fn Gate.last_set_capacity(self, scope: Scope<Name>) -> Int? fails CapacityRefusal uses Gates {
+  indexed = scope.by_index(@names) else fail :unknown_group
+  if not Gates.has(@key) { panic(wrong_table) }
+  Gates.last_set_capacity(@key, indexed)
+}
+
 const wrong_table = "a gate can only be used under the Gates that it was made under"
 
 fn fail_as_canceled() -> never fails CancelReason {
@@ -234,6 +242,12 @@ internal fn GateTable.capacity(self, gate: Notify, scope: Scope<Int>) -> Int?
     fails CapacityRefusal {
   room = @rooms.get(gate) else panic("the caller has checked, and no gate is ever removed")
   room.space.capacity(scope)
+}
+
+internal fn GateTable.last_set_capacity(self, gate: Notify, scope: Scope<Int>) -> Int?
+    fails CapacityRefusal {
+  room = @rooms.get(gate) else panic("the caller has checked, and no gate is ever removed")
+  room.space.last_set_capacity(scope)
 }
 
 // Moves the doors that are due, and returns when the next one will be.

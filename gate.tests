@@ -412,6 +412,7 @@ test "a task that has been canceled can still make a change" {
   canceled_after(1s, () => {
     _ = tasks.sleep(forever)
     gate.set_capacity(:plan, 7)
+    expect gate.last_set_capacity(:plan) == 7
   })
 
   expect gate.capacity(:plan) == 7
@@ -457,10 +458,11 @@ test "a gate neither admits anyone nor gives a status under another table" {
 
 test "a gate neither sets nor gives a capacity under another table" {
   gate = new_gate()
-  sim.allow_panics(2)
+  sim.allow_panics(3)
   with Gates = GateTable.new() {
     expect tasks.isolated(() => gate.set_capacity(:plan, 1)) fails tasks.StopReport { .. }
     expect tasks.isolated(() => gate.capacity(:plan)) fails tasks.StopReport { .. }
+    expect tasks.isolated(() => gate.last_set_capacity(:plan)) fails tasks.StopReport { .. }
   }
 }
 

@@ -110,7 +110,7 @@ fn make_every_call<Name: Key + Copy + Owned, Visitor: Key + Copy + Owned>(
     check(gate.with_turn(name, () => gate.group_status(name)?.inside == 1))
     check(gate.with_pass(name, pass => gate.with_pass(name, pass, _ => true)))
     gate.set_capacity(:group(name), 2)
-    check(gate.capacity(:group(name)) == 2)
+    check(gate.capacity(:group(name)) == 2 and gate.last_set_capacity(:group(name)) == 2)
   }
 }'
 

@@ -220,6 +220,13 @@ fn nested_entry(
   })
 }
 
+// The number that a change replaces.
+fn set_before(change: Change, plan: Plan<Int>, changes: [Change]) -> Int? {
+  earlier = changes.filter(other => other.scope == change.scope and other.time < change.time)
+  if earlier.max_by(other => other.time) is some(last) { return last.capacity }
+  if change.scope is :group(group) { plan.groups[group].capacity } else { plan.capacity }
+}
+
 fn expect_same_outcomes(plan: Plan<Int>, callers: [Caller], changes: [Change]) {
   sim.set_max_delay(0ms)
   expected = outcomes_at_space(plan, callers, changes)
@@ -238,7 +245,9 @@ fn expect_same_outcomes(plan: Plan<Int>, callers: [Caller], changes: [Change]) {
       },
       () => tasks.map(changes, change => {
         _ = tasks.sleep(change.time)
+        expect gate.last_set_capacity(change.scope) == set_before(change, plan, changes)
         gate.set_capacity(change.scope, change.capacity)
+        expect gate.last_set_capacity(change.scope) == change.capacity
       }),
     )
   })

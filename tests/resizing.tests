@@ -1,5 +1,11 @@
 // Asks for the number that was set, and sets another from it.
+import cores
+import sim
+import tasks
 import turns { Group, Plan, Scope, Space }
+import turns/gate { Gate, GateTable, Gates }
+
+with Gates = GateTable.new()
 
 const rig = Plan<Text> {
   groups: [Group { name: "tests", patience: 0s }],
@@ -48,7 +54,38 @@ fn in_event_loop(resizes: [Resize]) -> Outcome {
   outcome
 }
 
-fn play(resizes: [Resize]) -> Outcome { in_event_loop(resizes) }
+fn at_gate(resizes: [Resize]) -> Outcome {
+  sim.set_max_delay(0ms)
+  gate = Gate.new(rig)
+  start = Clock.monotonic()
+  (entries, answers) = tasks.all(
+    () => tasks.map(List.filled_by(visitor_count, visitor => visitor * 1s), arrives => {
+      _ = tasks.sleep(arrives)
+      gate.with_turn("tests", () => {
+        entered = Clock.monotonic() - start
+        _ = tasks.sleep(stay)
+        entered
+      })
+    }),
+    () => tasks.map(resizes, resize => {
+      _ = tasks.sleep(resize.time)
+      answer = Answer { last_set: gate.last_set_capacity(:plan), capacity: gate.capacity(:plan) }
+      if answer.last_set is some(benches) and resize.by != 0 {
+        gate.set_capacity(:plan, benches + resize.by)
+      }
+
+      expect Clock.monotonic() - start == resize.time
+      answer
+    }),
+  )
+
+  Outcome { answers, entries }
+}
+
+fn play(resizes: [Resize]) -> Outcome {
+  is_at_gate = each(false, true)
+  if is_at_gate { at_gate(resizes) } else { in_event_loop(resizes) }
+}
 
 test "taking one bench away twice leaves two fewer, though nobody has left" {
   outcome = play([
@@ -76,4 +113,46 @@ test "a refused change leaves the number that was set, and an unknown group has 
   expect space.set_capacity(scope, 0, Clock.monotonic()) fails :capacity_below_one
   expect space.last_set_capacity(scope) == 1
   expect space.last_set_capacity(:group("north")) fails :unknown_group
+}
+
+test "each gate has its own numbers, which only an accepted change sets" {
+  plan = Plan<Text> {
+    groups: [
+      Group { name: "east", patience: 0s, capacity: 2 },
+      Group { name: "west", patience: 0s },
+    ],
+    clearing: 0s,
+  }
+
+  gate = Gate.new(plan)
+  other = Gate.new(plan)
+  east: Scope<Text> = :group("east")
+  gate.with_turn("east", () => gate.with_turn("east", () => {
+    expect gate.last_set_capacity(east) == 2 and other.last_set_capacity(east) == 2
+    expect gate.last_set_capacity(:group("west")) is none and gate.last_set_capacity(:plan) is none
+
+    gate.set_capacity(east, 1)
+    expect gate.set_capacity(east, 0) fails :capacity_below_one
+    expect gate.last_set_capacity(east) == 1 and gate.capacity(east) == 2
+    expect other.last_set_capacity(east) == 2
+
+    gate.set_capacity(east, none)
+    expect gate.last_set_capacity(east) is none and gate.capacity(east) is none
+    expect other.last_set_capacity(east) == 2
+    expect gate.last_set_capacity(:group("north")) fails :unknown_group
+  }))
+}
+
+test "tasks that take turns at resizing lose none of each other's changes" {
+  gate = Gate.new(rig)
+  resizers = Gate.new(Plan { ..rig, capacity: 1 })
+  simulate(only: [], () => cores.each(3, _ => {
+    gate.with_turn("tests", () => resizers.with_turn("tests", () => {
+      benches = gate.last_set_capacity(:plan) else panic("the rig has a capacity")
+      _ = tasks.sleep(1s)
+      gate.set_capacity(:plan, benches - 1)
+    }))
+  }))
+
+  expect gate.last_set_capacity(:plan) == 1
 }
