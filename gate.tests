@@ -22,13 +22,17 @@ data Trip { mode: Mode, arrives: Duration, stays: Duration = 1s, timeout: Durati
 
 // Returns the second at which each trip went in, or none if it gave up.
 fn entry_times(gate: Gate<Mode>, trips: [Trip]) -> List<Int?> {
+  exact_entry_times(gate, trips).map(entry => entry?.seconds())
+}
+
+fn exact_entry_times(gate: Gate<Mode>, trips: [Trip]) -> List<Duration?> {
   start = Clock.monotonic()
   tasks.map(trips, trip => {
     _ = tasks.sleep(trip.arrives)
     gate.with_turn(trip.mode, trip.timeout, () => {
       entered = Clock.monotonic()
       _ = tasks.sleep(trip.stays)
-      some((entered - start).seconds())
+      some(entered - start)
     }) catch CancelReason(_) {
       none
     }
@@ -392,6 +396,54 @@ test "a change wakes those that it admits, from inside a turn or outside, and at
 
   expect gate.capacity(:group(:reading)) == 2 and other.capacity(:group(:reading)) == 1
   expect gate.capacity(:group(:writing)) is none and gate.capacity(:plan) is none
+}
+
+// The plan has one place, and a clearing time only from maintenance to writing.
+fn gate_with_one_place(writers_min_turn: Duration = 0s) -> Gate<Mode> {
+  sim.set_max_delay(0ms)
+  Gate.new(Plan<Mode> {
+    groups: [
+      Group { name: :reading, patience: 100s },
+      Group { name: :writing, min_turn: writers_min_turn, patience: 100s },
+      Group { name: :maintenance, patience: 100s },
+    ],
+    compatible: [(:reading, :writing)],
+    clearing: 0s,
+    clearings: [Clearing { from: :maintenance, to: :writing, time: 3s }],
+    capacity: 1,
+  })
+}
+
+fn entries_with_second_place(gate: Gate<Mode>, trips: [Trip], added: Duration) -> List<Duration?> {
+  (entries, _) = tasks.all(
+    () => exact_entry_times(gate, trips),
+    () => {
+      _ = tasks.sleep(added)
+      gate.set_capacity(:plan, 2)
+    },
+  )
+
+  entries
+}
+
+test "a change that admits nobody still wakes the timekeeper, for a door that's now due sooner" {
+  trips = [
+    Trip { mode: :maintenance, arrives: 0s, stays: 20s },
+    Trip { mode: :writing, arrives: 1s },
+    Trip { mode: :reading, arrives: 2s, stays: 15s },
+  ]
+
+  expect entries_with_second_place(gate_with_one_place(), trips, 22.9s) == [0s, 23s, 20s]
+}
+
+test "a turn that a change begins lasts its whole minimum from then" {
+  trips = [
+    Trip { mode: :reading, arrives: 0s, stays: 11s },
+    Trip { mode: :writing, arrives: 1s },
+    Trip { mode: :maintenance, arrives: 12s },
+  ]
+
+  expect entries_with_second_place(gate_with_one_place(5s), trips, 10s) == [0s, 10s, 15s]
 }
 
 test "a change to fewer than are inside doesn't wait for them, even if its caller is one" {
