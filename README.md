@@ -137,6 +137,7 @@ test "a larger capacity admits waiters, and a smaller one comes down as visitors
 }
 ```
 - **A capacity never falls below the number inside,** since nobody is thrown out. If you set it lower, it comes down as they leave, and lets nobody in meanwhile. So wait until `capacity` gives your number before you take a bench away.
+- **A change can stop callers that worked until then.** A call from inside a turn with no pass needs a place of its own, even for the same group and with no rival. If two tasks make such calls and the capacity is now 2, both wait until their timeouts, or for good if they have none. So give those calls [the pass](#calling-from-inside-a-turn) before you set or lower a capacity.
 - New places are given out just as freed ones are. A change isn't an exit, so it starts no clearing time. Waiters keep their order, and a group that's still in the line keeps its position and the time that it has waited.
 - At a gate, any task may make a change, even from inside a turn. The call doesn't wait, and wakes those that it admits. Other gates with the same plan are unaffected.
 - It fails with a `CapacityRefusal`, which is `:unknown_group` or else `:capacity_below_one`. It then changes nothing, and doesn't let time pass.

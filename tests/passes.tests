@@ -238,3 +238,38 @@ test "a call with a pass takes no place, and one without waits for its own calle
     },
   )
 }
+
+type Nested = went_in(Duration) | gave_up(Duration, CancelReason)
+
+// Two tasks go in at once. At 2 s each calls for its own group, and it leaves 2 s after that ends.
+// At 1 s another task sets the plan's capacity, if one is given.
+fn nested_calls(capacity: Int?, has_passes: Bool) -> List<Nested> {
+  sim.set_max_delay(0ms)
+  gate = Gate.new(Plan<Use> { groups: [Group { name: :reads, patience: 0s }], clearing: 0s })
+  scene = Scene { gate, start: Clock.monotonic() }
+  (outcomes, _) = tasks.all(
+    () => tasks.map([1, 2], _ => gate.with_pass(:reads, pass => {
+      scene.sleep_until(2s)
+      outcome = gate.with_pass(:reads, if has_passes { pass } else { none }, 20s, _ => {
+        Nested.went_in(scene.now())
+      }) catch CancelReason(reason) {
+        Nested.gave_up(scene.now(), reason)
+      }
+
+      _ = tasks.sleep(2s)
+      outcome
+    })),
+    () => {
+      scene.sleep_until(1s)
+      if capacity is not none { gate.set_capacity(:plan, capacity) }
+    },
+  )
+
+  outcomes
+}
+
+test "a new capacity stops calls from inside a turn that had worked, unless they have a pass" {
+  expect nested_calls(none, has_passes: false) == List.filled(2, Nested.went_in(2s))
+  expect nested_calls(2, has_passes: false) == List.filled(2, Nested.gave_up(22s, :timed_out))
+  expect nested_calls(2, has_passes: true) == List.filled(2, Nested.went_in(2s))
+}
