@@ -36,7 +36,8 @@ None.
 - A group may be listed as compatible with itself, or a pair listed twice. Neither changes anything.
 - `MonotonicTime.distant_future()` never comes: nothing that falls due at or after it happens.
 - A task that's canceled just as it's admitted leaves without doing its work. That counts as an exit, so a clearing time follows.
-- A gate lasts as long as its `with Gates`, at about 0.8 KB for two groups, so a program that makes one for each request keeps growing.
+- A gate lasts as long as its `with Gates`, so a program that makes one for each request keeps growing. Plan for about 1.5 KB for a gate of two groups: a million peaked at 1.2 GB with one visit each, and at 1.5 GB with a visit from each group and every Gate kept in a list. One of 10 groups takes about 6 KB, one of 100 about 150 KB, and one of 1,000 about 12 MB.
+- A gate also keeps the memory from its busiest moment, so add up to about 150 bytes for each visitor that a group has had at once.
 - A task with a timeout of `0s` counts as waiting for an instant, which is enough to close a conflicting turn that's past its minimum and its gap. That group's next arrival then begins a new minimum turn.
 - A task that was admitted before it next ran, as on a busy core, goes in even after its timeout, and its place is taken in the meantime. A task's deadline is strict.
 - If a call with a pass has several faults, it names the first of these: a group that isn't in the plan (`Refusal.unknown_group`), another gate, another group, and a cancel.

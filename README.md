@@ -30,7 +30,7 @@ fn main() {
 ```
 `with_turn` waits for the group's turn and for a place, does the work, and leaves however the work ends, even by a panic. Its place then goes to the next waiter. It fails with a `tasks.CancelReason` if either part of the wait times out or is canceled.
 
-Put the one `with Gates` around all the tasks and cores that share a gate. A gate's memory is only freed when that block ends. In package.stet, write `may use Clock, tasks` below the package's entry.
+Put the one `with Gates` around all the tasks and cores that share a gate. A gate's memory is only freed when that block ends. That's about 1.5 KB for a quiet gate of two groups, and NOTES.md has figures for others. In package.stet, write `may use Clock, tasks` below the package's entry.
 
 A gate has no task of its own, so one of its waiters keeps time for the rest. If that one's core is busy, a task on another core opens its own door, late by at most a quarter of its wait or 10 ms. It doesn't run out its `timeout` at a door that's due. But a chance to pass a rival by joining another group's turn is lost if no waiter runs until that turn is over. So is a chance at the plan's last place, if none runs until a group that has waited for longer can use it, or a change takes that place away.
 
