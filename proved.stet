@@ -455,6 +455,37 @@ pub fn keeps_to_plan(
   space
 }
 
+// Asking for the number that was set gives just what the last accepted change gave, or else the
+// plan, whoever has come or gone since.
+pub fn tells_number_set(
+  plan: Plan<Text>,
+  scope: Scope<Text>,
+  planned: Int?,
+  calls: [Call],
+) -> ProofOnly<Bool> {
+  proved require plan.is_valid() and match scope {
+    :plan => plan.capacity == planned
+    :group(name) => any group in plan.groups { group.name == name and group.capacity == planned }
+  }
+
+  claim succeeds and result
+
+  var space = Space<Text, Int>.new(plan)
+  spec var expected = planned
+  for call in calls {
+    invariant space.follows(plan) and space.last_set(scope) == expected
+
+    _ = make(edit space, call)
+    spec expected = match call {
+      :set_capacity(named, capacity, _) if named == scope and (capacity else 1) >= 1 => capacity
+      else => expected
+    }
+  }
+
+  answer = space.last_set_capacity(scope)
+  proof_only(answer == expected)
+}
+
 // Setting a capacity to what it was last set to does only what letting time pass would do.
 pub fn same_capacity_only_advances(
   edit space: Space<Text, Int>,
