@@ -82,6 +82,7 @@ test "maintenance follows the last exit" {
 | `status(visitor)` | Returns `:absent`, `:waiting` or `:inside`. |
 | `group_status(group)` | Says whether the door is open, and how many are inside and waiting. A Gate has this too. |
 | `capacity(scope)` | Says what a capacity now is. It fails if the group is unknown. A Gate has this too. |
+| `last_set_capacity(scope)` | Says what a capacity was last set to, whoever is inside. It fails if the group is unknown. A Gate has this too. |
 
 The first four return **everyone who may now go in**, in the order that they arrived, and that may include other groups' waiters. If you call `advance` late, the next turn starts late and is still whole. A time that's earlier than the last one counts as the last one.
 
@@ -116,7 +117,7 @@ const limited_plan = Plan<Use> {
 ```
 
 ### Changing a capacity
-`set_capacity` sets one group's capacity or the plan's, even where there was none, and `capacity` says what it now is. In both, `none` is no limit.
+`set_capacity` sets one group's capacity or the plan's, even where there was none. `last_set_capacity` gives the number that was last set, which is the plan's own until a change is accepted. `capacity` says what it now is, which is more while more are still inside. In all three, `none` is no limit. Asking doesn't wait and changes nothing, and it fails with `:unknown_group` for a group that isn't in the plan.
 ```stet
 fn resize_pool(database: Gate<Use>) {
   database.set_capacity(:plan, 40)
@@ -132,6 +133,7 @@ test "a larger capacity admits waiters, and a smaller one comes down as visitors
 
   expect space.set_capacity(:group(:maintenance), 1, start + 2s) == []
   expect space.capacity(:group(:maintenance)) == 2  // Both are still inside.
+  expect space.last_set_capacity(:group(:maintenance)) == 1
   expect space.leave("vacuum", start + 3s) == []
   expect space.capacity(:group(:maintenance)) == 1
 }
@@ -140,7 +142,15 @@ test "a larger capacity admits waiters, and a smaller one comes down as visitors
 - **A change can stop callers that worked until then.** A call from inside a turn with no pass needs a place of its own, even for the same group and with no rival. If two tasks make such calls and the capacity is now 2, both wait until their timeouts, or for good if they have none. So give those calls [the pass](#calling-from-inside-a-turn) before you set or lower a capacity.
 - New places are given out just as freed ones are. A change isn't an exit, so it starts no clearing time. Waiters keep their order, and a group that's still in the line keeps its position and the time that it has waited.
 - At a gate, any task may make a change, even from inside a turn. The call doesn't wait, and wakes those that it admits. Other gates with the same plan are unaffected.
-- It fails with a `CapacityRefusal`, which is `:unknown_group` or else `:capacity_below_one`. It then changes nothing, and doesn't let time pass.
+- A change fails with a `CapacityRefusal`, which is `:unknown_group` or else `:capacity_below_one`. It then changes nothing, and doesn't let time pass.
+
+For "one bench fewer" or "one more", start from `last_set_capacity`. Starting from `capacity` would undo a cut that's still coming down.
+```stet
+fn one_bench_fewer(rig: Gate<Use>) {
+  if rig.last_set_capacity(:plan) is some(benches) { rig.set_capacity(:plan, benches - 1) }
+}
+```
+**Asking and setting are two calls,** so two tasks that both resize have to take turns themselves, or one's change may be lost. A second gate with a capacity of 1 will do for that.
 
 ## Who goes next
 A turn is under way until its door has closed and its last visitor has left. So a group that begins to wait while a conflicting group has anybody inside goes before that group's next turn, even if that group's new waiters came first. Their patience still counts from when they began to wait.
@@ -185,6 +195,7 @@ The rules below hold for a Space with any such plan, and any calls, including ch
 **Calls**
 - Each call returns exactly the visitors that it admitted, once each, and moves nobody else. A call that's refused changes nothing.
 - A change is refused just for an unknown group or else a capacity below 1, and says which. Otherwise it sets only the capacity that it names, and starts no clearing time.
+- `last_set_capacity` gives just what the last accepted change set, or else what the plan gave, whoever has come or gone since. It's refused just for an unknown group.
 - Setting a capacity to what it was last set to does exactly what `advance` does.
 - `next_change` is never early, late or missing. From that time on, `advance` admits somebody or closes a door, and before it, `advance` does neither.
 - If somebody is waiting and nobody is inside, `next_change` gives a time that's no further off than the plan's longest minimum turn, gap or clearing time, provided that this much is left on the clock.
@@ -198,8 +209,11 @@ Of a Gate's own part, just one thing is proved, in gate.stet: a call with a pass
 - That a group joins a compatible turn, and gets its share of places when it passes a rival to do so, and the exact order in which groups go, places are given and visitors are returned. Random traffic is compared with a plain model, and checked against the rules from a caller's side.
 - Which fault is named when `new`, `arrive` or `leave` fails, and the exact counts in `group_status`.
 - How a call's cost grows. test/many_groups.stet times plans with 1,000 groups, and test/long_queue.stet a queue of 200,000.
-- Gate's own part: giving its plan and its changes to a Space, waking tasks, timeouts, cancels, `group_status`, `capacity`, and leaving after a failure or a panic. On random plans, with and without capacities and changes, tasks have to go in and give up at just the times that a Space gives. Other tests have callers race on several tasks and cores, or wait beside a busy core, and test/real_cores.stet does both on the real clock. One holds a waiter up past its timeout at each of its steps.
+- Gate's own part: giving its plan and its changes to a Space, waking tasks, timeouts, cancels, `group_status`, `capacity`, `last_set_capacity`, and leaving after a failure or a panic. On random plans, with and without capacities and changes, tasks have to go in and give up at just the times that a Space gives. Other tests have callers race on several tasks and cores, or wait beside a busy core, and test/real_cores.stet does both on the real clock. One holds a waiter up past its timeout at each of its steps.
 - Which calls with a pass do their work, and which are refused. Random callers' helpers have to go in at once, and change nobody's times. test/real_cores.stet shares one pass between cores.
 - That a pass can't be kept. test/kept_passes.sh has the compiler refuse each way that we know of.
+- That a program which uses the package can be released. test/releases.sh releases the first examples above and both demos as separate projects, and one that makes every call with nine kinds of name. It also checks that such a release has none of the package's claims to prove, so that no type can make that fail.
+
+A program that has claims of its own does prove some of the package's again for its types, which adds 10 to 30 s to its first release. Of the types that we tried, that only fails if its visitors are named by a variant with a single case. And code under `must not panic` can't call the package, which has counters and explicit panics. `must only panic explicitly` is fine.
 
 Using a gate under another `with Gates` is caught at run time, by a panic. A call with a pass doesn't need the `Gates`, so it isn't checked.
