@@ -1,7 +1,7 @@
 # Notes
 
 ## Open questions about the spec
-None.
+- **Does rule 16 have to cover every proof that a caller asks for?** It doesn't in two cases. One is code under `must not panic`, which can't call the package. The other is a program that has claims of its own, and names a Space's visitors by a variant with a single case, so that it can only ever have one visitor. Its release proves `Visitors.admit` again, and the prover can't show that two equal values of that type have the same status. Naming that visitor by `()` or an Int works.
 
 ## Rules that must always hold
 1. Nobody is inside together with someone from a conflicting group.
