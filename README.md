@@ -91,7 +91,7 @@ A call's cost grows with the square of the number of groups, and with how many i
 ## The plan
 | Field | Meaning |
 |-|-|
-| A group's `min_turn` | Its door stays open at least this long. The default is 0s. |
+| A group's `min_turn` | Its door stays open at least this long, even if the space is empty or a rival's patience has run out. The default is 0s. |
 | A group's `gap` | After that, its door stays open until nobody has gone in for this long, and none of the group is waiting for a place. The default is 0s. |
 | A group's `patience` | Once it has waited this long, arrivals no longer extend a conflicting turn. It may still wait for minimum turns, draining, clearing and the groups ahead of it. |
 | A group's `capacity` | The most of its visitors that may be inside. The default is no limit. |
