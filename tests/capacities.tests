@@ -1,101 +1,8 @@
 // Who goes in when, at a bridge and a database that have room for only a few.
 import turns { Clearing, Group, GroupStatus, Plan, Scope, Space }
 import ./plans { closed_door_limit, wait_limit }
-
-// A visitor's group is the first letter of its name.
-fn usual(name: Str, capacity: Int? = none) -> Group<Text> {
-  Group { name, min_turn: 5s, gap: 2s, patience: 20s, capacity }
-}
-
-const bridge = Plan<Text> { groups: [usual("e", 2), usual("w", 2)], clearing: 3s }
-
-fn database(capacity: Int?, writes: Int? = none) -> Plan<Text> {
-  Plan {
-    groups: [usual("r"), usual("w", writes), usual("m")],
-    compatible: [("r", "w")],
-    clearing: 3s,
-    capacity,
-  }
-}
-
-// Times are in seconds from the start.
-data Trip { name: Text, arrives: Int, stays: Int = 10, gives_up: Int? = none }
-
-// One trip for each time, numbered from 1.
-fn trips_of(group: Str, arrivals: [Int]) -> List<Trip> {
-  List.filled_by(arrivals.size, index => Trip {
-    name: "{group}{index + 1}",
-    arrives: arrivals[index],
-  })
-}
-
-data Change { second: Int, scope: Scope<Text>, capacity: Int? }
-
-// Whether the timer fires before or after that second's exits and changes. Arrivals come last.
-type Tie = timer_first | timer_after
-
-data History {
-  // Each call that admitted anybody, with its second.
-  calls: List<(Int, Text)> = [],
-
-  // How each group stood at the end of each second.
-  statuses: Map<(Text, Int), GroupStatus> = Map(),
-}
-
-const last_second = 500
-
-fn at(second: Int) -> MonotonicTime { MonotonicTime.distant_past() + 1h + second * 1s }
-
-// Plays the trips with a timer that's on time.
-fn play(
-  plan: Plan<Text>,
-  trips: [Trip],
-  tie: Tie = :timer_first,
-  changes: [Change] = [],
-) -> History {
-  var space = Space<Text, Trip>.new(plan), entered = Map<Trip, Int>(), history = History {}
-  for second in 0..=last_second {
-    now = at(second)
-    var results = List<List<Trip>>()
-    if tie is :timer_first and space.next_change() == now { results.push(space.advance(now)) }
-    for trip in trips {
-      leaves = entered.get(trip).map(entry => entry + trip.stays) else trip.gives_up
-      if leaves == second { results.push(space.leave(trip, now)) }
-    }
-
-    for change in changes {
-      if change.second == second {
-        results.push(space.set_capacity(change.scope, change.capacity, now))
-      }
-    }
-
-    if space.next_change() == now { results.push(space.advance(now)) }
-    for trip in trips {
-      if trip.arrives == second {
-        results.push(space.arrive(trip, trip.name.first_bytes(1), now))
-      }
-    }
-
-    for admitted in results.filter(admitted => not admitted.is_empty()) {
-      for trip in admitted { entered[trip] = second }
-      history.calls.push((second, admitted.map(trip => trip.name).join(" ")))
-    }
-
-    for group in plan.groups {
-      history.statuses[(group.name, second)] = space.group_status(group.name) else panic("declared")
-    }
-  }
-
-  history
-}
-
-fn History.status(self, group: Text, second: Int) -> GroupStatus { @statuses[(group, second)] }
-
-// The seconds at which the group's door closed, after it had been open for a while.
-fn History.closings(self, group: Text) -> List<Int> {
-  List
-    .filled_by(last_second, before => before + 1)
-    .filter(second => @status(group, second - 1).is_open and not @status(group, second).is_open)
+import ./trips {
+  History, Tie, Trip, at, bridge, database, play, play_with_changes, trips_of, usual,
 }
 
 test "those without a place wait at an open door, in order, and may give up" {
@@ -242,7 +149,22 @@ test "a wait may take one round of places at an open door, and another once that
   expect closed_door_limit(plan, _ => 10s) == 105s and wait_limit(plan, _ => 10s) == 155s
 }
 
-// A space at which these visitors have arrived, one each second from 0.
+data Change { second: Int, scope: Scope<Text>, capacity: Int? }
+
+fn play_change(
+  plan: Plan<Text>,
+  trips: [Trip],
+  change: Change,
+  tie: Tie = :timer_first,
+) -> History {
+  play_with_changes(plan, trips, tie, (edit space, second) => {
+    if second != change.second { return [] }
+    space.set_capacity(change.scope, change.capacity, at(second))
+  })
+}
+
+// A space at which these visitors have arrived, one each second from 0. A visitor's group is the
+// first letter of its name.
 fn after_arrivals(plan: Plan<Text>, names: [Str]) -> Space<Text, Text> {
   var space = Space<Text, Text>.new(plan)
   for second, name in names { _ = space.arrive(name, name.first_bytes(1), at(second)) }
@@ -252,9 +174,9 @@ fn after_arrivals(plan: Plan<Text>, names: [Str]) -> Space<Text, Text> {
 test "a larger capacity admits waiters at once, and so does lifting it" {
   trips = trips_of("e", [0, 1, 2, 3, 4])
   change = Change { second: 6, scope: :group("e"), capacity: 4 }
-  expect play(bridge, trips, changes: [change]).calls
+  expect play_change(bridge, trips, change).calls
     == [(0, "e1"), (1, "e2"), (6, "e3 e4"), (10, "e5")]
-  expect play(bridge, trips, changes: [Change { ..change, capacity: none }]).calls
+  expect play_change(bridge, trips, Change { ..change, capacity: none }).calls
     == [(0, "e1"), (1, "e2"), (6, "e3 e4 e5")]
 }
 
@@ -269,17 +191,16 @@ test "a change sets just the one capacity" {
 test "a change during a clearing time neither cuts it short nor starts it again" {
   trips = trips_of("e", [0]) + trips_of("w", [1, 2, 3])
   change = Change { second: 11, scope: :group("w"), capacity: 1 }
-  expect play(bridge, trips, changes: [change]).calls
-    == [(0, "e1"), (13, "w1"), (23, "w2"), (33, "w3")]
-  expect play(bridge, trips, changes: [Change { ..change, capacity: 3 }]).calls
+  expect play_change(bridge, trips, change).calls == [(0, "e1"), (13, "w1"), (23, "w2"), (33, "w3")]
+  expect play_change(bridge, trips, Change { ..change, capacity: 3 }).calls
     == [(0, "e1"), (13, "w1 w2 w3")]
-  expect play(bridge, trips, changes: [Change { ..change, scope: :group("e") }]).calls
+  expect play_change(bridge, trips, Change { ..change, scope: :group("e") }).calls
     == [(0, "e1"), (13, "w1 w2"), (23, "w3")]
 }
 
 test "groups take turns at new places, as they do at freed ones" {
   trips = trips_of("r", [0, 1, 2, 3]) + trips_of("w", [4, 5])
-  expect play(database(1), trips, changes: [Change { second: 6, scope: :plan, capacity: 4 }]).calls
+  expect play_change(database(1), trips, Change { second: 6, scope: :plan, capacity: 4 }).calls
     == [(0, "r1"), (6, "r2 r3 w1"), (10, "w2"), (16, "r4")]
 }
 
@@ -287,17 +208,17 @@ test "a place that's added just as a door is due to close comes too late for tha
   var trips = trips_of("e", [0, 0, 0]) + trips_of("w", [1])
   for edit trip in trips[..2] { trip.stays = 30 }
   change = Change { second: 20, scope: :group("e"), capacity: 3 }
-  in_time = play(bridge, trips, changes: [change])
+  in_time = play_change(bridge, trips, change)
   expect in_time.calls == [(0, "e1"), (0, "e2"), (20, "e3"), (33, "w1")]
   expect in_time.closings("e") == [21]
-  expect play(bridge, trips, each(Tie.all), [Change { ..change, second: 21 }]).calls
+  expect play_change(bridge, trips, Change { ..change, second: 21 }, each(Tie.all)).calls
     == [(0, "e1"), (0, "e2"), (33, "w1"), (46, "e3")]
 }
 
 test "a capacity where there was none counts those who are already inside" {
   trips = trips_of("r", [0, 3, 4, 5]) + trips_of("w", [1, 6])
   change = Change { second: 2, scope: :plan, capacity: 3 }
-  expect play(database(none), trips, changes: [change]).calls
+  expect play_change(database(none), trips, change).calls
     == [(0, "r1"), (1, "w1"), (3, "r2"), (10, "r3"), (11, "w2"), (13, "r4")]
 }
 
@@ -337,6 +258,6 @@ test "a later change replaces one that's still coming down" {
 test "the order of entries before the plan had a capacity decides who gets its first place" {
   plan = Plan { ..database(none), groups: [usual("r", 2), usual("w", 1), usual("m")] }
   change = Change { second: 14, scope: :plan, capacity: 1 }
-  expect play(plan, after_maintenance, changes: [change]).calls
+  expect play_change(plan, after_maintenance, change).calls
     == [(0, "m1"), (13, "r1 r2 w1"), (23, "w2"), (33, "r3"), (43, "w3"), (53, "r4")]
 }

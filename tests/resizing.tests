@@ -4,6 +4,7 @@ import sim
 import tasks
 import turns { Group, Plan, Scope, Space }
 import turns/gate { Gate, GateTable, Gates }
+import ./trips { Trip, at, play_with_changes, trips_of }
 
 with Gates = GateTable.new()
 
@@ -23,35 +24,26 @@ data Resize { time: Duration, by: Int }
 data Answer { last_set: Int?, capacity: Int? }
 
 // What each resize was told, and when each visitor went in.
-data Outcome { answers: List<Answer> = [], entries: List<Duration> = [] }
+data Outcome { answers: List<Answer>, entries: List<Duration> }
 
+// A resize comes after the exits of the second that it's in.
 fn in_event_loop(resizes: [Resize]) -> Outcome {
-  var space = Space<Text, Int>.new(rig), outcome = Outcome {}
-  start = Clock.monotonic()
-  for half_seconds in 0..240 {
-    time = half_seconds * 500ms
-    var admitted = List<Int>()
-    for visitor in 0..visitor_count {
-      if time == visitor * 1s { admitted += space.arrive(visitor, "tests", start + time) }
-      if outcome.entries.get(visitor) == time - stay {
-        admitted += space.leave(visitor, start + time)
-      }
-    }
-
-    for visitor in admitted {
-      expect visitor == outcome.entries.size
-      outcome.entries.push(time)
-    }
-
-    resize = resizes.first_where(resize => resize.time == time) else continue
+  arrivals = List.filled_by(visitor_count, second => second)
+  trips = trips_of("tests", arrivals).map(trip => Trip { ..trip, stays: stay.seconds() })
+  var answers = List<Answer>()
+  history = play_with_changes(rig, trips, (edit space, second) => {
+    resize = resizes.first_where(resize => resize.time.seconds() == second) else return []
     last_set = space.last_set_capacity(:plan)
-    outcome.answers.push(Answer { last_set, capacity: space.capacity(:plan) })
+    answers.push(Answer { last_set, capacity: space.capacity(:plan) })
     if last_set is some(benches) and resize.by != 0 {
-      expect space.set_capacity(:plan, benches + resize.by, start + time) == []
+      expect space.set_capacity(:plan, benches + resize.by, at(second)) == []
     }
-  }
 
-  outcome
+    []
+  })
+
+  expect history.entered.keys() == trips
+  Outcome { answers, entries: history.entered.map((_, second) => second * 1s) }
 }
 
 fn at_gate(resizes: [Resize]) -> Outcome {
