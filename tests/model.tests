@@ -141,11 +141,11 @@ test "a Space agrees with the plain model" (seed: u64, timer: Timer) {
   for step in run.steps {
     model.now = step.now
     expect step.admitted == model.make(step.call)
-    expect step.capacity == capacity_now(model.run.plan.capacity, model.inside.size)
+    expect step.capacity[:plan] == capacity_now(model.run.plan.capacity, model.inside.size)
     expect step.last_set[:plan] == model.run.plan.capacity
     for group, status in step.groups {
       expect step.last_set[:group(group)] == model.run.plan.groups[group].capacity
-      expect step.group_capacities[group]
+      expect step.capacity[:group(group)]
         == capacity_now(model.run.plan.groups[group].capacity, status.inside)
       expect status.is_open == model.turns.any(turn => turn.group == group)
       expect status.inside == model.inside.count(visitor => run.group_of[visitor] == group)

@@ -51,9 +51,10 @@ test "no capacity is exceeded, and only a full one keeps anybody at an open door
 ) {
   run = random_run(seed, timer, each(Capacities.all))
   for step in run.steps {
-    free_in_all = (step.capacity else Int.max_value()) - step.groups.sum(group => group.inside)
+    free_in_all =
+      (step.capacity[:plan] else Int.max_value()) - step.groups.sum(group => group.inside)
     for group, status in step.groups {
-      free = min(free_in_all, (step.group_capacities[group] else Int.max_value()) - status.inside)
+      free = min(free_in_all, (step.capacity[:group(group)] else Int.max_value()) - status.inside)
       expect free >= 0
       if status.is_open and status.waiting > 0 { expect free == 0 }
     }
@@ -116,7 +117,7 @@ fn Run.lacks_only_a_place(
   last_exit: Map<Int, MonotonicTime>,
 ) -> Bool {
   own = step.groups[group]
-  if own.waiting == 0 or own.inside == step.group_capacities[group] { return false }
+  if own.waiting == 0 or own.inside == step.capacity[:group(group)] { return false }
   own.is_open or @plan.groups.all(rival => {
     not @conflicts(group, rival.name)
       or (step.groups[rival.name] == GroupStatus { is_open: false, inside: 0, waiting: 0 }
@@ -180,7 +181,7 @@ fn Run.expect_waits_within(
       }
 
       if @admits(step, group) { began = none }
-      had_capacity = step.capacity is not none or (had_capacity and began is not none)
+      had_capacity = step.capacity[:plan] is not none or (had_capacity and began is not none)
       status = step.groups[group]
       began = if status.waiting > 0 and counts(status) { began else step.now } else { none }
     }

@@ -16,8 +16,7 @@ pub data Step {
   call: Call,
   admitted: List<Int>,
   groups: List<GroupStatus>,
-  group_capacities: List<Int?>,
-  capacity: Int?,
+  capacity: Map<Scope<Int>, Int?>,
   last_set: Map<Scope<Int>, Int?>,
   next_change: MonotonicTime?,
 }
@@ -167,8 +166,7 @@ fn Traffic.make(edit self, call: Call) {
     call,
     admitted,
     groups,
-    group_capacities: @run.plan.groups.map(group => @space.capacity(:group(group.name))),
-    capacity: @space.capacity(:plan),
+    capacity: Map.of(scopes, scope => (scope, @space.capacity(scope))),
     last_set: Map.of(scopes, scope => (scope, @space.last_set_capacity(scope))),
     next_change: @space.next_change(),
   })
