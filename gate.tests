@@ -1,43 +1,11 @@
+// What a Gate adds to a Space, case by case: waking tasks, timeouts, cancels, and leaving however
+// the work ends.
 import cores
 import sim
 import ./turns { Clearing, Group }
-
-type Mode = reading | writing | maintenance
-
-const plan = Plan<Mode> {
-  groups: Mode.all.map(name => Group<Mode> { name, min_turn: 2s, gap: 1s, patience: 5s }),
-  compatible: [(:reading, :writing)],
-  clearing: 3s,
-}
+import ./tests/gate_trips { GateTrip, Mode, canceled_after, entry_times, new_gate, plan }
 
 with Gates = GateTable.new()
-
-fn new_gate() -> Gate<Mode> {
-  sim.set_max_delay(0ms)
-  Gate.new(plan)
-}
-
-// A task that arrives after a while, and stays for a while if it gets in.
-data Trip { mode: Mode, arrives: Duration, stays: Duration = 1s, timeout: Duration = forever }
-
-// Returns the second at which each trip went in, or none if it gave up.
-fn entry_times(gate: Gate<Mode>, trips: [Trip]) -> List<Int?> {
-  exact_entry_times(gate, trips).map(entry => entry?.seconds())
-}
-
-fn exact_entry_times(gate: Gate<Mode>, trips: [Trip]) -> List<Duration?> {
-  start = Clock.monotonic()
-  tasks.map(trips, trip => {
-    _ = tasks.sleep(trip.arrives)
-    gate.with_turn(trip.mode, trip.timeout, () => {
-      entered = Clock.monotonic()
-      _ = tasks.sleep(trip.stays)
-      some(entered - start)
-    }) catch CancelReason(_) {
-      none
-    }
-  })
-}
 
 fn is_deserted(gate: Gate<Mode>) -> Bool {
   Mode.all.all(
@@ -48,11 +16,11 @@ fn is_deserted(gate: Gate<Mode>) -> Bool {
 test "tasks share a turn, drain, and wait out the clearing time" {
   gate = new_gate()
   trips = [
-    Trip { mode: :reading, arrives: 0s, stays: 10s },
-    Trip { mode: :writing, arrives: 1s },
-    Trip { mode: :maintenance, arrives: 2s, stays: 4s },
-    Trip { mode: :reading, arrives: 4s },
-    Trip { mode: :writing, arrives: 5s },
+    GateTrip { mode: :reading, arrives: 0s, stays: 10s },
+    GateTrip { mode: :writing, arrives: 1s },
+    GateTrip { mode: :maintenance, arrives: 2s, stays: 4s },
+    GateTrip { mode: :reading, arrives: 4s },
+    GateTrip { mode: :writing, arrives: 5s },
   ]
 
   expect entry_times(gate, trips) == [0, 1, 13, 20, 20]
@@ -63,10 +31,10 @@ test "a task that begins to wait during a draining turn goes before that group's
   sim.set_max_delay(0ms)
   groups = Mode.all.map(name => Group<Mode> { name, patience: 0s })
   trips = [
-    Trip { mode: :reading, arrives: 0s, stays: 60s },
-    Trip { mode: :writing, arrives: 1s, stays: 10s },
-    Trip { mode: :reading, arrives: 2s, stays: 60s },
-    Trip { mode: :maintenance, arrives: 3s },
+    GateTrip { mode: :reading, arrives: 0s, stays: 60s },
+    GateTrip { mode: :writing, arrives: 1s, stays: 10s },
+    GateTrip { mode: :reading, arrives: 2s, stays: 60s },
+    GateTrip { mode: :maintenance, arrives: 3s },
   ]
 
   expect entry_times(Gate.new(Plan { groups, clearing: 1s }), trips) == [0, 61, 74, 72]
@@ -85,12 +53,12 @@ test "a gate keeps each group's own times, and each pair's own clearing time" {
   })
 
   trips = [
-    Trip { mode: :reading, arrives: 0s },
-    Trip { mode: :maintenance, arrives: 1s },  // It goes in when its patience runs out.
-    Trip { mode: :reading, arrives: 9s },      // It waits for that group's minimum turn.
-    Trip { mode: :maintenance, arrives: 29s },
-    Trip { mode: :writing, arrives: 40s },  // It waits for the pair's own clearing time.
-    Trip { mode: :reading, arrives: 41s },  // It waits for a gap in the writing.
+    GateTrip { mode: :reading, arrives: 0s },
+    GateTrip { mode: :maintenance, arrives: 1s },  // It goes in when its patience runs out.
+    GateTrip { mode: :reading, arrives: 9s },      // It waits for that group's minimum turn.
+    GateTrip { mode: :maintenance, arrives: 29s },
+    GateTrip { mode: :writing, arrives: 40s },  // It waits for the pair's own clearing time.
+    GateTrip { mode: :reading, arrives: 41s },  // It waits for a gap in the writing.
   ]
 
   expect entry_times(gate, trips) == [0, 8, 28, 36, 67, 71]
@@ -99,10 +67,10 @@ test "a gate keeps each group's own times, and each pair's own clearing time" {
 test "a gate gives each group's own status" {
   gate = new_gate()
   trips = [
-    Trip { mode: :reading, arrives: 0s, stays: 10s },
-    Trip { mode: :writing, arrives: 3s, stays: 10s },
-    Trip { mode: :writing, arrives: 4s, stays: 10s },
-    Trip { mode: :maintenance, arrives: 4s },
+    GateTrip { mode: :reading, arrives: 0s, stays: 10s },
+    GateTrip { mode: :writing, arrives: 3s, stays: 10s },
+    GateTrip { mode: :writing, arrives: 4s, stays: 10s },
+    GateTrip { mode: :maintenance, arrives: 4s },
   ]
 
   _ = tasks.all(
@@ -120,9 +88,9 @@ test "a gate gives each group's own status" {
 test "another waiter keeps time when the first one gives up" {
   gate = new_gate()
   trips = [
-    Trip { mode: :reading, arrives: 0s, stays: 5s },
-    Trip { mode: :maintenance, arrives: 1s, timeout: 6s },
-    Trip { mode: :maintenance, arrives: 2s },
+    GateTrip { mode: :reading, arrives: 0s, stays: 5s },
+    GateTrip { mode: :maintenance, arrives: 1s, timeout: 6s },
+    GateTrip { mode: :maintenance, arrives: 2s },
   ]
 
   expect entry_times(gate, trips) == [0, none, 8]
@@ -154,8 +122,8 @@ test "a timekeeper that has waited long is woken by an arrival, an exit and an a
 test "only the timekeeper wakes for each gap that a steady stream might leave" {
   sim.set_max_delay(0ms)
   groups = Mode.all.map(name => Group<Mode> { name, gap: 15s, patience: 1h })
-  readers = List.filled_by(360, index => Trip { mode: :reading, arrives: index * 10s })
-  waiters = List.filled(20, Trip { mode: :maintenance, arrives: 1s })
+  readers = List.filled_by(360, index => GateTrip { mode: :reading, arrives: index * 10s })
+  waiters = List.filled(20, GateTrip { mode: :maintenance, arrives: 1s })
   entries = entry_times(Gate.new(Plan { groups, clearing: 0s }), readers + waiters)
   expect entries[readers.size..].all(entry => entry == 3601)
 
@@ -166,8 +134,8 @@ test "only the timekeeper wakes for each gap that a steady stream might leave" {
 test "a timeout limits only the wait, and one of zero admits whoever needn't wait" {
   gate = new_gate()
   trips = [
-    Trip { mode: :reading, arrives: 0s, stays: 1m, timeout: 0s },
-    Trip { mode: :maintenance, arrives: 1s, timeout: 0s },
+    GateTrip { mode: :reading, arrives: 0s, stays: 1m, timeout: 0s },
+    GateTrip { mode: :maintenance, arrives: 1s, timeout: 0s },
   ]
 
   expect entry_times(gate, trips) == [0, none]
@@ -190,7 +158,7 @@ test "a task that was admitted before it could run goes in, even after its timeo
       _ = tasks.sleep(2s)
       sim.block_core(8s)
     }),
-    () => entry_times(gate, [Trip { mode: :maintenance, arrives: 1s, timeout: 2s }]),
+    () => entry_times(gate, [GateTrip { mode: :maintenance, arrives: 1s, timeout: 2s }]),
   )
 
   expect entries == [10]
@@ -203,7 +171,7 @@ test "a call inside a turn waits for its own caller once a rival has closed the 
       _ = tasks.sleep(5s)
       expect gate.with_turn(:reading, 1m, () => {}) fails CancelReason.timed_out
     }),
-    () => entry_times(gate, [Trip { mode: :maintenance, arrives: 1s }]),
+    () => entry_times(gate, [GateTrip { mode: :maintenance, arrives: 1s }]),
   )
 
   expect entries == [68]
@@ -219,11 +187,6 @@ test "a task's deadline ends its wait, and a late task doesn't go in" {
   })
 
   expect is_deserted(gate)
-}
-
-// Runs `work`, and cancels it from another task after a while.
-fn canceled_after<R: Any, E>(delay: Duration, work: fn() -> R fails E) -> R fails E {
-  tasks.cancel_when(work, () => { _ = tasks.sleep(delay) })
 }
 
 test "a waiting task that's canceled is told why, at once, and leaves" {
@@ -246,7 +209,7 @@ test "a task that's already canceled is told why, and causes no clearing time" {
     gate.with_turn(:reading, () => panic("it went in"))
   }) fails CancelReason.by_sibling
 
-  expect entry_times(gate, [Trip { mode: :maintenance, arrives: 0s }]) == [0]
+  expect entry_times(gate, [GateTrip { mode: :maintenance, arrives: 0s }]) == [0]
 }
 
 test "a task that's canceled as it comes to an open door does no work" {
@@ -275,14 +238,14 @@ test "a task that's canceled just as it's admitted does no work, and a clearing 
   ) fails CancelReason.by_sibling
 
   expect is_deserted(gate)
-  expect entry_times(gate, [Trip { mode: :writing, arrives: 0s }]) == [7]
+  expect entry_times(gate, [GateTrip { mode: :writing, arrives: 0s }]) == [7]
 }
 
 test "another waiter keeps time when the first one is canceled" {
   gate = new_gate()
   trips = [
-    Trip { mode: :reading, arrives: 0s, stays: 5s },
-    Trip { mode: :maintenance, arrives: 2s },
+    GateTrip { mode: :reading, arrives: 0s, stays: 5s },
+    GateTrip { mode: :maintenance, arrives: 2s },
   ]
   (entries, _) = tasks.all(
     () => entry_times(gate, trips),
@@ -305,7 +268,7 @@ test "a task that's canceled during its work is inside until the work ends" {
   }))
 
   expect inside == 1
-  expect entry_times(gate, [Trip { mode: :maintenance, arrives: 0s }]) == [3]
+  expect entry_times(gate, [GateTrip { mode: :maintenance, arrives: 0s }]) == [3]
 }
 
 data Broke {}
@@ -323,7 +286,7 @@ test "a task leaves if its work panics" {
     panic("a bug")
   })) fails tasks.StopReport { .. }
 
-  expect entry_times(gate, [Trip { mode: :maintenance, arrives: 0s }]) == [3]
+  expect entry_times(gate, [GateTrip { mode: :maintenance, arrives: 0s }]) == [3]
 }
 
 test "a place goes to the next waiter if its holder's work panics" {
@@ -337,7 +300,7 @@ test "a place goes to the next waiter if its holder's work panics" {
       })) fails tasks.StopReport { .. }
     },
     () => {
-      expect entry_times(gate, [Trip { mode: :writing, arrives: 1s }]) == [10]
+      expect entry_times(gate, [GateTrip { mode: :writing, arrives: 1s }]) == [10]
     },
   )
 }
@@ -362,122 +325,11 @@ test "a place goes to the next waiter if the first is canceled, before or just a
       ) fails CancelReason.by_sibling
     },
     () => {
-      expect entry_times(gate, [Trip { mode: :reading, arrives: 2s }]) == [10]
+      expect entry_times(gate, [GateTrip { mode: :reading, arrives: 2s }]) == [10]
     },
   )
 
   expect is_deserted(gate)
-}
-
-test "a change wakes those that it admits, from inside a turn or outside, and at that gate only" {
-  sim.set_max_delay(0ms)
-  var one_reader = copy plan
-  one_reader.groups[0].capacity = 1
-  gate = Gate.new(one_reader)
-  other = Gate.new(one_reader)
-  is_from_inside = each(false, true)
-  start = Clock.monotonic()
-  _ = tasks.all(
-    () => gate.with_turn(:reading, () => {
-      _ = tasks.sleep(4s)
-      if is_from_inside { gate.set_capacity(:group(:reading), 2) }
-      expect Clock.monotonic() - start == 4s
-      _ = tasks.sleep(6s)
-    }),
-    () => {
-      _ = tasks.sleep(1s)
-      expect gate.with_turn(:reading, () => Clock.monotonic() - start) == 4s
-    },
-    () => {
-      _ = tasks.sleep(4s)
-      if not is_from_inside { gate.set_capacity(:group(:reading), 2) }
-    },
-  )
-
-  expect gate.capacity(:group(:reading)) == 2 and other.capacity(:group(:reading)) == 1
-  expect gate.capacity(:group(:writing)) is none and gate.capacity(:plan) is none
-}
-
-// The plan has one place, and a clearing time only from maintenance to writing.
-fn gate_with_one_place(writers_min_turn: Duration = 0s) -> Gate<Mode> {
-  sim.set_max_delay(0ms)
-  Gate.new(Plan<Mode> {
-    groups: [
-      Group { name: :reading, patience: 100s },
-      Group { name: :writing, min_turn: writers_min_turn, patience: 100s },
-      Group { name: :maintenance, patience: 100s },
-    ],
-    compatible: [(:reading, :writing)],
-    clearing: 0s,
-    clearings: [Clearing { from: :maintenance, to: :writing, time: 3s }],
-    capacity: 1,
-  })
-}
-
-fn entries_with_second_place(gate: Gate<Mode>, trips: [Trip], added: Duration) -> List<Duration?> {
-  (entries, _) = tasks.all(
-    () => exact_entry_times(gate, trips),
-    () => {
-      _ = tasks.sleep(added)
-      gate.set_capacity(:plan, 2)
-    },
-  )
-
-  entries
-}
-
-test "a change that admits nobody still wakes the timekeeper, for a door that's now due sooner" {
-  trips = [
-    Trip { mode: :maintenance, arrives: 0s, stays: 20s },
-    Trip { mode: :writing, arrives: 1s },
-    Trip { mode: :reading, arrives: 2s, stays: 15s },
-  ]
-
-  expect entries_with_second_place(gate_with_one_place(), trips, 22.9s) == [0s, 23s, 20s]
-}
-
-test "a turn that a change begins lasts its whole minimum from then" {
-  trips = [
-    Trip { mode: :reading, arrives: 0s, stays: 11s },
-    Trip { mode: :writing, arrives: 1s },
-    Trip { mode: :maintenance, arrives: 12s },
-  ]
-
-  expect entries_with_second_place(gate_with_one_place(5s), trips, 10s) == [0s, 10s, 15s]
-}
-
-test "a change to fewer than are inside doesn't wait for them, even if its caller is one" {
-  gate = new_gate()
-  gate.with_turn(:reading, () => {
-    gate.with_turn(:writing, () => {
-      gate.set_capacity(:plan, 1)
-      expect gate.capacity(:plan) == 2
-    })
-
-    expect gate.capacity(:plan) == 1
-    expect gate.with_turn(:writing, 1m, () => {}) fails CancelReason.timed_out
-  })
-}
-
-test "a task that has been canceled can still make a change" {
-  gate = new_gate()
-  canceled_after(1s, () => {
-    _ = tasks.sleep(forever)
-    gate.set_capacity(:plan, 7)
-    expect gate.last_set_capacity(:plan) == 7
-  })
-
-  expect gate.capacity(:plan) == 7
-}
-
-test "a gate says why it refuses a change" {
-  gate = Gate.new(Plan { ..plan, groups: plan.groups[..2] })
-  expect gate.set_capacity(:group(:maintenance), each(0, 1)) fails :unknown_group
-  expect gate.capacity(:group(:maintenance)) fails :unknown_group
-
-  scope: Scope<Mode> = each(:plan, :group(:writing))
-  expect gate.set_capacity(scope, each(0, -1)) fails :capacity_below_one
-  expect gate.capacity(scope) is none
 }
 
 test "gates are independent" {

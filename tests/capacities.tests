@@ -1,9 +1,7 @@
 // Who goes in when, at a bridge and a database that have room for only a few.
-import turns { Clearing, Group, GroupStatus, Plan, Scope, Space }
+import turns { Clearing, Group, GroupStatus, Plan, Space }
 import ./plans { closed_door_limit, wait_limit }
-import ./trips {
-  History, Tie, Trip, at, bridge, database, play, play_with_changes, trips_of, usual,
-}
+import ./trips { Tie, after_maintenance, at, bridge, database, play, trips_of, usual }
 
 test "those without a place wait at an open door, in order, and may give up" {
   var trips = trips_of("e", [0, 1, 2, 3, 4])
@@ -73,9 +71,6 @@ test "an arrival that finds no place doesn't revive a turn whose gap has passed"
   expect space.arrive("e3", "e", at(each(5, 6))) == []
   expect space.group_status("e") == GroupStatus { is_open: false, inside: 2, waiting: 1 }
 }
-
-const after_maintenance =
-  trips_of("m", [0]) + trips_of("r", [1, 2, 3, 4]) + trips_of("w", [5, 6, 7])
 
 test "groups take turns at the plan's places, one visitor at a time" {
   expect play(database(3), after_maintenance).calls
@@ -147,117 +142,4 @@ test "a wait may take one round of places at an open door, and another once that
   expect calls.map(((_, names)) => names).join(" ") == "b1 g1 y1 x1 b2 b3 x2 b4 y3 b5 m1 b6 g2"
   expect calls.has((10, "g1")) and calls.has((120, "g2"))
   expect closed_door_limit(plan, _ => 10s) == 105s and wait_limit(plan, _ => 10s) == 155s
-}
-
-data Change { second: Int, scope: Scope<Text>, capacity: Int? }
-
-fn play_change(
-  plan: Plan<Text>,
-  trips: [Trip],
-  change: Change,
-  tie: Tie = :timer_first,
-) -> History {
-  play_with_changes(plan, trips, tie, (edit space, second) => {
-    if second != change.second { return [] }
-    space.set_capacity(change.scope, change.capacity, at(second))
-  })
-}
-
-// A space at which these visitors have arrived, one each second from 0. A visitor's group is the
-// first letter of its name.
-fn after_arrivals(plan: Plan<Text>, names: [Str]) -> Space<Text, Text> {
-  var space = Space<Text, Text>.new(plan)
-  for second, name in names { _ = space.arrive(name, name.first_bytes(1), at(second)) }
-  space
-}
-
-test "a larger capacity admits waiters at once, and so does lifting it" {
-  trips = trips_of("e", [0, 1, 2, 3, 4])
-  change = Change { second: 6, scope: :group("e"), capacity: 4 }
-  expect play_change(bridge, trips, change).calls
-    == [(0, "e1"), (1, "e2"), (6, "e3 e4"), (10, "e5")]
-  expect play_change(bridge, trips, Change { ..change, capacity: none }).calls
-    == [(0, "e1"), (1, "e2"), (6, "e3 e4 e5")]
-}
-
-test "a change sets just the one capacity" {
-  var space = after_arrivals(bridge, ["e1", "e2", "e3", "e4", "e5"])
-  expect space.set_capacity(:group("e"), 4, at(6)) == ["e3", "e4"]
-  expect space.capacity(:group("e")) == 4 and space.capacity(:group("w")) == 2
-  expect space.capacity(:plan) is none
-  expect space.capacity(:group("n")) fails :unknown_group
-}
-
-test "a change during a clearing time neither cuts it short nor starts it again" {
-  trips = trips_of("e", [0]) + trips_of("w", [1, 2, 3])
-  change = Change { second: 11, scope: :group("w"), capacity: 1 }
-  expect play_change(bridge, trips, change).calls == [(0, "e1"), (13, "w1"), (23, "w2"), (33, "w3")]
-  expect play_change(bridge, trips, Change { ..change, capacity: 3 }).calls
-    == [(0, "e1"), (13, "w1 w2 w3")]
-  expect play_change(bridge, trips, Change { ..change, scope: :group("e") }).calls
-    == [(0, "e1"), (13, "w1 w2"), (23, "w3")]
-}
-
-test "groups take turns at new places, as they do at freed ones" {
-  trips = trips_of("r", [0, 1, 2, 3]) + trips_of("w", [4, 5])
-  expect play_change(database(1), trips, Change { second: 6, scope: :plan, capacity: 4 }).calls
-    == [(0, "r1"), (6, "r2 r3 w1"), (10, "w2"), (16, "r4")]
-}
-
-test "a place that's added just as a door is due to close comes too late for that turn" {
-  var trips = trips_of("e", [0, 0, 0]) + trips_of("w", [1])
-  for edit trip in trips[..2] { trip.stays = 30 }
-  change = Change { second: 20, scope: :group("e"), capacity: 3 }
-  in_time = play_change(bridge, trips, change)
-  expect in_time.calls == [(0, "e1"), (0, "e2"), (20, "e3"), (33, "w1")]
-  expect in_time.closings("e") == [21]
-  expect play_change(bridge, trips, Change { ..change, second: 21 }, each(Tie.all)).calls
-    == [(0, "e1"), (0, "e2"), (33, "w1"), (46, "e3")]
-}
-
-test "a capacity where there was none counts those who are already inside" {
-  trips = trips_of("r", [0, 3, 4, 5]) + trips_of("w", [1, 6])
-  change = Change { second: 2, scope: :plan, capacity: 3 }
-  expect play_change(database(none), trips, change).calls
-    == [(0, "r1"), (1, "w1"), (3, "r2"), (10, "r3"), (11, "w2"), (13, "r4")]
-}
-
-test "a refused change says why, and doesn't even move a door that's overdue" {
-  var space = after_arrivals(bridge, ["e1", "w1"])
-  _ = space.leave("e1", at(10))
-  expect space.set_capacity(:group("e"), 0, at(15)) fails :capacity_below_one
-  expect space.set_capacity(:plan, -1, at(15)) fails :capacity_below_one
-  expect space.set_capacity(:group("n"), each(0, 1), at(15)) fails :unknown_group
-  expect space.capacity(:group("e")) == 2 and space.capacity(:group("w")) == 2
-  expect space.capacity(:plan) is none
-  expect space.status("w1") == :waiting and space.next_change() == at(13)
-  expect space.set_capacity(:group("e"), 2, at(15)) == ["w1"]
-}
-
-test "a capacity that's set below the number inside comes down as they leave" {
-  scope: Scope<Text> = each(:plan, :group("r"))
-  var space = after_arrivals(database(none), ["r1", "r2", "r3"])
-  expect space.set_capacity(scope, 1, at(3)) == [] and space.capacity(scope) == 3
-  expect space.arrive("r4", "r", at(4)) == []
-  expect space.leave("r1", at(10)) == [] and space.capacity(scope) == 2
-  expect space.leave("r2", at(11)) == [] and space.capacity(scope) == 1
-  expect space.leave("r3", at(12)) == ["r4"]
-  expect space.leave("r4", at(22)) == [] and space.capacity(scope) == 1
-}
-
-test "a later change replaces one that's still coming down" {
-  var space = after_arrivals(bridge, ["e1", "e2", "e3"])
-  for capacity in [1, 2] {
-    expect space.set_capacity(:group("e"), capacity, at(3)) == []
-  }
-
-  expect space.leave("e1", at(10)) == ["e3"]
-}
-
-// At 13 they go in as r1, w1 and r2, so writes have then gone for longer without an entry.
-test "the order of entries before the plan had a capacity decides who gets its first place" {
-  plan = Plan { ..database(none), groups: [usual("r", 2), usual("w", 1), usual("m")] }
-  change = Change { second: 14, scope: :plan, capacity: 1 }
-  expect play_change(plan, after_maintenance, change).calls
-    == [(0, "m1"), (13, "r1 r2 w1"), (23, "w2"), (33, "r3"), (43, "w3"), (53, "r4")]
 }

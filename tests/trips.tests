@@ -32,6 +32,10 @@ pub fn trips_of(group: Str, arrivals: [Int]) -> List<Trip> {
   })
 }
 
+// At the database, reads and writes queue up behind one visitor.
+pub const after_maintenance =
+  trips_of("m", [0]) + trips_of("r", [1, 2, 3, 4]) + trips_of("w", [5, 6, 7])
+
 pub type Event = timer | exits | change | arrivals
 
 // The order in which the space is told of what happens in the same second.
