@@ -1,5 +1,5 @@
 // What a Gate adds to a Space, case by case: waking tasks, timeouts, cancels, and leaving however
-// the work ends.
+// the work ends. tests/gate_matches_space.tests compares the two on random callers.
 import cores
 import sim
 import ./turns { Clearing, Group }
