@@ -1,7 +1,7 @@
 // Who goes in when, at a bridge and a database that have room for only a few.
 import turns { Clearing, Group, GroupStatus, Plan, Space }
 import ./plans { closed_door_limit, wait_limit }
-import ./trips { Tie, after_maintenance, at, bridge, database, play, trips_of, usual }
+import ./trips { Tie, Trip, after_maintenance, at, bridge, database, play, trips_of, usual }
 
 test "those without a place wait at an open door, in order, and may give up" {
   var trips = trips_of("e", [0, 1, 2, 3, 4])
@@ -10,6 +10,19 @@ test "those without a place wait at an open door, in order, and may give up" {
   expect history.calls == [(0, "e1"), (1, "e2"), (10, "e4"), (11, "e5")]
   expect history.status("e", 5) == GroupStatus { is_open: true, inside: 2, waiting: 3 }
   expect history.closings("e") == []
+}
+
+test "a name that comes again is a new visitor, of whichever group it then gives" {
+  plan = Plan<Text> { groups: [usual("e"), usual("w")], clearing: 3s, capacity: 1 }
+  trips = [
+    Trip { name: "Ann", group: "e", arrives: 0 },
+    Trip { name: "Bo", group: "e", arrives: 1, gives_up: 3 },
+    Trip { name: "Cy", group: "e", arrives: 2 },
+    Trip { name: "Bo", group: "e", arrives: 4 },
+    Trip { name: "Ann", group: "w", arrives: 11 },
+  ]
+
+  expect play(plan, trips).calls == [(0, "Ann"), (10, "Cy"), (20, "Bo"), (33, "Ann")]
 }
 
 test "a gap doesn't end a turn while anybody waits for a place" {

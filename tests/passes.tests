@@ -162,6 +162,29 @@ test "a group has to be in the plan, with a pass or without" {
   ) fails Refusal.unknown_group
 }
 
+test "a late task's call names its first fault, and the task can still change a capacity" {
+  groups = ["east", "west"].map(name => Group<Text> { name, patience: 0s })
+  bridge = Plan<Text> { groups, clearing: 0s, capacity: 1 }
+  first = Gate.new(bridge)
+  second = Gate.new(bridge)
+  first.with_pass("east", pass => tasks.limit_waits(0s, () => {
+    expect second.with_pass("north", pass, _ => panic("it went in")) fails Refusal.unknown_group
+    expect second.with_pass("west", pass, _ => panic("it went in")) fails WrongPass.other_gate
+    expect first.with_pass("west", pass, _ => panic("it went in")) fails WrongPass.other_group
+    expect first.with_pass("east", pass, _ => panic("it went in")) fails CancelReason.timed_out
+
+    first.set_capacity(:plan, 3)
+    expect first.capacity(:plan) == 3 and first.last_set_capacity(:plan) == 3
+  }))
+}
+
+test "a call with a pass works at once under another table of gates" {
+  scene = new_scene()
+  scene.report(pass => {
+    with Gates = GateTable.new() { expect scene.helper(pass) == 3s }
+  })
+}
+
 data Broke {}
 
 test "a helper's failure reaches its caller, and isn't an exit" {

@@ -339,6 +339,23 @@ test "a refused change leaves the number that was set, and an unknown group has 
   expect space.last_set_capacity(:group("north")) fails :unknown_group
 }
 
+// As in README.md.
+fn one_bench_fewer(gate: Gate<Text>) {
+  if gate.last_set_capacity(:plan) is some(benches) { gate.set_capacity(:plan, benches - 1) }
+}
+
+test "one bench fewer stops at one bench, and leaves a gate with no limit alone" {
+  gate = Gate.new(Plan { ..rig, capacity: 2 })
+  one_bench_fewer(gate)
+  expect gate.last_set_capacity(:plan) == 1
+  expect one_bench_fewer(gate) fails :capacity_below_one
+  expect gate.last_set_capacity(:plan) == 1
+
+  unlimited = Gate.new(Plan { ..rig, capacity: none })
+  expect one_bench_fewer(unlimited) succeeds
+  expect unlimited.last_set_capacity(:plan) is none
+}
+
 test "each gate has its own numbers, which only an accepted change sets" {
   plan = Plan<Text> {
     groups: [

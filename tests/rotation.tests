@@ -1,7 +1,7 @@
-// Who goes in when, at a database whose visitors stay long after their door has closed.
-import turns { Clearing, Group, Plan }
+// Who goes in when, mostly at a database whose visitors stay long after their door has closed.
+import turns { Clearing, Group, GroupStatus, Plan }
 import ./plans { wait_limit }
-import ./trips { Tie, Trip, at, play }
+import ./trips { Tie, Trip, at, play, play_with_changes, trips_of, usual }
 
 // How many seconds each group's visitors stay.
 const stays =
@@ -84,4 +84,30 @@ test "a wait that begins during a clearing time is within the limit" {
     == [("r1", 0), ("b1", 90), ("r2", 100), ("s1", 190)]
   expect at(190) - at(61) <= wait_limit(plan, group => stays[group] * 1s)
   expect wait_limit(plan, group => stays[group] * 1s) == 131s
+}
+
+test "a plan may list a compatible pair twice, or a group as compatible with itself" {
+  plan = Plan<Text> {
+    groups: [usual("e"), usual("w"), usual("b")],
+    compatible: [("w", "w"), ("e", "b"), ("e", "b"), ("b", "e")],
+    clearing: 3s,
+  }
+
+  expect entries(plan, trips_of("e", [0]) + trips_of("b", [1]) + trips_of("w", [2]))
+    == [("e1", 0), ("b1", 1), ("w1", 14)]
+}
+
+test "a door whose rival has given up stays closed, until its next visitor begins a new turn" {
+  plan = Plan<Text> { groups: [usual("e"), usual("w")], clearing: 3s }
+  var trips = trips_of("e", [0, 10]) + trips_of("w", [1, 11])
+  trips[0].stays = 30
+  trips[2].gives_up = 7
+  history = play_with_changes(plan, trips, (edit space, second) => {
+    if second == 8 { expect space.next_change() is none }
+    []
+  })
+
+  expect history.status("e", 8) == GroupStatus { is_open: false, inside: 1, waiting: 0 }
+  expect history.closings("e") == [5, 15]
+  expect history.calls == [(0, "e1"), (10, "e2"), (33, "w2")]
 }
