@@ -3,7 +3,7 @@
 
 part proofs/doors
 
-import ./plan { Layout, Scope, has_room }
+import ./plan { Layout, Scope, is_allowed_capacity }
 import ./recheck { recheck }
 
 // When something happens if nothing has been scheduled. This time never counts as having come.
@@ -94,10 +94,6 @@ internal fn Doors.new(take layout: Layout) -> Doors {
 
 internal fn Doors.group_count(self) -> Size { @doors.size }
 
-internal fn Doors.has_scope(self, scope: Scope<Int>) -> Bool {
-  if scope is :group(group) { 0 <= group < @doors.size } else { true }
-}
-
 internal fn Doors.is_open(self, group: Int) -> Bool {
   require 0 <= group < @doors.size
 
@@ -110,28 +106,22 @@ internal fn Doors.waiting_count(self, group: Int) -> Int {
   @doors[group].waiting
 }
 
-internal fn Doors.last_set(self, scope: Scope<Int>) -> Int? {
-  require @has_scope(scope)
-
-  @layout.last_set(scope)
-}
-
 // Nobody is thrown out, so a capacity that was set below the number inside only comes down as they
 // leave. It has no free place until then, so entries can go by the number that was set.
 internal fn Doors.capacity(self, scope: Scope<Int>) -> Int? {
-  require @has_scope(scope)
+  require @layout.has_scope(scope)
 
   inside = match scope {
     :plan => @inside
     :group(group) => @doors[group].inside
   }
 
-  max(try @last_set(scope), inside)
+  max(try @layout.last_set(scope), inside)
 }
 
 // Any new places stay free until `settle` fills them.
 internal fn Doors.set_capacity(edit self, scope: Scope<Int>, capacity: Int?) {
-  require @has_scope(scope) and has_room(capacity, 0)
+  require @layout.has_scope(scope) and is_allowed_capacity(capacity)
 
   claim @has_same_doors(old self) and @now == old @now and @has_noted_call_since(old self)
 
@@ -350,7 +340,7 @@ fn Doors.fill_places(edit self) {
     // Once a group has gone in twice, every door that can open has. So if the plan has no capacity,
     // there's no need to search again. The groups still take turns, as their tickets will count if
     // it's given one.
-    if @layout.capacity is not none or not is_second_entry { continue }
+    if @layout.last_set_for_plan is not none or not is_second_entry { continue }
     spec waiters = @doors.sum(door => door.waiting)
     var round = @groups_by_ticket()
     while round.pop_front() is some(next) {
@@ -432,8 +422,14 @@ fn Doors.has_place_for_waiter(self, group: Int) -> Bool {
 
   door = @doors[group]
   door.waiting > 0
-    and has_room(@layout.group_capacities[group], door.inside)
-    and has_room(@layout.capacity, @inside)
+    and has_room(@layout.last_set_for_group[group], door.inside)
+    and has_room(@layout.last_set_for_plan, @inside)
+}
+
+// Whether one more may go in while this many are inside.
+fn has_room(capacity: Int?, inside: Int) -> Bool {
+  most = capacity else return true
+  inside < most
 }
 
 // Admits the first waiter at the group's open door.
@@ -561,9 +557,11 @@ spec fn fits(count: Int, capacity: Int?) -> Bool {
 
 // Wherever more are inside than before, they're within the number that was last set.
 internal spec fn Doors.has_kept_to_capacities_since(self, before: Doors) -> Bool {
-  (@inside <= before.inside or fits(@inside, @layout.capacity)) and every group, door in @doors {
-    door.inside <= before.inside_count(group) or fits(door.inside, @layout.group_capacities[group])
-  }
+  (@inside <= before.inside or fits(@inside, @layout.last_set_for_plan))
+    and every group, door in @doors {
+      door.inside <= before.inside_count(group)
+        or fits(door.inside, @layout.last_set_for_group[group])
+    }
 }
 
 internal spec fn Doors.is_in_line(self, group: Int) -> Bool { @doors[group].phase is :waiting(_) }
@@ -861,8 +859,8 @@ spec fn Doors.holds_up(self, rival: Int, group: Int, wait: Wait, time: Monotonic
 // Whether the group has a waiter, and one more inside would be within both capacities.
 spec fn Doors.has_place(self, group: Int) -> Bool {
   @doors[group].waiting > 0
-    and fits(@inside_count(group) + 1, @layout.group_capacities[group])
-    and fits(@inside + 1, @layout.capacity)
+    and fits(@inside_count(group) + 1, @layout.last_set_for_group[group])
+    and fits(@inside + 1, @layout.last_set_for_plan)
 }
 
 spec fn Doors.may_open(self, group: Int, time: MonotonicTime) -> Bool {
@@ -901,7 +899,7 @@ internal spec fn Doors.lacks_only_a_place(self, group: Int) -> Bool {
   opaque
 
   @doors[group].waiting > 0
-    and fits(@inside_count(group) + 1, @layout.group_capacities[group])
+    and fits(@inside_count(group) + 1, @layout.last_set_for_group[group])
     and (@is_open(group) or every rival in 0..@doors.size { @has_given_way(rival, group) })
 }
 
@@ -919,7 +917,7 @@ spec fn Doors.has_given_way(self, rival: Int, group: Int) -> Bool {
 spec fn Doors.has_shared_places_since(self, before: Doors) -> Bool {
   opaque
 
-  @layout.capacity is none
+  @layout.last_set_for_plan is none
     or (@last_ticket >= before.last_ticket and every other in 0..@doors.size {
       if @has_gone_in(other, before) {
         @ticket(other) > before.last_ticket and every group in 0..@doors.size {
@@ -944,7 +942,7 @@ internal spec fn Doors.shares_places(
 ) -> Bool {
   opaque
 
-  if @layout.capacity is none or not @lacks_only_a_place(group) { return true }
+  if @layout.last_set_for_plan is none or not @lacks_only_a_place(group) { return true }
   had_to_yield = before.doors[group].waiting > 0 and before.ticket(other) > before.ticket(group)
   entries <= (if had_to_yield { 0 } else { 1 })
     and if had_to_yield or entries > 0 { @ticket(other) > @ticket(group) }

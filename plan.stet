@@ -7,7 +7,8 @@ pub data Group<Name: Key + Copy + Owned> {
   // The door stays open at least this long, whoever is waiting.
   min_turn: Duration = 0s,
 
-  // After that, it stays open until nobody of this group has gone in for this long.
+  // After that, it stays open until nobody of this group has gone in for this long, and none of
+  // them is waiting for a place.
   gap: Duration = 0s,
 
   // Once this group has waited this long, arrivals no longer extend a conflicting group's turn.
@@ -68,17 +69,17 @@ BadPlan is Shown {
 // index in the plan.
 internal type Layout {
   pub readonly timings: List<Timing>,
-  pub readonly group_capacities: List<Int?>,
-  pub readonly capacity: Int?,
+  pub readonly last_set_for_group: List<Int?>,
+  pub readonly last_set_for_plan: Int?,
 
   // Indexed by the group that leaves and then the one that enters. It's none if they're compatible.
   clearings: List<List<Duration?>>,
 }
-  claim @clearings.size == @timings.size and @group_capacities.size == @timings.size
+  claim @clearings.size == @timings.size and @last_set_for_group.size == @timings.size
   claim every row in @clearings { row.size == @timings.size }
 
-  // Every capacity has room for somebody.
-  claim has_room(@capacity, 0) and every own in @group_capacities { has_room(own, 0) }
+  claim is_allowed_capacity(@last_set_for_plan)
+    and every own in @last_set_for_group { is_allowed_capacity(own) }
 
   // Conflict is mutual, and no group conflicts with itself.
   claim every a, row in @clearings {
@@ -99,22 +100,26 @@ internal fn Layout.conflicts(self, a: Int, b: Int) -> Bool {
   @clearing(a, b) is not none
 }
 
+internal fn Layout.has_scope(self, scope: Scope<Int>) -> Bool {
+  if scope is :group(group) { 0 <= group < @timings.size } else { true }
+}
+
 internal fn Layout.last_set(self, scope: Scope<Int>) -> Int? {
-  require if scope is :group(group) { 0 <= group < @timings.size }
+  require @has_scope(scope)
 
   match scope {
-    :plan => @capacity
-    :group(group) => @group_capacities[group]
+    :plan => @last_set_for_plan
+    :group(group) => @last_set_for_group[group]
   }
 }
 
 internal fn Layout.set_capacity(edit self, scope: Scope<Int>, capacity: Int?) {
-  require if scope is :group(group) { 0 <= group < @timings.size }
-  require has_room(capacity, 0)
+  require @has_scope(scope)
+  require is_allowed_capacity(capacity)
 
   match scope {
-    :plan => @capacity = capacity
-    :group(group) => @group_capacities[group] = capacity
+    :plan => @last_set_for_plan = capacity
+    :group(group) => @last_set_for_group[group] = capacity
   }
 }
 
@@ -144,7 +149,7 @@ internal fn Plan.check(self) -> (Set<Name>, Layout) fails BadPlan {
       fail BadPlan { part: :groups(at), problem: :negative_time }
     }
 
-    if not has_room(group.capacity, 0) {
+    if not is_allowed_capacity(group.capacity) {
       fail BadPlan { part: :groups(at), problem: :capacity_below_one }
     }
   }
@@ -184,7 +189,7 @@ internal fn Plan.check(self) -> (Set<Name>, Layout) fails BadPlan {
     own_times[pair] = clearing.time
   }
 
-  if not has_room(@capacity, 0) {
+  if not is_allowed_capacity(@capacity) {
     fail BadPlan { part: :capacity, problem: :capacity_below_one }
   }
 
@@ -199,14 +204,14 @@ internal fn Plan.check(self) -> (Set<Name>, Layout) fails BadPlan {
     some(own_times.get((from.name, to.name)) else @clearing)
   }))
 
-  group_capacities = @groups.map(group => group.capacity)
-  (names, Layout { timings, group_capacities, capacity: @capacity, clearings })
+  last_set_for_group = @groups.map(group => group.capacity)
+  (names, Layout { timings, last_set_for_group, last_set_for_plan: @capacity, clearings })
 }
 
-// Whether one more may go in while this many are inside.
-internal fn has_room(capacity: Int?, inside: Int) -> Bool {
+// A capacity has to have room for somebody.
+internal fn is_allowed_capacity(capacity: Int?) -> Bool {
   most = capacity else return true
-  inside < most
+  most >= 1
 }
 
 fn may_share<Name: Key + Copy + Owned>(compatible: Set<(Name, Name)>, a: Name, b: Name) -> Bool {
@@ -278,9 +283,9 @@ internal spec fn Plan.is_laid_out_as(self, names: Set<Name>, layout: Layout) -> 
 }
 
 internal spec fn Plan.has_capacities_of(self, layout: Layout) -> Bool {
-  layout.capacity == @capacity
+  layout.last_set_for_plan == @capacity
     and layout.timings.size == @groups.size
-    and every index, group in @groups { layout.group_capacities[index] == group.capacity }
+    and every index, group in @groups { layout.last_set_for_group[index] == group.capacity }
 }
 
 // They differ at most in their capacities.

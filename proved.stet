@@ -41,7 +41,7 @@ fn make(edit space: Space<Text, Int>, call: Call) -> List<Int> {
 
 spec fn is_step(before: Space<Text, Int>, after: Space<Text, Int>, admitted: [Int]) -> Bool {
   (identical(after, before) and admitted.is_empty())
-    or (after.has_same_plan(before)
+    or (after.has_same_groups_and_times(before)
       and after.keeps_turns(admitted, before)
       and after.repeats_no_turn(admitted, before)
       and after.shares_places(admitted, before))
@@ -374,7 +374,7 @@ proof fn entry_keeps_door_open(
   admitted: [Int],
   name: Text,
 ) {
-  require after.has_same_plan(before) and after.now() >= before.now()
+  require after.has_same_groups_and_times(before) and after.now() >= before.now()
   require after.times_turns(admitted, before) and is_open(before, name)
 
   claim if after.has_any_of(admitted, name) { is_open(after, name) or has_waiters(before, name) }

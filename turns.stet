@@ -8,7 +8,7 @@ pub module
 must only panic explicitly
 
 import ./doors { Doors, Turn, call_keeps_rules, call_shares_places, moves_when_empty }
-import ./plan { Layout, has_room }
+import ./plan { Layout, is_allowed_capacity }
 import ./recheck { recheck }
 import ./visitors { Visitors }
 
@@ -62,7 +62,7 @@ pub type Space<Name: Key + Copy + Owned, Visitor: Key + Copy + Owned> {
   claim @doors.is_settled()
 
   claim every method {
-    @has_same_plan(old self) and @doors.has_noted_exits_since(old @doors)
+    @has_same_groups_and_times(old self) and @doors.has_noted_exits_since(old @doors)
   }
 
   claim every method { @doors.has_kept_line_since(old @doors) }
@@ -243,7 +243,7 @@ pub fn Space.set_capacity(
   claim if succeeds { @shares_places(result, old self) }
 
   indexed = @indexed(scope)
-  if not has_room(capacity, 0) { fail :capacity_below_one }
+  if not is_allowed_capacity(capacity) { fail :capacity_below_one }
 
   @doors.set_time(now)
   @doors.set_capacity(indexed, capacity)
@@ -278,16 +278,16 @@ pub fn Space.last_set_capacity(self, scope: Scope<Name>) -> Int? fails CapacityR
     fails :unknown_group
   }
 
-  @doors.last_set(@indexed(scope))
+  @doors.layout.last_set(@indexed(scope))
 }
 
 // The same scope as the doors know it.
 fn Space.indexed(self, scope: Scope<Name>) -> Scope<Int> fails CapacityRefusal {
-  claim if succeeds { @doors.has_scope(result) }
+  claim if succeeds { @doors.layout.has_scope(result) }
   claim before recheck(fact) { fact }
 
   indexed = scope.by_index(@names) else fail :unknown_group
-  recheck(@doors.has_scope(indexed))
+  recheck(@doors.layout.has_scope(indexed))
   indexed
 }
 
@@ -422,8 +422,8 @@ internal spec fn Space.has_kept_to_capacities_since(self, before: Space<Name, Vi
   @doors.has_kept_to_capacities_since(before.doors)
 }
 
-// Their capacities may differ.
-internal spec fn Space.has_same_plan(self, other: Space<Name, Visitor>) -> Bool {
+// Their plans differ at most in their capacities.
+internal spec fn Space.has_same_groups_and_times(self, other: Space<Name, Visitor>) -> Bool {
   identical(@names, other.names) and @doors.layout.has_same_times(other.doors.layout)
 }
 
