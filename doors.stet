@@ -34,6 +34,16 @@ type Door {
   line_end_after_turn: Int = 0,
 }
 
+fn Door.go_to_end_of_line(edit self, edit next_position: Int, wait_began: MonotonicTime) {
+  @phase = :waiting(Wait { position: next_position, began: wait_began })
+  next_position += 1
+}
+
+fn Door.take_ticket(edit self, edit last_ticket: Int) {
+  last_ticket += 1
+  @ticket = last_ticket
+}
+
 internal type Doors {
   pub readonly layout: Layout,
   doors: List<Door>,
@@ -169,15 +179,11 @@ internal fn Doors.arrive(edit self, group: Int) {
   // If the caller's timer is late, an arrival mustn't revive a turn that's over.
   @close_if_due(group)
 
-  if @doors[group].waiting == 0 {
-    @last_ticket += 1
-    @doors[group].ticket = @last_ticket
-  }
-
-  @doors[group].waiting += 1
-  if @doors[group].phase is :closed {
-    @doors[group].phase = :waiting(Wait { position: @next_position, began: @now })
-    @next_position += 1
+  edit door = @doors[group]
+  if door.waiting == 0 { door.take_ticket(edit @last_ticket) }
+  door.waiting += 1
+  if door.phase is :closed {
+    door.go_to_end_of_line(edit @next_position, wait_began: @now)
   }
 }
 
@@ -205,8 +211,7 @@ internal fn Doors.come_out(edit self, group: Int) {
 
   @doors[group].line_end_after_turn = @next_position
   if @doors[group].phase is :waiting(wait) {
-    @doors[group].phase = :waiting(Wait { ..wait, position: @next_position })
-    @next_position += 1
+    @doors[group].go_to_end_of_line(edit @next_position, wait.began)
   }
 }
 
@@ -304,8 +309,7 @@ fn Doors.close_if_due(edit self, group: Int) {
   @doors[group].phase = :closed
   @doors[group].line_end_after_turn = @next_position
   if @doors[group].waiting > 0 {
-    @doors[group].phase = :waiting(Wait { position: @next_position, began: @now })
-    @next_position += 1
+    @doors[group].go_to_end_of_line(edit @next_position, wait_began: @now)
   }
 }
 
@@ -446,8 +450,7 @@ fn Doors.let_in(edit self, group: Int) {
   door.waiting -= 1
   door.inside += 1
   @inside += 1
-  @last_ticket += 1
-  door.ticket = @last_ticket
+  door.take_ticket(edit @last_ticket)
 }
 
 // A door closes only for a conflicting group that's waiting, and never during its minimum turn.
