@@ -313,6 +313,7 @@ fn Doors.close_if_due(edit self, group: Int) {
   }
 }
 
+// Gives out places one at a time, each to the group with the lowest ticket that could use it.
 fn Doors.fill_places(edit self) {
   claim terminates
   claim every group in 0..@doors.size { not @may_enter(group) }
@@ -330,43 +331,61 @@ fn Doors.fill_places(edit self) {
     invariant @keeps_out(kept_out) and @has_checked(checked)
     invariant @has_shared_places_since(old self)
 
-    is_second_entry = @doors[group].ticket > last_earlier_ticket
+    spec before = self
+    if @may_stop_searching(group, last_earlier_ticket) {
+      @fill_open_doors()
+      proof fills_open_doors(old self, before, self, kept_out, checked)
+    } else {
+      // A door that opens may let other groups join its turn.
+      if not @is_open(group) {
+        @mark_rivals(group, edit kept_out)
+        @doors[group].phase = :open(Turn { began: @now, last_entry: @now })
+      }
 
-    // A door that opens may let other groups join its turn.
-    spec chosen = self
-    if not @is_open(group) {
-      @mark_rivals(group, edit kept_out)
-      @doors[group].phase = :open(Turn { began: @now, last_entry: @now })
+      @let_in(group)
+      proof fills_one_more(old self, before, self, group, checked)
+      proof shares_one_more(old self, before, self, group)
+    }
+  }
+}
+
+// Whether the rest of a call's entries will all be at doors that are already open. If the group
+// that's next has already gone in during this call, every door that can open has. Where the plan
+// has a capacity, places are still searched for one by one, since that's proved to share them.
+fn Doors.may_stop_searching(self, next: Int, last_earlier_ticket: Int) -> Bool {
+  require 0 <= next < @doors.size
+
+  @layout.last_set_for_plan is none and @doors[next].ticket > last_earlier_ticket
+}
+
+// A shortcut for `fill_places`, which spares each visitor a look at every group. The groups still
+// take turns, as their tickets will count if the plan is later given a capacity.
+fn Doors.fill_open_doors(edit self) {
+  claim terminates
+  claim @has_only_filled_open_doors_since(old self) and @has_kept_to_capacities_since(old self)
+  claim every group in 0..@doors.size { not (@is_open(group) and @has_place(group)) }
+
+  var round = @groups_by_ticket()
+  while round.pop_front() is some(group) {
+    decreases @doors.sum(door => door.waiting) + round.size
+    invariant every other in round { 0 <= other < @doors.size }
+    invariant every other in 0..@doors.size {
+      if @is_open(other) and @has_place(other) { round.items().has(other) }
     }
 
-    @let_in(group)
-    proof fills_one_more(old self, chosen, self, group, checked)
-    proof shares_one_more(old self, chosen, self, group)
+    invariant @has_only_filled_open_doors_since(old self)
+      and @has_kept_to_capacities_since(old self)
 
-    // Once a group has gone in twice, every door that can open has. So if the plan has no capacity,
-    // there's no need to search again. The groups still take turns, as their tickets will count if
-    // it's given one.
-    if @layout.last_set_for_plan is not none or not is_second_entry { continue }
-    spec waiters = @doors.sum(door => door.waiting)
-    var round = @groups_by_ticket()
-    while round.pop_front() is some(next) {
-      decreases @doors.sum(door => door.waiting) + round.size
-      invariant every other in round { 0 <= other < @doors.size }
-      invariant @doors.sum(door => door.waiting) <= waiters
-      invariant @has_only_filled_since(old self) and @has_kept_to_capacities_since(old self)
-      invariant @keeps_out(kept_out) and @has_checked(checked)
-
-      if not (@is_open(next) and @has_place_for_waiter(next)) { continue }
-      spec before = self
-      @let_in(next)
-      proof fills_one_more(old self, before, self, next, checked)
-      round.push_back(next)
+    if @is_open(group) and @has_place_for_waiter(group) {
+      @let_in(group)
+      round.push_back(group)
     }
   }
 }
 
 fn Doors.groups_by_ticket(self) -> Deque<Int> {
   claim every group in result { 0 <= group < @doors.size }
+  claim every group in 0..@doors.size { result.items().has(group) }
 
   var groups = List.filled_by(@doors.size, group => group)
   groups.sort_by_int(group => @doors[group].ticket)

@@ -197,6 +197,20 @@ proof fn fills_one_more(start: Doors, before: Doors, after: Doors, group: Int, c
   claim after.has_checked(checked) by { stays_checked(before, after, group, checked) }
 }
 
+proof fn fills_open_doors(
+  start: Doors,
+  before: Doors,
+  after: Doors,
+  kept_out: [Bool],
+  checked: [Int],
+) {
+  require before.has_only_filled_since(start) and after.has_only_filled_open_doors_since(before)
+  require before.keeps_out(kept_out) and before.has_checked(checked)
+
+  claim after.has_only_filled_since(start)
+  claim after.keeps_out(kept_out) and after.has_checked(checked)
+}
+
 // An entry puts nobody back in a group's way, unless it keeps that group out.
 proof fn stays_checked(before: Doors, after: Doors, group: Int, checked: [Int]) {
   require 0 <= group < before.doors.size and before.has_checked(checked)

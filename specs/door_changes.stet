@@ -290,3 +290,9 @@ spec fn Doors.has_only_filled_since(self, before: Doors) -> Bool {
     and @has_kept_turns_since(before)
     and if before.is_settled() { self == before }
 }
+
+// The same, with no door opening.
+spec fn Doors.has_only_filled_open_doors_since(self, before: Doors) -> Bool {
+  @has_only_filled_since(before)
+    and every group in 0..@doors.size { @is_open(group) == before.is_open(group) }
+}
