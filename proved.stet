@@ -14,7 +14,8 @@ pub type Call =
 // Returns those who were admitted, which is nobody if the call was refused.
 fn make(edit space: Space<Text, Int>, call: Call) -> List<Int> {
   claim is_step(old space, space, result) and space.has_noted_exits_since(old space)
-  claim space.times_turns(result, old space) and space.times_waits(result, old space)
+  claim space.outcome(result, old space).times_turns()
+    and space.outcome(result, old space).times_waits()
   claim space.keeps_arrivals(old space)
   claim space.has_kept_to_capacities_since(old space)
 
@@ -42,9 +43,9 @@ fn make(edit space: Space<Text, Int>, call: Call) -> List<Int> {
 spec fn is_step(before: Space<Text, Int>, after: Space<Text, Int>, admitted: [Int]) -> Bool {
   (identical(after, before) and admitted.is_empty())
     or (after.has_same_groups_and_times(before)
-      and after.keeps_turns(admitted, before)
-      and after.repeats_no_turn(admitted, before)
-      and after.shares_places(admitted, before))
+      and after.outcome(admitted, before).keeps_turns()
+      and after.outcome(admitted, before).repeats_no_turn()
+      and after.outcome(admitted, before).shares_places())
 }
 
 spec fn is_inside(space: Space<Text, Int>, visitor: Int, name: Text) -> Bool {
@@ -320,7 +321,7 @@ proof fn over_as_planned(
   group: Group<Text>,
 ) {
   require before.follows(plan) and plan.groups.has(group) and is_step(before, after, admitted)
-  require after.times_turns(admitted, before)
+  require after.outcome(admitted, before).times_turns()
 
   claim if is_open(before, group.name) or after.has_any_of(admitted, group.name) {
     if after.now() < MonotonicTime.distant_future() {
@@ -375,7 +376,7 @@ proof fn entry_keeps_door_open(
   name: Text,
 ) {
   require after.has_same_groups_and_times(before) and after.now() >= before.now()
-  require after.times_turns(admitted, before) and is_open(before, name)
+  require after.outcome(admitted, before).times_turns() and is_open(before, name)
 
   claim if after.has_any_of(admitted, name) { is_open(after, name) or has_waiters(before, name) }
 }

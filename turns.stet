@@ -61,12 +61,17 @@ pub type Space<Name: Key + Copy + Owned, Visitor: Key + Copy + Owned> {
   claim counts_agree(@doors, @visitors)
   claim @doors.is_settled()
 
-  claim every method {
-    @has_same_groups_and_times(old self) and @doors.has_noted_exits_since(old @doors)
-  }
-
+  // Each call that changes a space keeps these rules. Those that need its result can't be claimed
+  // here, and are in `keeps_common_rules`.
+  claim every method { @has_same_groups_and_times(old self) }
+  claim every method { @doors.has_noted_exits_since(old @doors) }
   claim every method { @doors.has_kept_line_since(old @doors) }
   claim every method { @doors.has_kept_to_capacities_since(old @doors) }
+
+  // A call that's refused changes nothing.
+  claim every method {
+    if fails { identical(self, old self) }
+  }
 
   // No recheck ever panics. This only covers methods that edit, so the others say it themselves.
   claim every method {
@@ -93,11 +98,7 @@ internal fn Space.with_layout(take names: Set<Name>, take layout: Layout) -> Spa
 pub fn Space.arrive(edit self, visitor: Visitor, name: Name, now: MonotonicTime) -> List<Visitor>
     fails Refusal {
   claim fails == (not @names.has(name) or (old self).status(visitor) is not :absent)
-  claim if fails { identical(self, old self) }
-  claim if succeeds {
-    @now() == max((old self).now(), now) and @is_in_group(visitor, name)
-  }
-
+  claim if succeeds { @is_in_group(visitor, name) }
   claim if succeeds {
     result.count_of(visitor) == if @status(visitor) is :inside { 1 } else { 0 }
   }
@@ -108,16 +109,7 @@ pub fn Space.arrive(edit self, visitor: Visitor, name: Name, now: MonotonicTime)
     }
   }
 
-  claim if succeeds { @reports(result, old self, visitor) }
-  claim if succeeds {
-    @keeps_turns(result, old self) and @repeats_no_turn(result, old self)
-  }
-
-  claim if succeeds {
-    @times_turns(result, old self) and @times_waits(result, old self)
-  }
-
-  claim if succeeds { @shares_places(result, old self) }
+  claim if succeeds { @keeps_common_rules(result, old self, visitor, now) }
 
   group = @names.position(name) else fail :unknown_group
   if @status(visitor) is not :absent { fail :already_here }
@@ -125,35 +117,14 @@ pub fn Space.arrive(edit self, visitor: Visitor, name: Name, now: MonotonicTime)
   @visitors.add_waiter(visitor, group)
   @doors.set_time(now)
   @doors.arrive(group)
-  spec noted = @doors
-  prove counts_agree(noted, @visitors)
-  @doors.settle()
-  proof call_keeps_rules(old @doors, noted, @doors)
-  admitted = @visitors.admit(@doors)
-  prove every other in 0..@names.size {
-    @visitors.has_any_of(admitted, other) == @doors.has_gone_in(other, noted)
-  }
-
-  prove @shares_places(admitted, old self) by { call_shares_places(old @doors, noted, @doors) }
-  admitted
+  finish_call(edit @doors, edit @visitors, proof_only(old @doors))
 }
 
 // Removes a visitor that has come out, or that has given up waiting. Returns all who may now go in.
 pub fn Space.leave(edit self, visitor: Visitor, now: MonotonicTime) -> List<Visitor> fails Refusal {
   claim fails == ((old self).status(visitor) is :absent)
-  claim if fails { identical(self, old self) }
-  claim if succeeds { @now() == max((old self).now(), now) }
   claim if succeeds { @status(visitor) is :absent and not result.has(visitor) }
-  claim if succeeds { @reports(result, old self, visitor) }
-  claim if succeeds {
-    @keeps_turns(result, old self) and @repeats_no_turn(result, old self)
-  }
-
-  claim if succeeds {
-    @times_turns(result, old self) and @times_waits(result, old self)
-  }
-
-  claim if succeeds { @shares_places(result, old self) }
+  claim if succeeds { @keeps_common_rules(result, old self, visitor, now) }
 
   group = @visitors.group_of(visitor) else fail :not_here
   was_inside = @status(visitor) is :inside
@@ -161,23 +132,11 @@ pub fn Space.leave(edit self, visitor: Visitor, now: MonotonicTime) -> List<Visi
   @visitors.remove(visitor)
   @doors.set_time(now)
   if was_inside { @doors.come_out(group) } else { @doors.give_up(group) }
-  spec noted = @doors
-  prove counts_agree(noted, @visitors)
-  @doors.settle()
-  proof call_keeps_rules(old @doors, noted, @doors)
-  admitted = @visitors.admit(@doors)
-  prove every other in 0..@names.size {
-    @visitors.has_any_of(admitted, other) == @doors.has_gone_in(other, noted)
-  }
-
-  prove @shares_places(admitted, old self) by { call_shares_places(old @doors, noted, @doors) }
-  admitted
+  finish_call(edit @doors, edit @visitors, proof_only(old @doors))
 }
 
 // Lets time pass, and returns all who may now go in.
 pub fn Space.advance(edit self, now: MonotonicTime) -> List<Visitor> {
-  claim @now() == max((old self).now(), now)
-  claim @reports(result, old self, none)
   claim if (old self).is_due_to_change(now) {
     not result.is_empty()
       or any group in 0..@names.size { (old @doors).is_open(group) and not @doors.is_open(group) }
@@ -185,23 +144,11 @@ pub fn Space.advance(edit self, now: MonotonicTime) -> List<Visitor> {
     result.is_empty() and @doors.has_same_doors(old @doors)
   }
 
-  claim @keeps_turns(result, old self) and @repeats_no_turn(result, old self)
-  claim @times_turns(result, old self) and @times_waits(result, old self)
-  claim @shares_places(result, old self)
+  claim @keeps_common_rules(result, old self, none, now)
 
   @doors.set_time(now)
   prove @doors.is_settled() != (old self).is_due_to_change(now)
-  spec noted = @doors
-  prove counts_agree(noted, @visitors)
-  @doors.settle()
-  proof call_keeps_rules(old @doors, noted, @doors)
-  admitted = @visitors.admit(@doors)
-  prove every other in 0..@names.size {
-    @visitors.has_any_of(admitted, other) == @doors.has_gone_in(other, noted)
-  }
-
-  prove @shares_places(admitted, old self) by { call_shares_places(old @doors, noted, @doors) }
-  admitted
+  finish_call(edit @doors, edit @visitors, proof_only(old @doors))
 }
 
 // Sets a capacity, where none is no limit, and then lets time pass. Returns all who may now go in.
@@ -220,8 +167,6 @@ pub fn Space.set_capacity(
     succeeds
   }
 
-  claim if fails { identical(self, old self) }
-  claim if succeeds { @now() == max((old self).now(), now) }
   claim if succeeds {
     every other: Scope<Name> {
       @last_set(other) == if other == scope { capacity } else { (old self).last_set(other) }
@@ -231,32 +176,48 @@ pub fn Space.set_capacity(
   // A change isn't an exit.
   claim every group in 0..@names.size { @doors.last_exit(group) == (old @doors).last_exit(group) }
 
-  claim if succeeds { @reports(result, old self, none) }
-  claim if succeeds {
-    @keeps_turns(result, old self) and @repeats_no_turn(result, old self)
-  }
-
-  claim if succeeds {
-    @times_turns(result, old self) and @times_waits(result, old self)
-  }
-
-  claim if succeeds { @shares_places(result, old self) }
+  claim if succeeds { @keeps_common_rules(result, old self, none, now) }
 
   indexed = @indexed(scope)
   if not is_allowed_capacity(capacity) { fail :capacity_below_one }
 
   @doors.set_time(now)
   @doors.set_capacity(indexed, capacity)
-  spec noted = @doors
-  prove counts_agree(noted, @visitors)
-  @doors.settle()
-  proof call_keeps_rules(old @doors, noted, @doors)
-  admitted = @visitors.admit(@doors)
-  prove every other in 0..@names.size {
-    @visitors.has_any_of(admitted, other) == @doors.has_gone_in(other, noted)
+  finish_call(edit @doors, edit @visitors, proof_only(old @doors))
+}
+
+// Ends each call that changes a space, once the doors have been told of it. Moves those that are
+// due, and returns the visitors that they let in. `before` is the doors as the call found them.
+//
+// This can't be a method, because a Space's claims don't hold until it's done.
+fn finish_call<Visitor: Key + Copy + Owned>(
+  edit doors: Doors,
+  edit visitors: Visitors<Visitor>,
+  before: ProofOnly<Doors>,
+) -> List<Visitor> {
+  spec noted = old doors
+  spec is_noted = noted.has_noted_call_since(before) and counts_agree(noted, old visitors)
+
+  claim if is_noted { counts_agree(doors, visitors) }
+  claim if is_noted { doors.has_kept_line_since(before) }
+  claim if is_noted { doors.has_kept_to_capacities_since(before) }
+  claim if is_noted {
+    Outcome { before, after: doors, visitors, admitted: result }.keeps_rules()
   }
 
-  prove @shares_places(admitted, old self) by { call_shares_places(old @doors, noted, @doors) }
+  doors.settle()
+  proof if is_noted {
+    call_keeps_rules(before, noted, doors)
+    call_shares_places(before, noted, doors)
+  }
+
+  admitted = visitors.admit(doors)
+  prove if is_noted {
+    every group in 0..visitors.group_count() {
+      visitors.has_any_of(admitted, group) == doors.has_gone_in(group, noted)
+    }
+  }
+
   admitted
 }
 
@@ -323,11 +284,25 @@ pub fn Space.group_status(self, name: Name) -> GroupStatus? {
 
 // The claims above are written in terms of these definitions, which are never compiled.
 
+// What each call that changes a space promises, unless it's refused. `caller` is the visitor that
+// it was about, if any.
+spec fn Space.keeps_common_rules(
+  self,
+  admitted: [Visitor],
+  before: Space<Name, Visitor>,
+  caller: Visitor?,
+  now: MonotonicTime,
+) -> Bool {
+  @now() == max(before.now(), now)
+    and @reports(admitted, before, caller)
+    and @outcome(admitted, before).keeps_rules()
+}
+
 spec fn counts_agree<Visitor: Key + Copy + Owned>(
   doors: Doors,
   visitors: Visitors<Visitor>,
 ) -> Bool {
-  every group in 0..visitors.group_count() {
+  doors.group_count() == visitors.group_count() and every group in 0..visitors.group_count() {
     doors.inside_count(group) == visitors.inside_count(group)
       and doors.waiting_count(group) == visitors.waiting_count(group)
   }
@@ -427,50 +402,60 @@ internal spec fn Space.has_same_groups_and_times(self, other: Space<Name, Visito
   identical(@names, other.names) and @doors.layout.has_same_times(other.doors.layout)
 }
 
-// A turn begins only by admitting somebody. Every turn, even one that began in this call, is still
-// going on, unless it has lasted its minimum and a conflicting group was waiting.
-internal spec fn Space.keeps_turns(
+// What came of one call: the doors before and after it, and which of the visitors it admitted.
+internal spec data Outcome<Visitor: Key + Copy + Owned> {
+  before: Doors,
+  after: Doors,
+  visitors: Visitors<Visitor>,
+  admitted: [Visitor],
+}
+
+internal spec fn Space.outcome(
   self,
   admitted: [Visitor],
   before: Space<Name, Visitor>,
-) -> Bool {
-  every group in 0..@names.size {
-    if before.doors.turn_began(group) is some(began) {
-      @doors.keeps_turn(group, began)
-        and if @visitors.has_any_of(admitted, group) { @doors.is_occupied(group) }
-    } else if @visitors.has_any_of(admitted, group) {
-      @doors.keeps_turn(group, @now()) and @doors.is_occupied(group)
+) -> Outcome<Visitor> {
+  Outcome { before: before.doors, after: @doors, visitors: @visitors, admitted }
+}
+
+spec fn Outcome.keeps_rules(self) -> Bool {
+  opaque
+
+  @keeps_turns() and @times_turns() and @times_waits() and @repeats_no_turn() and @shares_places()
+}
+
+// A turn begins only by admitting somebody. Every turn, even one that began in this call, is still
+// going on, unless it has lasted its minimum and a conflicting group was waiting.
+internal spec fn Outcome.keeps_turns(self) -> Bool {
+  every group in 0..@visitors.group_count() {
+    if @before.turn_began(group) is some(began) {
+      @after.keeps_turn(group, began)
+        and if @visitors.has_any_of(@admitted, group) { @after.is_occupied(group) }
+    } else if @visitors.has_any_of(@admitted, group) {
+      @after.keeps_turn(group, @after.now) and @after.is_occupied(group)
     } else {
-      not @doors.is_open(group) and if @doors.is_occupied(group) { before.doors.is_occupied(group) }
+      not @after.is_open(group) and if @after.is_occupied(group) { @before.is_occupied(group) }
     }
   }
 }
 
-internal spec fn Space.times_turns(
-  self,
-  admitted: [Visitor],
-  before: Space<Name, Visitor>,
-) -> Bool {
+internal spec fn Outcome.times_turns(self) -> Bool {
   opaque
 
-  every group in 0..@names.size {
-    @doors.times_turn(group, @visitors.has_any_of(admitted, group), before.doors)
+  every group in 0..@visitors.group_count() {
+    @after.times_turn(group, @visitors.has_any_of(@admitted, group), @before)
   }
 }
 
 // A wait counts from the call that began it, until any of the group goes in or none is left.
-internal spec fn Space.times_waits(
-  self,
-  admitted: [Visitor],
-  before: Space<Name, Visitor>,
-) -> Bool {
-  every group in 0..@names.size {
-    if @doors.wait_began(group) is some(began) {
+internal spec fn Outcome.times_waits(self) -> Bool {
+  every group in 0..@visitors.group_count() {
+    if @after.wait_began(group) is some(began) {
       began
-        == if @visitors.has_any_of(admitted, group) {
-          @now()
+        == if @visitors.has_any_of(@admitted, group) {
+          @after.now
         } else {
-          before.doors.wait_began(group) else @now()
+          @before.wait_began(group) else @after.now
         }
     }
   }
@@ -478,33 +463,25 @@ internal spec fn Space.times_waits(
 
 // Once a group has waited through a rival's turn, or begins to wait while it's draining, that rival
 // stays out for as long as it waits with none going in.
-internal spec fn Space.repeats_no_turn(
-  self,
-  admitted: [Visitor],
-  before: Space<Name, Visitor>,
-) -> Bool {
-  every group in 0..@names.size {
-    every rival in 0..@names.size {
-      was_draining = before.doors.is_draining(rival) and @doors.layout.conflicts(rival, group)
-      if (was_draining or before.doors.has_had_turn(rival, group)) and @doors.is_in_line(group) {
-        (@doors.has_had_turn(rival, group) or @visitors.has_any_of(admitted, group))
-          and not @visitors.has_any_of(admitted, rival)
+internal spec fn Outcome.repeats_no_turn(self) -> Bool {
+  every group in 0..@visitors.group_count() {
+    every rival in 0..@visitors.group_count() {
+      was_draining = @before.is_draining(rival) and @after.layout.conflicts(rival, group)
+      if (was_draining or @before.has_had_turn(rival, group)) and @after.is_in_line(group) {
+        (@after.has_had_turn(rival, group) or @visitors.has_any_of(@admitted, group))
+          and not @visitors.has_any_of(@admitted, rival)
       }
     }
   }
 }
 
-internal spec fn Space.shares_places(
-  self,
-  admitted: [Visitor],
-  before: Space<Name, Visitor>,
-) -> Bool {
+internal spec fn Outcome.shares_places(self) -> Bool {
   opaque
 
-  every group in 0..@names.size {
-    every other in 0..@names.size {
-      @visitors.has_any_of(admitted, group)
-        or @doors.shares_places(group, other, @visitors.count_in(admitted, other), before.doors)
+  every group in 0..@visitors.group_count() {
+    every other in 0..@visitors.group_count() {
+      @visitors.has_any_of(@admitted, group)
+        or @after.shares_places(group, other, @visitors.count_in(@admitted, other), @before)
     }
   }
 }

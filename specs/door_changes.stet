@@ -211,7 +211,7 @@ spec fn Doors.has_judged_arrival(self, group: Int, turn: Turn, were_waiting: Int
 
 // A call has told the doors of its time, and of any visitor that has come or gone, or capacity that
 // has been set. They have yet to settle.
-spec fn Doors.has_noted_call_since(self, before: Doors) -> Bool {
+internal spec fn Doors.has_noted_call_since(self, before: Doors) -> Bool {
   @layout.has_same_times(before.layout)
     and @next_position >= before.next_position
     and @has_kept_line_since(before)
