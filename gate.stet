@@ -55,7 +55,7 @@ pub fn Gate.with_turn<Name: Key + Copy + Owned, R: Any, E>(
   deadline = start + timeout
 
   visit = Visit { gate: @key, visitor: Notify.new() }
-  if not Gates.arrive(visit.gate, visit.visitor, group) { panic(wrong_table) }
+  Gates.arrive(visit.gate, visit.visitor, group) catch WrongTable(_) { panic(wrong_table) }
 
   // This is read before each poll, so a task only times out if its door wasn't due by the deadline.
   var now = start
@@ -127,7 +127,7 @@ pub fn Gate.with_pass<Name: Key + Copy + Owned, R: Any + Owned, E>(
 // Returns none if the plan has no such group.
 pub fn Gate.group_status(self, name: Name) -> GroupStatus? uses Gates {
   group = try @names.position(name)
-  Gates.group_status(@key, group) else panic(wrong_table)
+  Gates.group_status(@key, group) catch WrongTable(_) { panic(wrong_table) }
 }
 
 // Sets one of this gate's capacities, where none is no limit, and wakes those who may now go in.
@@ -136,24 +136,21 @@ pub fn Gate.group_status(self, name: Name) -> GroupStatus? uses Gates {
 pub fn Gate.set_capacity(self, scope: Scope<Name>, capacity: Int?) fails CapacityRefusal
     uses Gates, Clock, tasks {
   indexed = scope.by_index(@names) else fail :unknown_group
-  if not Gates.has(@key) { panic(wrong_table) }
-  Gates.set_capacity(@key, indexed, capacity)
+  Gates.set_capacity(@key, indexed, capacity) catch WrongTable(_) { panic(wrong_table) }
 }
 
 // What a capacity now is, or none for no limit. That's more than it was set to for as long as more
 // are still inside.
 pub fn Gate.capacity(self, scope: Scope<Name>) -> Int? fails CapacityRefusal uses Gates {
   indexed = scope.by_index(@names) else fail :unknown_group
-  if not Gates.has(@key) { panic(wrong_table) }
-  Gates.capacity(@key, indexed)
+  Gates.capacity(@key, indexed) catch WrongTable(_) { panic(wrong_table) }
 }
 
 // What the last accepted change set a capacity to, or else what the plan gave. It's none for no
 // limit, and never depends on who is inside. Another task may change it before you set a new one.
 pub fn Gate.last_set_capacity(self, scope: Scope<Name>) -> Int? fails CapacityRefusal uses Gates {
   indexed = scope.by_index(@names) else fail :unknown_group
-  if not Gates.has(@key) { panic(wrong_table) }
-  Gates.last_set_capacity(@key, indexed)
+  Gates.last_set_capacity(@key, indexed) catch WrongTable(_) { panic(wrong_table) }
 }
 
 const wrong_table = "a gate can only be used under the Gates that it was made under"
@@ -192,19 +189,21 @@ internal fn GateTable.add(edit self, gate: Notify, take space: Space<Int, Notify
   @rooms[gate] = Room { space }
 }
 
-// Returns false if the gate isn't in this table. It leaves the panic to the caller, because one
+// The gate was made under another table. It's for the Gate's own call to panic, because a panic
 // here would end the whole process.
-internal fn GateTable.arrive(edit self, gate: Notify, visitor: Notify, group: Int) -> Bool
+internal data WrongTable {}
+
+fn GateTable.room(self, gate: Notify) -> edit Room fails WrongTable {
+  @rooms.get(gate) else fail WrongTable {}
+}
+
+internal fn GateTable.arrive(edit self, gate: Notify, visitor: Notify, group: Int) fails WrongTable
     uses Clock, tasks {
-  edit room = @rooms.get(gate) else return false
-  room.alarm = none
-  admitted = room.space.arrive(visitor, group, Clock.monotonic()) catch _ {
+  edit room = @room(gate)
+  room.waiters.add(visitor)
+  room.change((edit space) => space.arrive(visitor, group, Clock.monotonic())) catch _ {
     panic("the visitor is new, and its group is in the plan")
   }
-
-  room.waiters.add(visitor)
-  room.wake(admitted)
-  true
 }
 
 internal fn GateTable.poll(edit self, gate: Notify, visitor: Notify) -> Progress uses Clock, tasks {
@@ -218,36 +217,37 @@ internal fn GateTable.poll(edit self, gate: Notify, visitor: Notify) -> Progress
 // This is a cleanup, so it may run twice, or for a visitor that never arrived.
 internal fn GateTable.leave(edit self, gate: Notify, visitor: Notify) uses Clock, tasks {
   edit room = @rooms.get(gate) else return
-  room.alarm = none
-  admitted = room.space.leave(visitor, Clock.monotonic()) catch _ { return }
   room.waiters.swap_remove(visitor)
-  room.wake(admitted)
+  room.change((edit space) => space.leave(visitor, Clock.monotonic())) catch _ {}
 }
 
-internal fn GateTable.group_status(self, gate: Notify, group: Int) -> GroupStatus? {
-  (try @rooms.get(gate)).space.group_status(group)
+internal fn GateTable.group_status(self, gate: Notify, group: Int) -> GroupStatus?
+    fails WrongTable {
+  @room(gate).space.group_status(group)
 }
-
-internal fn GateTable.has(self, gate: Notify) -> Bool { @rooms.has(gate) }
 
 internal fn GateTable.set_capacity(edit self, gate: Notify, scope: Scope<Int>, capacity: Int?)
-    fails CapacityRefusal uses Clock, tasks {
-  edit room = @rooms.get(gate) else panic("the caller has checked, and no gate is ever removed")
-  room.alarm = none
-  admitted = room.space.set_capacity(scope, capacity, Clock.monotonic())
-  room.wake(admitted)
+    fails WrongTable | CapacityRefusal uses Clock, tasks {
+  @room(gate).change((edit space) => space.set_capacity(scope, capacity, Clock.monotonic()))
 }
 
 internal fn GateTable.capacity(self, gate: Notify, scope: Scope<Int>) -> Int?
-    fails CapacityRefusal {
-  room = @rooms.get(gate) else panic("the caller has checked, and no gate is ever removed")
-  room.space.capacity(scope)
+    fails WrongTable | CapacityRefusal {
+  @room(gate).space.capacity(scope)
 }
 
 internal fn GateTable.last_set_capacity(self, gate: Notify, scope: Scope<Int>) -> Int?
-    fails CapacityRefusal {
-  room = @rooms.get(gate) else panic("the caller has checked, and no gate is ever removed")
-  room.space.last_set_capacity(scope)
+    fails WrongTable | CapacityRefusal {
+  @room(gate).space.last_set_capacity(scope)
+}
+
+// Makes a call that changes the space, and wakes the tasks that have to know of it.
+fn Room.change<E>(edit self, call: fn(edit Space<Int, Notify>) -> List<Notify> fails E) fails E {
+  // A failure skips what follows the call. So this comes first, and the alarm can't be left stale
+  // whatever a call did before it failed.
+  @alarm = none
+  admitted = call(edit @space)
+  @wake(admitted)
 }
 
 // Moves the doors that are due, and returns when the next one will be.
