@@ -568,33 +568,3 @@ fn Doors.mark_rivals(self, group: Int, edit marks: [Bool]) {
     if @layout.conflicts(group, rival) { marks[rival] = true }
   }
 }
-
-// What a settled space means for a waiter that has a place: some conflicting group is inside, has
-// its door open, is still clearing, or is waiting and goes first. One that's behind in the line
-// goes first only while the waiter's group is draining. So waiters never just wait for each other.
-internal proof fn waits_only_for_a_reason(doors: Doors, group: Int) {
-  require doors.is_settled() and 0 <= group < doors.doors.size and doors.now < unscheduled
-
-  claim if doors.has_place(group) {
-    doors.doors[group].phase is :waiting(wait) and any rival, door in doors.doors {
-      doors.layout.clearing(rival, group) is some(clearing)
-        and (door.inside > 0
-          or door.phase is :open(_)
-          or (door.last_exit is some(exit) and doors.now < exit + clearing)
-          or (door.phase is :waiting(other)
-            and (other.position < wait.position or doors.is_draining(group))))
-    }
-  }
-}
-
-// However steadily a group keeps coming, only its minimum turn outlasts a rival's patience.
-internal proof fn patience_ends_a_turn(doors: Doors, group: Int, rival: Int) {
-  require doors.is_settled() and doors.now < unscheduled
-  require 0 <= group < doors.doors.size and 0 <= rival < doors.doors.size
-  require doors.layout.conflicts(group, rival)
-
-  claim if doors.doors[group].phase is :open(turn) and doors.doors[rival].phase is :waiting(wait) {
-    doors.now < turn.began + doors.layout.timings[group].min_turn
-      or doors.now < wait.began + doors.layout.timings[rival].patience
-  }
-}

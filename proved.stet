@@ -632,3 +632,48 @@ pub proof fn never_stalls(
 
   changes_when_empty(plan, space, name, longest)
 }
+
+// A waiter that has a place is only kept out by a conflicting group. So waiters never just wait for
+// each other.
+pub proof fn waits_only_for_a_reason(
+  plan: Plan<Text>,
+  space: Space<Text, Int>,
+  group: Group<Text>,
+) {
+  require space.follows(plan) and plan.groups.has(group)
+  require space.now() < MonotonicTime.distant_future()
+
+  claim if has_waiters(space, group.name) and not is_full(plan, space, group) {
+    not is_open(space, group.name) and any rival in plan.groups {
+      plan.conflicts(rival.name, group.name) and is_in_way(plan, space, rival.name, group.name)
+    }
+  }
+}
+
+// The rival is inside, has its door open, is still clearing, or is waiting and goes first. One
+// that's behind in the line goes first only while the group is draining.
+spec fn is_in_way(plan: Plan<Text>, space: Space<Text, Int>, rival: Text, group: Text) -> Bool {
+  is_clearing = space.last_exit(rival) is some(exit) and any time: Duration {
+    plan.gives_clearing(rival, group, time) and space.now() < exit + time
+  }
+
+  has_space(space, rival)
+    or is_clearing
+    or space.is_ahead_of(rival, group)
+    or (has_waiters(space, rival) and has_occupants(space, group))
+}
+
+// However steadily a group keeps coming, only its minimum turn outlasts a rival's patience.
+pub proof fn patience_ends_a_turn(
+  plan: Plan<Text>,
+  space: Space<Text, Int>,
+  group: Group<Text>,
+  rival: Group<Text>,
+) {
+  require space.follows(plan) and plan.groups.has(group) and plan.groups.has(rival)
+  require plan.conflicts(group.name, rival.name) and space.now() < MonotonicTime.distant_future()
+
+  claim if space.turn(group.name) is some(turn) and space.wait_began(rival.name) is some(began) {
+    space.now() < turn.began + group.min_turn or space.now() < began + rival.patience
+  }
+}

@@ -7,6 +7,8 @@ pub module
 
 must only panic explicitly
 
+part proofs/turns
+
 import ./doors { Doors, Turn, call_keeps_rules, call_shares_places, moves_when_empty }
 import ./plan { Layout, is_allowed_capacity }
 import ./recheck { recheck }
@@ -523,24 +525,17 @@ internal spec fn Space.has_had_turn(self, name: Name, waiting: Name) -> Bool {
     and @doors.has_had_turn(group, rival)
 }
 
-internal proof fn changes_when_empty(
-  plan: Plan<Text>,
-  space: Space<Text, Int>,
-  name: Text,
-  longest: Duration,
-) {
-  require space.follows(plan) and plan.has_no_time_over(longest)
-  require longest >= 0s and space.now() + longest < MonotonicTime.distant_future()
-  require space.wait_began(name) is not none
-  require every group in plan.groups { space.group_status(group.name)?.inside == 0 }
-
-  claim space.is_due_to_change(space.now() + longest)
-
-  if space.names.position(name) is some(group) { moves_when_empty(space.doors, group, longest) }
+internal spec fn Space.last_exit(self, name: Name) -> MonotonicTime? {
+  @doors.last_exit(try @names.position(name))
 }
 
-internal proof fn has_capacity_if_lacking(space: Space<Text, Int>, name: Text) {
-  claim if space.lacks_only_a_place(name) { space.last_set(:plan) is not none }
+// Whether both groups are in the line, in this order.
+internal spec fn Space.is_ahead_of(self, first: Name, second: Name) -> Bool {
+  @names.position(first) is some(a)
+    and @names.position(second) is some(b)
+    and @doors.is_in_line(a)
+    and @doors.is_in_line(b)
+    and @doors.position(a) < @doors.position(b)
 }
 
 internal spec fn Space.inside_count(self, name: Name) -> Int { @group_status(name)?.inside else 0 }

@@ -32,7 +32,7 @@ spec fn Doors.turn_after_entry(self, group: Int, time: MonotonicTime) -> Turn {
 
 internal spec fn Doors.is_in_line(self, group: Int) -> Bool { @doors[group].phase is :waiting(_) }
 
-spec fn Doors.position(self, group: Int) -> Int {
+internal spec fn Doors.position(self, group: Int) -> Int {
   if @doors[group].phase is :waiting(wait) { wait.position } else { @next_position }
 }
 
