@@ -2,7 +2,9 @@
 // the user wrote, and of any calls at any times.
 
 import ./doors { Turn }
-import ./turns { Group, Plan, Scope, Space, changes_when_empty, has_capacity_if_lacking }
+import ./turns {
+  Group, Plan, Scope, Space, changes_when_empty, counts_everyone, has_capacity_if_lacking,
+}
 
 // Groups are named by Texts here, and visitors by Ints.
 pub type Call =
@@ -22,14 +24,11 @@ fn make(edit space: Space<Text, Int>, call: Call) -> List<Int> {
   // Only a change that's accepted sets a capacity, and only the one that it names.
   claim every scope: Scope<Text> {
     space.last_set(scope)
-      == if call is :set_capacity(named, capacity, _)
-          and named == scope
-          and space.has_scope(scope)
-          and (capacity else 1) >= 1 {
-            capacity
-          } else {
-            (old space).last_set(scope)
-          }
+      == if call is :set_capacity(_, capacity, _) and sets(call, scope) and space.has_scope(scope) {
+        capacity
+      } else {
+        (old space).last_set(scope)
+      }
   }
 
   match call {
@@ -386,17 +385,6 @@ spec fn is_full(plan: Plan<Text>, space: Space<Text, Int>, group: Group<Text>) -
     or (space.capacity_now(:plan) is some(most) and space.inside_of_all(plan) == most)
 }
 
-// There are never more inside than a group's capacity, or the plan's.
-pub proof fn never_overfull(plan: Plan<Text>, space: Space<Text, Int>, group: Group<Text>) {
-  require space.follows(plan) and plan.groups.has(group)
-
-  claim if space.capacity_now(:group(group.name)) is some(most) {
-    space.inside_count(group.name) <= most
-  }
-
-  claim if space.capacity_now(:plan) is some(most) { space.inside_of_all(plan) <= most }
-}
-
 spec fn inside_of(plan: Plan<Text>, space: Space<Text, Int>, scope: Scope<Text>) -> Int {
   match scope {
     :plan => space.inside_of_all(plan)
@@ -404,9 +392,8 @@ spec fn inside_of(plan: Plan<Text>, space: Space<Text, Int>, scope: Scope<Text>)
   }
 }
 
-// `never_overfull` would say nothing if a capacity could grow to fit. It's the number that was last
-// set, unless more than that were inside before the call and still are.
-pub fn keeps_to_number_set(
+// There are never more inside than the number set, unless that many were inside before the call.
+pub fn never_overfull(
   plan: Plan<Text>,
   edit space: Space<Text, Int>,
   scope: Scope<Text>,
@@ -415,50 +402,46 @@ pub fn keeps_to_number_set(
   proved require space.follows(plan)
 
   claim if space.last_set(scope) is some(most) {
-    space.capacity_now(scope) is some(capacity)
-      and capacity == max(most, inside_of(plan, space, scope))
-      and capacity <= max(most, inside_of(plan, old space, scope))
-  } else {
-    space.capacity_now(scope) is none
+    inside_of(plan, space, scope) <= max(most, inside_of(plan, old space, scope))
   }
 
   _ = make(edit space, call)
+  proof fits_after_step(plan, old space, space, scope)
 }
 
-// A capacity that's never changed stays as the plan gave it, and there are never more inside.
-pub fn keeps_to_plan(
+proof fn fits_after_step(
   plan: Plan<Text>,
+  before: Space<Text, Int>,
+  after: Space<Text, Int>,
   scope: Scope<Text>,
-  most: Int,
-  calls: [Call],
-) -> Space<Text, Int> {
-  proved require match scope {
-    :plan => plan.capacity == most
-    :group(name) => any group in plan.groups { group.name == name and group.capacity == most }
+) {
+  require before.follows(plan)
+    and after.follows(plan)
+    and after.has_kept_to_capacities_since(before)
+
+  claim if after.last_set(scope) is some(most) {
+    inside_of(plan, after, scope) <= max(most, inside_of(plan, before, scope))
   }
 
-  proved require every call in calls {
-    if call is :set_capacity(named, _, _) { named != scope }
-  }
-
-  claim if succeeds {
-    result.capacity_now(scope) == most and inside_of(plan, result, scope) <= most
-  }
-
-  var space = Space<Text, Int>.new(plan)
-  for call in calls {
-    invariant space.follows(plan) and space.last_set(scope) == most
-    invariant space.capacity_now(scope) == most
-
-    _ = make(edit space, call)
-  }
-
-  space
+  counts_everyone(plan, before)
+  counts_everyone(plan, after)
 }
 
-// Asking for the number that was set gives just what the last accepted change gave, or else the
-// plan, whoever has come or gone since.
-pub fn tells_number_set(
+// Asking for a capacity gives the number set, or the number inside while that's more.
+pub proof fn tells_capacity(plan: Plan<Text>, space: Space<Text, Int>, scope: Scope<Text>) {
+  require space.follows(plan)
+
+  claim if space.last_set(scope) is some(most) {
+    space.capacity_now(scope) is some(capacity)
+      and capacity == max(most, inside_of(plan, space, scope))
+  } else {
+    space.capacity_now(scope) is none
+  }
+}
+
+// The plan's number holds until a change is accepted, and there are no more inside until then.
+// After that the number set is the last accepted change's, whoever has come or gone since.
+pub fn keeps_plan_until_changed(
   plan: Plan<Text>,
   scope: Scope<Text>,
   planned: Int?,
@@ -473,18 +456,41 @@ pub fn tells_number_set(
 
   var space = Space<Text, Int>.new(plan)
   spec var expected = planned
+  spec var is_changed = false
   for call in calls {
     invariant space.follows(plan) and space.last_set(scope) == expected
+    invariant is_changed or (expected == planned and keeps_to(plan, space, scope, planned))
 
+    spec before = space
     _ = make(edit space, call)
-    spec expected = match call {
-      :set_capacity(named, capacity, _) if named == scope and (capacity else 1) >= 1 => capacity
-      else => expected
+    proof fits_after_step(plan, before, space, scope)
+    proof tells_capacity(plan, space, scope)
+    spec is_changed = is_changed or sets(call, scope)
+    spec expected = if call is :set_capacity(_, capacity, _) and sets(call, scope) {
+      capacity
+    } else {
+      expected
     }
   }
 
   answer = space.last_set_capacity(scope)
-  proof_only(answer == expected)
+  proof_only(answer == expected and (is_changed or keeps_to(plan, space, scope, planned)))
+}
+
+// Whether the call gives this scope a capacity that's allowed.
+spec fn sets(call: Call, scope: Scope<Text>) -> Bool {
+  call is :set_capacity(named, capacity, _) and named == scope and (capacity else 1) >= 1
+}
+
+// Asking for the capacity gives this one, and there are no more inside.
+spec fn keeps_to(
+  plan: Plan<Text>,
+  space: Space<Text, Int>,
+  scope: Scope<Text>,
+  capacity: Int?,
+) -> Bool {
+  space.capacity_now(scope) == capacity
+    and if capacity is some(most) { inside_of(plan, space, scope) <= most }
 }
 
 // Setting a capacity to what it was last set to does only what letting time pass would do.

@@ -543,3 +543,5 @@ internal spec fn Space.inside_count(self, name: Name) -> Int { @group_status(nam
 internal spec fn Space.inside_of_all(self, plan: Plan<Name>) -> Int {
   plan.groups.sum(group => @inside_count(group.name))
 }
+
+internal spec fn Space.total_inside(self) -> Int { @doors.total_inside() }

@@ -25,3 +25,11 @@ internal proof fn changes_when_empty(
 internal proof fn has_capacity_if_lacking(space: Space<Text, Int>, name: Text) {
   claim if space.lacks_only_a_place(name) { space.last_set(:plan) is not none }
 }
+
+// The total that the doors go by is the sum of what `group_status` gives, which is what
+// `never_overfull` is about.
+internal proof fn counts_everyone(plan: Plan<Text>, space: Space<Text, Int>) {
+  require space.follows(plan)
+
+  claim space.inside_of_all(plan) == space.total_inside()
+}

@@ -7,6 +7,8 @@ part of doors
 
 internal spec fn Doors.inside_count(self, group: Int) -> Int { @doors[group].inside }
 
+internal spec fn Doors.total_inside(self) -> Int { @inside }
+
 internal spec fn Doors.is_occupied(self, group: Int) -> Bool { @inside_count(group) > 0 }
 
 spec fn Doors.has_space(self, group: Int) -> Bool { @is_open(group) or @is_occupied(group) }
