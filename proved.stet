@@ -1,5 +1,8 @@
 // This file is only here for its proofs. It states the package's promises in terms of the plan that
-// the user wrote, and of any calls at any times.
+// the user wrote, and of any calls at any times. Each `pub` function is one promise, and they're
+// under the same headings as in README.md.
+
+part proofs/proved
 
 import ./doors { Turn }
 import ./turns {
@@ -39,6 +42,11 @@ fn make(edit space: Space<Text, Int>, call: Call) -> List<Int> {
   }
 }
 
+// Whether the call gives this scope a capacity that's allowed.
+spec fn sets(call: Call, scope: Scope<Text>) -> Bool {
+  call is :set_capacity(named, capacity, _) and named == scope and (capacity else 1) >= 1
+}
+
 spec fn is_step(before: Space<Text, Int>, after: Space<Text, Int>, admitted: [Int]) -> Bool {
   (identical(after, before) and admitted.is_empty())
     or (after.has_same_groups_and_times(before)
@@ -50,6 +58,30 @@ spec fn is_step(before: Space<Text, Int>, after: Space<Text, Int>, admitted: [In
 spec fn is_inside(space: Space<Text, Int>, visitor: Int, name: Text) -> Bool {
   space.is_in_group(visitor, name) and space.status(visitor) is :inside
 }
+
+fn is_open(space: Space<Text, Int>, name: Text) -> Bool {
+  space.group_status(name) is some(status) and status.is_open
+}
+
+fn has_waiters(space: Space<Text, Int>, name: Text) -> Bool {
+  space.group_status(name) is some(status) and status.waiting > 0
+}
+
+fn has_occupants(space: Space<Text, Int>, name: Text) -> Bool {
+  space.group_status(name) is some(status) and status.inside > 0
+}
+
+// A turn is under way until its door has closed and its last visitor has left.
+fn has_space(space: Space<Text, Int>, name: Text) -> Bool {
+  space.group_status(name) is some(status) and (status.is_open or status.inside > 0)
+}
+
+spec fn is_full(plan: Plan<Text>, space: Space<Text, Int>, group: Group<Text>) -> Bool {
+  (space.capacity_now(:group(group.name)) is some(own) and space.inside_count(group.name) == own)
+    or (space.capacity_now(:plan) is some(most) and space.inside_of_all(plan) == most)
+}
+
+// ---- Who is inside ----
 
 // Conflicting groups are never inside together.
 pub fn never_together(plan: Plan<Text>, calls: [Call]) -> Space<Text, Int> {
@@ -110,98 +142,111 @@ pub fn clears_after_exit(
   proof has_cleared(plan, space, from, left_at)
 }
 
-proof fn has_cleared(
-  plan: Plan<Text>,
-  space: Space<Text, Int>,
-  from: Text,
-  left_at: MonotonicTime,
-) {
-  require space.follows(plan) and space.was_inside_until(from, left_at)
+// ---- Capacities ----
 
-  claim every to in plan.groups {
-    if has_occupants(space, to.name) and plan.conflicts(from, to.name) {
-      every time: Duration {
-        if plan.gives_clearing(from, to.name, time) { space.now() - left_at >= time }
-      }
-    }
-  }
-}
-
-fn is_open(space: Space<Text, Int>, name: Text) -> Bool {
-  space.group_status(name) is some(status) and status.is_open
-}
-
-fn has_waiters(space: Space<Text, Int>, name: Text) -> Bool {
-  space.group_status(name) is some(status) and status.waiting > 0
-}
-
-fn has_occupants(space: Space<Text, Int>, name: Text) -> Bool {
-  space.group_status(name) is some(status) and status.inside > 0
-}
-
-// A turn is under way until its door has closed and its last visitor has left.
-fn has_space(space: Space<Text, Int>, name: Text) -> Bool {
-  space.group_status(name) is some(status) and (status.is_open or status.inside > 0)
-}
-
-// While a group has waiters and none goes in, a conflicting one has at most one turn, counting one
-// that was open or still draining when the wait began. The first call may be the one that begins
-// it.
-pub fn one_turn_per_wait(
+// There are never more inside than the number set, unless that many were inside before the call.
+pub fn never_overfull(
   plan: Plan<Text>,
   edit space: Space<Text, Int>,
-  group: Text,
-  rival: Text,
+  scope: Scope<Text>,
+  call: Call,
+) {
+  proved require space.follows(plan)
+
+  claim if space.last_set(scope) is some(most) {
+    inside_of(plan, space, scope) <= max(most, inside_of(plan, old space, scope))
+  }
+
+  _ = make(edit space, call)
+  proof fits_after_step(plan, old space, space, scope)
+}
+
+spec fn inside_of(plan: Plan<Text>, space: Space<Text, Int>, scope: Scope<Text>) -> Int {
+  match scope {
+    :plan => space.inside_of_all(plan)
+    :group(name) => space.inside_count(name)
+  }
+}
+
+// Asking for a capacity gives the number set, or the number inside while that's more.
+pub proof fn tells_capacity(plan: Plan<Text>, space: Space<Text, Int>, scope: Scope<Text>) {
+  require space.follows(plan)
+
+  claim if space.last_set(scope) is some(most) {
+    space.capacity_now(scope) is some(capacity)
+      and capacity == max(most, inside_of(plan, space, scope))
+  } else {
+    space.capacity_now(scope) is none
+  }
+}
+
+// The plan's number holds until a change is accepted, and there are no more inside until then.
+// After that the number set is the last accepted change's, whoever has come or gone since.
+pub fn keeps_plan_until_changed(
+  plan: Plan<Text>,
+  scope: Scope<Text>,
+  planned: Int?,
   calls: [Call],
 ) -> ProofOnly<Bool> {
-  proved require space.follows(plan) and plan.conflicts(group, rival)
+  proved require plan.is_valid() and match scope {
+    :plan => plan.capacity == planned
+    :group(name) => any group in plan.groups { group.name == name and group.capacity == planned }
+  }
 
-  claim result
+  claim succeeds and result
 
-  spec var turns = if has_space(space, rival) { 1 } else { 0 }
-  spec var has_gone_in = false
+  var space = Space<Text, Int>.new(plan)
+  spec var expected = planned
+  spec var is_changed = false
   for call in calls {
-    invariant turns <= 1
-      and if not has_gone_in {
-        if turns == 0 {
-          not has_space(space, rival)
-        } else {
-          turns == 1 and (has_space(space, rival) or space.has_had_turn(rival, group))
-        }
-      }
+    invariant space.follows(plan) and space.last_set(scope) == expected
+    invariant is_changed or (expected == planned and keeps_to(plan, space, scope, planned))
 
     spec before = space
-    admitted = make(edit space, call)
-    if not has_waiters(space, group) { break }
-    spec has_gone_in = has_gone_in or space.has_any_of(admitted, group)
-    proof rival_after_step(plan, before, space, admitted, group, rival)
-    spec is_new_turn = not is_open(before, rival) and space.has_any_of(admitted, rival)
-    spec turns += if is_new_turn and not has_gone_in { 1 } else { 0 }
+    _ = make(edit space, call)
+    proof fits_after_step(plan, before, space, scope)
+    proof tells_capacity(plan, space, scope)
+    spec is_changed = is_changed or sets(call, scope)
+    spec expected = if call is :set_capacity(_, capacity, _) and sets(call, scope) {
+      capacity
+    } else {
+      expected
+    }
   }
 
-  proof_only(turns <= 1)
+  answer = space.last_set_capacity(scope)
+  proof_only(answer == expected and (is_changed or keeps_to(plan, space, scope, planned)))
 }
 
-proof fn rival_after_step(
+// Asking for the capacity gives this one, and there are no more inside.
+spec fn keeps_to(
   plan: Plan<Text>,
-  before: Space<Text, Int>,
-  after: Space<Text, Int>,
-  admitted: [Int],
-  group: Text,
-  rival: Text,
-) {
-  require before.follows(plan) and plan.conflicts(group, rival)
-  require is_step(before, after, admitted) and has_waiters(after, group)
-
-  spec has_had_space = has_space(before, rival) or before.has_had_turn(rival, group)
-
-  claim if has_had_space and not is_open(before, rival) { not after.has_any_of(admitted, rival) }
-  claim if has_had_space or after.has_any_of(admitted, rival) {
-    has_space(after, rival) or after.has_had_turn(rival, group) or after.has_any_of(admitted, group)
-  } else {
-    not has_space(after, rival)
-  }
+  space: Space<Text, Int>,
+  scope: Scope<Text>,
+  capacity: Int?,
+) -> Bool {
+  space.capacity_now(scope) == capacity
+    and if capacity is some(most) { inside_of(plan, space, scope) <= most }
 }
+
+// Setting a capacity to what it was last set to does only what letting time pass would do.
+pub fn same_capacity_only_advances(
+  edit space: Space<Text, Int>,
+  scope: Scope<Text>,
+  capacity: Int?,
+  now: MonotonicTime,
+) -> ProofOnly<Bool> {
+  proved require space.has_scope(scope) and capacity == space.last_set(scope)
+
+  claim succeeds and result
+
+  var twin = copy space
+  admitted = space.set_capacity(scope, capacity, now)
+  admitted_by_twin = twin.advance(now)
+  proof_only(admitted == admitted_by_twin and identical(space, twin))
+}
+
+// ---- Turns ----
 
 // A turn is never closed when nobody conflicting is waiting.
 pub fn stays_open(
@@ -216,34 +261,6 @@ pub fn stays_open(
     plan.conflicts(group, rival.name)
       and (has_waiters(space, rival.name) or space.has_any_of(result, rival.name))
   }
-
-  make(edit space, call)
-}
-
-// The times that a space goes by are the ones that its caller saw. A turn begins with the call that
-// first admits somebody, and each call that admits somebody is its last entry. A wait begins with
-// the call that leaves a group with waiters at a closed door, unless it found them so and let none
-// in.
-pub fn keeps_true_times(edit space: Space<Text, Int>, name: Text, call: Call) -> List<Int> {
-  claim space.turn(name)
-    == if not is_open(space, name) {
-      none
-    } else if space.has_any_of(result, name) {
-      Turn { began: (old space).turn(name)?.began else space.now(), last_entry: space.now() }
-    } else {
-      (old space).turn(name)
-    }
-
-  claim space.wait_began(name)
-    == if not has_waiters(space, name) or is_open(space, name) {
-      none
-    } else if has_waiters(old space, name)
-        and not is_open(old space, name)
-        and not space.has_any_of(result, name) {
-          (old space).wait_began(name)
-        } else {
-          space.now()
-        }
 
   make(edit space, call)
 }
@@ -312,33 +329,18 @@ spec fn is_over(
   }
 }
 
-proof fn over_as_planned(
+// However steadily a group keeps coming, only its minimum turn outlasts a rival's patience.
+pub proof fn patience_ends_a_turn(
   plan: Plan<Text>,
-  before: Space<Text, Int>,
-  after: Space<Text, Int>,
-  admitted: [Int],
+  space: Space<Text, Int>,
   group: Group<Text>,
+  rival: Group<Text>,
 ) {
-  require before.follows(plan) and plan.groups.has(group) and is_step(before, after, admitted)
-  require after.outcome(admitted, before).times_turns()
+  require space.follows(plan) and plan.groups.has(group) and plan.groups.has(rival)
+  require plan.conflicts(group.name, rival.name) and space.now() < MonotonicTime.distant_future()
 
-  claim if is_open(before, group.name) or after.has_any_of(admitted, group.name) {
-    if after.now() < MonotonicTime.distant_future() {
-      after.had_to_end(
-        group.name,
-        turn_in(before, after, admitted, group.name),
-        has_queue(before, after, admitted, group.name),
-        before,
-      ) == is_over(plan, before, after, admitted, group)
-    }
-  }
-
-  if is_open(before, group.name) or after.has_any_of(admitted, group.name) {
-    prove every rival in plan.groups {
-      if plan.conflicts(group.name, rival.name) {
-        after.has_any_of(admitted, rival.name) == has_occupants(after, rival.name)
-      }
-    }
+  claim if space.turn(group.name) is some(turn) and space.wait_began(rival.name) is some(began) {
+    space.now() < turn.began + group.min_turn or space.now() < began + rival.patience
   }
 }
 
@@ -368,147 +370,35 @@ pub fn open_door_admits(
   admitted
 }
 
-proof fn entry_keeps_door_open(
-  before: Space<Text, Int>,
-  after: Space<Text, Int>,
-  admitted: [Int],
-  name: Text,
-) {
-  require after.has_same_groups_and_times(before) and after.now() >= before.now()
-  require after.outcome(admitted, before).times_turns() and is_open(before, name)
-
-  claim if after.has_any_of(admitted, name) { is_open(after, name) or has_waiters(before, name) }
-}
-
-spec fn is_full(plan: Plan<Text>, space: Space<Text, Int>, group: Group<Text>) -> Bool {
-  (space.capacity_now(:group(group.name)) is some(own) and space.inside_count(group.name) == own)
-    or (space.capacity_now(:plan) is some(most) and space.inside_of_all(plan) == most)
-}
-
-spec fn inside_of(plan: Plan<Text>, space: Space<Text, Int>, scope: Scope<Text>) -> Int {
-  match scope {
-    :plan => space.inside_of_all(plan)
-    :group(name) => space.inside_count(name)
-  }
-}
-
-// There are never more inside than the number set, unless that many were inside before the call.
-pub fn never_overfull(
-  plan: Plan<Text>,
-  edit space: Space<Text, Int>,
-  scope: Scope<Text>,
-  call: Call,
-) {
-  proved require space.follows(plan)
-
-  claim if space.last_set(scope) is some(most) {
-    inside_of(plan, space, scope) <= max(most, inside_of(plan, old space, scope))
-  }
-
-  _ = make(edit space, call)
-  proof fits_after_step(plan, old space, space, scope)
-}
-
-proof fn fits_after_step(
-  plan: Plan<Text>,
-  before: Space<Text, Int>,
-  after: Space<Text, Int>,
-  scope: Scope<Text>,
-) {
-  require before.follows(plan)
-    and after.follows(plan)
-    and after.has_kept_to_capacities_since(before)
-
-  claim if after.last_set(scope) is some(most) {
-    inside_of(plan, after, scope) <= max(most, inside_of(plan, before, scope))
-  }
-
-  counts_everyone(plan, before)
-  counts_everyone(plan, after)
-}
-
-// Asking for a capacity gives the number set, or the number inside while that's more.
-pub proof fn tells_capacity(plan: Plan<Text>, space: Space<Text, Int>, scope: Scope<Text>) {
-  require space.follows(plan)
-
-  claim if space.last_set(scope) is some(most) {
-    space.capacity_now(scope) is some(capacity)
-      and capacity == max(most, inside_of(plan, space, scope))
-  } else {
-    space.capacity_now(scope) is none
-  }
-}
-
-// The plan's number holds until a change is accepted, and there are no more inside until then.
-// After that the number set is the last accepted change's, whoever has come or gone since.
-pub fn keeps_plan_until_changed(
-  plan: Plan<Text>,
-  scope: Scope<Text>,
-  planned: Int?,
-  calls: [Call],
-) -> ProofOnly<Bool> {
-  proved require plan.is_valid() and match scope {
-    :plan => plan.capacity == planned
-    :group(name) => any group in plan.groups { group.name == name and group.capacity == planned }
-  }
-
-  claim succeeds and result
-
-  var space = Space<Text, Int>.new(plan)
-  spec var expected = planned
-  spec var is_changed = false
-  for call in calls {
-    invariant space.follows(plan) and space.last_set(scope) == expected
-    invariant is_changed or (expected == planned and keeps_to(plan, space, scope, planned))
-
-    spec before = space
-    _ = make(edit space, call)
-    proof fits_after_step(plan, before, space, scope)
-    proof tells_capacity(plan, space, scope)
-    spec is_changed = is_changed or sets(call, scope)
-    spec expected = if call is :set_capacity(_, capacity, _) and sets(call, scope) {
-      capacity
+// The times that a space goes by are the ones that its caller saw. A turn begins with the call that
+// first admits somebody, and each call that admits somebody is its last entry. A wait begins with
+// the call that leaves a group with waiters at a closed door, unless it found them so and let none
+// in.
+pub fn keeps_true_times(edit space: Space<Text, Int>, name: Text, call: Call) -> List<Int> {
+  claim space.turn(name)
+    == if not is_open(space, name) {
+      none
+    } else if space.has_any_of(result, name) {
+      Turn { began: (old space).turn(name)?.began else space.now(), last_entry: space.now() }
     } else {
-      expected
+      (old space).turn(name)
     }
-  }
 
-  answer = space.last_set_capacity(scope)
-  proof_only(answer == expected and (is_changed or keeps_to(plan, space, scope, planned)))
+  claim space.wait_began(name)
+    == if not has_waiters(space, name) or is_open(space, name) {
+      none
+    } else if has_waiters(old space, name)
+        and not is_open(old space, name)
+        and not space.has_any_of(result, name) {
+          (old space).wait_began(name)
+        } else {
+          space.now()
+        }
+
+  make(edit space, call)
 }
 
-// Whether the call gives this scope a capacity that's allowed.
-spec fn sets(call: Call, scope: Scope<Text>) -> Bool {
-  call is :set_capacity(named, capacity, _) and named == scope and (capacity else 1) >= 1
-}
-
-// Asking for the capacity gives this one, and there are no more inside.
-spec fn keeps_to(
-  plan: Plan<Text>,
-  space: Space<Text, Int>,
-  scope: Scope<Text>,
-  capacity: Int?,
-) -> Bool {
-  space.capacity_now(scope) == capacity
-    and if capacity is some(most) { inside_of(plan, space, scope) <= most }
-}
-
-// Setting a capacity to what it was last set to does only what letting time pass would do.
-pub fn same_capacity_only_advances(
-  edit space: Space<Text, Int>,
-  scope: Scope<Text>,
-  capacity: Int?,
-  now: MonotonicTime,
-) -> ProofOnly<Bool> {
-  proved require space.has_scope(scope) and capacity == space.last_set(scope)
-
-  claim succeeds and result
-
-  var twin = copy space
-  admitted = space.set_capacity(scope, capacity, now)
-  admitted_by_twin = twin.advance(now)
-  proof_only(admitted == admitted_by_twin and identical(space, twin))
-}
+// ---- Waiting ----
 
 // Nobody waits at an open door while there's a place that they could use.
 pub proof fn uses_every_place(plan: Plan<Text>, space: Space<Text, Int>, group: Group<Text>) {
@@ -517,6 +407,36 @@ pub proof fn uses_every_place(plan: Plan<Text>, space: Space<Text, Int>, group: 
   claim if is_open(space, group.name) and has_waiters(space, group.name) {
     is_full(plan, space, group)
   }
+}
+
+// A waiter that has a place is only kept out by a conflicting group. So waiters never just wait for
+// each other.
+pub proof fn waits_only_for_a_reason(
+  plan: Plan<Text>,
+  space: Space<Text, Int>,
+  group: Group<Text>,
+) {
+  require space.follows(plan) and plan.groups.has(group)
+  require space.now() < MonotonicTime.distant_future()
+
+  claim if has_waiters(space, group.name) and not is_full(plan, space, group) {
+    not is_open(space, group.name) and any rival in plan.groups {
+      plan.conflicts(rival.name, group.name) and is_in_way(plan, space, rival.name, group.name)
+    }
+  }
+}
+
+// The rival is inside, has its door open, is still clearing, or is waiting and goes first. One
+// that's behind in the line goes first only while the group is draining.
+spec fn is_in_way(plan: Plan<Text>, space: Space<Text, Int>, rival: Text, group: Text) -> Bool {
+  is_clearing = space.last_exit(rival) is some(exit) and any time: Duration {
+    plan.gives_clearing(rival, group, time) and space.now() < exit + time
+  }
+
+  has_space(space, rival)
+    or is_clearing
+    or space.is_ahead_of(rival, group)
+    or (has_waiters(space, rival) and has_occupants(space, group))
 }
 
 // For as long as both are here, a visitor isn't inside unless each of its group who came first is.
@@ -540,6 +460,44 @@ pub fn keeps_order(
     _ = make(edit space, call)
     if space.status(first) is :absent or space.status(second) is :absent { break }
   }
+}
+
+// While a group has waiters and none goes in, a conflicting one has at most one turn, counting one
+// that was open or still draining when the wait began. The first call may be the one that begins
+// it.
+pub fn one_turn_per_wait(
+  plan: Plan<Text>,
+  edit space: Space<Text, Int>,
+  group: Text,
+  rival: Text,
+  calls: [Call],
+) -> ProofOnly<Bool> {
+  proved require space.follows(plan) and plan.conflicts(group, rival)
+
+  claim result
+
+  spec var turns = if has_space(space, rival) { 1 } else { 0 }
+  spec var has_gone_in = false
+  for call in calls {
+    invariant turns <= 1
+      and if not has_gone_in {
+        if turns == 0 {
+          not has_space(space, rival)
+        } else {
+          turns == 1 and (has_space(space, rival) or space.has_had_turn(rival, group))
+        }
+      }
+
+    spec before = space
+    admitted = make(edit space, call)
+    if not has_waiters(space, group) { break }
+    spec has_gone_in = has_gone_in or space.has_any_of(admitted, group)
+    proof rival_after_step(plan, before, space, admitted, group, rival)
+    spec is_new_turn = not is_open(before, rival) and space.has_any_of(admitted, rival)
+    spec turns += if is_new_turn and not has_gone_in { 1 } else { 0 }
+  }
+
+  proof_only(turns <= 1)
 }
 
 // While a group lacks only a place in the whole space, no other gets two before it gets one. The
@@ -573,25 +531,7 @@ pub fn one_place_per_wait(
   proof_only(places <= 1)
 }
 
-proof fn other_after_step(
-  plan: Plan<Text>,
-  before: Space<Text, Int>,
-  after: Space<Text, Int>,
-  admitted: [Int],
-  group: Text,
-  other: Text,
-) {
-  require before.follows(plan) and is_step(before, after, admitted)
-
-  spec has_had_place = has_waiters(before, group) and before.yields_to(other, group)
-  spec places = after.count_in(admitted, other) + if has_had_place { 1 } else { 0 }
-
-  claim if after.lacks_only_a_place(group) and not after.has_any_of(admitted, group) {
-    has_waiters(after, group) and (places == 0 or (places == 1 and after.yields_to(other, group)))
-  }
-
-  has_capacity_if_lacking(after, group)
-}
+// ---- The timer ----
 
 // `next_change` is never early, late or missing. From that time on, `advance` admits somebody or
 // closes a door. Before it, `advance` does neither, and `next_change` stays as it was.
@@ -637,49 +577,4 @@ pub proof fn never_stalls(
   claim space.next_change() is some(time) and time <= space.now() + longest
 
   changes_when_empty(plan, space, name, longest)
-}
-
-// A waiter that has a place is only kept out by a conflicting group. So waiters never just wait for
-// each other.
-pub proof fn waits_only_for_a_reason(
-  plan: Plan<Text>,
-  space: Space<Text, Int>,
-  group: Group<Text>,
-) {
-  require space.follows(plan) and plan.groups.has(group)
-  require space.now() < MonotonicTime.distant_future()
-
-  claim if has_waiters(space, group.name) and not is_full(plan, space, group) {
-    not is_open(space, group.name) and any rival in plan.groups {
-      plan.conflicts(rival.name, group.name) and is_in_way(plan, space, rival.name, group.name)
-    }
-  }
-}
-
-// The rival is inside, has its door open, is still clearing, or is waiting and goes first. One
-// that's behind in the line goes first only while the group is draining.
-spec fn is_in_way(plan: Plan<Text>, space: Space<Text, Int>, rival: Text, group: Text) -> Bool {
-  is_clearing = space.last_exit(rival) is some(exit) and any time: Duration {
-    plan.gives_clearing(rival, group, time) and space.now() < exit + time
-  }
-
-  has_space(space, rival)
-    or is_clearing
-    or space.is_ahead_of(rival, group)
-    or (has_waiters(space, rival) and has_occupants(space, group))
-}
-
-// However steadily a group keeps coming, only its minimum turn outlasts a rival's patience.
-pub proof fn patience_ends_a_turn(
-  plan: Plan<Text>,
-  space: Space<Text, Int>,
-  group: Group<Text>,
-  rival: Group<Text>,
-) {
-  require space.follows(plan) and plan.groups.has(group) and plan.groups.has(rival)
-  require plan.conflicts(group.name, rival.name) and space.now() < MonotonicTime.distant_future()
-
-  claim if space.turn(group.name) is some(turn) and space.wait_began(rival.name) is some(began) {
-    space.now() < turn.began + group.min_turn or space.now() < began + rival.patience
-  }
 }

@@ -3,7 +3,7 @@
 
 part of doors
 
-// 1. Who has gone in or come out.
+// ---- Who has gone in or come out ----
 
 internal spec fn Doors.has_same_doors(self, other: Doors) -> Bool { @doors == other.doors }
 
@@ -38,7 +38,7 @@ internal spec fn Doors.has_kept_to_capacities_since(self, before: Doors) -> Bool
     }
 }
 
-// 2. The line keeps its order, and no group gets a second turn during a rival's wait.
+// ---- The line keeps its order, and no group gets a second turn during a rival's wait ----
 
 spec fn Doors.has_kept_position(self, group: Int, before: Doors) -> Bool {
   if not @is_in_line(group) { return true }
@@ -68,7 +68,7 @@ internal spec fn Doors.remembers_turns_since(self, before: Doors) -> Bool {
   }
 }
 
-// 3. A turn lasts its minimum, and ends only for a rival.
+// ---- A turn lasts its minimum, and ends only for a rival ----
 
 // The group's turn that began at this time is still going on, or else it has lasted its minimum and
 // has ended for a conflicting group, which is waiting or has just gone in.
@@ -99,7 +99,7 @@ spec fn Doors.has_kept_turns_since(self, before: Doors) -> Bool {
   }
 }
 
-// 4. A turn ends just when it has to.
+// ---- A turn ends just when it has to ----
 
 // Whether a group that's in its turn has kept this one waiting during a call. A conflicting group
 // that's inside can only have gone in during that call, and so it counts as having waited.
@@ -159,7 +159,7 @@ spec fn Doors.has_timed_turn_since(self, group: Int, before: Doors) -> Bool {
   @times_turn(group, @has_gone_in(group, before), before)
 }
 
-// 5. Groups take turns at places.
+// ---- Groups take turns at places ----
 
 // While one group has lacked only a place and has got none, any other has got at most one. It has
 // done so with a ticket that was no higher, and its new one is the higher.
@@ -197,7 +197,7 @@ internal spec fn Doors.shares_places(
     and if had_to_yield or entries > 0 { @ticket(other) > @ticket(group) }
 }
 
-// 6. What each step of a call may change: noting the call, closing doors, and filling places.
+// ---- What each step of a call may change ----
 
 // Only an arrival ends a turn before the doors settle, and it doesn't count itself as waiting.
 spec fn Doors.has_judged_arrival(self, group: Int, turn: Turn, were_waiting: Int) -> Bool {

@@ -3,7 +3,7 @@
 
 part of doors
 
-// 1. How each group stands.
+// ---- How each group stands ----
 
 internal spec fn Doors.inside_count(self, group: Int) -> Int { @doors[group].inside }
 
@@ -50,7 +50,7 @@ internal spec fn Doors.is_unused(self) -> Bool {
   }
 }
 
-// 2. When a door must close.
+// ---- When a door must close ----
 
 spec fn is_due(deadline: MonotonicTime, time: MonotonicTime) -> Bool {
   deadline != MonotonicTime.distant_future() and time >= deadline
@@ -73,7 +73,7 @@ spec fn Doors.must_close(self, group: Int, time: MonotonicTime) -> Bool {
   @doors[group].phase is :open(turn) and @is_over(group, turn, time)
 }
 
-// 3. When a door may open.
+// ---- When a door may open ----
 
 spec fn fits(count: Int, capacity: Int?) -> Bool {
   if capacity is some(most) { count <= most } else { true }
@@ -115,7 +115,7 @@ spec fn Doors.may_open(self, group: Int, time: MonotonicTime) -> Bool {
     and every rival in 0..@doors.size { not @holds_up(rival, group, wait, time) }
 }
 
-// 4. Who gets the next place.
+// ---- Who gets the next place ----
 
 spec fn Doors.may_enter(self, group: Int) -> Bool {
   (@is_open(group) and @has_place(group)) or @may_open(group, @now)
@@ -150,7 +150,7 @@ internal spec fn Doors.lacks_only_a_place(self, group: Int) -> Bool {
     and (@is_open(group) or every rival in 0..@doors.size { @has_given_way(rival, group) })
 }
 
-// 5. What the lists that speed up a search have to hold.
+// ---- What the lists that speed up a search have to hold ----
 
 // The marks are on just the groups that have a rival whose door is open.
 spec fn Doors.keeps_out(self, marks: [Bool]) -> Bool {
@@ -168,7 +168,7 @@ spec fn Doors.has_checked(self, checked: [Int]) -> Bool {
   }
 }
 
-// 6. When nothing is overdue.
+// ---- When nothing is overdue ----
 
 // No door would be overdue to open or close at that time, if nobody came or went until then.
 internal spec fn Doors.is_settled_at(self, time: MonotonicTime) -> Bool {
