@@ -64,7 +64,7 @@ pub type Space<Name: Key + Copy + Owned, Visitor: Key + Copy + Owned> {
   claim @doors.is_settled()
 
   // Each call that changes a space keeps these rules. Those that need its result can't be claimed
-  // here, and are in `keeps_common_rules`.
+  // here, and are in `Outcome.keeps_rules`.
   claim every method { @has_same_groups_and_times(old self) }
   claim every method { @doors.has_noted_exits_since(old @doors) }
   claim every method { @doors.has_kept_line_since(old @doors) }
@@ -111,7 +111,9 @@ pub fn Space.arrive(edit self, visitor: Visitor, name: Name, now: MonotonicTime)
     }
   }
 
-  claim if succeeds { @keeps_common_rules(result, old self, visitor, now) }
+  claim if succeeds { @reports(result, old self, visitor) }
+  claim if succeeds { @has_reached(now, old self) }
+  claim if succeeds { @outcome(result, old self).keeps_rules() }
 
   group = @names.position(name) else fail :unknown_group
   if @status(visitor) is not :absent { fail :already_here }
@@ -119,6 +121,7 @@ pub fn Space.arrive(edit self, visitor: Visitor, name: Name, now: MonotonicTime)
   @visitors.add_waiter(visitor, group)
   @doors.set_time(now)
   @doors.arrive(group)
+  prove has_noted_call(@doors, @visitors, old @doors)
   finish_call(edit @doors, edit @visitors, proof_only(old @doors))
 }
 
@@ -126,7 +129,9 @@ pub fn Space.arrive(edit self, visitor: Visitor, name: Name, now: MonotonicTime)
 pub fn Space.leave(edit self, visitor: Visitor, now: MonotonicTime) -> List<Visitor> fails Refusal {
   claim fails == ((old self).status(visitor) is :absent)
   claim if succeeds { @status(visitor) is :absent and not result.has(visitor) }
-  claim if succeeds { @keeps_common_rules(result, old self, visitor, now) }
+  claim if succeeds { @reports(result, old self, visitor) }
+  claim if succeeds { @has_reached(now, old self) }
+  claim if succeeds { @outcome(result, old self).keeps_rules() }
 
   group = @visitors.group_of(visitor) else fail :not_here
   was_inside = @status(visitor) is :inside
@@ -134,6 +139,7 @@ pub fn Space.leave(edit self, visitor: Visitor, now: MonotonicTime) -> List<Visi
   @visitors.remove(visitor)
   @doors.set_time(now)
   if was_inside { @doors.come_out(group) } else { @doors.give_up(group) }
+  prove has_noted_call(@doors, @visitors, old @doors)
   finish_call(edit @doors, edit @visitors, proof_only(old @doors))
 }
 
@@ -146,10 +152,12 @@ pub fn Space.advance(edit self, now: MonotonicTime) -> List<Visitor> {
     result.is_empty() and @doors.has_same_doors(old @doors)
   }
 
-  claim @keeps_common_rules(result, old self, none, now)
+  claim @reports(result, old self, none) and @has_reached(now, old self)
+  claim @outcome(result, old self).keeps_rules()
 
   @doors.set_time(now)
   prove @doors.is_settled() != (old self).is_due_to_change(now)
+  prove has_noted_call(@doors, @visitors, old @doors)
   finish_call(edit @doors, edit @visitors, proof_only(old @doors))
 }
 
@@ -178,13 +186,16 @@ pub fn Space.set_capacity(
   // A change isn't an exit.
   claim every group in 0..@names.size { @doors.last_exit(group) == (old @doors).last_exit(group) }
 
-  claim if succeeds { @keeps_common_rules(result, old self, none, now) }
+  claim if succeeds { @reports(result, old self, none) }
+  claim if succeeds { @has_reached(now, old self) }
+  claim if succeeds { @outcome(result, old self).keeps_rules() }
 
   indexed = @indexed(scope)
   if not is_allowed_capacity(capacity) { fail :capacity_below_one }
 
   @doors.set_time(now)
   @doors.set_capacity(indexed, capacity)
+  prove has_noted_call(@doors, @visitors, old @doors)
   finish_call(edit @doors, edit @visitors, proof_only(old @doors))
 }
 
@@ -192,35 +203,51 @@ pub fn Space.set_capacity(
 // due, and returns the visitors that they let in. `before` is the doors as the call found them.
 //
 // This can't be a method, because a Space's claims don't hold until it's done.
+//
+// A program with claims of its own proves the four calls again as it's released. To keep that
+// quick, this claims all that they need of it, and each proves `has_noted_call` once, just before
+// it.
 fn finish_call<Visitor: Key + Copy + Owned>(
   edit doors: Doors,
   edit visitors: Visitors<Visitor>,
   before: ProofOnly<Doors>,
 ) -> List<Visitor> {
   spec noted = old doors
-  spec is_noted = noted.has_noted_call_since(before) and counts_agree(noted, old visitors)
+  spec is_in_step = counts_agree(noted, old visitors)
+  spec is_noted = has_noted_call(noted, old visitors, before)
 
-  claim if is_noted { counts_agree(doors, visitors) }
-  claim if is_noted { doors.has_kept_line_since(before) }
-  claim if is_noted { doors.has_kept_to_capacities_since(before) }
-  claim if is_noted {
-    Outcome { before, after: doors, visitors, admitted: result }.keeps_rules()
-  }
+  claim doors.is_settled() and doors.has_only_admitted_since(noted)
+  claim doors.has_kept_to_capacities_since(noted)
+  claim visitors.has_let_in_just(result, old visitors)
+  claim if is_in_step { counts_agree(doors, visitors) }
+  claim before recheck(fact) { fact or not is_in_step }
 
-  doors.settle()
-  proof if is_noted {
-    call_keeps_rules(before, noted, doors)
-    call_shares_places(before, noted, doors)
-  }
-
-  admitted = visitors.admit(doors)
-  prove if is_noted {
-    every group in 0..visitors.group_count() {
-      visitors.has_any_of(admitted, group) == doors.has_gone_in(group, noted)
+  // Something happens just if it was due.
+  claim if is_in_step {
+    if noted.is_settled() {
+      result.is_empty() and doors == noted
+    } else {
+      not result.is_empty()
+        or any group in 0..doors.group_count() { noted.is_open(group) and not doors.is_open(group) }
     }
   }
 
-  admitted
+  claim if is_noted { doors.has_kept_line_since(before) } by {
+    call_keeps_rules(before, noted, doors)
+  }
+
+  claim if is_noted {
+    Outcome { before, after: doors, visitors, admitted: result }.keeps_rules()
+  } by {
+    call_keeps_rules(before, noted, doors)
+    call_shares_places(before, noted, doors)
+    prove every group in 0..visitors.group_count() {
+      visitors.has_any_of(result, group) == doors.has_gone_in(group, noted)
+    }
+  }
+
+  doors.settle()
+  visitors.admit(doors)
 }
 
 // What a capacity now is, or none for no limit. That's more than it was set to for as long as more
@@ -286,20 +313,6 @@ pub fn Space.group_status(self, name: Name) -> GroupStatus? {
 
 // The claims above are written in terms of these definitions, which are never compiled.
 
-// What each call that changes a space promises, unless it's refused. `caller` is the visitor that
-// it was about, if any.
-spec fn Space.keeps_common_rules(
-  self,
-  admitted: [Visitor],
-  before: Space<Name, Visitor>,
-  caller: Visitor?,
-  now: MonotonicTime,
-) -> Bool {
-  @now() == max(before.now(), now)
-    and @reports(admitted, before, caller)
-    and @outcome(admitted, before).keeps_rules()
-}
-
 spec fn counts_agree<Visitor: Key + Copy + Owned>(
   doors: Doors,
   visitors: Visitors<Visitor>,
@@ -308,6 +321,15 @@ spec fn counts_agree<Visitor: Key + Copy + Owned>(
     doors.inside_count(group) == visitors.inside_count(group)
       and doors.waiting_count(group) == visitors.waiting_count(group)
   }
+}
+
+// The doors and the visitors have both been told of a call, which has yet to be finished.
+spec fn has_noted_call<Visitor: Key + Copy + Owned>(
+  doors: Doors,
+  visitors: Visitors<Visitor>,
+  before: Doors,
+) -> Bool {
+  doors.has_noted_call_since(before) and counts_agree(doors, visitors)
 }
 
 internal spec fn Space.follows(self, plan: Plan<Name>) -> Bool {
@@ -336,6 +358,11 @@ internal spec fn Space.is_unused(self) -> Bool {
 
 // The latest time that any call was given.
 internal spec fn Space.now(self) -> MonotonicTime { @doors.now }
+
+// A call has moved the space's clock on to this time, unless it was already later.
+spec fn Space.has_reached(self, time: MonotonicTime, before: Space<Name, Visitor>) -> Bool {
+  @now() == max(before.now(), time)
+}
 
 // Whether a door would have to open or close at that time, if nobody came or went until then.
 internal spec fn Space.is_due_to_change(self, time: MonotonicTime) -> Bool {

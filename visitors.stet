@@ -238,6 +238,17 @@ spec fn Visitors.has_only_let_in_since(self, before: Visitors<Visitor>) -> Bool 
     }
 }
 
+// The same, and the list has just those who went in, once each.
+internal spec fn Visitors.has_let_in_just(
+  self,
+  admitted: [Visitor],
+  before: Visitors<Visitor>,
+) -> Bool {
+  @has_only_let_in_since(before) and every visitor: Visitor {
+    admitted.count_of(visitor) == if @has_admitted(visitor, before) { 1 } else { 0 }
+  }
+}
+
 // The list has each visitor that has gone in once, and just their groups have fewer waiters.
 spec fn Visitors.lists_entries(
   self,

@@ -231,7 +231,7 @@ internal spec fn Doors.has_noted_call_since(self, before: Doors) -> Bool {
 
 // Some waiters may have gone in. Apart from that, nobody has come or gone. Every wait is as it was,
 // except that a group whose turn has ended with some left outside has just joined the line.
-spec fn Doors.has_only_admitted_since(self, before: Doors) -> Bool {
+internal spec fn Doors.has_only_admitted_since(self, before: Doors) -> Bool {
   @layout == before.layout
     and @now == before.now
     and @next_position >= before.next_position
