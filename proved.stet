@@ -460,6 +460,9 @@ pub fn keeps_order(
     _ = make(edit space, call)
     if space.status(first) is :absent or space.status(second) is :absent { break }
   }
+
+  // Without this step, the search is long and unsteady.
+  proof enters_in_order(space, first, second, name)
 }
 
 // While a group has waiters and none goes in, a conflicting one has at most one turn, counting one

@@ -83,6 +83,15 @@ proof fn entry_keeps_door_open(
   claim if after.has_any_of(admitted, name) { is_open(after, name) or has_waiters(before, name) }
 }
 
+// This is for `keeps_order`.
+proof fn enters_in_order(space: Space<Text, Int>, first: Int, second: Int, name: Text) {
+  spec is_one_group = space.is_in_group(first, name) and space.is_in_group(second, name)
+
+  claim if is_one_group and space.came_before(first, second) and space.status(second) is :inside {
+    space.status(first) is :inside
+  }
+}
+
 // This is for `one_turn_per_wait`.
 proof fn rival_after_step(
   plan: Plan<Text>,
