@@ -258,6 +258,6 @@ A gate has no task of its own, so one of its waiters keeps time for the rest. If
 
 ### Limits
 - Code under `must not panic` can't call the package, which has counters and explicit panics. `must only panic explicitly` is fine.
-- A program that has claims of its own proves some of the package's again for its types, which adds 10 to 30 s to its first release. It can't be released if it names its visitors by a variant with a single case. Every other type that we tried works, including `()`.
+- A program that has claims of its own proves some of the package's again for its types, so its first release can take about a minute. It can't be released if it names its visitors by a variant with a single case. Every other type that we tried works, including `()`.
 - Using a gate under another `with Gates` is only caught at run time, by a panic. A call with a pass doesn't need the `Gates`, so it isn't checked.
 - `MonotonicTime.distant_future()` never comes, so nothing that falls due at or after it happens.
