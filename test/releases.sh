@@ -33,7 +33,7 @@ prints() {
 }
 
 gate_grant='may use Clock, tasks'
-first_example=$(awk '/^```/ { if (is_code) exit; is_code = 1; next } is_code' README.md)
+first_example=$(awk '/^```/ && is_code { exit } is_code; /^```stet/ { is_code = 1 }' README.md)
 
 demo() { sed 's|^import turns|import local/turns|' "$package/examples/$1.stet"; }
 
